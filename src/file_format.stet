@@ -1,0 +1,160 @@
+// The bytes of a docket file: a header, and then slots of one size. Numbers are little-endian, and
+// checksums are CRC-32C. No field records a time, a sequence number or anything else about the
+// past.
+//
+//   The header                            A slot
+//    0  "DOCKET", 0, version 1             0  checksum of its position (8 bytes) and the rest of it
+//    8  seed                               4  size of the payload, or 0 if the slot is empty
+//   16  number of records                  8  record id, as two numbers
+//   24  number of pieces                  24  number of the piece within its record
+//   32  number of slots                   32  payload, and then zeros
+//   40  slot size
+//   44  checksum of the above             An empty slot is all zeros after its checksum.
+//   48  16 zeros, which the journal marks during a change
+
+must not panic
+
+import crc
+import siphash
+import ./placement { Capacity, Count, Piece, PieceKey, RecordId, capacity_for, min_capacity }
+
+const magic: [u8; 8] = ['D', 'O', 'C', 'K', 'E', 'T', 0, 1]
+pub const mark_offset = 48
+pub const mark_size = 16
+pub const header_size = mark_offset + mark_size
+const payload_offset = 32
+const max_slot_size = 65_536
+
+pub type SlotSize = Int where 64 <= it <= max_slot_size
+
+pub data Settings { slot_size: SlotSize = 128, seed: u64 = 0 }
+
+pub data Header {
+  settings: Settings,
+  record_count: Count = 0,
+  piece_count: Count = 0,
+  slot_count: Count = min_capacity,  // the capacity, and any pieces that were pushed past it
+}
+
+pub type Damage =
+  | not_a_docket
+  | bad_header
+  | wrong_size
+  | bad_slot(Size)
+  | misplaced_piece(Size)
+  | bad_record
+
+pub Damage is Shown {
+  fn text(self) -> Text {
+    match self {
+      :not_a_docket => "not a docket file"
+      :bad_header => "the header is damaged"
+      :wrong_size => "the file isn't the size that its header gives"
+      :bad_slot(position) => "slot {position} is damaged"
+      :misplaced_piece(position) => "slot {position} has a piece that doesn't belong there"
+      :bad_record => "a record's pieces don't fit together"
+    }
+  }
+}
+
+pub fn Settings.payload_size(self) -> Size { @slot_size - payload_offset }
+
+pub fn Settings.slot_offset(self, position: Count) -> Int { header_size + position * @slot_size }
+
+pub fn Header.capacity(self) -> Capacity { capacity_for(@piece_count) }
+
+pub fn Header.file_size(self) -> Int { @settings.slot_offset(@slot_count) }
+
+// Each piece is hashed separately, so a long record doesn't crowd one part of the table.
+pub fn piece_key(record: RecordId, number: Size) -> PieceKey {
+  var id = [u8(0); 16]
+  id.store_le64(0, record.high)
+  id.store_le64(8, record.low)
+  PieceKey { hash: siphash.siphash(id, u64(number).le_bytes()), record, number }
+}
+
+// Returns the header up to its mark.
+pub fn Header.encode(self) -> [u8; mark_offset] {
+  var bytes = [u8(0); mark_offset]
+  bytes[..8].copy_from(magic)
+  bytes.store_le64(8, @settings.seed)
+  bytes.store_le64(16, u64(@record_count))
+  bytes.store_le64(24, u64(@piece_count))
+  bytes.store_le64(32, u64(@slot_count))
+  bytes.store_le32(40, u32(@settings.slot_size))
+  bytes.store_le32(44, crc.crc32c(0, bytes[..44]))
+  bytes
+}
+
+pub fn Header.decode(bytes: [u8]) -> Header fails Damage {
+  if bytes.size < mark_offset or not bytes.starts_with(magic) { fail :not_a_docket }
+  if bytes.load_le32(44) != crc.crc32c(0, bytes[..44]) { fail :bad_header }
+
+  header = Header {
+    settings: Settings {
+      slot_size: SlotSize.of(bytes.load_le32(40)) else fail :bad_header,
+      seed: bytes.load_le64(8),
+    },
+    record_count: Count.of(bytes.load_le64(16)) else fail :bad_header,
+    piece_count: Count.of(bytes.load_le64(24)) else fail :bad_header,
+    slot_count: Count.of(bytes.load_le64(32)) else fail :bad_header,
+  }
+
+  if header.slot_count < header.capacity() { fail :bad_header }
+  header
+}
+
+// An empty slot has a checksum too, and each covers its position. Otherwise a block that a disk
+// zeroed or misplaced would pass for slots, and its records would seem never to have been filed.
+fn slot_checksum(slot: [u8], position: Size) -> u32 {
+  require slot.size >= payload_offset
+
+  crc.crc32c(crc.crc32c(0, u64(position).le_bytes()), slot[4..])
+}
+
+// Overwrites all of `slot`.
+pub fn encode_slot(edit slot: [u8], position: Size, content: Piece?) {
+  require payload_offset <= slot.size <= max_slot_size
+  require if content is some(piece) { 1 <= piece.payload.size <= slot.size - payload_offset }
+
+  slot.fill(0)
+  if content is some(piece) {
+    slot.store_le32(4, u32(piece.payload.size))
+    slot.store_le64(8, piece.key.record.high)
+    slot.store_le64(16, piece.key.record.low)
+    slot.store_le64(24, u64(piece.key.number))
+    slot[payload_offset..payload_offset + piece.payload.size].copy_from(piece.payload)
+  }
+
+  slot.store_le32(0, slot_checksum(slot, position))
+}
+
+// Returns none for an empty slot. It accepts only what `encode_slot` writes, so nothing can hide in
+// the unused bytes.
+pub fn decode_slot(slot: [u8], position: Size) -> Piece? fails Damage {
+  require slot.size >= payload_offset
+
+  if slot.load_le32(0) != slot_checksum(slot, position) { fail :bad_slot(position) }
+  payload_size = Int(slot.load_le32(4))
+  used = if payload_size == 0 { 4 } else { payload_offset + payload_size }
+  if used > slot.size or not is_zeros(slot[used..]) { fail :bad_slot(position) }
+  if payload_size == 0 { return none }
+
+  record = RecordId { high: slot.load_le64(8), low: slot.load_le64(16) }
+  number = Size.of(slot.load_le64(24)) else fail :bad_slot(position)
+  Piece { key: piece_key(record, number), payload: copy slot[payload_offset..used] }
+}
+
+// Counting is vectorized, where stopping at the first other byte wouldn't be.
+fn is_zeros(bytes: [u8]) -> Bool { bytes.count(byte => byte != 0) == 0 }
+
+pub fn empty_file(settings: Settings) -> List<u8> {
+  var bytes = List.filled(settings.slot_offset(min_capacity), u8(0))
+  bytes[..mark_offset].copy_from(Header { settings }.encode())
+  for position in 0..min_capacity {
+    start = settings.slot_offset(position)
+    encode_slot(edit bytes[start..start + settings.slot_size], position, none)
+  }
+
+  bytes
+}
