@@ -18,7 +18,7 @@ import crc
 import siphash
 import ./placement { Capacity, Count, Piece, PieceKey, RecordId, capacity_for, min_capacity }
 
-const magic: [u8; 8] = ['D', 'O', 'C', 'K', 'E', 'T', 0, 1]
+pub const magic: [u8; 8] = ['D', 'O', 'C', 'K', 'E', 'T', 0, 1]
 pub const mark_offset = 48
 pub const mark_size = 16
 pub const header_size = mark_offset + mark_size

@@ -1,0 +1,191 @@
+// Makes a change to a docket file completely or not at all. Each step is synced before the next:
+//
+//   1. Write the new bytes to a journal beside the file, and make room in the file if it will grow.
+//   2. Mark the file's header with the journal's digest. This commits the change.
+//   3. Copy the new bytes into the file.
+//   4. Cut the file to its size and clear the mark.
+//   5. Remove the journal.
+//
+// The mark means that a half-changed file is recognized even after it's parted from its journal,
+// and that a journal is never applied to another file that has taken the name.
+//
+// A journal is a series of patches, each an offset (8 bytes), a size (4 bytes) and that many bytes.
+// It holds only what the file will hold, so a withdrawn record is never copied anywhere.
+
+import io
+import sha256
+import ./file_format { Header, header_size, mark_offset, mark_size }
+
+const patch_head_size = 12
+const buffer_size = 1 << 20
+
+type Mark = [u8; mark_size]
+const no_mark: Mark = [0; mark_size]
+
+pub type Problem = missing | mismatched | unfinished(io.Error)
+
+pub Problem is Shown {
+  fn text(self) -> Text {
+    match self {
+      :missing => "a change was interrupted, and its journal is missing"
+      :mismatched => "a change was interrupted, and the journal is damaged or is another change's"
+      :unfinished(cause) => "the change was interrupted, and the next command will finish or drop it ({cause.unquoted()})"
+    }
+  }
+}
+
+// A journal that's being written.
+pub type Writer {
+  file: io.File,
+  digest: sha256.Sha256,
+  buffer: List<u8> = [],
+  last_head: Size = 0,    // where the buffer's last patch starts
+  last_end: Int? = none,  // the offset in the docket file at which that patch ends
+}
+
+// Records that the docket file is to have these bytes at `offset`.
+pub fn Writer.patch(edit self, offset: Int, bytes: [u8]) {
+  if @last_end != offset {
+    @last_head = @buffer.size
+    @buffer.put_le64(u64(offset))
+    @buffer.put_le32(0)
+  }
+
+  @buffer.extend(bytes)
+  @buffer.store_le32(@last_head + 8, u32(@buffer.size - @last_head - patch_head_size))
+  @last_end = offset + bytes.size
+  if @buffer.size >= buffer_size { @flush() }
+}
+
+fn Writer.flush(edit self) {
+  @file.add(@buffer)
+  @digest.add(@buffer)
+  @buffer.clear()
+  @last_end = none
+}
+
+// Changes the docket at `path`, which is open and locked as `file`. `plan` supplies the patches for
+// its slots and returns its new header. It may read the file, which hasn't changed yet.
+//
+// If this fails with anything but `unfinished`, the change wasn't made.
+pub fn commit<E>(file: io.File, path: Path, plan: fn(edit Writer) -> Header fails E) {
+  mark = prepare(file, path, plan) catch failure {
+    clean_up(file, path) catch _ {}  // If this fails too, the next command does it.
+    fail failure
+  }
+
+  complete(file, path, mark) catch io.Error(cause) { fail Problem.unfinished(cause) }
+}
+
+pub fn needs_recovery(file: io.File, path: Path) -> Bool {
+  read_mark(file) != no_mark or io.exists(journal_path(path))
+}
+
+// Finishes an interrupted change if it was committed, and otherwise drops it.
+pub fn recover(file: io.File, path: Path) {
+  found = read_mark(file)
+  if found == no_mark { return clean_up(file, path) }
+
+  var digest = sha256.Sha256.new()
+  journal = io.open(journal_path(path)) catch io.Error { reason: :missing, .. } {
+    fail Problem.missing
+  }
+
+  journal.read_with(chunk => digest.add(chunk))
+  mark = mark_of(digest)
+  if not is_part_of(found, mark) { fail Problem.mismatched }
+  complete(file, path, mark)
+}
+
+fn journal_path(path: Path) -> Path { "{path}.docket-journal" }
+
+fn mark_of(digest: sha256.Sha256) -> Mark {
+  var mark = no_mark
+  mark.copy_from(digest.digest()[..mark_size])
+  mark
+}
+
+// A power cut may tear the write that sets the mark, or the one that clears it.
+fn is_part_of(found: Mark, mark: Mark) -> Bool {
+  every i in 0..mark_size { found[i] == 0 or found[i] == mark[i] }
+}
+
+// The rest of the header may be torn while the file is marked, so this doesn't decode it.
+fn read_mark(file: io.File) -> Mark {
+  var mark = no_mark
+  mark.copy_from(read_header_bytes(file)[mark_offset..])
+  mark
+}
+
+pub fn read_header_bytes(file: io.File) -> List<u8> {
+  bytes = file.read_exact(0, header_size) else fail file_format.Damage.not_a_docket
+  if not bytes.starts_with(file_format.magic) { fail file_format.Damage.not_a_docket }
+  bytes
+}
+
+// Does step 1, and returns the journal's mark.
+fn prepare<E>(file: io.File, path: Path, plan: fn(edit Writer) -> Header fails E) -> Mark {
+  var writer = Writer {
+    file: io.create_new(journal_path(path), replacing: path),  // It gets the docket's permissions.
+    digest: sha256.Sha256.new(),
+  }
+
+  header = plan(edit writer)
+  writer.patch(0, header.encode())
+  writer.flush()
+  writer.file.sync()
+  io.sync_parent(journal_path(path))
+  make_room(file, header.file_size())
+  mark_of(writer.digest)
+}
+
+// Writes real zeros, so that a full disk stops a change while it can still be dropped.
+fn make_room(file: io.File, new_size: Int) {
+  old_size = file.size()
+  if new_size <= old_size { return }
+
+  zeros = List.filled(min(new_size - old_size, buffer_size), u8(0))
+  for offset in old_size..new_size by buffer_size {
+    file.write_at(offset, zeros.first_items(new_size - offset))
+  }
+
+  file.sync()
+}
+
+// Does steps 2 to 5. Recovery repeats them all, because after a failed sync, bytes that read back
+// may not be on the disk.
+fn complete(file: io.File, path: Path, mark: Mark) {
+  write_mark(file, mark)
+  replay(file, path)
+  clean_up(file, path)
+}
+
+fn write_mark(file: io.File, mark: Mark) {
+  file.write_at(mark_offset, mark)
+  file.sync()
+}
+
+fn replay(file: io.File, path: Path) {
+  var patches = io.reader(journal_path(path))
+  while patches.fill(patch_head_size) > 0 {
+    offset = patches.buffered().le64(0) else fail Problem.mismatched
+    size = patches.buffered().le32(8) else fail Problem.mismatched
+    patches.skip(patch_head_size)
+    if offset > 1 << 62 or size > 2 * buffer_size or patches.fill(size) < size {
+      fail Problem.mismatched
+    }
+
+    file.write_at(Int(offset), patches.buffered()[..size])
+    patches.skip(size)
+  }
+
+  file.sync()
+}
+
+// Does steps 4 and 5. For a change that wasn't committed, that undoes step 1.
+fn clean_up(file: io.File, path: Path) {
+  size = Header.decode(read_header_bytes(file)).file_size()
+  if file.size() >= size { file.resize(size) }
+  write_mark(file, no_mark)
+  io.remove(journal_path(path))
+}

@@ -1,0 +1,103 @@
+import system { FakeDisk, FakeStdin }
+import ./file_format { Settings }
+
+with Fs, Disk, FileInfo, FileControl = FakeDisk.new(), Stdin = FakeStdin.new("")
+
+// The journal doesn't look inside slots, so these files just repeat one byte after their headers.
+data Version { filler: u8, slot_count: u8 }
+
+const original = Version { filler: 'a', slot_count: 70 }
+const smaller = Version { filler: 'b', slot_count: 16 }
+const larger = Version { filler: 'c', slot_count: 140 }
+
+fn Version.header(self) -> Header { Header { settings: Settings {}, slot_count: @slot_count } }
+
+fn Version.slots(self) -> List<u8> { List.filled(@header().file_size() - header_size, @filler) }
+
+fn Version.bytes(self) -> List<u8> { concat([@header().encode(), no_mark, @slots()]) }
+
+fn change_to(version: Version) {
+  commit(io.open_to_write("d", create: false), "d", (edit writer) => {
+    slots = version.slots()
+    writer.patch(header_size + 1000, slots[1000..])
+    writer.patch(header_size, slots[..500])
+    writer.patch(header_size + 500, slots[500..1000])
+    version.header()
+  })
+}
+
+fn recovered() -> List<u8> {
+  file = io.open_to_write("d", create: false)
+  if needs_recovery(file, "d") { recover(file, "d") }
+  expect io.list_names(".") == ["d"]
+  io.read("d")
+}
+
+// Leaves the file marked, by failing each of a change's operations in turn until that happens.
+fn interrupt_change_to(version: Version) {
+  for passing in 0..20 {
+    Fs.failing_changes = [Fs.changes_tried + passing]
+    change_to(version) catch _ {}
+    if read_mark(io.open("d")) != no_mark { return }
+    expect recovered() == original.bytes()
+  }
+
+  panic("no failure left the file marked")
+}
+
+test "a change is made, and its journal is removed" {
+  target = each(smaller, larger)
+  io.save("d", original.bytes())
+  change_to(target)
+  expect io.read("d") == target.bytes() and io.list_names(".") == ["d"]
+}
+
+test "a power cut leaves the old file or the new one" {
+  target = each(smaller, larger)
+  io.save("d", original.bytes())
+  Disk.power_loss_after = each(0..20)
+  was_reported_done = {
+    change_to(target)
+    true
+  } catch _ {
+    false
+  }
+
+  Disk.restart(each(0..8))
+
+  bytes = recovered()
+  expect bytes == target.bytes() or (bytes == original.bytes() and not was_reported_done)
+}
+
+test "a change that finds no room is dropped at once" {
+  io.save("d", original.bytes())
+  Fs.free_bytes = each(0, 1000, larger.bytes().size + 1000)
+  expect change_to(larger) fails io.Error { reason: :full, .. }
+  expect io.read("d") == original.bytes() and io.list_names(".") == ["d"]
+}
+
+test "a torn mark still commits the change" {
+  io.save("d", original.bytes())
+  interrupt_change_to(smaller)
+  io.open_to_write("d").write_at(mark_offset + each(0, 8), [0; 8])
+  expect recovered() == smaller.bytes()
+}
+
+test "a marked file is refused without its own journal, and left alone" {
+  io.save("d", original.bytes())
+  interrupt_change_to(smaller)
+  marked = io.read("d")
+
+  io.open_to_write("d.docket-journal").write_at(100, "x")
+  expect recovered() fails Problem.mismatched
+  io.remove("d.docket-journal")
+  expect recovered() fails Problem.missing
+  expect io.read("d") == marked
+}
+
+test "a journal isn't applied to a file that has since been replaced" {
+  io.save("d", original.bytes())
+  interrupt_change_to(smaller)
+  io.save("d", larger.bytes())
+  expect recovered() == larger.bytes()
+}
