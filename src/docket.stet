@@ -1,8 +1,18 @@
 // The storage engine: a file of records whose bytes depend only on its settings and its records.
 
 import io
-import ./file_format { Damage, Header, Settings }
+import ./file_format { Damage, Header, Settings, piece_key }
+import ./hash_table { HashTable }
 import ./journal
+import ./placement { Count, Edit, RecordId }
+import ./records { Record }
+
+// Files a value under a key, or withdraws the key's record if there's no value.
+pub data Change { key: List<u8>, value: List<u8>? }
+
+// Each case holds the key that it's about. Nobody knows of two keys with one id, but the second
+// would be refused.
+pub type Refusal = no_such_record(List<u8>) | id_is_taken(List<u8>)
 
 // An open docket file. It holds the file's lock until it's dropped.
 pub type Docket { file: io.File, path: Path, pub readonly header: Header }
@@ -33,4 +43,98 @@ fn load(take file: io.File, path: Path) -> Docket {
   header = Header.decode(journal.read_header_bytes(file))
   if file.size() != header.file_size() { fail Damage.wrong_size }
   Docket { file, path, header }
+}
+
+pub fn Docket.get(self, key: [u8]) -> List<u8>? {
+  var slots = HashTable(@file, @header)
+  record = try find_record(edit slots, records.id_of(key, @header.settings))
+  if record.key == key { record.value } else { none }
+}
+
+// Makes all of these changes, in order, or none of them. Open the docket again if this fails.
+pub fn Docket.apply(edit self, changes: [Change]) {
+  var slots = HashTable(@file, @header)
+  plan = plan_changes(edit slots, changes)
+  if plan.edits.is_empty() { return }
+
+  var header = Header {
+    ..@header,
+    record_count: Count.of(@header.record_count + plan.added_records) else fail Damage.bad_header,
+    piece_count: Count.of(@header.piece_count + plan.added_pieces) else fail Damage.bad_header,
+  }
+
+  journal.commit(@file, @path, (edit writer) => {
+    header.slot_count = slots.resize(header.capacity(), plan.edits, edit writer)
+    header
+  })
+
+  @header = header
+}
+
+// What some changes do to the table. The counts are negative if it loses more than it gains.
+data Plan { edits: List<Edit> = [], added_records: Int = 0, added_pieces: Int = 0 }
+
+// Returns a plan whose edits are in key order.
+fn plan_changes(edit slots: HashTable, changes: [Change]) -> Plan {
+  settings = slots.header.settings
+
+  // Sorting brings each record's changes together, and has the lookups go through the file in
+  // order.
+  var order = List.filled_by(changes.size, index => {
+    (piece_key(records.id_of(changes[index].key, settings), 0), index)
+  })
+
+  order.sort()
+
+  var plan = Plan {}
+  for group in order.chunks_by(entry => entry.0) {
+    id = group[0].0.record
+    latest = changes[group[group.size - 1].1]
+    stored = find_record(edit slots, id)
+    if stored is some(record) and record.key != latest.key { fail Refusal.id_is_taken(latest.key) }
+
+    var is_filed = stored is not none
+    for (_, index) in group {
+      change = changes[index]
+      if change.key != latest.key { fail Refusal.id_is_taken(change.key) }
+      if change.value is none and not is_filed { fail Refusal.no_such_record(change.key) }
+      is_filed = change.value is not none
+    }
+
+    plan.replace_record(
+      id,
+      if stored is some(record) { records.divide(record.key, record.value, settings) } else { [] },
+      if latest.value is some(value) { records.divide(latest.key, value, settings) } else { [] },
+    )
+  }
+
+  plan.edits.sort_by(change => change.key)
+  plan
+}
+
+// Takes a record's payloads before and after a change. An absent record has none.
+fn Plan.replace_record(edit self, id: RecordId, before: [List<u8>], take after: List<List<u8>>) {
+  @added_records += Int(not after.is_empty()) - Int(not before.is_empty())
+  @added_pieces += after.size - before.size
+
+  for number in after.size..before.size {
+    @edits.push(Edit { key: piece_key(id, number), payload: none })
+  }
+
+  for number, payload in take after {
+    if number < before.size and before[number] == payload { continue }
+    @edits.push(Edit { key: piece_key(id, number), payload })
+  }
+}
+
+fn find_record(edit slots: HashTable, id: RecordId) -> Record? {
+  settings = slots.header.settings
+  var payloads: List<List<u8>> = [try slots.find(piece_key(id, 0))]
+  for number in 1..records.piece_count(payloads[0], settings) {
+    payloads.push(slots.find(piece_key(id, number)) else fail Damage.bad_record)
+  }
+
+  record = records.join(payloads, settings)
+  if records.id_of(record.key, settings) != id { fail Damage.bad_record }
+  record
 }

@@ -2,8 +2,8 @@
 
 import cli
 import io
-import system
-import ./docket
+import system { raw_name_bytes }
+import ./docket { Change, Refusal }
 import ./file_format { Damage, Header, Settings, SlotSize }
 import ./journal
 
@@ -11,8 +11,10 @@ import ./journal
 data Options { file: cli.File, command: Command }
 
 type Command =
-  | create(Create)  // make an empty docket file
-  | info            // print the settings and the table's size
+  | create(Create)                // make an empty docket file
+  | put(key: Text, value: Text?)  // file or replace a record. With no VALUE, read standard input
+  | get(key: Text)                // print a record's value
+  | info                          // print the settings and the table's size
 
 data Create {
   slot_size: SlotSize = 128,  // the size of each slot, 32 bytes of which are overhead
@@ -22,6 +24,7 @@ data Create {
 Options is cli.Cli { file as "FILE", command as "COMMAND" }
 Create is cli.Cli { slot_size as "--slot-size BYTES", seed as "--seed NUMBER" }
 
+const exit_refused = 1
 const exit_io_error = 3
 const exit_damaged = 4
 
@@ -30,6 +33,7 @@ fn main() -> u8 {
   path = options.file.path()
   run(path, options.command) catch failure {
     (code, message) = match failure {
+      Refusal(e) => (exit_refused, explain(e))
       io.Error(e) => (exit_io_error, e.unquoted())
       journal.Problem(e) if e is :unfinished(_) => (exit_io_error, "{path}: {e}")
       journal.Problem(e) => (exit_damaged, "{path}: {e}")
@@ -46,7 +50,28 @@ fn run(path: Path, command: Command) {
   match command {
     :create(options) =>
       docket.create(path, Settings { slot_size: options.slot_size, seed: options.seed })
+    :put(key, given) => {
+      value = if given is some(text) { raw_name_bytes(text) } else { io.read_stdin() }
+      make_changes(path, [Change { key: raw_name_bytes(key), value }])
+    }
+    :get(name) => {
+      key = raw_name_bytes(name)
+      value = docket.open_to_read(path).get(key) else fail Refusal.no_such_record(key)
+      io.write_stdout(value)
+    }
     :info => io.write_stdout(describe(docket.open_to_read(path).header))
+  }
+}
+
+fn make_changes(path: Path, changes: [Change]) {
+  var opened = docket.open_to_change(path)
+  opened.apply(changes)
+}
+
+fn explain(refusal: Refusal) -> Text {
+  match refusal {
+    :no_such_record(key) => "no such record: {key.utf8_lossy()}"
+    :id_is_taken(key) => "another key has the same hash as this one: {key.utf8_lossy()}"
   }
 }
 

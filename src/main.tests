@@ -49,3 +49,25 @@ test "a docket that was cut short or added to is refused" with scenarios {
     expect run_command("d info") == refused(4, "d: the file isn't the size that its header gives")
   })
 }
+
+test "a record reads back until it's replaced" with scenarios {
+  with_docket(() => {
+    expect run_command("d get 17") == refused(1, "no such record: 17")
+    succeed("d put 17 'Motion to dismiss'")
+    expect run_command("d get 17") == printed("Motion to dismiss")
+
+    for value in ["Order.\n".repeat(200), "", "\0"] {
+      succeed("d put 17", value)
+      expect run_command("d get 17") == printed(value)
+    }
+  })
+}
+
+test "the order of filings doesn't show" with scenarios {
+  with_docket(() => {
+    succeed("e create --slot-size 64")
+    for n in 0..14 { succeed("d put {n} entry") }
+    for n in reverse 0..14 { succeed("e put {n} entry") }
+    expect bytes_of("d") == bytes_of("e")
+  })
+}

@@ -1,0 +1,108 @@
+// The table of pieces in a docket file. This only reads the file: changes go to a journal.
+
+import io
+import ./file_format { Damage, Header, Settings, decode_slot, encode_slot }
+import ./journal
+import ./placement { Capacity, Count, Edit, Piece, PieceKey, is_in_place, lay_out, merge }
+
+const block_size = 4096
+const homes_per_band = 1024
+
+// `block` has the bytes of the slots from `block_start` up to `block_end`, which were read last.
+pub type HashTable {
+  file: read io.File,
+  pub readonly header: Header,
+  capacity: Capacity,
+  block: List<u8> = [],
+  block_start: Size = 0,
+  block_end: Size = 0,
+}
+
+// A place in a walk through the slots, with the key in the slot before it.
+data Walk { position: Size = 0, previous: PieceKey? = none }
+
+pub fn HashTable.new(file: io.File, header: Header) -> HashTable {
+  HashTable { file, header, capacity: header.capacity() }
+}
+
+// Returns the payload that's stored under a key.
+pub fn HashTable.find(edit self, key: PieceKey) -> List<u8>? {
+  var position = key.home(@capacity)
+  loop {
+    piece = try @read_slot(position)
+    if piece.key == key { return piece.payload }
+    if piece.key > key { return none }
+    position += 1
+  }
+}
+
+// Moves every piece to its place for a new capacity, and makes the edits on the way. They're in key
+// order. Returns the new number of slots.
+//
+// Pieces keep their order at any capacity, so only one band of hashes is in memory at a time.
+pub fn HashTable.resize(
+  edit self,
+  capacity: Capacity,
+  edits: [Edit],
+  edit writer: journal.Writer,
+) -> Count {
+  band_count = max(capacity, @capacity).ceil_div(homes_per_band)
+  var walk = Walk {}, rest = edits, written = 0
+  for band in 0..band_count {
+    var pieces = List<Piece>()
+    while walk.position < @header.slot_count {
+      var ahead = walk
+      if @step(edit ahead) is some(piece) {
+        if piece.key.home(band_count) > band { break }
+        pieces.push(piece)
+      }
+
+      walk = ahead
+    }
+
+    due = rest.partition_point(change => change.key.home(band_count) <= band)
+    for content in lay_out(merge(pieces, rest[..due]), written, capacity) {
+      write_slot(edit writer, @header.settings, written, content)
+      written += 1
+    }
+
+    rest = rest[due..]
+  }
+
+  for position in written..capacity { write_slot(edit writer, @header.settings, position, none) }
+  max(written, capacity)
+}
+
+// Reads a walk's next slot, and checks it against the placement rule.
+fn HashTable.step(edit self, edit walk: Walk) -> Piece? {
+  content = @read_slot(walk.position)
+  if content is some(piece)
+      and not is_in_place(piece.key, walk.position, walk.previous, @capacity) {
+    fail Damage.misplaced_piece(walk.position)
+  }
+
+  walk = Walk { position: walk.position + 1, previous: content?.key }
+  content
+}
+
+// Slots past the end of the file count as empty.
+fn HashTable.read_slot(edit self, position: Size) -> Piece? {
+  if position >= @header.slot_count { return none }
+
+  slot_size = @header.settings.slot_size
+  if not (@block_start <= position < @block_end) {
+    count = min(block_size.ceil_div(slot_size), @header.slot_count - position)
+    offset = @header.settings.slot_offset(position)
+    @block = @file.read_exact(offset, count * slot_size) else fail Damage.wrong_size
+    (@block_start, @block_end) = (position, position + count)
+  }
+
+  start = (position - @block_start) * slot_size
+  decode_slot(@block[start..start + slot_size], position)
+}
+
+fn write_slot(edit writer: journal.Writer, settings: Settings, position: Count, content: Piece?) {
+  var slot = List.filled(settings.slot_size, u8(0))
+  encode_slot(edit slot, position, content)
+  writer.patch(settings.slot_offset(position), slot)
+}
