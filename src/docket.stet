@@ -64,7 +64,12 @@ pub fn Docket.apply(edit self, changes: [Change]) {
   }
 
   journal.commit(@file, @path, (edit writer) => {
-    header.slot_count = slots.resize(header.capacity(), plan.edits, edit writer)
+    header.slot_count = if header.capacity() == @header.capacity() {
+      slots.shift(plan.edits, edit writer)
+    } else {
+      slots.resize(header.capacity(), plan.edits, edit writer)
+    }
+
     header
   })
 

@@ -3,7 +3,9 @@
 import io
 import ./file_format { Damage, Header, Settings, decode_slot, encode_slot }
 import ./journal
-import ./placement { Capacity, Count, Edit, Piece, PieceKey, is_in_place, lay_out, merge }
+import ./placement {
+  Capacity, Count, Edit, Piece, PieceKey, is_in_place, lay_out, merge, pieces_in,
+}
 
 const block_size = 4096
 const homes_per_band = 1024
@@ -33,6 +35,45 @@ pub fn HashTable.find(edit self, key: PieceKey) -> List<u8>? {
     if piece.key == key { return piece.payload }
     if piece.key > key { return none }
     position += 1
+  }
+}
+
+// Makes edits, which are in key order, by shifting the pieces around them. Only the slots that
+// change are written. Returns the new number of slots.
+pub fn HashTable.shift(edit self, edits: [Edit], edit writer: journal.Writer) -> Count {
+  var rest = edits, slot_count = @header.slot_count
+  while rest.first() is some(first) {
+    start = first.key.home(@capacity)
+    (before, due) = @read_stretch(start, rest)
+    after = lay_out(merge(pieces_in(before), rest[..due]), start, @capacity)
+    if after.size > before.size { panic("a stretch has an empty slot for each of its edits") }
+    if start + before.size >= @header.slot_count { slot_count = max(start + after.size, @capacity) }
+
+    for i in 0..min(before.size, slot_count - start) {
+      content = if i < after.size { after[i] } else { none }
+      if content != before[i] {
+        write_slot(edit writer, @header.settings, start + i, content)
+      }
+    }
+
+    rest = rest[due..]
+  }
+
+  slot_count
+}
+
+// Reads the slots from `start` as far as edits there could move a piece, and returns them with the
+// number of edits whose homes are among them. A new piece pushes others on until it has used up one
+// empty slot, and a removal pulls them back only from before the next one.
+fn HashTable.read_stretch(edit self, start: Size, edits: [Edit]) -> (List<Piece?>, Size) {
+  previous = if start > 0 { @read_slot(start - 1)?.key } else { none }
+  var walk = Walk { position: start, previous }, slots = List<Piece?>(), due = 0, empty_count = 0
+  loop {
+    while due < edits.size and edits[due].key.home(@capacity) <= walk.position { due += 1 }
+    content = @step(edit walk)
+    if content is none { empty_count += 1 }
+    slots.push(content)
+    if empty_count == due { return (slots, due) }
   }
 }
 

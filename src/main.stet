@@ -14,7 +14,10 @@ type Command =
   | create(Create)                // make an empty docket file
   | put(key: Text, value: Text?)  // file or replace a record. With no VALUE, read standard input
   | get(key: Text)                // print a record's value
+  | delete(keys: KeyNames)        // withdraw all of these records, or none if one is absent
   | info                          // print the settings and the table's size
+
+type KeyNames = List<Text> where it.size > 0
 
 data Create {
   slot_size: SlotSize = 128,  // the size of each slot, 32 bytes of which are overhead
@@ -59,6 +62,8 @@ fn run(path: Path, command: Command) {
       value = docket.open_to_read(path).get(key) else fail Refusal.no_such_record(key)
       io.write_stdout(value)
     }
+    :delete(keys) =>
+      make_changes(path, keys.map(key => Change { key: raw_name_bytes(key), value: none }))
     :info => io.write_stdout(describe(docket.open_to_read(path).header))
   }
 }

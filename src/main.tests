@@ -1,5 +1,8 @@
 // These tests run the real main on a simulated machine.
-import server/scenarios { CommandResult, read_file, read_file_bytes, run_command, write_file }
+import server/scenarios {
+  CommandResult, count_files_containing, count_writes_containing, read_file, read_file_bytes,
+  run_command, write_file,
+}
 
 // Runs a scene on a machine that has an empty docket named d, with the smallest slots.
 fn with_docket(scene: fn()) {
@@ -69,5 +72,29 @@ test "the order of filings doesn't show" with scenarios {
     for n in 0..14 { succeed("d put {n} entry") }
     for n in reverse 0..14 { succeed("e put {n} entry") }
     expect bytes_of("d") == bytes_of("e")
+  })
+}
+
+test "a withdrawn record leaves nothing behind" with scenarios {
+  with_docket(() => {
+    for n in 0..8 { succeed("d put {n} entry") }
+    before = bytes_of("d")
+
+    // The longer one makes the table grow.
+    succeed("d put sealed", "secret ".repeat(each(10, 100)))
+    expect count_files_containing("secret") == 1
+    writes = count_writes_containing("secret")
+
+    succeed("d delete sealed")
+    expect bytes_of("d") == before and read_file_bytes("d.docket-journal") is none
+    expect count_files_containing("secret") == 0 and count_writes_containing("secret") == writes
+  })
+}
+
+test "nothing is withdrawn if one key is mistyped" with scenarios {
+  with_docket(() => {
+    succeed("d put a entry")
+    expect run_command("d delete a b") == refused(1, "no such record: b")
+    expect run_command("d get a") == printed("entry")
   })
 }

@@ -41,6 +41,8 @@ pub fn is_in_place(key: PieceKey, position: Size, previous: PieceKey?, capacity:
   home == position or (home < position and previous is some(ahead) and ahead < key)
 }
 
+pub fn pieces_in(slots: [Piece?]) -> List<Piece> { slots.filter_map(slot => slot) }
+
 // Applies edits to pieces. Both are in key order, and so is the result.
 pub fn merge(pieces: [Piece], edits: [Edit]) -> List<Piece> {
   var merged = List<Piece>(), next: Size = 0
