@@ -6,6 +6,7 @@ import system { raw_name_bytes }
 import ./docket { Change, Refusal }
 import ./file_format { Damage, Header, Settings, SlotSize }
 import ./journal
+import ./lines
 
 // Keeps records in a file whose bytes depend only on what it holds now.
 data Options { file: cli.File, command: Command }
@@ -15,6 +16,7 @@ type Command =
   | put(key: Text, value: Text?)  // file or replace a record. With no VALUE, read standard input
   | get(key: Text)                // print a record's value
   | delete(keys: KeyNames)        // withdraw all of these records, or none if one is absent
+  | apply                         // make all of the changes on standard input, or none
   | info                          // print the settings and the table's size
 
 type KeyNames = List<Text> where it.size > 0
@@ -28,6 +30,7 @@ Options is cli.Cli { file as "FILE", command as "COMMAND" }
 Create is cli.Cli { slot_size as "--slot-size BYTES", seed as "--seed NUMBER" }
 
 const exit_refused = 1
+const exit_bad_input = 2
 const exit_io_error = 3
 const exit_damaged = 4
 
@@ -37,6 +40,7 @@ fn main() -> u8 {
   run(path, options.command) catch failure {
     (code, message) = match failure {
       Refusal(e) => (exit_refused, explain(e))
+      lines.BadLine(e) => (exit_bad_input, "line {e.number}: {e.mistake.message}")
       io.Error(e) => (exit_io_error, e.unquoted())
       journal.Problem(e) if e is :unfinished(_) => (exit_io_error, "{path}: {e}")
       journal.Problem(e) => (exit_damaged, "{path}: {e}")
@@ -64,6 +68,7 @@ fn run(path: Path, command: Command) {
     }
     :delete(keys) =>
       make_changes(path, keys.map(key => Change { key: raw_name_bytes(key), value: none }))
+    :apply => make_changes(path, lines.parse(io.read_stdin()))
     :info => io.write_stdout(describe(docket.open_to_read(path).header))
   }
 }
@@ -75,8 +80,8 @@ fn make_changes(path: Path, changes: [Change]) {
 
 fn explain(refusal: Refusal) -> Text {
   match refusal {
-    :no_such_record(key) => "no such record: {key.utf8_lossy()}"
-    :id_is_taken(key) => "another key has the same hash as this one: {key.utf8_lossy()}"
+    :no_such_record(key) => "no such record: {lines.escape(key)}"
+    :id_is_taken(key) => "another key has the same hash as this one: {lines.escape(key)}"
   }
 }
 

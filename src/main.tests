@@ -98,3 +98,17 @@ test "nothing is withdrawn if one key is mistyped" with scenarios {
     expect run_command("d get a") == printed("entry")
   })
 }
+
+test "a batch is applied in order, or not at all" with scenarios {
+  with_docket(() => {
+    succeed("d apply", "put\ta\t1\nput\tb\t2\ndelete\ta\nput\tb\ttwo\\nlines\n")
+    expect run_command("d get a").exit_code == 1
+    expect run_command("d get b") == printed("two\nlines")
+
+    before = bytes_of("d")
+    expect run_command("d apply", "put\tc\t3\ndelete\ta\n") == refused(1, "no such record: a")
+    expect run_command("d apply", "delete\tb\nput\tc\t3")
+      == refused(2, "line 2: it has no line break, so the input may have been cut short")
+    expect bytes_of("d") == before
+  })
+}
