@@ -51,6 +51,30 @@ pub fn Docket.get(self, key: [u8]) -> List<u8>? {
   if record.key == key { record.value } else { none }
 }
 
+// Visits every record, in the order of their hashes. It fails, perhaps only at the end, unless the
+// file is exactly the one that those records make.
+pub fn Docket.each_record<E>(self, visit: fn(Record) fails E) {
+  var slots = HashTable(@file, @header), lookups = HashTable(@file, @header)
+  var record_count = 0, piece_count = 0, pieces_in_records = 0
+  slots.each_piece(piece => {
+    piece_count += 1
+    if piece.key.number == 0 {
+      visit(read_record(edit lookups, piece.key.record, piece.payload))
+      record_count += 1
+      pieces_in_records += records.piece_count(piece.payload, @header.settings)
+    }
+  })
+
+  if pieces_in_records != piece_count { fail Damage.bad_record }
+  if record_count != @header.record_count or piece_count != @header.piece_count {
+    fail Damage.wrong_counts
+  }
+}
+
+pub fn Docket.check(self) {
+  @each_record(_ => {})
+}
+
 // Makes all of these changes, in order, or none of them. Open the docket again if this fails.
 pub fn Docket.apply(edit self, changes: [Change]) {
   var slots = HashTable(@file, @header)
@@ -59,8 +83,8 @@ pub fn Docket.apply(edit self, changes: [Change]) {
 
   var header = Header {
     ..@header,
-    record_count: Count.of(@header.record_count + plan.added_records) else fail Damage.bad_header,
-    piece_count: Count.of(@header.piece_count + plan.added_pieces) else fail Damage.bad_header,
+    record_count: Count.of(@header.record_count + plan.added_records) else fail Damage.wrong_counts,
+    piece_count: Count.of(@header.piece_count + plan.added_pieces) else fail Damage.wrong_counts,
   }
 
   journal.commit(@file, @path, (edit writer) => {
@@ -133,9 +157,14 @@ fn Plan.replace_record(edit self, id: RecordId, before: [List<u8>], take after: 
 }
 
 fn find_record(edit slots: HashTable, id: RecordId) -> Record? {
+  first_payload = try slots.find(piece_key(id, 0))
+  read_record(edit slots, id, first_payload)
+}
+
+fn read_record(edit slots: HashTable, id: RecordId, first_payload: [u8]) -> Record {
   settings = slots.header.settings
-  var payloads: List<List<u8>> = [try slots.find(piece_key(id, 0))]
-  for number in 1..records.piece_count(payloads[0], settings) {
+  var payloads: List<List<u8>> = [first_payload]
+  for number in 1..records.piece_count(first_payload, settings) {
     payloads.push(slots.find(piece_key(id, number)) else fail Damage.bad_record)
   }
 

@@ -1,6 +1,7 @@
 import random
 import system { FakeDisk, FakeStdin }
 import ./model { Contents }
+import ./placement { Piece }
 
 with Fs, Disk, FileInfo, FileControl = FakeDisk.new(), Stdin = FakeStdin.new("")
 
@@ -25,6 +26,10 @@ fn Trial.apply(edit self, changes: [Change]) {
   expect io.read("d") == model.file_bytes(@expected, settings.slot_size, settings.seed)
   expect io.list_names(".") == ["d"]
   for change in changes { expect @docket.get(change.key) == @expected.get(change.key) }
+
+  var listed: Contents = Map()
+  @docket.each_record(record => listed.put(record.key, record.value))
+  expect listed == @expected
 }
 
 // Returns none if a change withdraws a record that isn't there.
@@ -120,4 +125,59 @@ test "a small change to a large table writes little" {
   earlier = Disk.write_at.calls.size
   trial.apply([filing(-1), withdrawal(7)])
   expect 0 < Disk.write_at.calls[earlier..].sum(call => call.args.data.size) < 2000
+}
+
+fn open_and_check() { open_to_read("d").check() }
+
+test "a change to any byte is noticed, and never gives a wrong answer" {
+  value = List.filled(50, u8('v'))
+  good = model.file_bytes(Map.of_pairs([(['k'], value)]), 64, 0)
+  for at in 0..good.size {
+    var bytes = copy good
+    bytes[at] ^= 0x10
+    io.save("d", bytes)
+    expect open_and_check() fails _
+    found = open_to_read("d").get("k") catch _ { continue }
+    expect found == value
+  }
+}
+
+// Opens a file that has good checksums, whatever is wrong with these pieces and their positions.
+fn forged(pieces: [(Int, Piece)], record_count: Count, slot_count: Count = 16) -> Docket {
+  header = Header { settings: Settings {}, record_count, piece_count: pieces.size, slot_count }
+  var bytes = List.filled(header.file_size(), u8(0))
+  bytes[..file_format.mark_offset].copy_from(header.encode())
+  for position in 0..slot_count {
+    start = header.settings.slot_offset(position)
+    content = pieces.first_where(entry => entry.0 == position).map(entry => entry.1)
+    file_format.encode_slot(edit bytes[start..start + 128], position, content)
+  }
+
+  io.save("d", bytes)
+  open_to_change("d")
+}
+
+fn piece_of(key: Int, number: Size = 0, value: Str = "v") -> Piece {
+  Piece {
+    key: piece_key(records.id_of("{key}", Settings {}), number),
+    payload: records.divide("{key}", value, Settings {})[number],
+  }
+}
+
+test "check refuses any arrangement but the one" {
+  var pieces = keys_at(3, 2).map(key => piece_of(key))
+  pieces.sort_by(piece => piece.key)
+  forged([(3, pieces[0]), (4, pieces[1])], 2).check()
+  expect forged([(3, pieces[1]), (4, pieces[0])], 2).check() fails Damage.misplaced_piece(4)
+  expect forged([(4, pieces[1])], 1).check() fails Damage.misplaced_piece(4)
+  expect forged([(2, pieces[1])], 1).check() fails Damage.misplaced_piece(2)
+  expect forged([(3, pieces[1])], 2).check() fails Damage.wrong_counts
+  expect forged([(3, pieces[1])], 1, slot_count: 17).check() fails Damage.wrong_counts
+}
+
+test "check refuses part of a record, or one that's under another's id" {
+  long = "v".repeat(100)
+  misfiled = Piece { key: piece_of(1).key, payload: piece_of(2).payload }
+  piece = each(piece_of(1, 0, long), piece_of(1, 1, long), misfiled)
+  expect forged([(piece.key.home(16), piece)], 1).check() fails Damage.bad_record
 }

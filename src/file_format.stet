@@ -40,6 +40,7 @@ pub type Damage =
   | not_a_docket
   | bad_header
   | wrong_size
+  | wrong_counts
   | bad_slot(Size)
   | misplaced_piece(Size)
   | bad_record
@@ -50,6 +51,7 @@ pub Damage is Shown {
       :not_a_docket => "not a docket file"
       :bad_header => "the header is damaged"
       :wrong_size => "the file isn't the size that its header gives"
+      :wrong_counts => "the table doesn't hold what the header says"
       :bad_slot(position) => "slot {position} is damaged"
       :misplaced_piece(position) => "slot {position} has a piece that doesn't belong there"
       :bad_record => "a record's pieces don't fit together"

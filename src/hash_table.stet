@@ -38,6 +38,17 @@ pub fn HashTable.find(edit self, key: PieceKey) -> List<u8>? {
   }
 }
 
+// Visits every piece in key order, and checks every slot on the way.
+pub fn HashTable.each_piece<E>(edit self, visit: fn(Piece) fails E) {
+  var walk = Walk {}
+  while walk.position < @header.slot_count {
+    if @step(edit walk) is some(piece) { visit(piece) }
+  }
+
+  // Only a piece can make the table longer than its capacity.
+  if @header.slot_count > @capacity and walk.previous is none { fail Damage.wrong_counts }
+}
+
 // Makes edits, which are in key order, by shifting the pieces around them. Only the slots that
 // change are written. Returns the new number of slots.
 pub fn HashTable.shift(edit self, edits: [Edit], edit writer: journal.Writer) -> Count {

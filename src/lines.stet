@@ -36,6 +36,8 @@ fn parse_line(line: [u8]) -> Change fails Mistake {
   }
 }
 
+pub fn put_line(key: [u8], value: [u8]) -> Text { "put\t{escape(key)}\t{escape(value)}\n" }
+
 // The result is safe to show on a terminal.
 pub fn escape(field: [u8]) -> Text {
   var text = "", at = 0

@@ -1,5 +1,5 @@
 test "any key and value survive a line" (key: List<u8>, value: List<u8>) {
-  expect parse("put\t{escape(key)}\t{escape(value)}\ndelete\t{escape(key)}\r\n")
+  expect parse("{put_line(key, value)}delete\t{escape(key)}\r\n")
     == [Change { key, value }, Change { key, value: none }]
 }
 

@@ -7,6 +7,7 @@ import ./docket { Change, Refusal }
 import ./file_format { Damage, Header, Settings, SlotSize }
 import ./journal
 import ./lines
+import ./records { Record }
 
 // Keeps records in a file whose bytes depend only on what it holds now.
 data Options { file: cli.File, command: Command }
@@ -17,6 +18,9 @@ type Command =
   | get(key: Text)                // print a record's value
   | delete(keys: KeyNames)        // withdraw all of these records, or none if one is absent
   | apply                         // make all of the changes on standard input, or none
+  | list                          // print the keys in order
+  | dump                          // print the records in order, as lines for apply
+  | check                         // confirm that the file is exactly the one that its records make
   | info                          // print the settings and the table's size
 
 type KeyNames = List<Text> where it.size > 0
@@ -64,18 +68,33 @@ fn run(path: Path, command: Command) {
     :get(name) => {
       key = raw_name_bytes(name)
       value = docket.open_to_read(path).get(key) else fail Refusal.no_such_record(key)
-      io.write_stdout(value)
+      io.with_stdout(add => add(value))
     }
     :delete(keys) =>
       make_changes(path, keys.map(key => Change { key: raw_name_bytes(key), value: none }))
     :apply => make_changes(path, lines.parse(io.read_stdin()))
-    :info => io.write_stdout(describe(docket.open_to_read(path).header))
+    :list => print_records(path, record => "{lines.escape(record.key)}\n")
+    :dump => print_records(path, record => lines.put_line(record.key, record.value))
+    :check => {
+      docket.open_to_read(path).check()
+      Console.print("ok")
+    }
+    :info => Console.print(describe(docket.open_to_read(path).header))
   }
 }
 
 fn make_changes(path: Path, changes: [Change]) {
   var opened = docket.open_to_change(path)
   opened.apply(changes)
+}
+
+// Prints a line for each record, in the order of their keys. The file is unlocked by then, so a
+// script can change it as it reads them.
+fn print_records(path: Path, line_for: fn(Record) -> Text) {
+  var rows = List<(List<u8>, Text)>()
+  docket.open_to_read(path).each_record(record => rows.push((record.key, line_for(record))))
+  rows.sort_by(row => row.0[..])
+  io.with_stdout(add => for (_, line) in rows { add(line) })
 }
 
 fn explain(refusal: Refusal) -> Text {
@@ -92,6 +111,5 @@ fn describe(header: Header) -> Text {
     records: {header.record_count}
     pieces: {header.piece_count}
     slots: {header.slot_count}
-
     """
 }

@@ -112,3 +112,32 @@ test "a batch is applied in order, or not at all" with scenarios {
     expect bytes_of("d") == before
   })
 }
+
+test "a dump is in key order, and makes the same file again" with scenarios {
+  with_docket(() => {
+    succeed("d put b", "two\nlines")
+    succeed("d put 'c\td'", [0xff])
+    succeed("d put a ''")
+    expect run_command("d list") == printed("a\nb\nc\\td\n")
+
+    dump = "put\ta\t\nput\tb\ttwo\\nlines\nput\tc\\td\t\\xff\n"
+    expect run_command("d dump") == printed(dump)
+    succeed("e create --slot-size 64")
+    succeed("e apply", dump)
+    expect bytes_of("e") == bytes_of("d")
+  })
+}
+
+test "nothing is listed from a damaged file" with scenarios {
+  with_docket(() => {
+    succeed("d put a entry")
+    expect run_command("d check") == printed("ok\n")
+
+    var bytes = bytes_of("d")
+    bytes[bytes.size - 1] ^= 1
+    write_file("d", bytes)
+    for command in ["check", "list", "dump"] {
+      expect run_command("d {command}") == refused(4, "d: slot 15 is damaged")
+    }
+  })
+}
