@@ -75,6 +75,22 @@ pub fn Docket.check(self) {
   @each_record(_ => {})
 }
 
+// Checks the file, and copies it to a name that isn't taken. A kill may leave part of a copy there,
+// which no command accepts. An atomic save would leave that part in a hidden file, where a record
+// could outlive its withdrawal unnoticed.
+pub fn Docket.copy_to(self, destination: Path) {
+  @check()
+  duplicate = io.create_new(destination, replacing: @path)  // It gets the docket's permissions.
+  {
+    @file.read_with(chunk => duplicate.add(chunk))
+    duplicate.sync()
+    io.sync_parent(destination)
+  } catch failure {
+    io.remove(destination)
+    fail failure
+  }
+}
+
 // Makes all of these changes, in order, or none of them. Open the docket again if this fails.
 pub fn Docket.apply(edit self, changes: [Change]) {
   var slots = HashTable(@file, @header)

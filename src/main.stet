@@ -21,6 +21,7 @@ type Command =
   | list                          // print the keys in order
   | dump                          // print the records in order, as lines for apply
   | check                         // confirm that the file is exactly the one that its records make
+  | export(to: cli.File)          // make a checked copy to hand out
   | info                          // print the settings and the table's size
 
 type KeyNames = List<Text> where it.size > 0
@@ -79,6 +80,7 @@ fn run(path: Path, command: Command) {
       docket.open_to_read(path).check()
       Console.print("ok")
     }
+    :export(destination) => docket.open_to_read(path).copy_to(destination.path())
     :info => Console.print(describe(docket.open_to_read(path).header))
   }
 }

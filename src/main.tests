@@ -1,7 +1,7 @@
 // These tests run the real main on a simulated machine.
 import server/scenarios {
   CommandResult, count_files_containing, count_writes_containing, read_file, read_file_bytes,
-  run_command, write_file,
+  run_command, set_disk_fault, write_file,
 }
 
 // Runs a scene on a machine that has an empty docket named d, with the smallest slots.
@@ -128,7 +128,7 @@ test "a dump is in key order, and makes the same file again" with scenarios {
   })
 }
 
-test "nothing is listed from a damaged file" with scenarios {
+test "nothing is listed or exported from a damaged file" with scenarios {
   with_docket(() => {
     succeed("d put a entry")
     expect run_command("d check") == printed("ok\n")
@@ -136,8 +136,26 @@ test "nothing is listed from a damaged file" with scenarios {
     var bytes = bytes_of("d")
     bytes[bytes.size - 1] ^= 1
     write_file("d", bytes)
-    for command in ["check", "list", "dump"] {
+    for command in ["check", "list", "dump", "export e"] {
       expect run_command("d {command}") == refused(4, "d: slot 15 is damaged")
     }
+
+    expect read_file_bytes("e") is none
+  })
+}
+
+test "an export is an exact copy, and replaces nothing" with scenarios {
+  with_docket(() => {
+    succeed("d put a entry")
+    succeed("d export e")
+    for name in ["d", "e"] {
+      expect run_command("d export {name}") == refused(3, "{name}: it already exists")
+    }
+
+    expect bytes_of("e") == bytes_of("d")
+
+    set_disk_fault(:full)
+    expect run_command("d export f").exit_code == 3
+    expect read_file_bytes("f") is none
   })
 }
