@@ -40,6 +40,10 @@ pub fn open_to_change(path: Path) -> Docket {
 }
 
 fn load(take file: io.File, path: Path) -> Docket {
+  // A run may have been killed between removing its journal and syncing the folder. Without this, a
+  // power cut could still bring that journal back.
+  io.sync_parent(path)
+
   header = Header.decode(journal.read_header_bytes(file))
   if file.size() != header.file_size() { fail Damage.wrong_size }
   Docket { file, path, header }

@@ -1,7 +1,8 @@
 // These tests run the real main on a simulated machine.
 import server/scenarios {
-  CommandResult, count_files_containing, count_writes_containing, read_file, read_file_bytes,
-  run_command, set_disk_fault, write_file,
+  CommandResult, check_all_or_nothing, check_concurrent, count_files_containing,
+  count_writes_containing, power_loss, read_file, read_file_bytes, run_command, set_disk_fault,
+  write_file,
 }
 
 // Runs a scene on a machine that has an empty docket named d, with the smallest slots.
@@ -158,4 +159,59 @@ test "an export is an exact copy, and replaces nothing" with scenarios {
     expect run_command("d export f").exit_code == 3
     expect read_file_bytes("f") is none
   })
+}
+
+// Each starts from a docket with a short record a, and a record b of `size` bytes.
+table Workload | size: Size | arguments: Str {
+  insert       | 200        | "d put c 'An entry that is long enough for two pieces'"
+  replace      | 200        | "d put b shorter"
+  withdraw     | 200        | "d delete b"
+  grow         | 340        | "d put c entry"
+  shrink       | 400        | "d delete b"
+}
+
+fn with_records_for(workload: Workload, scene: fn()) {
+  with_docket(() => {
+    succeed("d apply", "put\ta\tentry\nput\tb\t{"x".repeat(workload.size)}\n")
+    scene()
+  })
+}
+
+test "whatever fails, even in recovery, a change is all or nothing" with scenarios {
+  set_time_limit(120s)
+  workload = each(Workload.all)
+  with_records_for(workload, () => check_all_or_nothing(workload.arguments, reads: ["d dump"]))
+}
+
+test "recovery leaves exactly the old bytes or the new ones, and no journal" with scenarios {
+  workload = each(Workload.all)
+  with_records_for(workload, () => {
+    before = bytes_of("d")
+    succeed(workload.arguments)
+    after = bytes_of("d")
+    expect (after.size != before.size) == (workload is :grow | :shrink)
+    write_file("d", before)
+
+    outcome = simulate(() => run_command(workload.arguments))
+    expect run_command("d get a") == printed("entry")
+    recovered = bytes_of("d")
+    expect recovered == after or (recovered == before and outcome.exit_code != 0)
+    expect read_file_bytes("d.docket-journal") is none
+
+    power_loss()
+    expect bytes_of("d") == recovered
+  })
+}
+
+test "two commands at once act as if one ran after the other" with scenarios {
+  set_time_limit(120s)
+  commands = ["d put a amended", "d put c entry", "d delete b", "d dump"]
+  first = each(commands)
+  second = each(commands)
+  with_records_for(:grow, () => check_concurrent(first, second))
+}
+
+test "an export never catches a change halfway" with scenarios {
+  (first, second) = each(("d export e", "d delete b"), ("d delete b", "d export e"))
+  with_records_for(:shrink, () => check_concurrent(first, second))
 }
