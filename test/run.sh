@@ -25,3 +25,19 @@ expect_exit 0 "$PROGRAM" a.docket create
 expect_exit 3 "$PROGRAM" a.docket create
 expect_exit 0 "$PROGRAM" a.docket info
 expect_text out 'records: 0'
+
+# A key is any bytes that an argument can hold.
+key=$(printf -- '-caf\351')
+expect_exit 0 "$PROGRAM" a.docket put -- "$key" 'Notice of appeal'
+expect_exit 0 "$PROGRAM" a.docket list
+expect_text out '-caf\xe9'
+expect_exit 0 "$PROGRAM" a.docket delete -- "$key"
+expect_exit 1 "$PROGRAM" a.docket get -- "$key"
+
+# Forty clerks at once make the same file as one who works alone, in another folder.
+mkdir annex
+"$PROGRAM" annex/b.docket create
+for n in $(seq 40); do "$PROGRAM" annex/b.docket put "$n" "Entry $n"; done
+for n in $(seq 40); do "$PROGRAM" a.docket put "$n" "Entry $n" & done
+wait
+cmp a.docket annex/b.docket

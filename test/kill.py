@@ -1,0 +1,67 @@
+#!/usr/bin/env python3
+"""Kills the built program partway through real changes, and compares what recovery leaves."""
+import os
+import subprocess
+import time
+from pathlib import Path
+
+PROGRAM = os.environ["PROGRAM"]
+DOCKET = Path("d")
+JOURNAL = Path("d.docket-journal")
+BATCH = Path("batch")
+
+
+def run(*arguments, input=b""):
+    subprocess.run([PROGRAM, DOCKET, *arguments], input=input, check=True, stdout=subprocess.PIPE)
+
+
+def filings(keys):
+    return "".join(f"put\t{key}\tEntry {key}\n" for key in keys).encode()
+
+
+def withdrawals(keys):
+    return "".join(f"delete\t{key}\n" for key in keys).encode()
+
+
+def is_marked():
+    with DOCKET.open("rb") as file:
+        return any(file.read(64)[48:])
+
+
+def kill_change(is_ready, delay):
+    """Starts the batch, and kills it `delay` seconds after `is_ready` is first true."""
+    with BATCH.open("rb") as batch:
+        process = subprocess.Popen([PROGRAM, DOCKET, "apply"], stdin=batch)
+    while process.poll() is None and not is_ready():
+        pass
+    time.sleep(delay)
+    process.kill()
+    process.wait()
+
+
+run("create")
+run("apply", input=filings(range(40_000)))
+before = DOCKET.read_bytes()
+
+shift = filings(range(40_000, 45_000)) + withdrawals(range(5_000))
+grow = filings(range(40_000, 50_000))
+shrink = withdrawals(range(20_000))
+half_changed = 0
+for changes in [shift, grow, shrink]:
+    BATCH.write_bytes(changes)
+    DOCKET.write_bytes(before)
+    run("apply", input=changes)
+    after = DOCKET.read_bytes()
+
+    for is_ready in [JOURNAL.exists, is_marked]:
+        for delay in [0, 0.001, 0.002, 0.005, 0.01, 0.02, 0.05]:
+            DOCKET.write_bytes(before)
+            kill_change(is_ready, delay)
+            was_committed = is_marked()
+            half_changed += was_committed
+
+            run("info")
+            assert DOCKET.read_bytes() in ([after] if was_committed else [before, after])
+            assert not JOURNAL.exists()
+
+assert half_changed > 0, "no kill came while the file was being changed"
