@@ -27,6 +27,9 @@ pub data Edit { key: PieceKey, payload: List<u8>? }
 // Returns the smallest power of two that's at most three quarters full. Growing and shrinking share
 // their thresholds, since any slack between them would show that the table was once larger.
 pub fn capacity_for(piece_count: Count) -> Capacity {
+  claim result >= 16 and result.is_power_of_two() and 4 * piece_count <= 3 * result
+  claim result == 16 or 4 * piece_count > 3 * (result / 2)
+
   var capacity: Capacity = min_capacity
   while 4 * piece_count > 3 * capacity { capacity *= 2 }
   capacity
@@ -39,6 +42,71 @@ pub fn PieceKey.home(self, capacity: Capacity) -> Size { Size(@hash.mul_high(u64
 pub fn is_in_place(key: PieceKey, position: Size, previous: PieceKey?, capacity: Capacity) -> Bool {
   home = key.home(capacity)
   home == position or (home < position and previous is some(ahead) and ahead < key)
+}
+
+// Every slot outside the table counts as empty.
+spec fn slot_at(slots: [Piece?], position: Int) -> Piece? {
+  if 0 <= position < slots.size { slots[position] } else { none }
+}
+
+spec fn obeys_rule(slots: [Piece?], capacity: Capacity) -> Bool {
+  slots.size <= 1 << 44 and every position in 0..slots.size {
+    if slots[position] is some(piece) {
+      is_in_place(piece.key, position, slot_at(slots, position - 1)?.key, capacity)
+    }
+  }
+}
+
+spec fn has_pieces_of(slots: [Piece?], other: [Piece?]) -> Bool {
+  every slot in other { slot is none or slots.has(slot) }
+}
+
+// The rule leaves no choice in which a history could show: two tables that obey it, and have the
+// same pieces, agree in every slot.
+pub proof fn arrangement_is_unique(a: [Piece?], b: [Piece?], capacity: Capacity, end: Size) {
+  require obeys_rule(a, capacity), obeys_rule(b, capacity), has_pieces_of(a, b), has_pieces_of(b, a)
+  claim every position in 0..end { slot_at(a, position) == slot_at(b, position) }
+
+  if end > 0 {
+    arrangement_is_unique(a, b, capacity, end - 1)
+    next_slot_is_as_good(a, b, capacity, end - 1)
+    next_slot_is_as_good(b, a, capacity, end - 1)
+  }
+}
+
+// If two tables agree before a slot, and `a` has a piece there, then `b` has the same one there or
+// one with priority over it.
+proof fn next_slot_is_as_good(a: [Piece?], b: [Piece?], capacity: Capacity, position: Size) {
+  require obeys_rule(a, capacity), obeys_rule(b, capacity), has_pieces_of(b, a)
+  require every earlier in 0..position { slot_at(a, earlier) == slot_at(b, earlier) }
+  claim if slot_at(a, position) is some(piece) {
+    slot_at(b, position) is some(rival) and (rival == piece or rival.key < piece.key)
+  }
+
+  if slot_at(a, position) is not none and b.find(a[position]) is some(in_b) {
+    if in_b < position { passed_only_betters(a, capacity, position, in_b) }
+    if in_b > position { passed_only_betters(b, capacity, in_b, position) }
+  }
+}
+
+// Each slot between a piece's home and its position has a piece with priority over it. That's also
+// why a lookup may stop at an empty slot, or at a higher key.
+proof fn passed_only_betters(slots: [Piece?], capacity: Capacity, position: Size, passed: Size) {
+  require obeys_rule(slots, capacity), passed < position < slots.size
+  claim if slots[position] is some(piece) and piece.key.home(capacity) <= passed {
+    slots[passed] is some(holder) and holder.key < piece.key
+  }
+
+  if passed < position - 1
+      and slots[position] is some(piece)
+      and slots[position - 1] is some(ahead) {
+    homes_rise_with_keys(ahead.key, piece.key, capacity)
+    passed_only_betters(slots, capacity, position - 1, passed)
+  }
+}
+
+proof fn homes_rise_with_keys(a: PieceKey, b: PieceKey, capacity: Capacity) {
+  claim if a < b { a.home(capacity) <= b.home(capacity) }
 }
 
 pub fn pieces_in(slots: [Piece?]) -> List<Piece> { slots.filter_map(slot => slot) }
