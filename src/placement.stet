@@ -111,11 +111,41 @@ proof fn homes_rise_with_keys(a: PieceKey, b: PieceKey, capacity: Capacity) {
 
 pub fn pieces_in(slots: [Piece?]) -> List<Piece> { slots.filter_map(slot => slot) }
 
+spec fn ascending(pieces: [Piece]) -> Bool {
+  every j in 0..pieces.size {
+    every i in 0..j { pieces[i].key < pieces[j].key }
+  }
+}
+
+spec fn edits_ascend(edits: [Edit]) -> Bool {
+  every j in 0..edits.size {
+    every i in 0..j { edits[i].key < edits[j].key }
+  }
+}
+
+// Whether an edit stores this piece, or it was there already and no edit has its key.
+spec fn remains(piece: Piece, pieces: [Piece], edits: [Edit]) -> Bool {
+  edits.any(change => change.key == piece.key and change.payload == piece.payload)
+    or (pieces.has(piece) and edits.all(change => change.key != piece.key))
+}
+
 // Applies edits to pieces. Both are in key order, and so is the result.
 pub fn merge(pieces: [Piece], edits: [Edit]) -> List<Piece> {
+  spec in_order = ascending(pieces) and edits_ascend(edits)
+  claim if in_order { ascending(result) }
+  claim if in_order {
+    every piece: Piece { result.has(piece) == remains(piece, pieces, edits) }
+  }
+
   var merged = List<Piece>(), next: Size = 0
-  for change in edits {
+  for done, change in edits {
+    invariant next <= pieces.size
+    invariant if in_order { is_merged_to(merged, pieces, next, edits, done) }
+
     while next < pieces.size and pieces[next].key < change.key {
+      invariant next <= pieces.size
+      invariant if in_order { is_merged_to(merged, pieces, next, edits, done) }
+
       merged.push(pieces[next])
       next += 1
     }
@@ -128,15 +158,70 @@ pub fn merge(pieces: [Piece], edits: [Edit]) -> List<Piece> {
   merged
 }
 
+// `merged` is right for the first `next` pieces and `done` edits, and all the rest have higher
+// keys.
+spec fn is_merged_to(
+  merged: [Piece],
+  pieces: [Piece],
+  next: Size,
+  edits: [Edit],
+  done: Size,
+) -> Bool {
+  next <= pieces.size
+    and done <= edits.size
+    and ascending(merged)
+    and every piece: Piece {
+      merged.has(piece) == remains(piece, pieces[..next], edits[..done])
+    }
+    and every piece in merged {
+      every i in next..pieces.size { piece.key < pieces[i].key }
+    }
+    and every piece in merged {
+      every j in done..edits.size { piece.key < edits[j].key }
+    }
+    and every i in 0..next {
+      every j in done..edits.size { pieces[i].key < edits[j].key }
+    }
+    and every j in 0..done {
+      every i in next..pieces.size { edits[j].key < pieces[i].key }
+    }
+}
+
 // Returns the slots from `start` on that hold these pieces, which are in key order. The result ends
 // with the last piece.
-pub fn lay_out(take pieces: List<Piece>, start: Size, capacity: Capacity) -> List<Piece?> {
+pub fn lay_out(take pieces: List<Piece>, start: Count, capacity: Capacity) -> List<Piece?> {
+  claim pieces_in(result) == old pieces
+  claim if ascending(old pieces) { is_laid_out(result, start, capacity) }
+  claim result.is_empty() or result[result.size - 1] is not none
+
   var slots = List<Piece?>()
-  for piece in take pieces {
+  for done, piece in take pieces {
+    invariant pieces_in(slots) == (old pieces)[..done]
+    invariant if ascending(old pieces) { is_laid_out(slots, start, capacity) }
+    invariant if done == 0 {
+      slots.is_empty()
+    } else {
+      slot_at(slots, slots.size - 1) == (old pieces)[done - 1]
+    }
+
     home = piece.key.home(capacity)
-    while start + slots.size < home { slots.push(none) }
+    if start + slots.size < home { slots.grow_to(home - start, none) }
     slots.push(piece)
   }
 
   slots
+}
+
+// Whether slots that begin at `start` obey the rule. The first one's piece may have been pushed
+// there by one that's before `start`.
+spec fn is_laid_out(slots: [Piece?], start: Size, capacity: Capacity) -> Bool {
+  every i in 0..slots.size {
+    if slots[i] is some(piece) {
+      if i == 0 {
+        piece.key.home(capacity) <= start
+      } else {
+        start + i <= 1 << 56 and is_in_place(piece.key, start + i, slots[i - 1]?.key, capacity)
+      }
+    }
+  }
 }
