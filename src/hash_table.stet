@@ -3,9 +3,7 @@
 import io
 import ./file_format { Damage, Header, Settings, decode_slot, encode_slot }
 import ./journal
-import ./placement {
-  Capacity, Count, Edit, Piece, PieceKey, is_in_place, lay_out, merge, pieces_in,
-}
+import ./placement { Capacity, Count, Edit, Piece, PieceKey, is_in_place, lay_out, merge, shifted }
 
 const block_size = 4096
 const homes_per_band = 1024
@@ -56,7 +54,7 @@ pub fn HashTable.shift(edit self, edits: [Edit], edit writer: journal.Writer) ->
   while rest.first() is some(first) {
     start = first.key.home(@capacity)
     (before, due) = @read_stretch(start, rest)
-    after = lay_out(merge(pieces_in(before), rest[..due]), start, @capacity)
+    after = shifted(before, start, rest[..due], @capacity)
     if after.size > before.size { panic("a stretch has an empty slot for each of its edits") }
     if start + before.size >= @header.slot_count { slot_count = max(start + after.size, @capacity) }
 

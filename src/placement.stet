@@ -4,6 +4,8 @@
 // the other moves on to the next. Homes rise with keys, so the table is always in key order.
 // Nothing wraps around: pieces that are pushed past the last home make the table longer.
 
+part placement_proofs
+
 pub const min_capacity = 16
 
 // A number of records, pieces or slots. With more, the largest slots would run out of file offsets.
@@ -44,97 +46,14 @@ pub fn is_in_place(key: PieceKey, position: Size, previous: PieceKey?, capacity:
   home == position or (home < position and previous is some(ahead) and ahead < key)
 }
 
-// Every slot outside the table counts as empty.
-spec fn slot_at(slots: [Piece?], position: Int) -> Piece? {
-  if 0 <= position < slots.size { slots[position] } else { none }
-}
-
-spec fn obeys_rule(slots: [Piece?], capacity: Capacity) -> Bool {
-  slots.size <= 1 << 44 and every position in 0..slots.size {
-    if slots[position] is some(piece) {
-      is_in_place(piece.key, position, slot_at(slots, position - 1)?.key, capacity)
-    }
-  }
-}
-
-spec fn has_pieces_of(slots: [Piece?], other: [Piece?]) -> Bool {
-  every slot in other { slot is none or slots.has(slot) }
-}
-
-// The rule leaves no choice in which a history could show: two tables that obey it, and have the
-// same pieces, agree in every slot.
-pub proof fn arrangement_is_unique(a: [Piece?], b: [Piece?], capacity: Capacity, end: Size) {
-  require obeys_rule(a, capacity), obeys_rule(b, capacity), has_pieces_of(a, b), has_pieces_of(b, a)
-  claim every position in 0..end { slot_at(a, position) == slot_at(b, position) }
-
-  if end > 0 {
-    arrangement_is_unique(a, b, capacity, end - 1)
-    next_slot_is_as_good(a, b, capacity, end - 1)
-    next_slot_is_as_good(b, a, capacity, end - 1)
-  }
-}
-
-// If two tables agree before a slot, and `a` has a piece there, then `b` has the same one there or
-// one with priority over it.
-proof fn next_slot_is_as_good(a: [Piece?], b: [Piece?], capacity: Capacity, position: Size) {
-  require obeys_rule(a, capacity), obeys_rule(b, capacity), has_pieces_of(b, a)
-  require every earlier in 0..position { slot_at(a, earlier) == slot_at(b, earlier) }
-  claim if slot_at(a, position) is some(piece) {
-    slot_at(b, position) is some(rival) and (rival == piece or rival.key < piece.key)
-  }
-
-  if slot_at(a, position) is not none and b.find(a[position]) is some(in_b) {
-    if in_b < position { passed_only_betters(a, capacity, position, in_b) }
-    if in_b > position { passed_only_betters(b, capacity, in_b, position) }
-  }
-}
-
-// Each slot between a piece's home and its position has a piece with priority over it. That's also
-// why a lookup may stop at an empty slot, or at a higher key.
-proof fn passed_only_betters(slots: [Piece?], capacity: Capacity, position: Size, passed: Size) {
-  require obeys_rule(slots, capacity), passed < position < slots.size
-  claim if slots[position] is some(piece) and piece.key.home(capacity) <= passed {
-    slots[passed] is some(holder) and holder.key < piece.key
-  }
-
-  if passed < position - 1
-      and slots[position] is some(piece)
-      and slots[position - 1] is some(ahead) {
-    homes_rise_with_keys(ahead.key, piece.key, capacity)
-    passed_only_betters(slots, capacity, position - 1, passed)
-  }
-}
-
-proof fn homes_rise_with_keys(a: PieceKey, b: PieceKey, capacity: Capacity) {
-  claim if a < b { a.home(capacity) <= b.home(capacity) }
-}
-
-pub fn pieces_in(slots: [Piece?]) -> List<Piece> { slots.filter_map(slot => slot) }
-
-spec fn ascending(pieces: [Piece]) -> Bool {
-  every j in 0..pieces.size {
-    every i in 0..j { pieces[i].key < pieces[j].key }
-  }
-}
-
-spec fn edits_ascend(edits: [Edit]) -> Bool {
-  every j in 0..edits.size {
-    every i in 0..j { edits[i].key < edits[j].key }
-  }
-}
-
-// Whether an edit stores this piece, or it was there already and no edit has its key.
-spec fn remains(piece: Piece, pieces: [Piece], edits: [Edit]) -> Bool {
-  edits.any(change => change.key == piece.key and change.payload == piece.payload)
-    or (pieces.has(piece) and edits.all(change => change.key != piece.key))
-}
-
 // Applies edits to pieces. Both are in key order, and so is the result.
 pub fn merge(pieces: [Piece], edits: [Edit]) -> List<Piece> {
   spec in_order = ascending(pieces) and edits_ascend(edits)
   claim if in_order { ascending(result) }
   claim if in_order {
-    every piece: Piece { result.has(piece) == remains(piece, pieces, edits) }
+    every piece: Piece {
+      result.has(piece) == remains(piece, pieces.has(piece), edits)
+    }
   }
 
   var merged = List<Piece>(), next: Size = 0
@@ -156,35 +75,6 @@ pub fn merge(pieces: [Piece], edits: [Edit]) -> List<Piece> {
 
   merged.extend(pieces[next..])
   merged
-}
-
-// `merged` is right for the first `next` pieces and `done` edits, and all the rest have higher
-// keys.
-spec fn is_merged_to(
-  merged: [Piece],
-  pieces: [Piece],
-  next: Size,
-  edits: [Edit],
-  done: Size,
-) -> Bool {
-  next <= pieces.size
-    and done <= edits.size
-    and ascending(merged)
-    and every piece: Piece {
-      merged.has(piece) == remains(piece, pieces[..next], edits[..done])
-    }
-    and every piece in merged {
-      every i in next..pieces.size { piece.key < pieces[i].key }
-    }
-    and every piece in merged {
-      every j in done..edits.size { piece.key < edits[j].key }
-    }
-    and every i in 0..next {
-      every j in done..edits.size { pieces[i].key < edits[j].key }
-    }
-    and every j in 0..done {
-      every i in next..pieces.size { edits[j].key < pieces[i].key }
-    }
 }
 
 // Returns the slots from `start` on that hold these pieces, which are in key order. The result ends
@@ -212,16 +102,9 @@ pub fn lay_out(take pieces: List<Piece>, start: Count, capacity: Capacity) -> Li
   slots
 }
 
-// Whether slots that begin at `start` obey the rule. The first one's piece may have been pushed
-// there by one that's before `start`.
-spec fn is_laid_out(slots: [Piece?], start: Size, capacity: Capacity) -> Bool {
-  every i in 0..slots.size {
-    if slots[i] is some(piece) {
-      if i == 0 {
-        piece.key.home(capacity) <= start
-      } else {
-        start + i <= 1 << 56 and is_in_place(piece.key, start + i, slots[i - 1]?.key, capacity)
-      }
-    }
-  }
+// Returns what a stretch of slots at `start` holds after some edits, as far as its last piece.
+pub fn shifted(stretch: [Piece?], start: Count, edits: [Edit], capacity: Capacity) -> List<Piece?> {
+  lay_out(merge(pieces_in(stretch), edits), start, capacity)
 }
+
+fn pieces_in(slots: [Piece?]) -> List<Piece> { slots.filter_map(slot => slot) }
