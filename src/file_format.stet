@@ -106,6 +106,11 @@ pub fn Header.decode(bytes: [u8]) -> Header fails Damage {
   header
 }
 
+pub proof fn header_reads_back(header: Header) {
+  require header.slot_count >= header.capacity()
+  claim Header.decode(header.encode()) == header
+}
+
 // An empty slot has a checksum too, and each covers its position. Otherwise a block that a disk
 // zeroed or misplaced would pass for slots, and its records would seem never to have been filed.
 fn slot_checksum(slot: [u8], position: Size) -> u32 {

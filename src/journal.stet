@@ -64,11 +64,27 @@ fn Writer.flush(edit self) {
   @last_end = none
 }
 
+fn Writer.finish(edit self, path: Path) -> Mark {
+  // Both the journal's bytes and its name reach the disk.
+  claim if succeeds {
+    after io.File.add(written, _) returned _ { io.File.sync(written) returned _ }
+  }
+
+  claim if succeeds { io.sync_parent(journal_path(path)) returned _ }
+
+  @flush()
+  @file.sync()
+  io.sync_parent(journal_path(path))
+  mark_of(@digest)
+}
+
 // Changes the docket at `path`, which is open and locked as `file`. `plan` supplies the patches for
 // its slots and returns its new header. It may read the file, which hasn't changed yet.
 //
 // If this fails with anything but `unfinished`, the change wasn't made.
 pub fn commit<E>(file: io.File, path: Path, plan: fn(edit Writer) -> Header fails E) {
+  claim before complete(_, _, mark) { prepare returned mark }
+
   mark = prepare(file, path, plan) catch failure {
     clean_up(file, path) catch _ {}  // If this fails too, the next command does it.
     fail failure
@@ -125,6 +141,8 @@ pub fn read_header_bytes(file: io.File) -> List<u8> {
 
 // Does step 1, and returns the journal's mark.
 fn prepare<E>(file: io.File, path: Path, plan: fn(edit Writer) -> Header fails E) -> Mark {
+  claim if succeeds { Writer.finish returned result }
+
   var writer = Writer {
     file: io.create_new(journal_path(path), replacing: path),  // It gets the docket's permissions.
     digest: sha256.Sha256.new(),
@@ -132,11 +150,9 @@ fn prepare<E>(file: io.File, path: Path, plan: fn(edit Writer) -> Header fails E
 
   header = plan(edit writer)
   writer.patch(0, header.encode())
-  writer.flush()
-  writer.file.sync()
-  io.sync_parent(journal_path(path))
+  mark = writer.finish(path)
   make_room(file, header.file_size())
-  mark_of(writer.digest)
+  mark
 }
 
 // Writes real zeros, so that a full disk stops a change while it can still be dropped.
@@ -155,17 +171,31 @@ fn make_room(file: io.File, new_size: Int) {
 // Does steps 2 to 5. Recovery repeats them all, because after a failed sync, bytes that read back
 // may not be on the disk.
 fn complete(file: io.File, path: Path, mark: Mark) {
+  // Slots are only overwritten under a synced mark, which is only cleared once they're all synced.
+  claim before replay(_, _) { last write_mark(file, mark) returned _ }
+  claim before clean_up(_, _) { replay(file, path) returned _ }
+
   write_mark(file, mark)
   replay(file, path)
   clean_up(file, path)
 }
 
 fn write_mark(file: io.File, mark: Mark) {
+  claim if succeeds {
+    after io.File.write_at(_, _, _) returned _ { io.File.sync(file) returned _ }
+  }
+
   file.write_at(mark_offset, mark)
   file.sync()
 }
 
 fn replay(file: io.File, path: Path) {
+  claim if succeeds {
+    after io.File.write_at(_, _, _) returned _ { io.File.sync(file) returned _ }
+  }
+
+  claim if succeeds { io.File.write_at never failed }
+
   var patches = io.reader(journal_path(path))
   while patches.fill(patch_head_size) > 0 {
     offset = patches.buffered().le64(0) else fail Problem.mismatched
@@ -184,6 +214,8 @@ fn replay(file: io.File, path: Path) {
 
 // Does steps 4 and 5. For a change that wasn't committed, that undoes step 1.
 fn clean_up(file: io.File, path: Path) {
+  claim before io.remove(_, _) { last write_mark(file, no_mark) returned _ }
+
   size = Header.decode(read_header_bytes(file)).file_size()
   if file.size() >= size { file.resize(size) }
   write_mark(file, no_mark)
