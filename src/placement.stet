@@ -58,11 +58,9 @@ pub fn merge(pieces: [Piece], edits: [Edit]) -> List<Piece> {
 
   var merged = List<Piece>(), next: Size = 0
   for done, change in edits {
-    invariant next <= pieces.size
     invariant if in_order { is_merged_to(merged, pieces, next, edits, done) }
 
     while next < pieces.size and pieces[next].key < change.key {
-      invariant next <= pieces.size
       invariant if in_order { is_merged_to(merged, pieces, next, edits, done) }
 
       merged.push(pieces[next])

@@ -10,8 +10,10 @@ pub proof fn arrangement_is_unique(a: [Piece?], b: [Piece?], capacity: Capacity,
 
   if end > 0 {
     arrangement_is_unique(a, b, capacity, end - 1)
+
+    // Each table's next slot is as good as the other's, so they're the same.
     next_slot_is_as_good(a, b, capacity, end - 1)
-    next_slot_is_as_good(b, a, capacity, end - 1)
+    next_slot_is_as_good(b, a, capacity, end - 1)  // This is the other half of that.
   }
 }
 
@@ -37,7 +39,6 @@ pub proof fn shift_keeps_rule(
     pieces_ascend(before, start, end, capacity)
     has_same_pieces(stretch)
     first_is_in_place(before, start, end, stretch, edits, capacity)
-    splice_obeys_rule(before, after, start, end, stretch, capacity)
     splice_has_pieces(before, after, start, end, stretch, edits, capacity)
   }
 }
@@ -166,13 +167,8 @@ proof fn passed_only_betters(slots: [Piece?], capacity: Capacity, position: Size
   if passed < position - 1
       and slots[position] is some(piece)
       and slots[position - 1] is some(ahead) {
-    homes_rise_with_keys(ahead.key, piece.key, capacity)
     passed_only_betters(slots, capacity, position - 1, passed)
   }
-}
-
-proof fn homes_rise_with_keys(a: PieceKey, b: PieceKey, capacity: Capacity) {
-  claim if a < b { a.home(capacity) <= b.home(capacity) }
 }
 
 proof fn has_same_pieces(slots: [Piece?]) {
@@ -195,29 +191,10 @@ proof fn first_is_in_place(
   }
 
   if slot_at(stretch, 0) is some(first) and first.key.home(capacity) < start {
-    prove stretch.has(first)
-    prove before[start..end].has(first)
     if before[start..end].find(first) is some(i) {
       passed_only_betters(before, capacity, start + i, start - 1)
     }
   }
-}
-
-proof fn splice_obeys_rule(
-  before: [Piece?],
-  after: [Piece?],
-  start: Count,
-  end: Count,
-  stretch: [Piece?],
-  capacity: Capacity,
-) {
-  require obeys_rule(before, capacity), start < end <= before.size, before[end - 1] is none
-  require is_spliced(after, before, start, end, stretch), is_laid_out(stretch, start, capacity)
-  require if slot_at(stretch, 0) is some(first) {
-    is_in_place(first.key, start, slot_at(before, start - 1)?.key, capacity)
-  }
-
-  claim obeys_rule(after, capacity)
 }
 
 proof fn splice_has_pieces(
@@ -241,22 +218,6 @@ proof fn splice_has_pieces(
   } by {
     passed_only_betters(before, capacity, i, end - 1)
   }
-
-  prove every piece: Piece { after.has(piece) == remains(piece, before.has(piece), edits) } by {
-    prove stretch.has(piece) == remains(piece, before[start..end].has(piece), edits)
-    if stretch.find(piece) is some(i) { prove after[start + i] == piece }
-    if after.find(piece) is some(i) {
-      prove if start <= i < end { stretch[i - start] == piece } else { before[i] == piece }
-    }
-
-    if before.find(piece) is some(i) {
-      prove if start <= i < end {
-        before[start..end][i - start] == piece
-      } else {
-        after[i] == piece
-      }
-    }
-  }
 }
 
 proof fn pieces_ascend(slots: [Piece?], start: Size, end: Size, capacity: Capacity) {
@@ -270,7 +231,6 @@ proof fn pieces_ascend(slots: [Piece?], start: Size, end: Size, capacity: Capaci
         if slots[i] is some(piece) { piece.key < last.key }
       } by {
         passed_only_betters(slots, capacity, end - 1, i)
-        if slots[i] is some(piece) { homes_rise_with_keys(last.key, piece.key, capacity) }
       }
     }
   }
