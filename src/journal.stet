@@ -99,6 +99,10 @@ pub fn needs_recovery(file: io.File, path: Path) -> Bool {
 
 // Finishes an interrupted change if it was committed, and otherwise drops it.
 pub fn recover(file: io.File, path: Path) {
+  claim before clean_up(_, _) {
+    read_mark(file) returned no_mark or replay(file, path) returned _
+  }
+
   found = read_mark(file)
   if found == no_mark { return clean_up(file, path) }
 
@@ -181,6 +185,7 @@ fn complete(file: io.File, path: Path, mark: Mark) {
 }
 
 fn write_mark(file: io.File, mark: Mark) {
+  claim if succeeds { io.File.write_at(file, mark_offset, mark) returned _ }
   claim if succeeds {
     after io.File.write_at(_, _, _) returned _ { io.File.sync(file) returned _ }
   }
