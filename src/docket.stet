@@ -1,5 +1,6 @@
 // The storage engine: a file of records whose bytes depend only on its settings and its records.
 
+import file_details
 import io
 import ./file_format { Damage, Header, Settings, piece_key }
 import ./hash_table { HashTable }
@@ -23,7 +24,8 @@ pub fn create(path: Path, settings: Settings) {
 }
 
 // Other readers may share the file. It only has to be writable if a change was interrupted.
-pub fn open_to_read(path: Path) -> Docket {
+pub fn open_to_read(name: Path) -> Docket {
+  path = own_name(name)
   file = io.open(path)
   file.lock(shared: true)
   if not journal.needs_recovery(file, path) { return load(file, path) }
@@ -32,12 +34,16 @@ pub fn open_to_read(path: Path) -> Docket {
   open_to_change(path)
 }
 
-pub fn open_to_change(path: Path) -> Docket {
+pub fn open_to_change(name: Path) -> Docket {
+  path = own_name(name)
   file = io.open_to_write(path, create: false)
   file.lock()
   if journal.needs_recovery(file, path) { journal.recover(file, path) }
   load(file, path)
 }
+
+// The journal goes beside the file itself, so that it's found through any symbolic link.
+fn own_name(name: Path) -> Path { file_details.resolve_link(name) }
 
 fn load(take file: io.File, path: Path) -> Docket {
   // A run may have been killed between removing its journal and syncing the folder. Without this, a

@@ -1,3 +1,4 @@
+import file_details
 import random
 import system { FakeDisk, FakeStdin }
 import ./model { Contents }
@@ -180,4 +181,19 @@ test "check refuses part of a record, or one that's under another's id" {
   misfiled = Piece { key: piece_of(1).key, payload: piece_of(2).payload }
   piece = each(piece_of(1, 0, long), piece_of(1, 1, long), misfiled)
   expect forged([(piece.key.home(16), piece)], 1).check() fails Damage.bad_record
+}
+
+test "a copy that can't be written can still be read" {
+  io.save("d", model.file_bytes(Map.of_pairs([(['k'], ['v'])]), 64, 0))
+  file_details.chmod("d", 0o444)
+  expect open_to_read("d").get("k") == ['v']
+  expect open_to_change("d") fails io.Error { reason: :denied, .. }
+}
+
+test "a journal is found through a symbolic link" {
+  create("d", Settings {})
+  file_details.make_symlink("d", "link")
+  io.save("d.docket-journal", "the start of a change")
+  open_to_read("link").check()
+  expect io.list_names(".") == ["d", "link"]
 }

@@ -1,3 +1,4 @@
+import file_details
 import system { FakeDisk, FakeStdin }
 import ./file_format { Settings }
 
@@ -100,4 +101,10 @@ test "a journal isn't applied to a file that has since been replaced" {
   interrupt_change_to(smaller)
   io.save("d", larger.bytes())
   expect recovered() == larger.bytes()
+}
+
+test "a journal is as private as its docket" {
+  io.save_private("d", original.bytes())
+  interrupt_change_to(smaller)
+  expect file_details.metadata("d.docket-journal", follow: false)?.mode == 0o600
 }
