@@ -17,3 +17,20 @@
    the next command restores all of these rules.
 6. Commands that run at the same time act as if they took turns.
 7. A damaged or half-changed file gets an error, and never a wrong answer.
+
+## Other rules
+- Withdrawing a record that isn't there refuses the whole command, so a mistyped key can't pass for a
+  sealed entry.
+- The changes in a batch take effect in order. Every line ends with LF or CR LF, even the last, so
+  input that was cut off within a line is refused. So is a blank line.
+- `create` and `export` never replace a file. A killed `export` may leave part of a copy, which
+  commands refuse as damaged.
+- The name FILE.docket-journal belongs to the program, which removes whatever has it. The journal and
+  an export get the docket's permissions.
+- A half-changed file that's moved, copied or opened by another hard link is refused until its journal
+  is put beside it. Symbolic links are followed, so they need no care.
+- Reading needs no permission to write, unless there's an interrupted change to recover.
+- A change that fails wasn't made, unless its message says that the next command will finish or drop it.
+- A change that alters nothing doesn't touch the file.
+- A command waits for its turn without a time limit.
+- If two keys ever had the same 128-bit hash, the second would be refused, with exit code 1.
