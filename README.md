@@ -64,9 +64,10 @@ file) took 2.5 s and 350 MB of memory. After that, a `get`, `put` or `delete` to
   removes exactly the pieces asked for. Choosing a stretch that's long enough, and writing it back,
   are only tested.
 - The number of homes for a number of pieces is the one given above.
-- A change is only copied into the file once its journal is synced, and the header has a synced mark
-  that says so. What's copied is synced before the mark is cleared, and the journal is removed last.
-  Recovery never drops a marked change. That these steps survive a crash is only tested.
+- The journal's steps come in order. A new journal is synced, and the file's header gets a synced mark,
+  before the journal is copied in. What's copied is synced before the mark is cleared, and the journal
+  is removed last. Recovery never drops a change once it has read a mark. Reading the mark, copying the
+  right bytes and surviving a crash are only tested.
 - A header reads back as it was written.
 
 ## What's only tested, or checked as it runs
