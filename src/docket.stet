@@ -56,17 +56,17 @@ fn load(take file: io.File, path: Path) -> Docket {
 }
 
 pub fn Docket.get(self, key: [u8]) -> List<u8>? {
-  var slots = HashTable(@file, @header)
-  record = try find_record(edit slots, records.id_of(key, @header.settings))
+  var pieces = HashTable(@file, @header)
+  record = try find_record(edit pieces, records.id_of(key, @header.settings))
   if record.key == key { record.value } else { none }
 }
 
 // Visits every record, in the order of their hashes. It fails, perhaps only at the end, unless the
 // file is exactly the one that those records make.
 pub fn Docket.each_record<E>(self, visit: fn(Record) fails E) {
-  var slots = HashTable(@file, @header), lookups = HashTable(@file, @header)
+  var pieces = HashTable(@file, @header), lookups = HashTable(@file, @header)
   var record_count = 0, piece_count = 0, pieces_in_records = 0
-  slots.each_piece(piece => {
+  pieces.each_piece(piece => {
     piece_count += 1
     if piece.key.number == 0 {
       visit(read_record(edit lookups, piece.key.record, piece.payload))
@@ -103,8 +103,8 @@ pub fn Docket.copy_to(self, destination: Path) {
 
 // Makes all of these changes, in order, or none of them. Open the docket again if this fails.
 pub fn Docket.apply(edit self, changes: [Change]) {
-  var slots = HashTable(@file, @header)
-  plan = plan_changes(edit slots, changes)
+  var pieces = HashTable(@file, @header)
+  plan = plan_changes(edit pieces, changes)
   if plan.edits.is_empty() { return }
 
   var header = Header {
@@ -115,9 +115,9 @@ pub fn Docket.apply(edit self, changes: [Change]) {
 
   journal.commit(@file, @path, (edit writer) => {
     header.slot_count = if header.capacity() == @header.capacity() {
-      slots.shift(plan.edits, edit writer)
+      pieces.shift(plan.edits, edit writer)
     } else {
-      slots.resize(header.capacity(), plan.edits, edit writer)
+      pieces.resize(header.capacity(), plan.edits, edit writer)
     }
 
     header
@@ -130,8 +130,8 @@ pub fn Docket.apply(edit self, changes: [Change]) {
 data Plan { edits: List<Edit> = [], added_records: Int = 0, added_pieces: Int = 0 }
 
 // Returns a plan whose edits are in key order.
-fn plan_changes(edit slots: HashTable, changes: [Change]) -> Plan {
-  settings = slots.header.settings
+fn plan_changes(edit pieces: HashTable, changes: [Change]) -> Plan {
+  settings = pieces.slots.header.settings
 
   // Sorting brings each record's changes together, and has the lookups go through the file in
   // order.
@@ -145,7 +145,7 @@ fn plan_changes(edit slots: HashTable, changes: [Change]) -> Plan {
   for group in order.chunks_by(entry => entry.0) {
     id = group[0].0.record
     latest = changes[group[group.size - 1].1]
-    stored = find_record(edit slots, id)
+    stored = find_record(edit pieces, id)
     if stored is some(record) and record.key != latest.key { fail Refusal.id_is_taken(latest.key) }
 
     var is_filed = stored is not none
@@ -182,16 +182,16 @@ fn Plan.replace_record(edit self, id: RecordId, before: [List<u8>], take after: 
   }
 }
 
-fn find_record(edit slots: HashTable, id: RecordId) -> Record? {
-  first_payload = try slots.find(piece_key(id, 0))
-  read_record(edit slots, id, first_payload)
+fn find_record(edit pieces: HashTable, id: RecordId) -> Record? {
+  first_payload = try pieces.find(piece_key(id, 0))
+  read_record(edit pieces, id, first_payload)
 }
 
-fn read_record(edit slots: HashTable, id: RecordId, first_payload: [u8]) -> Record {
-  settings = slots.header.settings
+fn read_record(edit pieces: HashTable, id: RecordId, first_payload: [u8]) -> Record {
+  settings = pieces.slots.header.settings
   var payloads: List<List<u8>> = [first_payload]
   for number in 1..records.piece_count(first_payload, settings) {
-    payloads.push(slots.find(piece_key(id, number)) else fail Damage.bad_record)
+    payloads.push(pieces.find(piece_key(id, number)) else fail Damage.bad_record)
   }
 
   record = records.join(payloads, settings)

@@ -24,8 +24,10 @@ pub const mark_size = 16
 pub const header_size = mark_offset + mark_size
 const payload_offset = 32
 const max_slot_size = 65_536
+const page_size = 4096
 
 pub type SlotSize = Int where 64 <= it <= max_slot_size
+pub type PageSlots = Int where 1 <= it <= page_size / 64
 
 pub data Settings { slot_size: SlotSize = 128, seed: u64 = 0 }
 
@@ -62,6 +64,15 @@ pub Damage is Shown {
 pub fn Settings.payload_size(self) -> Size { @slot_size - payload_offset }
 
 pub fn Settings.slot_offset(self, position: Count) -> Int { header_size + position * @slot_size }
+
+// A page is the run of slots that's read at once.
+pub fn Settings.slots_per_page(self) -> PageSlots { page_size.ceil_div(@slot_size) }
+
+// Returns the position of a page's first slot, and the one after its last.
+pub fn Header.page_bounds(self, page: Count) -> (Count, Count) {
+  size = @settings.slots_per_page()
+  (min(page * size, @slot_count), min((page + 1) * size, @slot_count))
+}
 
 pub fn Header.capacity(self) -> Capacity { capacity_for(@piece_count) }
 

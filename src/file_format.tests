@@ -53,3 +53,9 @@ test "a good checksum doesn't excuse an impossible size or number, or a stray by
   slot.store_le32(0, slot_checksum(slot, 7))
   expect decode_slot(slot, 7) fails :bad_slot(7)
 }
+
+test "pages have whole slots, and the last may be short" {
+  header = Header { settings: Settings { slot_size: 1000 } }
+  expect [0, 1, 3].map(page => header.page_bounds(page)) == [(0, 5), (5, 10), (15, 16)]
+  expect Settings { slot_size: 65_536 }.slots_per_page() == 1
+}

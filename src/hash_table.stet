@@ -1,35 +1,27 @@
 // The table of pieces in a docket file. This only reads the file: changes go to a journal.
 
 import io
-import ./file_format { Damage, Header, Settings, decode_slot, encode_slot }
+import ./file_format { Damage, Header }
 import ./journal
 import ./placement { Capacity, Count, Edit, Piece, PieceKey, is_in_place, lay_out, merge, shifted }
+import ./slot_file { SlotFile }
 
-const block_size = 4096
 const homes_per_band = 1024
 
-// `block` has the bytes of the slots from `block_start` up to `block_end`, which were read last.
-pub type HashTable {
-  file: read io.File,
-  pub readonly header: Header,
-  capacity: Capacity,
-  block: List<u8> = [],
-  block_start: Size = 0,
-  block_end: Size = 0,
-}
+pub type HashTable { pub readonly slots: SlotFile, capacity: Capacity }
 
 // A place in a walk through the slots, with the key in the slot before it.
 data Walk { position: Size = 0, previous: PieceKey? = none }
 
 pub fn HashTable.new(file: io.File, header: Header) -> HashTable {
-  HashTable { file, header, capacity: header.capacity() }
+  HashTable { slots: SlotFile(file, header), capacity: header.capacity() }
 }
 
 // Returns the payload that's stored under a key.
 pub fn HashTable.find(edit self, key: PieceKey) -> List<u8>? {
   var position = key.home(@capacity)
   loop {
-    piece = try @read_slot(position)
+    piece = try @slots.read(position)
     if piece.key == key { return piece.payload }
     if piece.key > key { return none }
     position += 1
@@ -39,30 +31,30 @@ pub fn HashTable.find(edit self, key: PieceKey) -> List<u8>? {
 // Visits every piece in key order, and checks every slot on the way.
 pub fn HashTable.each_piece<E>(edit self, visit: fn(Piece) fails E) {
   var walk = Walk {}
-  while walk.position < @header.slot_count {
+  while walk.position < @slots.header.slot_count {
     if @step(edit walk) is some(piece) { visit(piece) }
   }
 
   // Only a piece can make the table longer than its capacity.
-  if @header.slot_count > @capacity and walk.previous is none { fail Damage.wrong_counts }
+  if @slots.header.slot_count > @capacity and walk.previous is none { fail Damage.wrong_counts }
 }
 
 // Makes edits, which are in key order, by shifting the pieces around them. Only the slots that
 // change are written. Returns the new number of slots.
 pub fn HashTable.shift(edit self, edits: [Edit], edit writer: journal.Writer) -> Count {
-  var rest = edits, slot_count = @header.slot_count
+  var rest = edits, slot_count = @slots.header.slot_count
   while rest.first() is some(first) {
     start = first.key.home(@capacity)
     (before, due) = @read_stretch(start, rest)
     after = shifted(before, start, rest[..due], @capacity)
     if after.size > before.size { panic("a stretch has an empty slot for each of its edits") }
-    if start + before.size >= @header.slot_count { slot_count = max(start + after.size, @capacity) }
+    if start + before.size >= @slots.header.slot_count {
+      slot_count = max(start + after.size, @capacity)
+    }
 
     for i in 0..min(before.size, slot_count - start) {
       content = if i < after.size { after[i] } else { none }
-      if content != before[i] {
-        write_slot(edit writer, @header.settings, start + i, content)
-      }
+      if content != before[i] { @slots.write(start + i, content, edit writer) }
     }
 
     rest = rest[due..]
@@ -75,7 +67,7 @@ pub fn HashTable.shift(edit self, edits: [Edit], edit writer: journal.Writer) ->
 // number of edits whose homes are among them. A new piece pushes others on until it has used up one
 // empty slot, and a removal pulls them back only from before the next one.
 fn HashTable.read_stretch(edit self, start: Size, edits: [Edit]) -> (List<Piece?>, Size) {
-  previous = if start > 0 { @read_slot(start - 1)?.key } else { none }
+  previous = if start > 0 { @slots.read(start - 1)?.key } else { none }
   var walk = Walk { position: start, previous }, slots = List<Piece?>(), due = 0, empty_count = 0
   loop {
     while due < edits.size and edits[due].key.home(@capacity) <= walk.position { due += 1 }
@@ -100,7 +92,7 @@ pub fn HashTable.resize(
   var walk = Walk {}, rest = edits, written = 0
   for band in 0..band_count {
     var pieces = List<Piece>()
-    while walk.position < @header.slot_count {
+    while walk.position < @slots.header.slot_count {
       var ahead = walk
       if @step(edit ahead) is some(piece) {
         if piece.key.home(band_count) > band { break }
@@ -112,20 +104,20 @@ pub fn HashTable.resize(
 
     due = rest.partition_point(change => change.key.home(band_count) <= band)
     for content in lay_out(merge(pieces, rest[..due]), written, capacity) {
-      write_slot(edit writer, @header.settings, written, content)
+      @slots.write(written, content, edit writer)
       written += 1
     }
 
     rest = rest[due..]
   }
 
-  for position in written..capacity { write_slot(edit writer, @header.settings, position, none) }
+  for position in written..capacity { @slots.write(position, none, edit writer) }
   max(written, capacity)
 }
 
 // Reads a walk's next slot, and checks it against the placement rule.
 fn HashTable.step(edit self, edit walk: Walk) -> Piece? {
-  content = @read_slot(walk.position)
+  content = @slots.read(walk.position)
   if content is some(piece)
       and not is_in_place(piece.key, walk.position, walk.previous, @capacity) {
     fail Damage.misplaced_piece(walk.position)
@@ -133,26 +125,4 @@ fn HashTable.step(edit self, edit walk: Walk) -> Piece? {
 
   walk = Walk { position: walk.position + 1, previous: content?.key }
   content
-}
-
-// Slots past the end of the file count as empty.
-fn HashTable.read_slot(edit self, position: Size) -> Piece? {
-  if position >= @header.slot_count { return none }
-
-  slot_size = @header.settings.slot_size
-  if not (@block_start <= position < @block_end) {
-    count = min(block_size.ceil_div(slot_size), @header.slot_count - position)
-    offset = @header.settings.slot_offset(position)
-    @block = @file.read_exact(offset, count * slot_size) else fail Damage.wrong_size
-    (@block_start, @block_end) = (position, position + count)
-  }
-
-  start = (position - @block_start) * slot_size
-  decode_slot(@block[start..start + slot_size], position)
-}
-
-fn write_slot(edit writer: journal.Writer, settings: Settings, position: Count, content: Piece?) {
-  var slot = List.filled(settings.slot_size, u8(0))
-  encode_slot(edit slot, position, content)
-  writer.patch(settings.slot_offset(position), slot)
 }
