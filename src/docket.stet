@@ -2,11 +2,13 @@
 
 import file_details
 import io
+import ./digest_tree { DigestTree }
 import ./file_format { Damage, Header, Settings, piece_key }
 import ./hash_table { HashTable }
 import ./journal
 import ./placement { Count, Edit, RecordId }
 import ./records { Record }
+import ./slot_file
 
 // Files a value under a key, or withdraws the key's record if there's no value.
 pub data Change { key: List<u8>, value: List<u8>? }
@@ -19,9 +21,7 @@ pub type Refusal = no_such_record(List<u8>) | id_is_taken(List<u8>)
 pub type Docket { file: io.File, path: Path, pub readonly header: Header }
 
 // Fails if the name is taken.
-pub fn create(path: Path, settings: Settings) {
-  io.save_new(path, file_format.empty_file(settings))
-}
+pub fn create(path: Path, settings: Settings) { io.save_new(path, slot_file.empty_file(settings)) }
 
 // Other readers may share the file. It only has to be writable if a change was interrupted.
 pub fn open_to_read(name: Path) -> Docket {
@@ -52,6 +52,10 @@ fn load(take file: io.File, path: Path) -> Docket {
 
   header = Header.decode(journal.read_header_bytes(file))
   if file.size() != header.file_size() { fail Damage.wrong_size }
+
+  // A header from another state is refused, even by a command that reads no slot.
+  var tree = DigestTree(file, header)
+  _ = tree.digest_for(0)
   Docket { file, path, header }
 }
 
@@ -120,6 +124,7 @@ pub fn Docket.apply(edit self, changes: [Change]) {
       pieces.resize(header.capacity(), plan.edits, edit writer)
     }
 
+    header.root = pieces.seal(header, edit writer)
     header
   })
 

@@ -66,18 +66,26 @@ type FewKeys = Int where 0 <= it < 6
 type SmallSlot = Int where 64 <= it <= 200
 type Step = file(key: FewKeys, size: u8, filler: u8) | withdraw(FewKeys)
 
+table MixedRun | size: Size {
+  slot         | 512
+  page         | 4096
+  ragged       | 700
+}
+
+fn Step.change(self) -> Change {
+  match self {
+    :file(key, size, filler) => filing(key, size, filler)
+    :withdraw(key) => withdrawal(key)
+  }
+}
+
 test "any history gives the model's file" (
   batches: List<List<Step>>,
   slot_size: SmallSlot,
   seed: u64,
 ) {
   var trial = Trial(Settings { slot_size, seed })
-  for batch in batches {
-    trial.apply(batch.map(step => match step {
-      :file(key, size, filler) => filing(key, size, filler)
-      :withdraw(key) => withdrawal(key)
-    }))
-  }
+  for batch in batches { trial.apply(batch.map(step => step.change())) }
 }
 
 test "so does a long history, which fills the table and empties it again" {
@@ -99,11 +107,14 @@ test "so does a table that's resized in several bands" {
   trial.apply([filing(-1)])
   trial.apply([withdrawal(0)])
   trial.apply([filing(1, 500_000), withdrawal(2)])
+  expect trial.docket.header.levels().size == 3
+  trial.apply([filing(3, 100), withdrawal(4)])
   trial.apply([filing(1, 10), filing(2)])
 }
 
 test "so do records that all want one slot, even the last" {
-  var trial = Trial()
+  // In the larger sizes, the slots past the last home have pages of their own, or share them.
+  var trial = Trial(Settings { slot_size: each(64, 1500, 4096) })
   keys = keys_at(each(0, 14, 15), 14)
   for key in keys { trial.apply([filing(key)]) }
   for key in keys { trial.apply([withdrawal(key)]) }
@@ -130,6 +141,8 @@ test "a small change to a large table writes little" {
 
 fn open_and_check() { open_to_read("d").check() }
 
+fn open_and_get(key: [u8]) -> List<u8>? { open_to_read("d").get(key) }
+
 test "a change to any byte is noticed, and never gives a wrong answer" {
   value = List.filled(50, u8('v'))
   good = model.file_bytes(Map.of_pairs([(['k'], value)]), 64, 0)
@@ -143,18 +156,109 @@ test "a change to any byte is noticed, and never gives a wrong answer" {
   }
 }
 
-// Opens a file that has good checksums, whatever is wrong with these pieces and their positions.
-fn forged(pieces: [(Int, Piece)], record_count: Count, slot_count: Count = 16) -> Docket {
-  header = Header { settings: Settings {}, record_count, piece_count: pieces.size, slot_count }
-  var bytes = List.filled(header.file_size(), u8(0))
-  bytes[..file_format.mark_offset].copy_from(header.encode())
-  for position in 0..slot_count {
-    start = header.settings.slot_offset(position)
-    content = pieces.first_where(entry => entry.0 == position).map(entry => entry.1)
-    file_format.encode_slot(edit bytes[start..start + 128], position, content)
+// Returns the file's bytes before and after a change to 300 records, which have 32 pages of slots
+// and so a tree of two levels.
+fn two_states(change: Change) -> (List<u8>, List<u8>) {
+  create("d", Settings { slot_size: 256 })
+  var opened = open_to_change("d")
+  opened.apply(List.filled_by(299, key => filing(key)) + [filing(-1, 500, 'A')])
+  earlier = io.read("d")
+  opened.apply([change])
+  (earlier, io.read("d"))
+}
+
+fn sample_changes() -> List<Change> {
+  [filing(7, 1, 'y'), filing(-1, 500, 'B'), filing(1000), withdrawal(7), withdrawal(-1)]
+}
+
+test "a lost write is noticed, and never gives an earlier answer" {
+  change = each(sample_changes())
+  (earlier, later) = two_states(change)
+
+  // That's the header, a slot or the tree.
+  for end in 64..later.size + 256 by 256 {
+    (from, to) = (max(end - 256, 0), min(end, later.size))
+    if earlier[from..to] == later[from..to] { continue }
+    io.save("d", concat([later[..from], earlier[from..to], later[to..]]))
+    expect open_and_check() fails Damage.mixed_states
+    found = open_and_get(change.key) catch Damage.mixed_states { continue }
+    expect found == change.value
+  }
+}
+
+test "so are all of a record's writes, even with the digests above them" {
+  change = each(sample_changes())
+  (earlier, later) = two_states(change)
+  levels = Header.decode(later).levels()
+  expect levels.size == 2
+
+  for end in [levels[0].offset, levels[1].offset, later.size] {
+    io.save("d", concat([later[..64], earlier[64..end], later[end..]]))
+    expect open_and_check() fails Damage.mixed_states
+    expect open_and_get(change.key) fails Damage.mixed_states
+  }
+}
+
+test "a later change doesn't make a stale slot pass" {
+  (earlier, later) = two_states(filing(7, 1, 'y'))
+  end = Header.decode(later).levels()[0].offset
+  stale = concat([later[..64], earlier[64..end], later[end..]])
+
+  // The last one makes the table grow.
+  var made = 0, refused = 0
+  for change in List.filled_by(60, key => filing(key, 2)) + [filing(-2, 30_000)] {
+    io.save("d", stale)
+    {
+      var opened = open_to_change("d")
+      opened.apply([change])
+      made += 1
+    } catch Damage.mixed_states {
+      expect io.read("d") == stale
+      refused += 1
+    }
+
+    expect open_and_get("7") fails Damage.mixed_states
   }
 
-  io.save("d", bytes)
+  expect made > 0 and refused > 1
+}
+
+test "any mix of two states is refused, or answers as its header's state does" (
+  first: List<Step>,
+  second: List<Step>,
+  choices: u64,
+  run: MixedRun,
+) {
+  var trial = Trial(Settings { slot_size: 512 })
+  for step in first { trial.apply([step.change()]) }
+  other = io.read("d")
+  for step in second { trial.apply([step.change()]) }
+  current = io.read("d")
+
+  var mixed = copy current, rng = random.new(choices)
+  for from in 64..min(other.size, current.size) by run.size {
+    to = min(from + run.size, min(other.size, current.size))
+    if rng.below(2) == 0 { mixed[from..to].copy_from(other[from..to]) }
+  }
+
+  _ = take trial.docket
+  io.save("d", mixed)
+  if mixed != current { expect open_and_check() fails Damage(_) }
+  for key in 0..6 {
+    found = open_and_get("{key}") catch Damage(_) { continue }
+    expect found == trial.expected.get("{key}".bytes)
+  }
+}
+
+// Opens a file that has good checksums, whatever is wrong with these pieces and their positions.
+fn forged(pieces: [(Int, Piece)], record_count: Count, slot_count: Count = 16) -> Docket {
+  var slots = List.filled(slot_count * 128, u8(0))
+  for position in 0..slot_count {
+    content = pieces.first_where(entry => entry.0 == position).map(entry => entry.1)
+    file_format.encode_slot(edit slots[position * 128..(position + 1) * 128], position, content)
+  }
+
+  io.save("d", model.file_around(slots, 128, 0, record_count, pieces.size))
   open_to_change("d")
 }
 

@@ -1,15 +1,16 @@
-// The bytes of a docket file: a header, and then slots of one size. Numbers are little-endian, and
-// checksums are CRC-32C. No field records a time, a sequence number or anything else about the
-// past.
+// The bytes of a docket file: a header, slots of one size, and then the levels of a tree of
+// digests, from the lowest up (digest_tree.stet). Numbers are little-endian, and checksums are
+// CRC-32C. No field records a time, a sequence number or anything else about the past.
 //
 //   The header                            A slot
-//    0  "DOCKET", 0, version 1             0  checksum of its position (8 bytes) and the rest of it
+//    0  "DOCKET", 0, version 2             0  checksum of its position (8 bytes) and the rest of it
 //    8  seed                               4  size of the payload, or 0 if the slot is empty
 //   16  number of records                  8  record id, as two numbers
-//   24  number of pieces                  24  number of the piece within its record
-//   32  number of slots                   32  payload, and then zeros
-//   40  slot size
-//   44  checksum of the above             An empty slot is all zeros after its checksum.
+//   22  number of pieces                  24  number of the piece within its record
+//   28  number of slots                   32  payload, and then zeros
+//   34  slot size, less 1
+//   36  root of the tree                  An empty slot is all zeros after its checksum.
+//   44  checksum of the above
 //   48  16 zeros, which the journal marks during a change
 
 must not panic
@@ -18,16 +19,19 @@ import crc
 import siphash
 import ./placement { Capacity, Count, Piece, PieceKey, RecordId, capacity_for, min_capacity }
 
-pub const magic: [u8; 8] = ['D', 'O', 'C', 'K', 'E', 'T', 0, 1]
+pub const magic: [u8; 8] = ['D', 'O', 'C', 'K', 'E', 'T', 0, 2]
 pub const mark_offset = 48
 pub const mark_size = 16
 pub const header_size = mark_offset + mark_size
 const payload_offset = 32
 const max_slot_size = 65_536
 const page_size = 4096
+pub const max_page_slots = page_size / 64
+pub const digest_size = 8
+pub const block_size = 16  // digests
 
 pub type SlotSize = Int where 64 <= it <= max_slot_size
-pub type PageSlots = Int where 1 <= it <= page_size / 64
+pub type PageSlots = Int where 1 <= it <= max_page_slots
 
 pub data Settings { slot_size: SlotSize = 128, seed: u64 = 0 }
 
@@ -36,7 +40,13 @@ pub data Header {
   record_count: Count = 0,
   piece_count: Count = 0,
   slot_count: Count = min_capacity,  // the capacity, and any pieces that were pushed past it
+  root: u64 = 0,
 }
+
+// One level of the tree: where it is in the file, and how many digests it has.
+pub data Level { offset: LevelOffset, size: Count }
+
+type LevelOffset = Int where 0 <= it <= 1 << 61
 
 pub type Damage =
   | not_a_docket
@@ -46,6 +56,7 @@ pub type Damage =
   | bad_slot(Size)
   | misplaced_piece(Size)
   | bad_record
+  | mixed_states
 
 pub Damage is Shown {
   fn text(self) -> Text {
@@ -57,6 +68,7 @@ pub Damage is Shown {
       :bad_slot(position) => "slot {position} is damaged"
       :misplaced_piece(position) => "slot {position} has a piece that doesn't belong there"
       :bad_record => "a record's pieces don't fit together"
+      :mixed_states => "part of the file is damaged, or is from another of its states"
     }
   }
 }
@@ -76,7 +88,38 @@ pub fn Header.page_bounds(self, page: Count) -> (Count, Count) {
 
 pub fn Header.capacity(self) -> Capacity { capacity_for(@piece_count) }
 
-pub fn Header.file_size(self) -> Int { @settings.slot_offset(@slot_count) }
+// Returns the tree's levels, from the one with a digest for each page up to one with a single
+// block.
+pub fn Header.levels(self) -> List<Level> {
+  claim not result.is_empty()
+
+  var levels = List<Level>()
+  var level = Level {
+    offset: @settings.slot_offset(@slot_count),
+    size: @slot_count.ceil_div(@settings.slots_per_page()),
+  }
+
+  loop {
+    invariant level.offset + 2 * digest_size * level.size <= 1 << 61
+
+    levels.push(level)
+    if level.size <= block_size { return levels }
+    level = Level { offset: level.offset_of(level.size), size: level.size.ceil_div(block_size) }
+  }
+}
+
+pub fn Level.offset_of(self, index: Count) -> Int { @offset + index * digest_size }
+
+// Returns the index of a block's first digest, and the one after its last.
+pub fn Level.block_bounds(self, block: Count) -> (Count, Count) {
+  (min(block * block_size, @size), min((block + 1) * block_size, @size))
+}
+
+pub fn Header.file_size(self) -> Int {
+  levels = @levels()
+  top = levels[levels.size - 1]
+  top.offset_of(top.size)
+}
 
 // Each piece is hashed separately, so a long record doesn't crowd one part of the table.
 pub fn piece_key(record: RecordId, number: Size) -> PieceKey {
@@ -91,10 +134,11 @@ pub fn Header.encode(self) -> [u8; mark_offset] {
   var bytes = [u8(0); mark_offset]
   bytes[..8].copy_from(magic)
   bytes.store_le64(8, @settings.seed)
-  bytes.store_le64(16, u64(@record_count))
-  bytes.store_le64(24, u64(@piece_count))
-  bytes.store_le64(32, u64(@slot_count))
-  bytes.store_le32(40, u32(@settings.slot_size))
+  bytes[16..22].copy_from(count_bytes(@record_count))
+  bytes[22..28].copy_from(count_bytes(@piece_count))
+  bytes[28..34].copy_from(count_bytes(@slot_count))
+  bytes.store_le16(34, u16(@settings.slot_size - 1))
+  bytes.store_le64(36, @root)
   bytes.store_le32(44, crc.crc32c(0, bytes[..44]))
   bytes
 }
@@ -105,16 +149,30 @@ pub fn Header.decode(bytes: [u8]) -> Header fails Damage {
 
   header = Header {
     settings: Settings {
-      slot_size: SlotSize.of(bytes.load_le32(40)) else fail :bad_header,
+      slot_size: SlotSize.of(Int(bytes.load_le16(34)) + 1) else fail :bad_header,
       seed: bytes.load_le64(8),
     },
-    record_count: Count.of(bytes.load_le64(16)) else fail :bad_header,
-    piece_count: Count.of(bytes.load_le64(24)) else fail :bad_header,
-    slot_count: Count.of(bytes.load_le64(32)) else fail :bad_header,
+    record_count: read_count(bytes[16..22]),
+    piece_count: read_count(bytes[22..28]),
+    slot_count: read_count(bytes[28..34]),
+    root: bytes.load_le64(36),
   }
 
   if header.slot_count < header.capacity() { fail :bad_header }
   header
+}
+
+fn count_bytes(count: Count) -> [u8; 6] {
+  var bytes = [u8(0); 6]
+  bytes.store_le32(0, u32(count % (1 << 32)))
+  bytes.store_le16(4, u16(count / (1 << 32)))
+  bytes
+}
+
+fn read_count(bytes: [u8]) -> Count fails Damage {
+  require bytes.size == 6
+
+  Count.of(Int(bytes.load_le32(0)) + Int(bytes.load_le16(4)) * (1 << 32)) else fail :bad_header
 }
 
 pub proof fn header_reads_back(header: Header) {
@@ -128,6 +186,12 @@ fn slot_checksum(slot: [u8], position: Size) -> u32 {
   require slot.size >= payload_offset
 
   crc.crc32c(crc.crc32c(0, u64(position).le_bytes()), slot[4..])
+}
+
+pub fn stored_checksum(slot: [u8]) -> u32 {
+  require slot.size >= payload_offset
+
+  slot.load_le32(0)
 }
 
 // Overwrites all of `slot`.
@@ -152,7 +216,7 @@ pub fn encode_slot(edit slot: [u8], position: Size, content: Piece?) {
 pub fn decode_slot(slot: [u8], position: Size) -> Piece? fails Damage {
   require slot.size >= payload_offset
 
-  if slot.load_le32(0) != slot_checksum(slot, position) { fail :bad_slot(position) }
+  if stored_checksum(slot) != slot_checksum(slot, position) { fail :bad_slot(position) }
   payload_size = Int(slot.load_le32(4))
   used = if payload_size == 0 { 4 } else { payload_offset + payload_size }
   if used > slot.size or not is_zeros(slot[used..]) { fail :bad_slot(position) }
@@ -165,14 +229,3 @@ pub fn decode_slot(slot: [u8], position: Size) -> Piece? fails Damage {
 
 // Counting is vectorized, where stopping at the first other byte wouldn't be.
 fn is_zeros(bytes: [u8]) -> Bool { bytes.count(byte => byte != 0) == 0 }
-
-pub fn empty_file(settings: Settings) -> List<u8> {
-  var bytes = List.filled(settings.slot_offset(min_capacity), u8(0))
-  bytes[..mark_offset].copy_from(Header { settings }.encode())
-  for position in 0..min_capacity {
-    start = settings.slot_offset(position)
-    encode_slot(edit bytes[start..start + settings.slot_size], position, none)
-  }
-
-  bytes
-}

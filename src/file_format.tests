@@ -10,9 +10,15 @@ fn sample_piece() -> Piece {
   Piece { key: piece_key(RecordId { high: 1, low: 2 }, 3), payload: copy "motion".bytes }
 }
 
-test "a header reads back" (settings: Settings, record_count: u16, piece_count: u16, overflow: u8) {
+test "a header reads back" (
+  settings: Settings,
+  record_count: Count,
+  piece_count: u16,
+  overflow: u8,
+  root: u64,
+) {
   slot_count = capacity_for(piece_count) + overflow
-  header = Header { settings, record_count, piece_count, slot_count }
+  header = Header { settings, record_count, piece_count, slot_count, root }
   expect Header.decode(header.encode()) == header
 }
 

@@ -115,6 +115,11 @@ pub fn HashTable.resize(
   max(written, capacity)
 }
 
+// Finishes a shift or a resize that leaves the file with this header. Returns the tree's new root.
+pub fn HashTable.seal(edit self, header: Header, edit writer: journal.Writer) -> u64 {
+  @slots.seal(header, edit writer)
+}
+
 // Reads a walk's next slot, and checks it against the placement rule.
 fn HashTable.step(edit self, edit walk: Walk) -> Piece? {
   content = @slots.read(walk.position)

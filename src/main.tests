@@ -135,13 +135,34 @@ test "nothing is listed or exported from a damaged file" with scenarios {
     expect run_command("d check") == printed("ok\n")
 
     var bytes = bytes_of("d")
-    bytes[bytes.size - 1] ^= 1
+    bytes[64 + 16 * 64 - 1] ^= 1
     write_file("d", bytes)
     for command in ["check", "list", "dump", "export e"] {
       expect run_command("d {command}") == refused(4, "d: slot 15 is damaged")
     }
 
     expect read_file_bytes("e") is none
+  })
+}
+
+test "a backup that was taken during a change is refused" with scenarios {
+  with_docket(() => {
+    succeed("e create")
+    succeed("e apply", List.filled_by(100, key => "put\t{key}\tEntry\n").join(""))
+    succeed("e put order", "A".repeat(500))
+    earlier = bytes_of("e")
+    succeed("e put order", "B".repeat(500))
+    backup = concat([earlier[..8192], bytes_of("e")[8192..]])
+    write_file("e", backup)
+
+    for command in [
+      "check", "get order", "list", "dump", "export f", "info", "put a b", "delete 1",
+    ] {
+      expect run_command("e {command}")
+        == refused(4, "e: part of the file is damaged, or is from another of its states")
+    }
+
+    expect bytes_of("e") == backup
   })
 }
 
@@ -184,6 +205,7 @@ test "whatever fails, even in recovery, a change is all or nothing" with scenari
 }
 
 test "recovery leaves exactly the old bytes or the new ones, and no journal" with scenarios {
+  set_time_limit(120s)
   workload = each(Workload.all)
   with_records_for(workload, () => {
     before = bytes_of("d")

@@ -13,16 +13,7 @@ pub fn file_bytes(contents: Contents, slot_size: Int, seed: u64) -> List<u8> {
   for key, value in contents { entries.append(entries_of(key, value, slot_size, seed)) }
   slots = arrange(entries)
 
-  var file = copy "DOCKET".bytes
-  file.extend([0, 1])
-  for number in [seed, u64(contents.size), u64(entries.size), u64(slots.size)] {
-    file.put_le64(number)
-  }
-
-  file.put_le32(u32(slot_size))
-  file.put_le32(crc.crc32c(0, file))
-  file.grow_to(64, 0)
-
+  var table_bytes = List<u8>()
   for position, slot in slots {
     var body = List<u8>()
     if slot is some(entry) {
@@ -33,11 +24,38 @@ pub fn file_bytes(contents: Contents, slot_size: Int, seed: u64) -> List<u8> {
     }
 
     body.grow_to(slot_size - 4, 0)
-    file.put_le32(crc.crc32c(0, concat([u64(position).le_bytes(), body])))
-    file.extend(body)
+    table_bytes.put_le32(crc.crc32c(0, concat([u64(position).le_bytes(), body])))
+    table_bytes.extend(body)
   }
 
-  file
+  file_around(table_bytes, slot_size, seed, contents.size, entries.size)
+}
+
+// Puts a header before the bytes of some slots, and their tree after them.
+pub fn file_around(slots: [u8], slot_size: Int, seed: u64, records: Int, pieces: Int) -> List<u8> {
+  checksums = slots.chunks(slot_size).map(slot => copy slot[..4]).join([])
+  var level = digests(checksums, 4 * 4096.ceil_div(slot_size)), tree = List<u8>()
+  loop {
+    tree.extend(level)
+    level = digests(level, 128)
+    if level.size == 8 { break }
+  }
+
+  var header = copy "DOCKET".bytes
+  header.extend([0, 2])
+  header.put_le64(seed)
+  for n in [records, pieces, slots.size / slot_size] { header.extend(u64(n).le_bytes()[..6]) }
+  header.put_le16(u16(slot_size - 1))
+  header.extend(level)
+  header.put_le32(crc.crc32c(0, header))
+  header.grow_to(64, 0)
+  concat([header, slots, tree])
+}
+
+fn digests(bytes: [u8], run_size: Int) -> List<u8> {
+  var joined = List<u8>()
+  for run in bytes.chunks(run_size) { joined.put_le64(siphash.siphash13([0; 16], 0, run)) }
+  joined
 }
 
 fn entries_of(key: [u8], value: [u8], slot_size: Int, seed: u64) -> List<Entry> {

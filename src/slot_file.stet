@@ -2,20 +2,29 @@
 // to a journal, so reads don't see them.
 
 import io
-import ./file_format { Damage, Header, decode_slot, encode_slot }
+import ./digest_tree { DigestTree, digest_of, page_digest }
+import ./file_format {
+  Damage, Header, Settings, decode_slot, encode_slot, header_size, stored_checksum,
+}
 import ./journal
 import ./placement { Count, Piece }
 
 // `page` has the bytes of the slots from `page_start` up to `page_end`, which were read last.
+// `written` has the checksums of the slots that have been written, by their page.
 pub type SlotFile {
   file: read io.File,
   pub readonly header: Header,
+  tree: DigestTree,
   page: List<u8> = [],
   page_start: Size = 0,
   page_end: Size = 0,
+  written: Map<Size, List<u32?>> = Map(),
+  scratch: List<u8> = [],
 }
 
-pub fn SlotFile.new(file: io.File, header: Header) -> SlotFile { SlotFile { file, header } }
+pub fn SlotFile.new(file: io.File, header: Header) -> SlotFile {
+  SlotFile { file, header, tree: DigestTree(file, header) }
+}
 
 // Slots past the end of the table count as empty.
 pub fn SlotFile.read(edit self, position: Size) -> Piece? {
@@ -25,9 +34,36 @@ pub fn SlotFile.read(edit self, position: Size) -> Piece? {
 }
 
 pub fn SlotFile.write(edit self, position: Count, content: Piece?, edit writer: journal.Writer) {
-  var slot = List.filled(@header.settings.slot_size, u8(0))
-  encode_slot(edit slot, position, content)
-  writer.patch(@header.settings.slot_offset(position), slot)
+  @scratch.grow_to(@header.settings.slot_size, 0)
+  encode_slot(edit @scratch, position, content)
+  writer.patch(@header.settings.slot_offset(position), @scratch)
+
+  per_page = @header.settings.slots_per_page()
+  edit checksums = @written.get_or_insert_by(position / per_page, () => List.filled(per_page, none))
+  checksums[position % per_page] = stored_checksum(@scratch)
+}
+
+// Follows the writes with the tree of a file that's to have this header. Returns its root.
+pub fn SlotFile.seal(edit self, header: Header, edit writer: journal.Writer) -> u64 {
+  var written = replace(edit @written, Map())
+  if header.slot_count != @header.slot_count {
+    // The last page may have lost slots, and had none written.
+    per_page = header.settings.slots_per_page()
+    _ = written.get_or_insert((header.slot_count - 1) / per_page, List.filled(per_page, none))
+  }
+
+  var digests = Map<Size, u64>()
+  for page, fresh in take written {
+    (start, end) = header.page_bounds(page)
+    digests[page] = page_digest(end - start, i => fresh[i] else @checksum_at(start + i))
+  }
+
+  @tree.rewrite(header, digests, edit writer)
+}
+
+fn SlotFile.checksum_at(edit self, position: Count) -> u32 {
+  @turn_to(position)
+  stored_checksum(@bytes_of(position))
 }
 
 fn SlotFile.bytes_of(self, position: Count) -> [u8] {
@@ -37,13 +73,39 @@ fn SlotFile.bytes_of(self, position: Count) -> [u8] {
   @page[start..start + @header.settings.slot_size]
 }
 
-// Loads the page that has this slot.
+// Loads the page that has this slot, and checks that its checksums are the current ones.
 fn SlotFile.turn_to(edit self, position: Count) {
   if @page_start <= position < @page_end { return }
 
   settings = @header.settings
-  (start, end) = @header.page_bounds(position / settings.slots_per_page())
-  @page = @file.read_exact(settings.slot_offset(start), (end - start) * settings.slot_size)
+  number = position / settings.slots_per_page()
+  (start, end) = @header.page_bounds(number)
+  page = @file.read_exact(settings.slot_offset(start), (end - start) * settings.slot_size)
     else fail Damage.wrong_size
-  (@page_start, @page_end) = (start, end)
+
+  digest = page_digest(end - start, i => stored_checksum(page[i * settings.slot_size..]))
+  if digest != @tree.digest_for(number) { fail Damage.mixed_states }
+  (@page, @page_start, @page_end) = (page, start, end)
+}
+
+// Returns the bytes of a file that has no records.
+pub fn empty_file(settings: Settings) -> List<u8> {
+  var header = Header { settings }, bytes = List.filled(header_size, u8(0))
+  var slot = List.filled(settings.slot_size, u8(0)), block = List<u8>()
+  for page in 0..header.levels()[0].size {
+    (start, end) = header.page_bounds(page)
+    for position in start..end {
+      encode_slot(edit slot, position, none)
+      bytes.extend(slot)
+    }
+
+    block.put_le64(page_digest(end - start, i => {
+      stored_checksum(bytes[settings.slot_offset(start + i)..])
+    }))
+  }
+
+  // So few pages need just one block.
+  header.root = digest_of(block)
+  bytes[..file_format.mark_offset].copy_from(header.encode())
+  bytes + block
 }
