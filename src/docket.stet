@@ -23,12 +23,15 @@ pub type Docket { file: io.File, path: Path, pub readonly header: Header }
 // Fails if the name is taken.
 pub fn create(path: Path, settings: Settings) { io.save_new(path, slot_file.empty_file(settings)) }
 
-// Other readers may share the file. It only has to be writable if a change was interrupted.
+// Other readers may share the file. It only has to be writable if a change was interrupted, or if
+// it has to be converted.
 pub fn open_to_read(name: Path) -> Docket {
   path = own_name(name)
   file = io.open(path)
   file.lock(shared: true)
-  if not journal.needs_recovery(file, path) { return load(file, path) }
+  if not journal.needs_recovery(file, path) and read_header(file).has_tree {
+    return load(file, path)
+  }
 
   file.unlock()
   open_to_change(path)
@@ -39,7 +42,10 @@ pub fn open_to_change(name: Path) -> Docket {
   file = io.open_to_write(path, create: false)
   file.lock()
   if journal.needs_recovery(file, path) { journal.recover(file, path) }
-  load(file, path)
+
+  var opened = load(file, path)
+  if not opened.header.has_tree { opened.convert() }
+  opened
 }
 
 // The journal goes beside the file itself, so that it's found through any symbolic link.
@@ -50,13 +56,31 @@ fn load(take file: io.File, path: Path) -> Docket {
   // power cut could still bring that journal back.
   io.sync_parent(path)
 
-  header = Header.decode(journal.read_header_bytes(file))
+  header = read_header(file)
   if file.size() != header.file_size() { fail Damage.wrong_size }
 
   // A header from another state is refused, even by a command that reads no slot.
-  var tree = DigestTree(file, header)
-  _ = tree.digest_for(0)
+  if header.has_tree {
+    var tree = DigestTree(file, header)
+    _ = tree.digest_for(0)
+  }
+
   Docket { file, path, header }
+}
+
+fn read_header(file: io.File) -> Header { Header.decode(journal.read_header_bytes(file)) }
+
+// Rewrites a file of version 1. Left as it is, it would differ from a newer one with its records.
+fn Docket.convert(edit self) {
+  @check()
+  var pieces = HashTable(@file, @header), header = Header { ..@header, has_tree: true }
+  journal.commit(@file, @path, (edit writer) => {
+    header.slot_count = pieces.resize(header.capacity(), [], edit writer)
+    header.root = pieces.seal(header, edit writer)
+    header
+  })
+
+  @header = header
 }
 
 pub fn Docket.get(self, key: [u8]) -> List<u8>? {

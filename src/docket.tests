@@ -1,5 +1,7 @@
+import codec
 import file_details
 import random
+import sha256
 import system { FakeDisk, FakeStdin }
 import ./model { Contents }
 import ./placement { Piece }
@@ -300,4 +302,24 @@ test "a journal is found through a symbolic link" {
   io.save("d.docket-journal", "the start of a change")
   open_to_read("link").check()
   expect io.list_names(".") == ["d", "link"]
+}
+
+test "the model's version 1 is what the first release wrote" {
+  bytes = model.first_version_bytes(Map.of_pairs([(['1'], copy "Complaint".bytes)]), 64, 0)
+  expect codec.hex(sha256.sha256(bytes))
+    == "108c5e48a98b69bb31d48ad29bbea5dd7e5b02f4625bad53fc269803b332d851"
+}
+
+test "a file of version 1 is converted when it's opened" (contents: Contents, seed: u64) {
+  io.save("d", model.first_version_bytes(contents, 1000, seed))
+  open_and_check()
+  expect io.read("d") == model.file_bytes(contents, 1000, seed)
+}
+
+test "a damaged one is refused, and left alone" {
+  var bytes = model.first_version_bytes(Map.of_pairs([(['k'], ['v'])]), 64, 0)
+  bytes[each(16, 100)] ^= 1
+  io.save("d", bytes)
+  expect open_to_read("d") fails Damage(_)
+  expect io.read("d") == bytes
 }

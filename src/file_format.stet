@@ -12,6 +12,9 @@
 //   36  root of the tree                  An empty slot is all zeros after its checksum.
 //   44  checksum of the above
 //   48  16 zeros, which the journal marks during a change
+//
+// Version 1 had the same slots and no tree. Its counts were at 16, 24 and 32, and its slot size
+// at 40.
 
 must not panic
 
@@ -19,7 +22,8 @@ import crc
 import siphash
 import ./placement { Capacity, Count, Piece, PieceKey, RecordId, capacity_for, min_capacity }
 
-pub const magic: [u8; 8] = ['D', 'O', 'C', 'K', 'E', 'T', 0, 2]
+const magic: [u8; 8] = ['D', 'O', 'C', 'K', 'E', 'T', 0, 2]
+const first_magic: [u8; 8] = ['D', 'O', 'C', 'K', 'E', 'T', 0, 1]
 pub const mark_offset = 48
 pub const mark_size = 16
 pub const header_size = mark_offset + mark_size
@@ -41,6 +45,7 @@ pub data Header {
   piece_count: Count = 0,
   slot_count: Count = min_capacity,  // the capacity, and any pieces that were pushed past it
   root: u64 = 0,
+  has_tree: Bool = true,  // false in version 1, which is only read in order to convert it
 }
 
 // One level of the tree: where it is in the file, and how many digests it has.
@@ -116,6 +121,8 @@ pub fn Level.block_bounds(self, block: Count) -> (Count, Count) {
 }
 
 pub fn Header.file_size(self) -> Int {
+  if not @has_tree { return @settings.slot_offset(@slot_count) }
+
   levels = @levels()
   top = levels[levels.size - 1]
   top.offset_of(top.size)
@@ -143,11 +150,21 @@ pub fn Header.encode(self) -> [u8; mark_offset] {
   bytes
 }
 
+pub fn has_magic(bytes: [u8]) -> Bool { bytes.starts_with(magic) or bytes.starts_with(first_magic) }
+
 pub fn Header.decode(bytes: [u8]) -> Header fails Damage {
-  if bytes.size < mark_offset or not bytes.starts_with(magic) { fail :not_a_docket }
+  if bytes.size < mark_offset or not has_magic(bytes) { fail :not_a_docket }
   if bytes.load_le32(44) != crc.crc32c(0, bytes[..44]) { fail :bad_header }
 
-  header = Header {
+  header = if bytes.starts_with(magic) { read_fields(bytes) } else { read_first_fields(bytes) }
+  if header.slot_count < header.capacity() { fail :bad_header }
+  header
+}
+
+fn read_fields(bytes: [u8]) -> Header fails Damage {
+  require bytes.size >= mark_offset
+
+  Header {
     settings: Settings {
       slot_size: SlotSize.of(Int(bytes.load_le16(34)) + 1) else fail :bad_header,
       seed: bytes.load_le64(8),
@@ -157,9 +174,21 @@ pub fn Header.decode(bytes: [u8]) -> Header fails Damage {
     slot_count: read_count(bytes[28..34]),
     root: bytes.load_le64(36),
   }
+}
 
-  if header.slot_count < header.capacity() { fail :bad_header }
-  header
+fn read_first_fields(bytes: [u8]) -> Header fails Damage {
+  require bytes.size >= mark_offset
+
+  Header {
+    settings: Settings {
+      slot_size: SlotSize.of(bytes.load_le32(40)) else fail :bad_header,
+      seed: bytes.load_le64(8),
+    },
+    record_count: Count.of(bytes.load_le64(16)) else fail :bad_header,
+    piece_count: Count.of(bytes.load_le64(24)) else fail :bad_header,
+    slot_count: Count.of(bytes.load_le64(32)) else fail :bad_header,
+    has_tree: false,
+  }
 }
 
 fn count_bytes(count: Count) -> [u8; 6] {
@@ -176,7 +205,7 @@ fn read_count(bytes: [u8]) -> Count fails Damage {
 }
 
 pub proof fn header_reads_back(header: Header) {
-  require header.slot_count >= header.capacity()
+  require header.has_tree, header.slot_count >= header.capacity()
   claim Header.decode(header.encode()) == header
 }
 

@@ -4,6 +4,7 @@ import server/scenarios {
   count_writes_containing, power_loss, read_file, read_file_bytes, run_command, set_disk_fault,
   write_file,
 }
+import ./model
 
 // Runs a scene on a machine that has an empty docket named d, with the smallest slots.
 fn with_docket(scene: fn()) {
@@ -222,6 +223,18 @@ test "recovery leaves exactly the old bytes or the new ones, and no journal" wit
 
     power_loss()
     expect bytes_of("d") == recovered
+  })
+}
+
+test "a conversion from version 1 survives whatever fails" with scenarios {
+  set_time_limit(120s)
+  with_docket(() => {
+    contents = Map.of_pairs([(copy "a".bytes, copy "entry".bytes)])
+    write_file("d", model.first_version_bytes(contents, 64, 0))
+    _ = simulate(() => run_command("d info"))
+    expect run_command("d get a") == printed("entry")
+    expect bytes_of("d") == model.file_bytes(contents, 64, 0)
+    expect read_file_bytes("d.docket-journal") is none
   })
 }
 

@@ -95,3 +95,17 @@ fn arrange(entries: [Entry]) -> List<Entry?> {
 
   slots
 }
+
+// Returns the file that version 1 of the format had for these records.
+pub fn first_version_bytes(contents: Contents, slot_size: Int, seed: u64) -> List<u8> {
+  current = file_bytes(contents, slot_size, seed)
+  counts = [16, 22, 28].map(at => current.load_le64(at) % (1 << 48))
+
+  var file = copy "DOCKET".bytes
+  file.extend([0, 1])
+  for number in [seed] + counts { file.put_le64(number) }
+  file.put_le32(u32(slot_size))
+  file.put_le32(crc.crc32c(0, file))
+  file.grow_to(64, 0)
+  file + current[64..64 + Int(counts[2]) * slot_size]
+}

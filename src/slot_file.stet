@@ -84,7 +84,7 @@ fn SlotFile.turn_to(edit self, position: Count) {
     else fail Damage.wrong_size
 
   digest = page_digest(end - start, i => stored_checksum(page[i * settings.slot_size..]))
-  if digest != @tree.digest_for(number) { fail Damage.mixed_states }
+  if @header.has_tree and digest != @tree.digest_for(number) { fail Damage.mixed_states }
   (@page, @page_start, @page_end) = (page, start, end)
 }
 
