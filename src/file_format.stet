@@ -256,5 +256,16 @@ pub fn decode_slot(slot: [u8], position: Size) -> Piece? fails Damage {
   Piece { key: piece_key(record, number), payload: copy slot[payload_offset..used] }
 }
 
+// A slot reads back as it was written, whatever its bytes held before.
+pub fn slot_reads_back(take slot: List<u8>, position: Size, content: Piece?) -> Bool {
+  require payload_offset <= slot.size <= max_slot_size
+  require if content is some(piece) { 1 <= piece.payload.size <= slot.size - payload_offset }
+  require if content?.key is some(key) { key == piece_key(key.record, key.number) }
+  claim succeeds and result
+
+  encode_slot(edit slot, position, content)
+  decode_slot(slot, position) == content
+}
+
 // Counting is vectorized, where stopping at the first other byte wouldn't be.
 fn is_zeros(bytes: [u8]) -> Bool { bytes.count(byte => byte != 0) == 0 }
