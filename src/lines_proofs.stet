@@ -1,0 +1,124 @@
+// The round trip from `dump` to `apply`, then the terms that its claims use, and then lemmas.
+
+part of lines
+
+// The lines that are printed for any records are read as filings of just those records, in order.
+pub proof fn dump_reads_back(filings: [Change], printed: [Text], input: [u8]) {
+  require printed.size == filings.size, input == printed.flat_map(line => line.bytes)
+  require every i, filing in filings {
+    filing.value is some(value)
+      and put_line(filing.key, value) returns _
+      and put_line(filing.key, value) == printed[i]
+  }
+
+  claim parse(input) == filings
+
+  lines_make_dump(filings, printed)
+}
+
+spec fn is_dump(input: [u8], filings: [Change]) -> Bool {
+  decreases filings.size
+
+  if filings.size == 0 { return input.size == 0 }
+  input.cut('\n') is (line, some(rest))
+    and is_put_line(line, filings[0])
+    and is_dump(rest, filings[1..])
+}
+
+// Whether this line, without its line break, makes this filing.
+spec fn is_put_line(line: [u8], filing: Change) -> Bool {
+  fields = line.parts('\t')
+  not line.has('\n')
+    and not line.has('\r')
+    and fields.size == 3
+    and fields[0] == "put".bytes
+    and spells(fields[1], filing.key)
+    and filing.value is some(value)
+    and spells(fields[2], value)
+}
+
+// Whether this text is a field that stands for these bytes, and that nothing in it can end it
+// early.
+spec fn spells(text: [u8], bytes: [u8]) -> Bool {
+  unescaped(text) == bytes and every c in text { c >= ' ' }
+}
+
+// What a field stands for, or none if it has a bad escape.
+spec fn unescaped(text: [u8]) -> [u8]? {
+  decreases text.size
+
+  if text.size == 0 { return [] }
+  if text[0] != '\\' { return [text[0]] + (try unescaped(text[1..])) }
+  (byte, size) = try escape_at(text[1..])
+  [byte] + (try unescaped(text[1 + size..]))
+}
+
+spec fn escape_at(code: [u8]) -> (u8, Int)? {
+  claim if result is some((_, size)) { 1 <= size <= code.size }
+
+  if code.size == 0 { return none }
+  if code[0] == 't' { return ('\t', 1) }
+  if code[0] == 'n' { return ('\n', 1) }
+  if code[0] == 'r' { return ('\r', 1) }
+  if code[0] == '\\' { return ('\\', 1) }
+  if code[0] != 'x' or code.size < 3 { return none }
+  (u8(16 * (try code[1].to_digit(16)) + (try code[2].to_digit(16))), 3)
+}
+
+proof fn plain_spells_itself(text: [u8]) {
+  require not text.has('\\')
+  claim unescaped(text) == text
+
+  if text.size > 0 { plain_spells_itself(text[1..]) }
+}
+
+proof fn unescaped_joins(a: [u8], b: [u8]) {
+  decreases a.size
+  claim if unescaped(a) is some(first) {
+    if unescaped(b) is some(second) {
+      unescaped(a + b) == first + second
+    } else {
+      unescaped(a + b) is none
+    }
+  }
+
+  if a.size > 0 and a[0] != '\\' {
+    prove (a + b)[1..] == a[1..] + b
+    unescaped_joins(a[1..], b)
+  } else if a.size > 0 and escape_at(a[1..]) is some((_, size)) {
+    prove escape_at((a + b)[1..]) == escape_at(a[1..])
+    prove (a + b)[1 + size..] == a[1 + size..] + b
+    unescaped_joins(a[1 + size..], b)
+  }
+}
+
+proof fn fields_make_line(key: [u8], value: [u8], filing: Change) {
+  require spells(key, filing.key), filing.value is some(bytes) and spells(value, bytes)
+  claim is_put_line("put\t".bytes + key + ['\t'] + value, filing)
+
+  parts_join(key, '\t', value)
+  parts_join("put".bytes, '\t', key + ['\t'] + value)
+  prove "put\t".bytes + key + ['\t'] + value == "put".bytes + ['\t'] + (key + ['\t'] + value)
+}
+
+proof fn lines_make_dump(filings: [Change], printed: [Text]) {
+  require printed.size == filings.size
+  require every i, line in printed {
+    line.size > 0
+      and line[line.size - 1] == '\n'
+      and is_put_line(line.bytes[..line.size - 1], filings[i])
+  }
+
+  claim is_dump(printed.flat_map(line => line.bytes), filings)
+
+  if printed.size > 0 {
+    first = printed[0].bytes
+    rest = printed[1..].flat_map(line => line.bytes)
+    lines_make_dump(filings[1..], printed[1..])
+    prove printed.flat_map(line => line.bytes) == first + rest
+    prove (first + rest).find('\n') == first.size - 1
+    prove (first + rest).cut('\n') is (line, some(after))
+      and line == first[..first.size - 1]
+      and after == rest
+  }
+}
