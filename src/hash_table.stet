@@ -1,10 +1,14 @@
 // The table of pieces in a docket file. This only reads the file: changes go to a journal.
 
+part hash_table_proofs
+
 import io
 import ./file_format { Damage, Header }
 import ./journal
-import ./placement { Capacity, Count, Edit, Piece, PieceKey, is_in_place, lay_out, merge, shifted }
-import ./slot_file { SlotFile }
+import ./placement {
+  Capacity, Count, Edit, Piece, PieceKey, is_in_place, lay_out, merge, obeys_rule, shifted, slot_at,
+}
+import ./slot_file { SlotFile, reads_match }
 
 const homes_per_band = 1024
 
@@ -19,8 +23,27 @@ pub fn HashTable.new(file: io.File, header: Header) -> HashTable {
 
 // Returns the payload that's stored under a key.
 pub fn HashTable.find(edit self, key: PieceKey) -> List<u8>? {
+  claim every table: List<Piece?> {
+    if succeeds and reads_match(table) and obeys_rule(table, @capacity) {
+      is_lookup(result, table, key)
+    }
+  }
+
+  claim if fails { SlotFile.read failed _ }
+
   var position = key.home(@capacity)
   loop {
+    invariant @capacity == old @capacity and position >= key.home(@capacity)
+    invariant every table: List<Piece?> {
+      if reads_match(table) { has_passed(table, key, key.home(@capacity), position) }
+    }
+
+    prove every table: List<Piece?> {
+      if reads_match(table) and obeys_rule(table, @capacity) { stops_rightly(table, key, position) }
+    } by {
+      lookup_may_stop(table, key, position, @capacity)
+    }
+
     piece = try @slots.read(position)
     if piece.key == key { return piece.payload }
     if piece.key > key { return none }

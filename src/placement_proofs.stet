@@ -44,12 +44,12 @@ pub proof fn shift_keeps_rule(
 }
 
 // Every slot outside the table counts as empty.
-spec fn slot_at(slots: [Piece?], position: Int) -> Piece? {
+pub spec fn slot_at(slots: [Piece?], position: Int) -> Piece? {
   if 0 <= position < slots.size { slots[position] } else { none }
 }
 
-spec fn obeys_rule(slots: [Piece?], capacity: Capacity) -> Bool {
-  slots.size <= 1 << 44 and every position in 0..slots.size {
+pub spec fn obeys_rule(slots: [Piece?], capacity: Capacity) -> Bool {
+  slots.size <= 1 << 56 and every position in 0..slots.size {
     if slots[position] is some(piece) {
       is_in_place(piece.key, position, slot_at(slots, position - 1)?.key, capacity)
     }
@@ -158,7 +158,12 @@ proof fn next_slot_is_as_good(a: [Piece?], b: [Piece?], capacity: Capacity, posi
 
 // Each slot between a piece's home and its position has a piece with priority over it. That's also
 // why a lookup may stop at an empty slot, or at a higher key.
-proof fn passed_only_betters(slots: [Piece?], capacity: Capacity, position: Size, passed: Size) {
+pub proof fn passed_only_betters(
+  slots: [Piece?],
+  capacity: Capacity,
+  position: Size,
+  passed: Size,
+) {
   require obeys_rule(slots, capacity), passed < position < slots.size
   claim if slots[position] is some(piece) and piece.key.home(capacity) <= passed {
     slots[passed] is some(holder) and holder.key < piece.key

@@ -7,7 +7,7 @@ import ./file_format {
   Damage, Header, Settings, decode_slot, encode_slot, header_size, stored_checksum,
 }
 import ./journal
-import ./placement { Count, Piece }
+import ./placement { Count, Piece, slot_at }
 
 // `page` has the bytes of the slots from `page_start` up to `page_end`, which were read last.
 // `written` has the checksums of the slots that have been written, by their page.
@@ -26,8 +26,30 @@ pub fn SlotFile.new(file: io.File, header: Header) -> SlotFile {
   SlotFile { file, header, tree: DigestTree(file, header) }
 }
 
+// Whether every slot that has been read so far was as this table has it. A proof can't know that a
+// file stays as it is, so this is the condition of the claims about what's made of those slots.
+pub spec fn reads_match(table: [Piece?]) -> Bool {
+  every SlotFile.read(_, position) returned content { content == slot_at(table, position) }
+}
+
 // Slots past the end of the table count as empty.
 pub fn SlotFile.read(edit self, position: Size) -> Piece? {
+  claim @header == old @header
+  claim if position >= @header.slot_count { succeeds and result is none }
+
+  // It's the slot that the file has at that position, whether or not its page was loaded already.
+  claim every contents: List<u8> {
+    if succeeds and io.holds(@file.name, contents) and (old self).has_page_of(contents) {
+      @has_page_of(contents)
+        and if position < @header.slot_count {
+          result
+            == decode_slot(slots_in(contents, @header.settings, position, position + 1), position)
+        }
+    }
+  }
+
+  claim never uses files except [files.read]
+
   if position >= @header.slot_count { return none }
   @turn_to(position)
   decode_slot(@bytes_of(position), position)
@@ -64,6 +86,16 @@ pub fn SlotFile.seal(edit self, header: Header, edit writer: journal.Writer) -> 
 fn SlotFile.checksum_at(edit self, position: Count) -> u32 {
   @turn_to(position)
   stored_checksum(@bytes_of(position))
+}
+
+spec fn SlotFile.has_page_of(self, contents: [u8]) -> Bool {
+  @page_end <= @page_start
+    or (header_size + @page_end * @header.settings.slot_size <= contents.size
+      and @page == slots_in(contents, @header.settings, @page_start, @page_end))
+}
+
+spec fn slots_in(contents: [u8], settings: Settings, start: Size, end: Size) -> [u8] {
+  contents[header_size + start * settings.slot_size..header_size + end * settings.slot_size]
 }
 
 fn SlotFile.bytes_of(self, position: Count) -> [u8] {
