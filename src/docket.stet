@@ -6,7 +6,7 @@ import ./digest_tree { DigestTree }
 import ./file_format { Damage, Header, Settings, piece_key }
 import ./hash_table { HashTable }
 import ./journal
-import ./placement { Count, Edit, RecordId }
+import ./placement { Count, Edit, PieceKey, RecordId, edits_ascend }
 import ./records { Record }
 import ./slot_file
 
@@ -158,27 +158,29 @@ pub fn Docket.apply(edit self, changes: [Change]) {
 // What some changes do to the table. The counts are negative if it loses more than it gains.
 data Plan { edits: List<Edit> = [], added_records: Int = 0, added_pieces: Int = 0 }
 
-// Returns a plan whose edits are in key order.
+// A change's place in its batch, after the key of its record's first piece.
+type Turn = (PieceKey, Size)
+
 fn plan_changes(edit pieces: HashTable, changes: [Change]) -> Plan {
+  claim if succeeds { edits_ascend(result.edits) }
+
   settings = pieces.slots.header.settings
+  order = in_file_order(changes, settings)
+  var plan = Plan {}, start = 0
+  while start < order.size {
+    invariant 0 <= start <= order.size and plan.edits.all_distinct(change => change.key)
+    invariant every change in plan.edits {
+      every i in start..order.size { change.key.record != order[i].0.record }
+    }
 
-  // Sorting brings each record's changes together, and has the lookups go through the file in
-  // order.
-  var order = List.filled_by(changes.size, index => {
-    (piece_key(records.id_of(changes[index].key, settings), 0), index)
-  })
-
-  order.sort()
-
-  var plan = Plan {}
-  for group in order.chunks_by(entry => entry.0) {
-    id = group[0].0.record
-    latest = changes[group[group.size - 1].1]
+    end = end_of_record(order, start)
+    id = order[start].0.record
+    latest = changes[order[end - 1].1]
     stored = find_record(edit pieces, id)
     if stored is some(record) and record.key != latest.key { fail Refusal.id_is_taken(latest.key) }
 
     var is_filed = stored is not none
-    for (_, index) in group {
+    for (_, index) in order[start..end] {
       change = changes[index]
       if change.key != latest.key { fail Refusal.id_is_taken(change.key) }
       if change.value is none and not is_filed { fail Refusal.no_such_record(change.key) }
@@ -190,22 +192,79 @@ fn plan_changes(edit pieces: HashTable, changes: [Change]) -> Plan {
       if stored is some(record) { records.divide(record.key, record.value, settings) } else { [] },
       if latest.value is some(value) { records.divide(latest.key, value, settings) } else { [] },
     )
+
+    start = end
   }
 
   plan.edits.sort_by(change => change.key)
   plan
 }
 
+// Sorting brings each record's changes together, and has the lookups go through the file in order.
+fn in_file_order(changes: [Change], settings: Settings) -> List<Turn> {
+  claim is_grouped(result)
+
+  var order: List<Turn> = List.filled_by(changes.size, index => {
+    (piece_key(records.id_of(changes[index].key, settings), 0), index)
+  })
+
+  order.sort()
+  order
+}
+
+spec fn is_grouped(order: [Turn]) -> Bool {
+  (every turn in order { turn.0 == piece_key(turn.0.record, 0) }) and every j in 0..order.size {
+    every i in 0..j { order[i].0 <= order[j].0 }
+  }
+}
+
+// Returns where the changes to the record at `start` end.
+fn end_of_record(order: [Turn], start: Size) -> Size {
+  require start < order.size
+  proved require is_grouped(order)
+  claim start < result <= order.size
+  claim every i in start..order.size {
+    (order[i].0.record == order[start].0.record) == (i < result)
+  }
+
+  var end = start + 1
+  while end < order.size and order[end].0 == order[start].0 { end += 1 }
+  end
+}
+
 // Takes a record's payloads before and after a change. An absent record has none.
 fn Plan.replace_record(edit self, id: RecordId, before: [List<u8>], take after: List<List<u8>>) {
+  proved require @edits.all_distinct(change => change.key),
+    every change in @edits { change.key.record != id }
+  claim @edits.all_distinct(change => change.key)
+  claim every change in @edits { change.key.record == id or (old @edits).has(change) }
+
   @added_records += Int(not after.is_empty()) - Int(not before.is_empty())
   @added_pieces += after.size - before.size
 
   for number in after.size..before.size {
+    invariant @edits.all_distinct(change => change.key)
+    invariant every change in @edits {
+      if change.key.record == id {
+        after.size <= change.key.number < number
+      } else {
+        (old @edits).has(change)
+      }
+    }
+
     @edits.push(Edit { key: piece_key(id, number), payload: none })
   }
 
   for number, payload in take after {
+    invariant @edits.all_distinct(change => change.key)
+    invariant every change in @edits {
+      if change.key.record == id {
+        not (number <= change.key.number < (old after).size)
+      } else {
+        (old @edits).has(change)
+      }
+    }
+
     if number < before.size and before[number] == payload { continue }
     @edits.push(Edit { key: piece_key(id, number), payload })
   }

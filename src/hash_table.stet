@@ -6,7 +6,8 @@ import io
 import ./file_format { Damage, Header }
 import ./journal
 import ./placement {
-  Capacity, Count, Edit, Piece, PieceKey, is_in_place, lay_out, merge, obeys_rule, shifted, slot_at,
+  Capacity, Count, Edit, Piece, PieceKey, edits_ascend, gap_count, has_gaps_for, homes_precede_gaps,
+  is_in_place, is_stretch_of, lay_out, merge, obeys_rule, shifted, slot_at,
 }
 import ./slot_file { SlotFile, reads_match }
 
@@ -65,8 +66,12 @@ pub fn HashTable.each_piece<E>(edit self, visit: fn(Piece) fails E) {
 // Makes edits, which are in key order, by shifting the pieces around them. Only the slots that
 // change are written. Returns the new number of slots.
 pub fn HashTable.shift(edit self, edits: [Edit], edit writer: journal.Writer) -> Count {
+  proved require edits_ascend(edits)
+
   var rest = edits, slot_count = @slots.header.slot_count
   while rest.first() is some(first) {
+    invariant edits_ascend(rest)
+
     start = first.key.home(@capacity)
     (before, due) = @read_stretch(start, rest)
     after = shifted(before, start, rest[..due], @capacity)
@@ -89,11 +94,51 @@ pub fn HashTable.shift(edit self, edits: [Edit], edit writer: journal.Writer) ->
 // Reads the slots from `start` as far as edits there could move a piece, and returns them with the
 // number of edits whose homes are among them. A new piece pushes others on until it has used up one
 // empty slot, and a removal pulls them back only from before the next one.
-fn HashTable.read_stretch(edit self, start: Size, edits: [Edit]) -> (List<Piece?>, Size) {
+fn HashTable.read_stretch(edit self, start: Count, edits: [Edit]) -> (List<Piece?>, Size) {
+  proved require edits_ascend(edits), edits.size > 0, start == edits[0].key.home(@capacity)
+  claim if succeeds {
+    (slots, due) = result
+    0 < due <= edits.size
+      and slots.size > 0
+      and slots[slots.size - 1] is none
+      and has_gaps_for(slots, start, edits[..due], @capacity)
+      and every change in edits[due..] { change.key.home(@capacity) >= start + slots.size }
+  }
+
+  claim every table: List<Piece?> {
+    if succeeds and reads_match(table) { is_stretch_of(result.0, table, start) }
+  }
+
+  // So it reads far enough: what the edits make of these slots fits in them.
+  claim every table: List<Piece?> {
+    if succeeds and reads_match(table) and obeys_rule(table, @capacity) {
+      if shifted(result.0, start, edits[..result.1], @capacity) returns after {
+        after.size <= result.0.size
+      }
+    }
+  } by {
+    placement.stretch_has_room(table, result.0, start, edits[..result.1], @capacity)
+  }
+
   previous = if start > 0 { @slots.read(start - 1)?.key } else { none }
   var walk = Walk { position: start, previous }, slots = List<Piece?>(), due = 0, empty_count = 0
   loop {
-    while due < edits.size and edits[due].key.home(@capacity) <= walk.position { due += 1 }
+    invariant walk.position == start + slots.size and empty_count == gap_count(slots)
+    invariant 0 <= due <= edits.size and (empty_count < due or (slots.is_empty() and due == 0))
+    invariant homes_precede_gaps(slots, start, edits[..due], @capacity)
+    invariant every change in edits[due..] { change.key.home(@capacity) >= walk.position }
+    invariant every table: List<Piece?> {
+      if reads_match(table) { is_stretch_of(slots, table, start) }
+    }
+
+    while due < edits.size and edits[due].key.home(@capacity) <= walk.position {
+      invariant 0 <= due <= edits.size and (empty_count < due or (slots.is_empty() and due == 0))
+      invariant homes_precede_gaps(slots, start, edits[..due], @capacity)
+      invariant every change in edits[due..] { change.key.home(@capacity) >= walk.position }
+
+      due += 1
+    }
+
     content = @step(edit walk)
     if content is none { empty_count += 1 }
     slots.push(content)
@@ -111,6 +156,8 @@ pub fn HashTable.resize(
   edits: [Edit],
   edit writer: journal.Writer,
 ) -> Count {
+  proved require edits_ascend(edits)
+
   band_count = max(capacity, @capacity).ceil_div(homes_per_band)
   var walk = Walk {}, rest = edits, written = 0
   for band in 0..band_count {
@@ -145,6 +192,11 @@ pub fn HashTable.seal(edit self, header: Header, edit writer: journal.Writer) ->
 
 // Reads a walk's next slot, and checks it against the placement rule.
 fn HashTable.step(edit self, edit walk: Walk) -> Piece? {
+  claim if succeeds { walk.position == old walk.position + 1 }
+  claim every table: List<Piece?> {
+    if succeeds and reads_match(table) { result == slot_at(table, old walk.position) }
+  }
+
   content = @slots.read(walk.position)
   if content is some(piece)
       and not is_in_place(piece.key, walk.position, walk.previous, @capacity) {

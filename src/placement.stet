@@ -81,9 +81,15 @@ pub fn lay_out(take pieces: List<Piece>, start: Count, capacity: Capacity) -> Li
   claim pieces_in(result) == old pieces
   claim if ascending(old pieces) { is_laid_out(result, start, capacity) }
   claim result.is_empty() or result[result.size - 1] is not none
+  claim result.is_empty() or any first in 0..(old pieces).size {
+    is_last_run(old pieces, first, start, start + result.size, capacity)
+  }
 
   var slots = List<Piece?>()
+  spec var run_start = 0
   for done, piece in take pieces {
+    invariant done == 0
+      or is_last_run((old pieces)[..done], run_start, start, start + slots.size, capacity)
     invariant pieces_in(slots) == (old pieces)[..done]
     invariant if ascending(old pieces) { is_laid_out(slots, start, capacity) }
     invariant if done == 0 {
@@ -93,6 +99,7 @@ pub fn lay_out(take pieces: List<Piece>, start: Count, capacity: Capacity) -> Li
     }
 
     home = piece.key.home(capacity)
+    spec run_start = if start + slots.size < home { done } else { run_start }
     if start + slots.size < home { slots.grow_to(home - start, none) }
     slots.push(piece)
   }

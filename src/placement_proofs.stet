@@ -23,24 +23,88 @@ pub proof fn arrangement_is_unique(a: [Piece?], b: [Piece?], capacity: Capacity,
 pub proof fn shift_keeps_rule(
   before: [Piece?],
   after: [Piece?],
+  stretch: [Piece?],
+  moved: [Piece?],
   start: Count,
-  end: Count,
   edits: [Edit],
   capacity: Capacity,
 ) {
-  require obeys_rule(before, capacity), start < end <= before.size, before[end - 1] is none
-  require edits_ascend(edits), every change in edits { start <= change.key.home(capacity) < end }
+  require obeys_rule(before, capacity), is_stretch_of(stretch, before, start)
+  require stretch.size > 0, stretch[stretch.size - 1] is none, edits_ascend(edits)
+  require every change in edits { start <= change.key.home(capacity) < start + stretch.size }
+  require shifted(stretch, start, edits, capacity) returns _,
+    shifted(stretch, start, edits, capacity) == moved
+  require is_spliced(after, before, start, start + stretch.size, moved)
+  claim obeys_rule(after, capacity)
+  claim is_edited(after, before, edits)
 
-  spec stretch = shifted(before[start..end], start, edits, capacity)
-  claim if is_spliced(after, before, start, end, stretch) { obeys_rule(after, capacity) }
-  claim if is_spliced(after, before, start, end, stretch) { is_edited(after, before, edits) }
+  stretch_ascends(before, stretch, start, capacity)
+  has_same_pieces(stretch)
+  has_same_pieces(moved)
+  first_is_in_place(before, stretch, moved, start, edits, capacity)
+  splice_has_pieces(before, after, stretch, moved, start, edits, capacity)
+}
 
-  if is_spliced(after, before, start, end, stretch) {
-    pieces_ascend(before, start, end, capacity)
-    has_same_pieces(stretch)
-    first_is_in_place(before, start, end, stretch, edits, capacity)
-    splice_has_pieces(before, after, start, end, stretch, edits, capacity)
+// A stretch has room for its edits if it has an empty slot for each, at or after that edit's home.
+pub proof fn stretch_has_room(
+  table: [Piece?],
+  stretch: [Piece?],
+  start: Count,
+  edits: [Edit],
+  capacity: Capacity,
+) {
+  require obeys_rule(table, capacity), is_stretch_of(stretch, table, start), edits_ascend(edits)
+  require has_gaps_for(stretch, start, edits, capacity)
+  claim if shifted(stretch, start, edits, capacity) returns after { after.size <= stretch.size }
+
+  if shifted(stretch, start, edits, capacity) returns _ {
+    stretch_ascends(table, stretch, start, capacity)
+    merged = merge(pieces_in(stretch), edits)
+    prove every first in 0..merged.size {
+      max(merged[first].key.home(capacity), start) + merged.size - first <= start + stretch.size
+    } by {
+      has_same_pieces(stretch)
+      run_fits(merged[first..], stretch, start, edits, capacity)
+    }
   }
+}
+
+pub spec fn is_stretch_of(stretch: [Piece?], table: [Piece?], start: Count) -> Bool {
+  stretch.size <= 1 << 48 and every i in 0..stretch.size { stretch[i] == slot_at(table, start + i) }
+}
+
+pub spec fn gap_count(slots: [Piece?]) -> Int { slots.count(slot => slot is none) }
+
+// Whether the stretch has as many empty slots as there are edits, and each edit's home is in it,
+// with no more empty slots before that than there are edits before the edit.
+pub spec fn has_gaps_for(
+  stretch: [Piece?],
+  start: Size,
+  edits: [Edit],
+  capacity: Capacity,
+) -> Bool {
+  gap_count(stretch) == edits.size
+    and homes_precede_gaps(stretch, start, edits, capacity)
+    and every change in edits { change.key.home(capacity) < start + stretch.size }
+}
+
+pub spec fn homes_precede_gaps(
+  stretch: [Piece?],
+  start: Size,
+  edits: [Edit],
+  capacity: Capacity,
+) -> Bool {
+  every i, change in edits {
+    offset = change.key.home(capacity) - start
+    0 <= offset <= stretch.size and gap_count(stretch[..offset]) <= i
+  }
+}
+
+// Whether the pieces from `first` on fill the slots up to `end`, from that one's home or from
+// `start`.
+spec fn is_last_run(pieces: [Piece], first: Int, start: Int, end: Int, capacity: Capacity) -> Bool {
+  0 <= first < pieces.size
+    and end == max(pieces[first].key.home(capacity), start) + pieces.size - first
 }
 
 // Every slot outside the table counts as empty.
@@ -58,7 +122,7 @@ pub spec fn obeys_rule(slots: [Piece?], capacity: Capacity) -> Bool {
 
 // Whether slots that begin at `start` obey the rule. The first one's piece may have been pushed
 // there by one that's before `start`.
-spec fn is_laid_out(slots: [Piece?], start: Size, capacity: Capacity) -> Bool {
+pub spec fn is_laid_out(slots: [Piece?], start: Size, capacity: Capacity) -> Bool {
   every i in 0..slots.size {
     if slots[i] is some(piece) {
       if i == 0 {
@@ -70,25 +134,25 @@ spec fn is_laid_out(slots: [Piece?], start: Size, capacity: Capacity) -> Bool {
   }
 }
 
-spec fn ascending(pieces: [Piece]) -> Bool {
+pub spec fn ascending(pieces: [Piece]) -> Bool {
   every j in 0..pieces.size {
     every i in 0..j { pieces[i].key < pieces[j].key }
   }
 }
 
-spec fn edits_ascend(edits: [Edit]) -> Bool {
+pub spec fn edits_ascend(edits: [Edit]) -> Bool {
   every j in 0..edits.size {
     every i in 0..j { edits[i].key < edits[j].key }
   }
 }
 
 // Whether an edit stores this piece, or it was there already and no edit has its key.
-spec fn remains(piece: Piece, was_there: Bool, edits: [Edit]) -> Bool {
+pub spec fn remains(piece: Piece, was_there: Bool, edits: [Edit]) -> Bool {
   edits.any(change => change.key == piece.key and change.payload == piece.payload)
     or (was_there and edits.all(change => change.key != piece.key))
 }
 
-spec fn is_edited(stretch: [Piece?], original: [Piece?], edits: [Edit]) -> Bool {
+pub spec fn is_edited(stretch: [Piece?], original: [Piece?], edits: [Edit]) -> Bool {
   every piece: Piece {
     stretch.has(piece) == remains(piece, original.has(piece), edits)
   }
@@ -98,18 +162,21 @@ spec fn has_pieces_of(slots: [Piece?], other: [Piece?]) -> Bool {
   every slot in other { slot is none or slots.has(slot) }
 }
 
-// Whether `after` is `before` with its slots from `start` to `end` replaced by `stretch`, and empty
+// Whether `after` is `before` with its slots from `start` to `end` replaced by `moved`, and empty
 // ones.
-spec fn is_spliced(
+pub spec fn is_spliced(
   after: [Piece?],
   before: [Piece?],
   start: Int,
   end: Int,
-  stretch: [Piece?],
+  moved: [Piece?],
 ) -> Bool {
-  stretch.size <= end - start and after.size == before.size and every i in 0..after.size {
-    after[i] == if start <= i < end { slot_at(stretch, i - start) } else { before[i] }
-  }
+  moved.size <= end - start
+    and after.size <= 1 << 56
+    and every i in 0..max(max(after.size, before.size), end) {
+      slot_at(after, i)
+        == if start <= i < end { slot_at(moved, i - start) } else { slot_at(before, i) }
+    }
 }
 
 // `merged` is right for the first `next` pieces and `done` edits, and all the rest have higher
@@ -182,21 +249,21 @@ proof fn has_same_pieces(slots: [Piece?]) {
 
 proof fn first_is_in_place(
   before: [Piece?],
-  start: Count,
-  end: Count,
   stretch: [Piece?],
+  moved: [Piece?],
+  start: Count,
   edits: [Edit],
   capacity: Capacity,
 ) {
-  require obeys_rule(before, capacity), start < end <= before.size
+  require obeys_rule(before, capacity), is_stretch_of(stretch, before, start)
   require every change in edits { start <= change.key.home(capacity) }
-  require is_edited(stretch, before[start..end], edits), is_laid_out(stretch, start, capacity)
-  claim if slot_at(stretch, 0) is some(first) {
+  require is_edited(moved, stretch, edits), is_laid_out(moved, start, capacity)
+  claim if slot_at(moved, 0) is some(first) {
     is_in_place(first.key, start, slot_at(before, start - 1)?.key, capacity)
   }
 
-  if slot_at(stretch, 0) is some(first) and first.key.home(capacity) < start {
-    if before[start..end].find(first) is some(i) {
+  if slot_at(moved, 0) is some(first) and first.key.home(capacity) < start {
+    if stretch.find(first) is some(i) {
       passed_only_betters(before, capacity, start + i, start - 1)
     }
   }
@@ -205,38 +272,111 @@ proof fn first_is_in_place(
 proof fn splice_has_pieces(
   before: [Piece?],
   after: [Piece?],
-  start: Count,
-  end: Count,
   stretch: [Piece?],
+  moved: [Piece?],
+  start: Count,
   edits: [Edit],
   capacity: Capacity,
 ) {
-  require obeys_rule(before, capacity), start < end <= before.size, before[end - 1] is none
-  require every change in edits { start <= change.key.home(capacity) < end }
-  require is_spliced(after, before, start, end, stretch),
-    is_edited(stretch, before[start..end], edits)
+  require obeys_rule(before, capacity), is_stretch_of(stretch, before, start)
+  require stretch.size > 0, stretch[stretch.size - 1] is none
+  require every change in edits { start <= change.key.home(capacity) < start + stretch.size }
+  require is_spliced(after, before, start, start + stretch.size, moved),
+    is_edited(moved, stretch, edits)
   claim is_edited(after, before, edits)
 
   // No edit is for a piece outside the stretch.
+  end = start + stretch.size
   prove every i in end..before.size {
     if before[i] is some(piece) { piece.key.home(capacity) >= end }
   } by {
     passed_only_betters(before, capacity, i, end - 1)
   }
+
+  prove every piece: Piece { after.has(piece) == remains(piece, before.has(piece), edits) } by {
+    if after.find(piece) is some(i) { prove slot_at(after, i) == piece }
+    if before.find(piece) is some(i) {
+      prove slot_at(before, i) == piece
+      prove if start <= i < end { stretch[i - start] == piece } else { slot_at(after, i) == piece }
+    }
+
+    if moved.find(piece) is some(i) { prove slot_at(after, start + i) == piece }
+    if stretch.find(piece) is some(i) { prove slot_at(before, start + i) == piece }
+  }
 }
 
-proof fn pieces_ascend(slots: [Piece?], start: Size, end: Size, capacity: Capacity) {
-  require obeys_rule(slots, capacity), start <= end <= slots.size
-  claim ascending(pieces_in(slots[start..end]))
+proof fn stretch_ascends(table: [Piece?], stretch: [Piece?], start: Count, capacity: Capacity) {
+  require obeys_rule(table, capacity), is_stretch_of(stretch, table, start)
+  claim ascending(pieces_in(stretch))
 
-  if start < end {
-    pieces_ascend(slots, start, end - 1, capacity)
-    if slots[end - 1] is some(last) {
-      prove every i in start..end - 1 {
-        if slots[i] is some(piece) { piece.key < last.key }
+  if stretch.size > 0 {
+    end = stretch.size - 1
+    stretch_ascends(table, stretch[..end], start, capacity)
+    if stretch[end] is some(last) {
+      prove every i in 0..end {
+        if stretch[i] is some(piece) { piece.key < last.key }
       } by {
-        passed_only_betters(slots, capacity, end - 1, i)
+        passed_only_betters(table, capacity, start + end, start + i)
       }
     }
   }
+}
+
+// Each piece of a run was in the stretch at or after the run's first slot, or comes from an edit
+// that has an empty slot there.
+proof fn run_fits(run: [Piece], stretch: [Piece?], start: Size, edits: [Edit], capacity: Capacity) {
+  require run.size > 0,
+    ascending(run),
+    edits_ascend(edits),
+    has_gaps_for(stretch, start, edits, capacity)
+  require every i, slot in stretch {
+    if slot is some(piece) { piece.key.home(capacity) <= start + i }
+  }
+
+  require every piece in run {
+    stretch.has(piece) or edits.any(change => change.key == piece.key)
+  }
+
+  claim max(run[0].key.home(capacity), start) + run.size <= start + stretch.size
+
+  offset = max(run[0].key.home(capacity), start) - start
+  prove offset < stretch.size
+  earlier = edits.find_where(change => change.key.home(capacity) >= start + offset) else edits.size
+  prove gap_count(stretch[..offset]) <= earlier by {
+    if earlier < edits.size {
+      gaps_add_up(stretch[..edits[earlier].key.home(capacity) - start], offset)
+    }
+
+    gaps_add_up(stretch, offset)
+  }
+
+  gaps_add_up(stretch, offset)
+
+  kept = keys_in(stretch[offset..])
+  added = edits[earlier..].map(change => change.key)
+  prove every piece in run { piece.key.home(capacity) >= run[0].key.home(capacity) }
+  prove every piece in run { kept.has(piece.key) or added.has(piece.key) } by {
+    if stretch.find(piece) is some(i) {
+      prove stretch[offset..][i - offset] == piece
+    } else if edits.find_where(change => change.key == piece.key) is some(i) {
+      prove added[i - earlier] == piece.key
+    }
+  }
+
+  pigeonhole(run, piece => piece.key, kept + added)
+}
+
+spec fn keys_in(slots: [Piece?]) -> [PieceKey] {
+  claim result.size == slots.size - gap_count(slots)
+  claim every slot in slots {
+    if slot is some(piece) { result.has(piece.key) }
+  }
+
+  last = slots.last() else return []
+  keys_in(slots[..slots.size - 1]) + if last is some(piece) { [piece.key] } else { [] }
+}
+
+proof fn gaps_add_up(slots: [Piece?], at: Int) {
+  require 0 <= at <= slots.size
+  claim gap_count(slots) == gap_count(slots[..at]) + gap_count(slots[at..])
 }
