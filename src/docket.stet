@@ -6,7 +6,7 @@ import ./digest_tree { DigestTree }
 import ./file_format { Damage, Header, Settings, piece_key }
 import ./hash_table { HashTable }
 import ./journal
-import ./placement { Count, Edit, PieceKey, RecordId, edits_ascend }
+import ./placement { Count, Edit, Edits, PieceKey, RecordId }
 import ./records { Record }
 import ./slot_file
 
@@ -74,8 +74,9 @@ fn read_header(file: io.File) -> Header { Header.decode(journal.read_header_byte
 fn Docket.convert(edit self) {
   @check()
   var pieces = HashTable(@file, @header), header = Header { ..@header, has_tree: true }
+  no_edits = Edits([])
   journal.commit(@file, @path, (edit writer) => {
-    header.slot_count = pieces.resize(header.capacity(), [], edit writer)
+    header.slot_count = pieces.resize(header.capacity(), no_edits, edit writer)
     header.root = pieces.seal(header, edit writer)
     header
   })
@@ -141,11 +142,12 @@ pub fn Docket.apply(edit self, changes: [Change]) {
     piece_count: Count.of(@header.piece_count + plan.added_pieces) else fail Damage.wrong_counts,
   }
 
+  edits = Edits(take plan.edits)
   journal.commit(@file, @path, (edit writer) => {
     header.slot_count = if header.capacity() == @header.capacity() {
-      pieces.shift(plan.edits, edit writer)
+      pieces.shift(edits, edit writer)
     } else {
-      pieces.resize(header.capacity(), plan.edits, edit writer)
+      pieces.resize(header.capacity(), edits, edit writer)
     }
 
     header.root = pieces.seal(header, edit writer)
@@ -162,7 +164,7 @@ data Plan { edits: List<Edit> = [], added_records: Int = 0, added_pieces: Int = 
 type Turn = (PieceKey, Size)
 
 fn plan_changes(edit pieces: HashTable, changes: [Change]) -> Plan {
-  claim if succeeds { edits_ascend(result.edits) }
+  claim if succeeds { result.edits.all_distinct(change => change.key) }
 
   settings = pieces.slots.header.settings
   order = in_file_order(changes, settings)
@@ -196,7 +198,6 @@ fn plan_changes(edit pieces: HashTable, changes: [Change]) -> Plan {
     start = end
   }
 
-  plan.edits.sort_by(change => change.key)
   plan
 }
 

@@ -228,6 +228,9 @@ pub fn encode_slot(edit slot: [u8], position: Size, content: Piece?) {
   require payload_offset <= slot.size <= max_slot_size
   require if content is some(piece) { 1 <= piece.payload.size <= slot.size - payload_offset }
 
+  // It reads back, whatever its bytes held before.
+  claim if is_well_keyed(content) { decode_slot(slot, position) == content }
+
   slot.fill(0)
   if content is some(piece) {
     slot.store_le32(4, u32(piece.payload.size))
@@ -256,15 +259,9 @@ pub fn decode_slot(slot: [u8], position: Size) -> Piece? fails Damage {
   Piece { key: piece_key(record, number), payload: copy slot[payload_offset..used] }
 }
 
-// A slot reads back as it was written, whatever its bytes held before.
-pub fn slot_reads_back(take slot: List<u8>, position: Size, content: Piece?) -> Bool {
-  require payload_offset <= slot.size <= max_slot_size
-  require if content is some(piece) { 1 <= piece.payload.size <= slot.size - payload_offset }
-  require if content?.key is some(key) { key == piece_key(key.record, key.number) }
-  claim succeeds and result
-
-  encode_slot(edit slot, position, content)
-  decode_slot(slot, position) == content
+// A slot doesn't store its key's hash, so that has to be the one that's worked out again.
+pub spec fn is_well_keyed(content: Piece?) -> Bool {
+  if content?.key is some(key) { key == piece_key(key.record, key.number) }
 }
 
 // Counting is vectorized, where stopping at the first other byte wouldn't be.

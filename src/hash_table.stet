@@ -6,10 +6,11 @@ import io
 import ./file_format { Damage, Header }
 import ./journal
 import ./placement {
-  Capacity, Count, Edit, Piece, PieceKey, edits_ascend, gap_count, has_gaps_for, homes_precede_gaps,
-  is_in_place, is_stretch_of, lay_out, merge, obeys_rule, shifted, slot_at,
+  Capacity, Count, Edit, Edits, Piece, PieceKey, edits_ascend, gap_count, has_gaps_for,
+  homes_precede_gaps, is_canonical, is_edited, is_in_place, is_stretch_of, lay_out, merge,
+  obeys_rule, shifted, slot_at,
 }
-import ./slot_file { SlotFile, reads_match }
+import ./slot_file { SlotFile, Write, Writes, reads_match }
 
 const homes_per_band = 1024
 
@@ -63,14 +64,40 @@ pub fn HashTable.each_piece<E>(edit self, visit: fn(Piece) fails E) {
   if @slots.header.slot_count > @capacity and walk.previous is none { fail Damage.wrong_counts }
 }
 
-// Makes edits, which are in key order, by shifting the pieces around them. Only the slots that
+// Makes edits by shifting the pieces around them. Only the slots that
 // change are written. Returns the new number of slots.
-pub fn HashTable.shift(edit self, edits: [Edit], edit writer: journal.Writer) -> Count {
-  proved require edits_ascend(edits)
+pub fn HashTable.shift(edit self, edits: Edits, edit writer: journal.Writer) -> Count {
+  // The writes leave the one arrangement, at the right length, of just the right pieces.
+  claim every table: List<Piece?> {
+    if succeeds and reads_match(table) and (old self).is_over(table) {
+      is_outcome(@slots.writes, result, table, edits.list, @capacity)
+    }
+  }
 
-  var rest = edits, slot_count = @slots.header.slot_count
+  var rest = edits.list[..], slot_count = @slots.header.slot_count
+  spec var reached = 0
   while rest.first() is some(first) {
-    invariant edits_ascend(rest)
+    invariant @slots.header == old @slots.header and @capacity == old @capacity
+    invariant rest.size <= edits.list.size
+      and rest == edits.list[edits.list.size - rest.size..]
+      and edits_ascend(rest)
+    invariant every change in rest { change.key.home(@capacity) >= reached }
+    invariant every position: Size {
+      if (old @slots.writes).is_empty() and @slots.writes.has(position) { position < reached }
+    }
+
+    invariant slot_count == @slots.header.slot_count or reached >= @slots.header.slot_count
+    invariant every table: List<Piece?> {
+      if reads_match(table) and (old self).is_over(table) {
+        is_outcome(
+          @slots.writes,
+          slot_count,
+          table,
+          edits.list[..edits.list.size - rest.size],
+          @capacity,
+        )
+      }
+    }
 
     start = first.key.home(@capacity)
     (before, due) = @read_stretch(start, rest)
@@ -80,15 +107,60 @@ pub fn HashTable.shift(edit self, edits: [Edit], edit writer: journal.Writer) ->
       slot_count = max(start + after.size, @capacity)
     }
 
-    for i in 0..min(before.size, slot_count - start) {
-      content = if i < after.size { after[i] } else { none }
-      if content != before[i] { @slots.write(start + i, content, edit writer) }
+    spec earlier = @slots.writes
+    @write_differences(start, before[..min(before.size, slot_count - start)], after, edit writer)
+    prove every table: List<Piece?> {
+      if reads_match(table) and (old self).is_over(table) {
+        is_outcome(
+          @slots.writes,
+          slot_count,
+          table,
+          edits.list[..edits.list.size - rest.size + due],
+          @capacity,
+        )
+      }
+    } by {
+      shift_step(
+        table,
+        earlier,
+        @slots.writes,
+        slot_count,
+        before,
+        after,
+        start,
+        edits.list[..edits.list.size - rest.size],
+        rest[..due],
+        @capacity,
+      )
+      prove edits.list[..edits.list.size - rest.size] + rest[..due]
+        == edits.list[..edits.list.size - rest.size + due]
     }
 
+    spec reached = start + before.size
     rest = rest[due..]
   }
 
   slot_count
+}
+
+// `after` is empty past its end.
+fn HashTable.write_differences(
+  edit self,
+  start: Count,
+  before: [Piece?],
+  after: [Piece?],
+  edit writer: journal.Writer,
+) {
+  claim if succeeds {
+    has_differences(@slots.writes, old @slots.writes, start, before, after)
+  }
+
+  for i, was in before {
+    invariant has_differences(@slots.writes, old @slots.writes, start, before[..i], after)
+
+    content = if i < after.size { after[i] } else { none }
+    if content != was { @slots.write(start + i, content, edit writer) }
+  }
 }
 
 // Reads the slots from `start` as far as edits there could move a piece, and returns them with the
@@ -146,20 +218,18 @@ fn HashTable.read_stretch(edit self, start: Count, edits: [Edit]) -> (List<Piece
   }
 }
 
-// Moves every piece to its place for a new capacity, and makes the edits on the way. They're in key
-// order. Returns the new number of slots.
+// Moves every piece to its place for a new capacity, and makes the edits on the way. Returns
+// the new number of slots.
 //
 // Pieces keep their order at any capacity, so only one band of hashes is in memory at a time.
 pub fn HashTable.resize(
   edit self,
   capacity: Capacity,
-  edits: [Edit],
+  edits: Edits,
   edit writer: journal.Writer,
 ) -> Count {
-  proved require edits_ascend(edits)
-
   band_count = max(capacity, @capacity).ceil_div(homes_per_band)
-  var walk = Walk {}, rest = edits, written = 0
+  var walk = Walk {}, rest = edits.list[..], written = 0
   for band in 0..band_count {
     var pieces = List<Piece>()
     while walk.position < @slots.header.slot_count {

@@ -9,6 +9,62 @@ pub spec fn is_lookup(found: List<u8>?, table: [Piece?], key: PieceKey) -> Bool 
   }) and (found is none or table.any(slot => slot?.key == key))
 }
 
+// Whether this could be the table in the file, and nothing has been written yet.
+pub spec fn HashTable.is_over(self, table: [Piece?]) -> Bool {
+  @slots.writes.is_empty()
+    and table.size == @slots.header.slot_count
+    and is_canonical(table, @capacity)
+}
+
+// Returns what a table holds after some writes, once it has been cut or lengthened to a size.
+pub spec fn rewritten(table: [Piece?], writes: Writes, size: Size) -> [Piece?] {
+  opaque
+
+  claim result.size == size
+  claim every i in 0..size {
+    result[i] == if writes.get(i) is some(write) { write.content } else { slot_at(table, i) }
+  }
+
+  range_list(0, size)
+    .map(i => if writes.get(i) is some(write) { write.content } else { slot_at(table, i) })
+}
+
+// Whether these writes, and this number of slots, make the canonical table of the edited pieces.
+// They fill every slot that's added, and nothing is written past the last.
+pub spec fn is_outcome(
+  writes: Writes,
+  size: Size,
+  table: [Piece?],
+  edits: [Edit],
+  capacity: Capacity,
+) -> Bool {
+  opaque
+
+  is_canonical(rewritten(table, writes, size), capacity)
+    and is_edited(rewritten(table, writes, size), table, edits)
+    and (every position in table.size..size { writes.has(position) })
+    and (every position: Size {
+      if writes.has(position) { position < size }
+    })
+}
+
+spec fn has_differences(
+  writes: Writes,
+  earlier: Writes,
+  start: Int,
+  before: [Piece?],
+  after: [Piece?],
+) -> Bool {
+  every position: Size {
+    i = position - start
+    if 0 <= i < before.size and slot_at(after, i) != before[i] {
+      writes.get(position) is some(write) and write.content == slot_at(after, i)
+    } else {
+      writes.get(position) == earlier.get(position)
+    }
+  }
+}
+
 spec fn has_passed(table: [Piece?], key: PieceKey, from: Int, to: Int) -> Bool {
   every i in from..to { slot_at(table, i) is some(piece) and piece.key < key }
 }
@@ -33,4 +89,70 @@ proof fn lookup_may_stop(table: [Piece?], key: PieceKey, position: Size, capacit
   }
 
   prove every i in 0..min(position, table.size) { table[i]?.key != key }
+}
+
+proof fn shift_step(
+  table: [Piece?],
+  earlier: Writes,
+  writes: Writes,
+  size: Size,
+  before: [Piece?],
+  after: [Piece?],
+  start: Count,
+  done: [Edit],
+  due: [Edit],
+  capacity: Capacity,
+) {
+  require is_canonical(table, capacity), table.size <= 1 << 44, start < capacity
+  require is_outcome(earlier, table.size, table, done, capacity)
+  require every position: Size {
+    if earlier.has(position) { position < start }
+  }
+
+  require is_stretch_of(before, table, start), before.size > 0, before[before.size - 1] is none
+  require edits_ascend(done + due), edits_ascend(due)
+  require every change in due { start <= change.key.home(capacity) < start + before.size }
+  require shifted(before, start, due, capacity) returns _,
+    shifted(before, start, due, capacity) == after,
+    after.size <= before.size
+  require size
+    == if start + before.size >= table.size {
+      max(start + after.size, capacity)
+    } else {
+      table.size
+    }
+
+  require has_differences(writes, earlier, start, before[..min(before.size, size - start)], after)
+  claim is_outcome(writes, size, table, done + due, capacity)
+
+  current = rewritten(table, earlier, table.size)
+  next = rewritten(table, writes, size)
+  prove is_canonical(current, capacity) and is_edited(current, table, done)
+  prove is_stretch_of(before, current, start)
+  prove placement.is_spliced(next, current, start, start + before.size, after)
+  placement.shift_keeps_rule(current, next, before, after, start, due, capacity)
+  prove is_canonical(next, capacity)
+  edits_add_up(table, current, next, done, due)
+
+  // A slot that's added has a piece, so it differs from the empty one that was read there.
+  prove every position in table.size..size { next[position] is not none } by {
+    if position < size - 1 {
+      placement.passed_only_betters(next, capacity, size - 1, position)
+    }
+  }
+}
+
+proof fn edits_add_up(
+  first: [Piece?],
+  second: [Piece?],
+  third: [Piece?],
+  done: [Edit],
+  due: [Edit],
+) {
+  require is_edited(second, first, done), is_edited(third, second, due), edits_ascend(done + due)
+  claim is_edited(third, first, done + due)
+
+  prove every i in 0..done.size {
+    every j in 0..due.size { (done + due)[i].key < (done + due)[done.size + j].key }
+  }
 }

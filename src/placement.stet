@@ -26,6 +26,18 @@ pub data Piece { key: PieceKey, payload: List<u8> }
 // Stores a payload under a key, or removes the key's piece if there's no payload.
 pub data Edit { key: PieceKey, payload: List<u8>? }
 
+// Edits in key order, no two of which have one key.
+pub type Edits { pub readonly list: List<Edit> }
+  claim edits_ascend(@list)
+
+pub fn Edits.new(take list: List<Edit>) -> Edits {
+  proved require list.all_distinct(change => change.key)
+  claim is_permutation(result.list, old list)
+
+  list.sort_by(change => change.key)
+  Edits { list }
+}
+
 // Returns the smallest power of two that's at most three quarters full. Growing and shrinking share
 // their thresholds, since any slack between them would show that the table was once larger.
 pub fn capacity_for(piece_count: Count) -> Capacity {

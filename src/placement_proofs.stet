@@ -17,6 +17,23 @@ pub proof fn arrangement_is_unique(a: [Piece?], b: [Piece?], capacity: Capacity,
   }
 }
 
+// Whether a table obeys the rule, and is no longer than its homes and its pieces make it.
+pub spec fn is_canonical(table: [Piece?], capacity: Capacity) -> Bool {
+  obeys_rule(table, capacity)
+    and (table.size == capacity or (table.size > capacity and table[table.size - 1] is not none))
+}
+
+// Nor does its length leave a choice.
+pub proof fn table_is_unique(a: [Piece?], b: [Piece?], capacity: Capacity) {
+  require is_canonical(a, capacity), is_canonical(b, capacity)
+  require every piece: Piece { a.has(piece) == b.has(piece) }
+  claim a == b
+
+  arrangement_is_unique(a, b, capacity, max(a.size, b.size))
+  prove slot_at(a, a.size - 1) == slot_at(b, a.size - 1)
+    and slot_at(a, b.size - 1) == slot_at(b, b.size - 1)
+}
+
 // A shift needn't look beyond its stretch. If that has the edits' homes, ends with an empty slot
 // and has room for the result, then the whole table still obeys the rule, and has exactly the
 // pieces that it should.

@@ -20,7 +20,13 @@ pub type SlotFile {
   page_end: Size = 0,
   written: Map<Size, List<u32?>> = Map(),
   scratch: List<u8> = [],
+  pub readonly writes: ProofOnly<Writes> = proof_only(Writes()),
 }
+
+// What has been written to each slot, for proofs.
+pub type Writes = SpecMap<Size, Write>
+
+pub data Write { content: Piece? }
 
 pub fn SlotFile.new(file: io.File, header: Header) -> SlotFile {
   SlotFile { file, header, tree: DigestTree(file, header) }
@@ -56,7 +62,21 @@ pub fn SlotFile.read(edit self, position: Size) -> Piece? {
 }
 
 pub fn SlotFile.write(edit self, position: Count, content: Piece?, edit writer: journal.Writer) {
-  @scratch.grow_to(@header.settings.slot_size, 0)
+  claim if succeeds {
+    @writes == (old @writes).with_entry(position, Write { content })
+  }
+
+  // The journal gets a slot with that content, for that position.
+  claim if succeeds { journal.Writer.patch returned _ }
+  claim before journal.Writer.patch(_, offset, bytes) {
+    offset == header_size + position * (old @header).settings.slot_size
+      and bytes.size == (old @header).settings.slot_size
+      and if file_format.is_well_keyed(content) { decode_slot(bytes, position) == content }
+  }
+
+  @writes = proof_only(@writes.with_entry(position, Write { content }))
+  slot_size = @header.settings.slot_size
+  if @scratch.size != slot_size { @scratch = List.filled(slot_size, 0) }
   encode_slot(edit @scratch, position, content)
   writer.patch(@header.settings.slot_offset(position), @scratch)
 
