@@ -6,9 +6,9 @@ import io
 import ./file_format { Damage, Header }
 import ./journal
 import ./placement {
-  Capacity, Count, Edit, Edits, Piece, PieceKey, edits_ascend, gap_count, has_gaps_for,
-  homes_precede_gaps, is_canonical, is_edited, is_in_place, is_stretch_of, lay_out, merge,
-  obeys_rule, shifted, slot_at,
+  Capacity, Count, Edit, Edits, Piece, PieceKey, ascending, remains, edits_ascend, gap_count,
+  has_gaps_for, homes_precede_gaps, is_canonical, is_edited, is_in_place, is_stretch_of, lay_out,
+  merge, obeys_rule, shifted, slot_at,
 }
 import ./slot_file { SlotFile, Write, Writes, reads_match }
 
@@ -228,31 +228,141 @@ pub fn HashTable.resize(
   edits: Edits,
   edit writer: journal.Writer,
 ) -> Count {
-  band_count = max(capacity, @capacity).ceil_div(homes_per_band)
-  var walk = Walk {}, rest = edits.list[..], written = 0
-  for band in 0..band_count {
-    var pieces = List<Piece>()
-    while walk.position < @slots.header.slot_count {
-      var ahead = walk
-      if @step(edit ahead) is some(piece) {
-        if piece.key.home(band_count) > band { break }
-        pieces.push(piece)
-      }
-
-      walk = ahead
+  claim every table: List<Piece?> {
+    if succeeds and reads_match(table) and (old self).is_over(table) {
+      is_outcome(@slots.writes, result, table, edits.list, capacity)
     }
-
-    due = rest.partition_point(change => change.key.home(band_count) <= band)
-    for content in lay_out(merge(pieces, rest[..due]), written, capacity) {
-      @slots.write(written, content, edit writer)
-      written += 1
-    }
-
-    rest = rest[due..]
   }
 
-  for position in written..capacity { @slots.write(position, none, edit writer) }
+  band_count: Capacity = max(capacity, @capacity).ceil_div(homes_per_band)
+  var walk = Walk {}, done: Size = 0, written: Size = 0
+  for band in 0..band_count {
+    invariant @slots.header == old @slots.header and @capacity == old @capacity
+    invariant done <= edits.list.size
+    invariant every i, change in edits.list { (change.key.home(band_count) < band) == (i < done) }
+    invariant every table: List<Piece?> {
+      if reads_match(table) and (old self).is_over(table) {
+        is_band_start(table, walk.position, band, band_count)
+          and has_bands(@slots.writes, written, table, edits.list, band, band_count, capacity)
+      }
+    }
+
+    pieces = @read_band(edit walk, band, band_count)
+    end = end_of_band(edits, band, band_count)
+    run = lay_out(merge(pieces, edits.list[done..end]), written, capacity)
+
+    spec earlier = @slots.writes
+    @write_run(written, run, edit writer)
+    prove every table: List<Piece?> {
+      if reads_match(table) and (old self).is_over(table) {
+        has_bands(
+          @slots.writes,
+          written + run.size,
+          table,
+          edits.list,
+          band + 1,
+          band_count,
+          capacity,
+        )
+      }
+    } by {
+      band_is_edited(table, edits.list, done, end, pieces, band, band_count)
+      resize_step(
+        table,
+        earlier,
+        @slots.writes,
+        written,
+        merge(pieces, edits.list[done..end]),
+        run,
+        edits.list,
+        band,
+        band_count,
+        capacity,
+      )
+    }
+
+    (done, written) = (end, written + run.size)
+  }
+
+  spec filled = @slots.writes
+  for position in written..capacity {
+    invariant has_blanks(@slots.writes, filled, written, position)
+
+    @slots.write(position, none, edit writer)
+  }
+
+  prove every table: List<Piece?> {
+    if reads_match(table) and (old self).is_over(table) {
+      is_outcome(@slots.writes, max(written, capacity), table, edits.list, capacity)
+    }
+  } by {
+    resize_ends(table, filled, @slots.writes, written, edits.list, band_count, capacity)
+  }
+
   max(written, capacity)
+}
+
+// Walks past the pieces of one band, and returns them.
+fn HashTable.read_band(
+  edit self,
+  edit walk: Walk,
+  band: Size,
+  band_count: Capacity,
+) -> List<Piece> {
+  claim every table: List<Piece?> {
+    if succeeds
+        and reads_match(table)
+        and table.size == @slots.header.slot_count
+        and obeys_rule(table, @capacity)
+        and is_band_start(table, old walk.position, band, band_count) {
+      is_band_start(table, walk.position, band + 1, band_count)
+        and is_band(result, table, band, band_count)
+    }
+  } by {
+    placement.table_ascends(table, @capacity)
+  }
+
+  var pieces = List<Piece>()
+  while walk.position < @slots.header.slot_count {
+    invariant walk.position >= old walk.position
+    invariant every piece in pieces { piece.key.home(band_count) <= band }
+    invariant every table: List<Piece?> {
+      if reads_match(table)
+          and table.size == @slots.header.slot_count
+          and old walk.position <= table.size {
+        walk.position <= table.size
+          and lists_pieces(pieces, table[old walk.position..walk.position])
+      }
+    }
+
+    var ahead = walk
+    if @step(edit ahead) is some(piece) {
+      if piece.key.home(band_count) > band { break }
+      pieces.push(piece)
+    }
+
+    walk = ahead
+  }
+
+  pieces
+}
+
+// Returns how many edits are for this band or an earlier one.
+fn end_of_band(edits: Edits, band: Size, band_count: Capacity) -> Size {
+  claim result <= edits.list.size
+  claim every i, change in edits.list { (change.key.home(band_count) <= band) == (i < result) }
+
+  edits.list.partition_point(change => change.key.home(band_count) <= band)
+}
+
+fn HashTable.write_run(edit self, start: Size, run: [Piece?], edit writer: journal.Writer) {
+  claim if succeeds { has_run(@slots.writes, old @slots.writes, start, run) }
+
+  for i, content in run {
+    invariant has_run(@slots.writes, old @slots.writes, start, run[..i])
+
+    @slots.write(start + i, content, edit writer)
+  }
 }
 
 // Finishes a shift or a resize that leaves the file with this header. Returns the tree's new root.

@@ -65,6 +65,67 @@ spec fn has_differences(
   }
 }
 
+spec fn has_run(writes: Writes, earlier: Writes, start: Int, run: [Piece?]) -> Bool {
+  every position: Size {
+    if start <= position < start + run.size {
+      writes.get(position) is some(write) and write.content == run[position - start]
+    } else {
+      writes.get(position) == earlier.get(position)
+    }
+  }
+}
+
+spec fn has_blanks(writes: Writes, earlier: Writes, start: Int, end: Int) -> Bool {
+  every position: Size {
+    if start <= position < end {
+      writes.get(position) is some(write) and write.content is none
+    } else {
+      writes.get(position) == earlier.get(position)
+    }
+  }
+}
+
+// Whether the pieces before this position are just those of the earlier bands.
+spec fn is_band_start(table: [Piece?], position: Int, band: Int, band_count: Capacity) -> Bool {
+  position <= table.size and every i, slot in table {
+    if slot is some(piece) { (piece.key.home(band_count) < band) == (i < position) }
+  }
+}
+
+spec fn is_band(pieces: [Piece], table: [Piece?], band: Int, band_count: Capacity) -> Bool {
+  ascending(pieces) and every piece: Piece {
+    pieces.has(piece) == (table.has(piece) and piece.key.home(band_count) == band)
+  }
+}
+
+spec fn lists_pieces(pieces: [Piece], slots: [Piece?]) -> Bool {
+  (every piece: Piece { pieces.has(piece) == slots.has(piece) })
+    and if placement.slots_ascend(slots) { ascending(pieces) }
+}
+
+// Whether just the first `size` slots have been written, and they're right for the bands before
+// this one.
+spec fn has_bands(
+  writes: Writes,
+  size: Size,
+  table: [Piece?],
+  edits: [Edit],
+  band: Int,
+  band_count: Capacity,
+  capacity: Capacity,
+) -> Bool {
+  opaque
+
+  slots = rewritten(table, writes, size)
+  obeys_rule(slots, capacity)
+    and (size == 0 or slots[size - 1] is not none)
+    and (every position: Size { writes.has(position) == (position < size) })
+    and every piece: Piece {
+      slots.has(piece)
+        == (remains(piece, table.has(piece), edits) and piece.key.home(band_count) < band)
+    }
+}
+
 spec fn has_passed(table: [Piece?], key: PieceKey, from: Int, to: Int) -> Bool {
   every i in from..to { slot_at(table, i) is some(piece) and piece.key < key }
 }
@@ -155,4 +216,91 @@ proof fn edits_add_up(
   prove every i in 0..done.size {
     every j in 0..due.size { (done + due)[i].key < (done + due)[done.size + j].key }
   }
+}
+
+spec fn is_edited_band(
+  merged: [Piece],
+  table: [Piece?],
+  edits: [Edit],
+  band: Int,
+  band_count: Capacity,
+) -> Bool {
+  ascending(merged) and every piece: Piece {
+    merged.has(piece)
+      == (remains(piece, table.has(piece), edits) and piece.key.home(band_count) == band)
+  }
+}
+
+proof fn band_is_edited(
+  table: [Piece?],
+  edits: [Edit],
+  start: Size,
+  end: Size,
+  pieces: [Piece],
+  band: Size,
+  band_count: Capacity,
+) {
+  require is_band(pieces, table, band, band_count), edits_ascend(edits), start <= end <= edits.size
+  require every i, change in edits { (change.key.home(band_count) == band) == (start <= i < end) }
+  require merge(pieces, edits[start..end]) returns _
+  claim is_edited_band(merge(pieces, edits[start..end]), table, edits, band, band_count)
+
+  prove every i, change in edits {
+    if start <= i < end { edits[start..end][i - start] == change }
+  }
+}
+
+proof fn resize_step(
+  table: [Piece?],
+  earlier: Writes,
+  writes: Writes,
+  size: Count,
+  merged: [Piece],
+  run: [Piece?],
+  edits: [Edit],
+  band: Size,
+  band_count: Capacity,
+  capacity: Capacity,
+) {
+  require has_bands(earlier, size, table, edits, band, band_count, capacity)
+  require is_edited_band(merged, table, edits, band, band_count)
+  require lay_out(merged, size, capacity) returns _,
+    lay_out(merged, size, capacity) == run,
+    run.size <= 1 << 48
+  require has_run(writes, earlier, size, run)
+  claim has_bands(writes, size + run.size, table, edits, band + 1, band_count, capacity)
+
+  before = rewritten(table, earlier, size)
+  placement.has_same_pieces(run)
+  prove rewritten(table, writes, size + run.size) == before + run
+  prove if size > 0 and run.size > 0 and before[size - 1] is some(last) and run[0] is some(first) {
+    before.has(last)
+      and run.has(first)
+      and last.key.home(band_count) < first.key.home(band_count)
+      and last.key < first.key
+  }
+
+  prove obeys_rule(before + run, capacity)
+}
+
+proof fn resize_ends(
+  table: [Piece?],
+  earlier: Writes,
+  writes: Writes,
+  size: Size,
+  edits: [Edit],
+  band_count: Capacity,
+  capacity: Capacity,
+) {
+  require has_bands(earlier, size, table, edits, band_count, band_count, capacity)
+  require has_blanks(writes, earlier, size, capacity)
+  claim is_outcome(writes, max(size, capacity), table, edits, capacity)
+
+  before = rewritten(table, earlier, size)
+  after = rewritten(table, writes, max(size, capacity))
+  prove every i in 0..after.size { after[i] == slot_at(before, i) }
+  prove after[..size] == before
+  prove every piece: Piece { after.has(piece) == before.has(piece) }
+  prove every piece: Piece { piece.key.home(band_count) < band_count }
+  prove is_canonical(after, capacity)
 }

@@ -260,7 +260,7 @@ pub proof fn passed_only_betters(
   }
 }
 
-proof fn has_same_pieces(slots: [Piece?]) {
+pub proof fn has_same_pieces(slots: [Piece?]) {
   claim every piece: Piece { slots.has(piece) == pieces_in(slots).has(piece) }
 }
 
@@ -396,4 +396,25 @@ spec fn keys_in(slots: [Piece?]) -> [PieceKey] {
 proof fn gaps_add_up(slots: [Piece?], at: Int) {
   require 0 <= at <= slots.size
   claim gap_count(slots) == gap_count(slots[..at]) + gap_count(slots[at..])
+}
+
+pub proof fn table_ascends(table: [Piece?], capacity: Capacity) {
+  require obeys_rule(table, capacity)
+  claim slots_ascend(table)
+
+  prove every j in 0..table.size {
+    every i in 0..j {
+      if table[i] is some(first) and table[j] is some(second) { first.key < second.key }
+    }
+  } by {
+    passed_only_betters(table, capacity, j, i)
+  }
+}
+
+pub spec fn slots_ascend(slots: [Piece?]) -> Bool {
+  every j in 0..slots.size {
+    every i in 0..j {
+      if slots[i] is some(first) and slots[j] is some(second) { first.key < second.key }
+    }
+  }
 }
