@@ -2,13 +2,16 @@
 
 import file_details
 import io
+import ./meaning {
+  Filed, describes, has_own_ids, holds, lookup_gives_payload, payloads_at, value_in,
+}
 import ./digest_tree { DigestTree }
 import ./file_format { Damage, Header, Settings, piece_key }
 import ./hash_table { HashTable }
 import ./journal
-import ./placement { Count, Edit, Edits, PieceKey, RecordId }
+import ./placement { Count, Edit, Edits, Piece, PieceKey, RecordId }
 import ./records { Record }
-import ./slot_file
+import ./slot_file { reads_match }
 
 // Files a value under a key, or withdraws the key's record if there's no value.
 pub data Change { key: List<u8>, value: List<u8>? }
@@ -85,6 +88,22 @@ fn Docket.convert(edit self) {
 }
 
 pub fn Docket.get(self, key: [u8]) -> List<u8>? {
+  // It gives just what's filed under the key, and only fails if a slot can't be read.
+  claim every table: List<Piece?> {
+    every contents: Filed {
+      if reads_match(table)
+          and describes(@header, table, contents)
+          and slot_file.SlotFile.read never failed {
+        succeeds
+          and if value_in(contents, key, @header.settings) is some(value) {
+            result == value
+          } else {
+            result is none
+          }
+      }
+    }
+  }
+
   var pieces = HashTable(@file, @header)
   record = try find_record(edit pieces, records.id_of(key, @header.settings))
   if record.key == key { record.value } else { none }
@@ -271,19 +290,84 @@ fn Plan.replace_record(edit self, id: RecordId, before: [List<u8>], take after: 
   }
 }
 
+// Whether the slots that have been read are from a table that holds these records.
+spec fn reads_from(pieces: HashTable, table: [Piece?], contents: Filed) -> Bool {
+  settings = pieces.slots.header.settings
+  reads_match(table)
+    and slot_file.SlotFile.read never failed
+    and placement.obeys_rule(table, pieces.capacity)
+    and holds(table, contents, settings)
+    and has_own_ids(contents, settings)
+}
+
 fn find_record(edit pieces: HashTable, id: RecordId) -> Record? {
-  first_payload = try pieces.find(piece_key(id, 0))
+  claim every table: List<Piece?> {
+    every contents: Filed {
+      if reads_from(pieces, table, contents) { succeeds and result == contents.get(id) }
+    }
+  }
+
+  first_payload = try find_payload(edit pieces, id, 0)
   read_record(edit pieces, id, first_payload)
 }
 
 fn read_record(edit pieces: HashTable, id: RecordId, first_payload: [u8]) -> Record {
+  claim every table: List<Piece?> {
+    every contents: Filed {
+      if reads_from(pieces, table, contents)
+          and payloads_at(contents, id, pieces.slots.header.settings).get(0) == first_payload {
+        succeeds and contents.get(id) == result
+      }
+    }
+  }
+
   settings = pieces.slots.header.settings
   var payloads: List<List<u8>> = [first_payload]
   for number in 1..records.piece_count(first_payload, settings) {
-    payloads.push(pieces.find(piece_key(id, number)) else fail Damage.bad_record)
+    invariant pieces.slots.header == old pieces.slots.header
+      and pieces.capacity == old pieces.capacity
+      and payloads.size == number
+    invariant every table: List<Piece?> {
+      every contents: Filed {
+        if reads_from(pieces, table, contents)
+            and payloads_at(contents, id, settings).get(0) == first_payload {
+          payloads.is_prefix_of(payloads_at(contents, id, settings))
+        }
+      }
+    }
+
+    payloads.push(find_payload(edit pieces, id, number) else fail Damage.bad_record)
   }
 
   record = records.join(payloads, settings)
   if records.id_of(record.key, settings) != id { fail Damage.bad_record }
   record
+}
+
+fn find_payload(edit pieces: HashTable, id: RecordId, number: Size) -> List<u8>? {
+  claim every table: List<Piece?> {
+    every contents: Filed {
+      if reads_from(pieces, table, contents) {
+        succeeds
+          and if payloads_at(contents, id, pieces.slots.header.settings).get(number)
+              is some(payload) {
+                result == payload
+              } else {
+                result is none
+              }
+      }
+    }
+  } by {
+    if succeeds {
+      lookup_gives_payload(
+        result,
+        table,
+        contents,
+        piece_key(id, number),
+        pieces.slots.header.settings,
+      )
+    }
+  }
+
+  pieces.find(piece_key(id, number))
 }

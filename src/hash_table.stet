@@ -14,7 +14,7 @@ import ./slot_file { SlotFile, Write, Writes, reads_match }
 
 const homes_per_band = 1024
 
-pub type HashTable { pub readonly slots: SlotFile, capacity: Capacity }
+pub type HashTable { pub readonly slots: SlotFile, pub readonly capacity: Capacity }
 
 // A place in a walk through the slots, with the key in the slot before it.
 data Walk { position: Size = 0, previous: PieceKey? = none }
