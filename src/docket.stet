@@ -1,17 +1,19 @@
 // The storage engine: a file of records whose bytes depend only on its settings and its records.
 
+part docket_proofs
+
 import file_details
 import io
 import ./meaning {
-  Filed, describes, has_own_ids, holds, lookup_gives_payload, payloads_at, value_in,
+  Filed, describes, has_own_ids, holds, lookup_gives_payload, payloads_at, piece_total, value_in,
 }
 import ./digest_tree { DigestTree }
 import ./file_format { Damage, Header, Settings, piece_key }
-import ./hash_table { HashTable }
+import ./hash_table { HashTable, is_outcome, rewritten }
 import ./journal
 import ./placement { Count, Edit, Edits, Piece, PieceKey, RecordId }
 import ./records { Record }
-import ./slot_file { reads_match }
+import ./slot_file { SlotFile, Writes, reads_match }
 
 // Files a value under a key, or withdraws the key's record if there's no value.
 pub data Change { key: List<u8>, value: List<u8>? }
@@ -21,7 +23,12 @@ pub data Change { key: List<u8>, value: List<u8>? }
 pub type Refusal = no_such_record(List<u8>) | id_is_taken(List<u8>)
 
 // An open docket file. It holds the file's lock until it's dropped.
-pub type Docket { file: io.File, path: Path, pub readonly header: Header }
+pub type Docket {
+  file: io.File,
+  path: Path,
+  pub readonly header: Header,
+  writes: ProofOnly<Writes> = proof_only(Writes()),
+}
 
 // Fails if the name is taken.
 pub fn create(path: Path, settings: Settings) { io.save_new(path, slot_file.empty_file(settings)) }
@@ -91,9 +98,7 @@ pub fn Docket.get(self, key: [u8]) -> List<u8>? {
   // It gives just what's filed under the key, and only fails if a slot can't be read.
   claim every table: List<Piece?> {
     every contents: Filed {
-      if reads_match(table)
-          and describes(@header, table, contents)
-          and slot_file.SlotFile.read never failed {
+      if reads_match(table) and describes(@header, table, contents) and SlotFile.read never failed {
         succeeds
           and if value_in(contents, key, @header.settings) is some(value) {
             result == value
@@ -151,9 +156,42 @@ pub fn Docket.copy_to(self, destination: Path) {
 
 // Makes all of these changes, in order, or none of them. Open the docket again if this fails.
 pub fn Docket.apply(edit self, changes: [Change]) {
+  // If the file had just some records, its new header and the slots that are written make it have
+  // just those that the changes leave.
+  claim every table: List<Piece?> {
+    every contents: Filed {
+      if succeeds and reads_match(table) and describes(old @header, table, contents) {
+        describes(
+          @header,
+          rewritten(table, @writes, @header.slot_count),
+          updated(contents, changes, @header.settings),
+        ) and keys_are_apart(contents, changes, @header.settings)
+      }
+    }
+  }
+
+  claim @header.settings == old @header.settings
+
   var pieces = HashTable(@file, @header)
   plan = plan_changes(edit pieces, changes)
-  if plan.edits.is_empty() { return }
+  @writes = pieces.slots.writes
+  if plan.edits.is_empty() {
+    prove every table: List<Piece?> {
+      every contents: Filed {
+        if reads_match(table) and describes(@header, table, contents) {
+          describes(
+            @header,
+            rewritten(table, @writes, @header.slot_count),
+            updated(contents, changes, @header.settings),
+          )
+        }
+      }
+    } by {
+      plan_is_carried_out(plan, [], @header, @header, table, @writes, contents, changes)
+    }
+
+    return
+  }
 
   var header = Header {
     ..@header,
@@ -161,6 +199,7 @@ pub fn Docket.apply(edit self, changes: [Change]) {
     piece_count: Count.of(@header.piece_count + plan.added_pieces) else fail Damage.wrong_counts,
   }
 
+  spec planned = plan
   edits = Edits(take plan.edits)
   journal.commit(@file, @path, (edit writer) => {
     header.slot_count = if header.capacity() == @header.capacity() {
@@ -173,6 +212,21 @@ pub fn Docket.apply(edit self, changes: [Change]) {
     header
   })
 
+  @writes = pieces.slots.writes
+  prove every table: List<Piece?> {
+    every contents: Filed {
+      if reads_match(table) and describes(@header, table, contents) {
+        describes(
+          header,
+          rewritten(table, @writes, header.slot_count),
+          updated(contents, changes, @header.settings),
+        )
+      }
+    }
+  } by {
+    plan_is_carried_out(planned, edits.list, @header, header, table, @writes, contents, changes)
+  }
+
   @header = header
 }
 
@@ -183,69 +237,123 @@ data Plan { edits: List<Edit> = [], added_records: Int = 0, added_pieces: Int = 
 type Turn = (PieceKey, Size)
 
 fn plan_changes(edit pieces: HashTable, changes: [Change]) -> Plan {
+  claim if succeeds { SlotFile.read never failed }
   claim if succeeds { result.edits.all_distinct(change => change.key) }
+  claim every table: List<Piece?> {
+    every contents: Filed {
+      settings = pieces.slots.header.settings
+      if succeeds and reads_from(pieces, table, contents) {
+        is_plan(result, contents, updated(contents, changes, settings), settings)
+          and keys_are_apart(contents, changes, settings)
+      }
+    }
+  }
 
   settings = pieces.slots.header.settings
   order = in_file_order(changes, settings)
-  var plan = Plan {}, start = 0
+  var plan = Plan {}, start: Size = 0
+  spec var net = List<Change>()
   while start < order.size {
-    invariant 0 <= start <= order.size and plan.edits.all_distinct(change => change.key)
+    invariant SlotFile.read never failed
+    invariant pieces.slots.header == old pieces.slots.header
+      and pieces.capacity == old pieces.capacity
+    invariant start <= order.size and is_boundary(order, start)
+    invariant plan.edits.all_distinct(change => change.key)
     invariant every change in plan.edits {
       every i in start..order.size { change.key.record != order[i].0.record }
+    }
+
+    invariant is_net(net, order[..start], changes, settings)
+    invariant every table: List<Piece?> {
+      every contents: Filed {
+        if reads_from(pieces, table, contents) {
+          is_plan(plan, contents, updated(contents, net, settings), settings)
+            and every i in 0..start { is_apart(changes[order[i].1], contents, changes, settings) }
+        }
+      }
     }
 
     end = end_of_record(order, start)
     id = order[start].0.record
     latest = changes[order[end - 1].1]
     stored = find_record(edit pieces, id)
-    if stored is some(record) and record.key != latest.key { fail Refusal.id_is_taken(latest.key) }
+    check_turns(order[start..end], changes, latest.key, stored)
 
-    var is_filed = stored is not none
-    for (_, index) in order[start..end] {
-      change = changes[index]
-      if change.key != latest.key { fail Refusal.id_is_taken(change.key) }
-      if change.value is none and not is_filed { fail Refusal.no_such_record(change.key) }
-      is_filed = change.value is not none
-    }
-
+    spec earlier = plan
     plan.replace_record(
       id,
       if stored is some(record) { records.divide(record.key, record.value, settings) } else { [] },
       if latest.value is some(value) { records.divide(latest.key, value, settings) } else { [] },
     )
 
+    proof net_grows(net, order, start, end, changes, settings)
+    prove every table: List<Piece?> {
+      every contents: Filed {
+        if reads_from(pieces, table, contents) {
+          is_plan(plan, contents, updated(contents, net + [latest], settings), settings)
+            and every i in start..end { is_apart(changes[order[i].1], contents, changes, settings) }
+        }
+      }
+    } by {
+      plan_grows(plan, earlier, contents, net, latest, settings)
+      group_is_apart(contents, order, start, end, changes, latest.key, settings)
+    }
+
+    spec net = net + [latest]
     start = end
+  }
+
+  prove every table: List<Piece?> {
+    every contents: Filed {
+      if reads_from(pieces, table, contents) {
+        is_plan(plan, contents, updated(contents, changes, settings), settings)
+      }
+    }
+  } by {
+    plan_is_whole(plan, contents, net, order, changes, settings)
   }
 
   plan
 }
 
+// Refuses one record's changes unless all are for this key, and each withdrawal finds it filed.
+fn check_turns(turns: [Turn], changes: [Change], key: [u8], stored: Record?) {
+  claim if succeeds {
+    (every turn in turns { turn.1 < changes.size and changes[turn.1].key == key })
+      and if stored is some(record) { record.key == key }
+  }
+
+  if stored is some(record) and record.key != key { fail Refusal.id_is_taken(key) }
+
+  var is_filed = stored is not none
+  for (_, index) in turns {
+    change = changes[index]
+    if change.key != key { fail Refusal.id_is_taken(change.key) }
+    if change.value is none and not is_filed { fail Refusal.no_such_record(change.key) }
+    is_filed = change.value is not none
+  }
+}
+
 // Sorting brings each record's changes together, and has the lookups go through the file in order.
 fn in_file_order(changes: [Change], settings: Settings) -> List<Turn> {
   claim is_grouped(result)
+  claim has_turns(result, changes, settings)
 
   var order: List<Turn> = List.filled_by(changes.size, index => {
     (piece_key(records.id_of(changes[index].key, settings), 0), index)
   })
 
+  prove every index in 0..changes.size { order[index].1 == index }
+  prove has_turns(order, changes, settings)
   order.sort()
   order
-}
-
-spec fn is_grouped(order: [Turn]) -> Bool {
-  (every turn in order { turn.0 == piece_key(turn.0.record, 0) }) and every j in 0..order.size {
-    every i in 0..j { order[i].0 <= order[j].0 }
-  }
 }
 
 // Returns where the changes to the record at `start` end.
 fn end_of_record(order: [Turn], start: Size) -> Size {
   require start < order.size
-  proved require is_grouped(order)
-  claim start < result <= order.size
-  claim every i in start..order.size {
-    (order[i].0.record == order[start].0.record) == (i < result)
-  }
+  proved require is_grouped(order), is_boundary(order, start)
+  claim is_group(order, start, result) and is_boundary(order, result)
 
   var end = start + 1
   while end < order.size and order[end].0 == order[start].0 { end += 1 }
@@ -258,49 +366,33 @@ fn Plan.replace_record(edit self, id: RecordId, before: [List<u8>], take after: 
     every change in @edits { change.key.record != id }
   claim @edits.all_distinct(change => change.key)
   claim every change in @edits { change.key.record == id or (old @edits).has(change) }
+  claim adds_record(self, old self, id, before, old after)
 
   @added_records += Int(not after.is_empty()) - Int(not before.is_empty())
   @added_pieces += after.size - before.size
 
   for number in after.size..before.size {
     invariant @edits.all_distinct(change => change.key)
-    invariant every change in @edits {
-      if change.key.record == id {
-        after.size <= change.key.number < number
-      } else {
-        (old @edits).has(change)
-      }
-    }
+    invariant @edits.size == old @edits.size + max(number - after.size, 0)
+    invariant has_edits(@edits, old @edits, id, before, after, 0, number)
 
     @edits.push(Edit { key: piece_key(id, number), payload: none })
   }
 
   for number, payload in take after {
     invariant @edits.all_distinct(change => change.key)
-    invariant every change in @edits {
-      if change.key.record == id {
-        not (number <= change.key.number < (old after).size)
-      } else {
-        (old @edits).has(change)
-      }
-    }
+    invariant @edits.size
+        >= old @edits.size + max(before.size - (old after).size, number - before.size)
+      and @edits.size >= old @edits.size
+    invariant has_edits(@edits, old @edits, id, before, old after, number, before.size)
 
     if number < before.size and before[number] == payload { continue }
     @edits.push(Edit { key: piece_key(id, number), payload })
   }
 }
 
-// Whether the slots that have been read are from a table that holds these records.
-spec fn reads_from(pieces: HashTable, table: [Piece?], contents: Filed) -> Bool {
-  settings = pieces.slots.header.settings
-  reads_match(table)
-    and slot_file.SlotFile.read never failed
-    and placement.obeys_rule(table, pieces.capacity)
-    and holds(table, contents, settings)
-    and has_own_ids(contents, settings)
-}
-
 fn find_record(edit pieces: HashTable, id: RecordId) -> Record? {
+  claim if succeeds { SlotFile.read never failed }
   claim every table: List<Piece?> {
     every contents: Filed {
       if reads_from(pieces, table, contents) { succeeds and result == contents.get(id) }
@@ -312,6 +404,7 @@ fn find_record(edit pieces: HashTable, id: RecordId) -> Record? {
 }
 
 fn read_record(edit pieces: HashTable, id: RecordId, first_payload: [u8]) -> Record {
+  claim if succeeds { SlotFile.read never failed }
   claim every table: List<Piece?> {
     every contents: Filed {
       if reads_from(pieces, table, contents)
@@ -324,6 +417,7 @@ fn read_record(edit pieces: HashTable, id: RecordId, first_payload: [u8]) -> Rec
   settings = pieces.slots.header.settings
   var payloads: List<List<u8>> = [first_payload]
   for number in 1..records.piece_count(first_payload, settings) {
+    invariant SlotFile.read never failed
     invariant pieces.slots.header == old pieces.slots.header
       and pieces.capacity == old pieces.capacity
       and payloads.size == number
@@ -345,6 +439,7 @@ fn read_record(edit pieces: HashTable, id: RecordId, first_payload: [u8]) -> Rec
 }
 
 fn find_payload(edit pieces: HashTable, id: RecordId, number: Size) -> List<u8>? {
+  claim if succeeds { SlotFile.read never failed }
   claim every table: List<Piece?> {
     every contents: Filed {
       if reads_from(pieces, table, contents) {

@@ -31,10 +31,11 @@ pub fn HashTable.find(edit self, key: PieceKey) -> List<u8>? {
     }
   }
 
-  claim if fails { SlotFile.read failed _ }
+  claim if fails { SlotFile.read failed _ } else { SlotFile.read never failed }
 
   var position = key.home(@capacity)
   loop {
+    invariant SlotFile.read never failed
     invariant @capacity == old @capacity and position >= key.home(@capacity)
     invariant every table: List<Piece?> {
       if reads_match(table) { has_passed(table, key, key.home(@capacity), position) }

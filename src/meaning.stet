@@ -37,6 +37,12 @@ pub proof fn records_fix_the_file(
   placement.table_is_unique(a_table, b_table, a.capacity())
 }
 
+// Every history starts here, so there are files that the claims apply to.
+pub proof fn blank_table_has_no_records(settings: Settings, table: [Piece?]) {
+  require table.size == 16, every slot in table { slot is none }
+  claim describes(Header { settings }, table, Filed())
+}
+
 pub spec fn value_in(contents: Filed, key: [u8], settings: Settings) -> [u8]? {
   require key.size <= 1 << 48
 
@@ -90,5 +96,26 @@ pub proof fn lookup_gives_payload(
 
   if payload_at(contents, key, settings) is some(payload) {
     prove table.has(Piece { key, payload })
+  }
+}
+
+pub proof fn same_totals(a: Filed, b: Filed, settings: Settings) {
+  require every id: RecordId { a.get(id) == b.get(id) }
+  decreases a.size()
+  claim a.size() == b.size() and piece_total(a, settings) == piece_total(b, settings)
+
+  if a.entry_list().first() is some(entry) {
+    same_totals(a.without(entry.key), b.without(entry.key), settings)
+  } else if b.entry_list().first() is some(entry) {
+    prove b.has(entry.key)
+  }
+}
+
+pub proof fn total_follows(contents: Filed, id: RecordId, record: Record?, settings: Settings) {
+  spec others = piece_total(contents, settings) - payloads_at(contents, id, settings).size
+  claim piece_total(contents.without(id), settings) == others
+  claim if record is some(filed) {
+    piece_total(contents.with_entry(id, filed), settings)
+      == others + payloads_of(filed.key, filed.value, settings).size
   }
 }

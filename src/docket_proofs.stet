@@ -1,0 +1,374 @@
+// What a batch of changes means, then the terms that the engine's other claims use, and then
+// lemmas.
+
+part of docket
+
+// Returns the records after these changes, which are made one at a time.
+pub spec fn updated(contents: Filed, changes: [Change], settings: Settings) -> Filed {
+  decreases changes.size
+  claim every id: RecordId {
+    result.get(id)
+      == if last_change(changes, id, settings) is some(change) {
+        record_of(change)
+      } else {
+        contents.get(id)
+      }
+  }
+
+  change = changes.last() else return contents
+  made(updated(contents, changes[..changes.size - 1], settings), change, settings)
+}
+
+// Each key has the value that its last change gave it, and no other key's record is touched.
+pub proof fn last_change_wins(
+  contents: Filed,
+  changes: [Change],
+  key: List<u8>,
+  settings: Settings,
+) {
+  require keys_are_apart(contents, changes, settings), key.size <= 1 << 48
+  claim value_in(updated(contents, changes, settings), key, settings)
+    == if changes.last_where(change => change.key == key) is some(change) {
+      change.value.map(v => v[..])
+    } else {
+      value_in(contents, key, settings)
+    }
+
+  if changes.size > 0 {
+    last_change_wins(contents, changes[..changes.size - 1], key, settings)
+  }
+}
+
+// Whether no key in the batch has the id of another, or of a different key that's filed.
+pub spec fn keys_are_apart(contents: Filed, changes: [Change], settings: Settings) -> Bool {
+  every change in changes { is_apart(change, contents, changes, settings) }
+}
+
+spec fn is_apart(change: Change, contents: Filed, changes: [Change], settings: Settings) -> Bool {
+  id = records.id_of(change.key, settings)
+  (if contents.get(id) is some(record) { record.key == change.key }) and every other in changes {
+    if records.id_of(other.key, settings) == id { other.key == change.key }
+  }
+}
+
+spec fn made(contents: Filed, change: Change, settings: Settings) -> Filed {
+  id = records.id_of(change.key, settings)
+  if record_of(change) is some(record) {
+    contents.with_entry(id, record)
+  } else {
+    contents.without(id)
+  }
+}
+
+spec fn record_of(change: Change) -> Record? { Record { key: change.key, value: try change.value } }
+
+spec fn last_change(changes: [Change], id: RecordId, settings: Settings) -> Change? {
+  decreases changes.size
+  claim if result is some(change) { records.id_of(change.key, settings) == id }
+
+  change = changes.last() else return none
+  if records.id_of(change.key, settings) == id { return change }
+  last_change(changes[..changes.size - 1], id, settings)
+}
+
+// Whether the slots that have been read are from a table that holds these records.
+spec fn reads_from(pieces: HashTable, table: [Piece?], contents: Filed) -> Bool {
+  settings = pieces.slots.header.settings
+  reads_match(table)
+    and SlotFile.read never failed
+    and placement.obeys_rule(table, pieces.capacity)
+    and holds(table, contents, settings)
+    and has_own_ids(contents, settings)
+}
+
+// Whether a plan has an edit for just the pieces that differ, and the right counts.
+spec fn is_plan(plan: Plan, before: Filed, after: Filed, settings: Settings) -> Bool {
+  opaque
+
+  plan.added_records == after.size() - before.size()
+    and plan.added_pieces == piece_total(after, settings) - piece_total(before, settings)
+    and (if plan.edits.is_empty() { plan.added_records == 0 and plan.added_pieces == 0 })
+    and every change: Edit {
+      plan.edits.has(change) == is_needed(
+        change,
+        payloads_at(before, change.key.record, settings),
+        payloads_at(after, change.key.record, settings),
+      )
+    }
+}
+
+// Takes the payloads of the edit's record.
+spec fn is_needed(change: Edit, before: [List<u8>], after: [List<u8>]) -> Bool {
+  number = change.key.number
+  change.key == piece_key(change.key.record, number)
+    and change.payload == after.get(number)
+    and before.get(number) != after.get(number)
+}
+
+// Whether one plan is another with the edits and the counts for one more record.
+spec fn adds_record(
+  plan: Plan,
+  earlier: Plan,
+  id: RecordId,
+  before: [List<u8>],
+  after: [List<u8>],
+) -> Bool {
+  plan.added_records == earlier.added_records + Int(after.size > 0) - Int(before.size > 0)
+    and plan.added_pieces == earlier.added_pieces + after.size - before.size
+    and (if plan.edits.is_empty() { earlier.edits.is_empty() and after.size == before.size })
+    and every change: Edit {
+      plan.edits.has(change)
+        == (earlier.edits.has(change)
+          or (change.key.record == id and is_needed(change, before, after)))
+    }
+}
+
+spec fn is_grouped(order: [Turn]) -> Bool {
+  (every turn in order { turn.0 == piece_key(turn.0.record, 0) }) and every j in 0..order.size {
+    every i in 0..j { order[i] <= order[j] }
+  }
+}
+
+// Whether each change has a turn, under its record's id.
+spec fn has_turns(order: [Turn], changes: [Change], settings: Settings) -> Bool {
+  (every turn in order {
+    turn.1 < changes.size and turn.0.record == records.id_of(changes[turn.1].key, settings)
+  }) and every index in 0..changes.size { order.any(turn => turn.1 == index) }
+}
+
+// Whether the earlier edits have been joined by those that store the record's pieces below
+// `stored`, and those that remove its spare pieces below `removed`.
+spec fn has_edits(
+  edits: [Edit],
+  earlier: [Edit],
+  id: RecordId,
+  before: [List<u8>],
+  after: [List<u8>],
+  stored: Int,
+  removed: Int,
+) -> Bool {
+  every change: Edit {
+    number = change.key.number
+    edits.has(change)
+      == (earlier.has(change)
+        or (change.key.record == id
+          and is_needed(change, before, after)
+          and (number < stored or after.size <= number < removed)))
+  }
+}
+
+// Whether no record has turns on both sides of this place.
+spec fn is_boundary(order: [Turn], at: Int) -> Bool {
+  at <= 0 or at >= order.size or order[at - 1].0 < order[at].0
+}
+
+spec fn is_group(order: [Turn], start: Int, end: Int) -> Bool {
+  0 <= start < end <= order.size and every i in 0..order.size {
+    (order[i].0.record == order[start].0.record) == (start <= i < end)
+  }
+}
+
+// Whether `net` has the last change to each record of these turns, and no other.
+spec fn is_net(net: [Change], turns: [Turn], changes: [Change], settings: Settings) -> Bool {
+  every id: RecordId {
+    last_change(net, id, settings)
+      == if turns.any(turn => turn.0.record == id) {
+        last_change(changes, id, settings)
+      } else {
+        none
+      }
+  }
+}
+
+proof fn last_change_is_at(changes: [Change], index: Int, id: RecordId, settings: Settings) {
+  require -1 <= index < changes.size,
+    if index >= 0 { records.id_of(changes[index].key, settings) == id }
+  require every later in index + 1..changes.size {
+    records.id_of(changes[later].key, settings) != id
+  }
+
+  claim last_change(changes, id, settings) == if index >= 0 { some(changes[index]) } else { none }
+
+  if index < changes.size - 1 {
+    last_change_is_at(changes[..changes.size - 1], index, id, settings)
+  }
+}
+
+proof fn net_grows(
+  net: [Change],
+  order: [Turn],
+  start: Size,
+  end: Size,
+  changes: [Change],
+  settings: Settings,
+) {
+  require is_grouped(order), has_turns(order, changes, settings), is_group(order, start, end)
+  require is_net(net, order[..start], changes, settings)
+  claim last_change(net, order[start].0.record, settings) is none
+  claim is_net(net + [changes[order[end - 1].1]], order[..end], changes, settings)
+
+  id = order[start].0.record
+  latest = order[end - 1].1
+  prove every later in latest + 1..changes.size {
+    records.id_of(changes[later].key, settings) != id
+  } by {
+    if order.find_where(turn => turn.1 == later) is some(i) {
+      prove if start <= i < end { order[i].0 == order[end - 1].0 and order[i].1 <= latest }
+    }
+  }
+
+  last_change_is_at(changes, latest, id, settings)
+  prove (net + [changes[latest]])[..net.size] == net
+  prove every other: RecordId {
+    order[..end].any(turn => turn.0.record == other)
+      == (other == id or order[..start].any(turn => turn.0.record == other))
+  } by {
+    prove order[..end][start] == order[start]
+    if order[..end].find_where(turn => turn.0.record == other) is some(i) and i < start {
+      prove order[..start][i] == order[i]
+    }
+
+    if order[..start].find_where(turn => turn.0.record == other) is some(i) {
+      prove order[..end][i] == order[i]
+    }
+  }
+}
+
+proof fn plan_grows(
+  plan: Plan,
+  earlier: Plan,
+  contents: Filed,
+  net: [Change],
+  change: Change,
+  settings: Settings,
+) {
+  require is_plan(earlier, contents, updated(contents, net, settings), settings)
+  require last_change(net, records.id_of(change.key, settings), settings) is none
+  require adds_record(
+    plan,
+    earlier,
+    records.id_of(change.key, settings),
+    payloads_at(contents, records.id_of(change.key, settings), settings),
+    if change.value is some(value) { records.payloads_of(change.key, value, settings) } else { [] },
+  )
+  claim is_plan(plan, contents, updated(contents, net + [change], settings), settings)
+
+  id = records.id_of(change.key, settings)
+  so_far = updated(contents, net, settings)
+  next = made(so_far, change, settings)
+  prove (net + [change])[..net.size] == net
+  prove identical(updated(contents, net + [change], settings), next)
+  prove so_far.get(id) == contents.get(id)
+  prove payloads_at(so_far, id, settings) == payloads_at(contents, id, settings)
+  prove payloads_at(next, id, settings)
+    == if change.value is some(value) {
+      records.payloads_of(change.key, value, settings)
+    } else {
+      []
+    }
+
+  prove every other: RecordId {
+    if other != id {
+      payloads_at(next, other, settings) == payloads_at(so_far, other, settings)
+    }
+  }
+
+  meaning.total_follows(so_far, id, record_of(change), settings)
+  prove piece_total(next, settings)
+    == piece_total(so_far, settings)
+      + payloads_at(next, id, settings).size
+      - payloads_at(so_far, id, settings).size
+  prove next.size() == so_far.size() + Int(next.has(id)) - Int(so_far.has(id))
+}
+
+proof fn plan_is_whole(
+  plan: Plan,
+  contents: Filed,
+  net: [Change],
+  order: [Turn],
+  changes: [Change],
+  settings: Settings,
+) {
+  require has_turns(order, changes, settings), is_net(net, order, changes, settings)
+  require is_plan(plan, contents, updated(contents, net, settings), settings)
+  claim is_plan(plan, contents, updated(contents, changes, settings), settings)
+
+  prove every id: RecordId {
+    last_change(net, id, settings) == last_change(changes, id, settings)
+  } by {
+    if not order.any(turn => turn.0.record == id) { last_change_is_at(changes, -1, id, settings) }
+  }
+
+  a = updated(contents, net, settings)
+  b = updated(contents, changes, settings)
+  meaning.same_totals(a, b, settings)
+  prove every id: RecordId { payloads_at(a, id, settings) == payloads_at(b, id, settings) }
+}
+
+proof fn group_is_apart(
+  contents: Filed,
+  order: [Turn],
+  start: Size,
+  end: Size,
+  changes: [Change],
+  key: List<u8>,
+  settings: Settings,
+) {
+  require has_turns(order, changes, settings), is_group(order, start, end)
+  require every turn in order[start..end] { changes[turn.1].key == key }
+  require if contents.get(order[start].0.record) is some(record) { record.key == key }
+  claim every i in start..end { is_apart(changes[order[i].1], contents, changes, settings) }
+
+  prove every i in start..end {
+    order[start..end][i - start] == order[i] and changes[order[i].1].key == key
+  }
+
+  prove every index, other in changes {
+    if records.id_of(other.key, settings) == order[start].0.record { other.key == key }
+  } by {
+    if order.find_where(turn => turn.1 == index) is some(i) {
+      prove order[i].0.record == order[start].0.record
+    }
+  }
+}
+
+proof fn plan_is_carried_out(
+  plan: Plan,
+  edits: [Edit],
+  before: Header,
+  after: Header,
+  table: [Piece?],
+  writes: Writes,
+  contents: Filed,
+  changes: [Change],
+) {
+  require describes(before, table, contents), after.settings == before.settings
+  require is_plan(plan, contents, updated(contents, changes, before.settings), before.settings)
+  require is_permutation(edits, plan.edits)
+  require after.record_count == before.record_count + plan.added_records
+  require after.piece_count == before.piece_count + plan.added_pieces
+  require is_outcome(writes, after.slot_count, table, edits, after.capacity())
+  claim describes(
+    after,
+    rewritten(table, writes, after.slot_count),
+    updated(contents, changes, before.settings),
+  )
+
+  settings = before.settings
+  final = updated(contents, changes, settings)
+  next = rewritten(table, writes, after.slot_count)
+  prove placement.is_edited(next, table, edits)
+  prove every piece: Piece {
+    next.has(piece) == (meaning.payload_at(final, piece.key, settings) == piece.payload)
+  } by {
+    payloads = payloads_at(final, piece.key.record, settings)
+    needed = Edit { key: piece.key, payload: payloads.get(piece.key.number) }
+    prove edits.has(needed)
+      == is_needed(needed, payloads_at(contents, piece.key.record, settings), payloads)
+    prove every change in edits {
+      if change.key == piece.key { change == needed }
+    }
+  }
+
+  prove has_own_ids(final, settings)
+}
