@@ -85,11 +85,11 @@ fn Docket.convert(edit self) {
   @check()
   var pieces = HashTable(@file, @header), header = Header { ..@header, has_tree: true }
   no_edits = Edits([])
-  journal.commit(@file, @path, (edit writer) => {
-    header.slot_count = pieces.resize(header.capacity(), no_edits, edit writer)
-    header.root = pieces.seal(header, edit writer)
-    header
-  })
+  journal.commit(
+    @file,
+    @path,
+    (edit writer) => write_edits(edit pieces, edit header, no_edits, edit writer),
+  )
 
   @header = header
 }
@@ -156,71 +156,39 @@ pub fn Docket.copy_to(self, destination: Path) {
 
 // Makes all of these changes, in order, or none of them. Open the docket again if this fails.
 pub fn Docket.apply(edit self, changes: [Change]) {
-  // If the file had just some records, its new header and the slots that are written make it have
-  // just those that the changes leave.
+  // If the file had just some records, its new header and the slots that are written give it just
+  // those that the changes leave.
   claim every table: List<Piece?> {
     every contents: Filed {
       if succeeds and reads_match(table) and describes(old @header, table, contents) {
-        describes(
-          @header,
-          rewritten(table, @writes, @header.slot_count),
-          updated(contents, changes, @header.settings),
-        ) and keys_are_apart(contents, changes, @header.settings)
+        is_applied(changes, contents, table, @writes, @header)
       }
     }
   }
 
   claim @header.settings == old @header.settings
 
-  var pieces = HashTable(@file, @header)
+  var pieces = HashTable(@file, @header), header = @header
   plan = plan_changes(edit pieces, changes)
-  @writes = pieces.slots.writes
-  if plan.edits.is_empty() {
-    prove every table: List<Piece?> {
-      every contents: Filed {
-        if reads_match(table) and describes(@header, table, contents) {
-          describes(
-            @header,
-            rewritten(table, @writes, @header.slot_count),
-            updated(contents, changes, @header.settings),
-          )
-        }
-      }
-    } by {
-      plan_is_carried_out(plan, [], @header, @header, table, @writes, contents, changes)
-    }
-
-    return
-  }
-
-  var header = Header {
-    ..@header,
-    record_count: Count.of(@header.record_count + plan.added_records) else fail Damage.wrong_counts,
-    piece_count: Count.of(@header.piece_count + plan.added_pieces) else fail Damage.wrong_counts,
-  }
-
   spec planned = plan
   edits = Edits(take plan.edits)
-  journal.commit(@file, @path, (edit writer) => {
-    header.slot_count = if header.capacity() == @header.capacity() {
-      pieces.shift(edits, edit writer)
-    } else {
-      pieces.resize(header.capacity(), edits, edit writer)
-    }
-
-    header.root = pieces.seal(header, edit writer)
-    header
-  })
+  if not edits.list.is_empty() {
+    header.record_count =
+      Count.of(header.record_count + plan.added_records) else fail Damage.wrong_counts
+    header.piece_count =
+      Count.of(header.piece_count + plan.added_pieces) else fail Damage.wrong_counts
+    journal.commit(
+      @file,
+      @path,
+      (edit writer) => write_edits(edit pieces, edit header, edits, edit writer),
+    )
+  }
 
   @writes = pieces.slots.writes
   prove every table: List<Piece?> {
     every contents: Filed {
       if reads_match(table) and describes(@header, table, contents) {
-        describes(
-          header,
-          rewritten(table, @writes, header.slot_count),
-          updated(contents, changes, @header.settings),
-        )
+        is_applied(changes, contents, table, @writes, header)
       }
     }
   } by {
@@ -228,6 +196,32 @@ pub fn Docket.apply(edit self, changes: [Change]) {
   }
 
   @header = header
+}
+
+// `header` has the new counts of records and pieces. This fills in the rest, and returns it.
+fn write_edits(
+  edit pieces: HashTable,
+  edit header: Header,
+  edits: Edits,
+  edit writer: journal.Writer,
+) -> Header {
+  claim header == Header { ..old header, slot_count: header.slot_count, root: header.root }
+  claim if succeeds { result == header }
+  claim every table: List<Piece?> {
+    if succeeds and reads_match(table) and (old pieces).is_over(table) {
+      is_outcome(pieces.slots.writes, header.slot_count, table, edits.list, (old header).capacity())
+    }
+  }
+
+  // A file that has no tree yet needs every slot written, for its digests.
+  header.slot_count = if header.capacity() == pieces.capacity and pieces.slots.header.has_tree {
+    pieces.shift(edits, edit writer)
+  } else {
+    pieces.resize(header.capacity(), edits, edit writer)
+  }
+
+  header.root = pieces.seal(header, edit writer)
+  header
 }
 
 // What some changes do to the table. The counts are negative if it loses more than it gains.

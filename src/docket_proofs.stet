@@ -3,6 +3,24 @@
 
 part of docket
 
+// Whether this header, and this table after these writes, have just the records that the changes
+// leave.
+pub spec fn is_applied(
+  changes: [Change],
+  contents: Filed,
+  table: [Piece?],
+  writes: Writes,
+  header: Header,
+) -> Bool {
+  opaque
+
+  describes(
+    header,
+    rewritten(table, writes, header.slot_count),
+    updated(contents, changes, header.settings),
+  ) and keys_are_apart(contents, changes, header.settings)
+}
+
 // Returns the records after these changes, which are made one at a time.
 pub spec fn updated(contents: Filed, changes: [Change], settings: Settings) -> Filed {
   decreases changes.size
@@ -345,18 +363,22 @@ proof fn plan_is_carried_out(
   require describes(before, table, contents), after.settings == before.settings
   require is_plan(plan, contents, updated(contents, changes, before.settings), before.settings)
   require is_permutation(edits, plan.edits)
-  require after.record_count == before.record_count + plan.added_records
-  require after.piece_count == before.piece_count + plan.added_pieces
-  require is_outcome(writes, after.slot_count, table, edits, after.capacity())
-  claim describes(
-    after,
-    rewritten(table, writes, after.slot_count),
-    updated(contents, changes, before.settings),
-  )
+  require keys_are_apart(contents, changes, before.settings)
+  require if edits.is_empty() {
+    after == before and writes.is_empty()
+  } else {
+    after.record_count == before.record_count + plan.added_records
+      and after.piece_count == before.piece_count + plan.added_pieces
+      and is_outcome(writes, after.slot_count, table, edits, after.capacity())
+  }
+
+  claim is_applied(changes, contents, table, writes, after)
 
   settings = before.settings
   final = updated(contents, changes, settings)
   next = rewritten(table, writes, after.slot_count)
+  prove if edits.is_empty() { next == table }
+  prove placement.is_canonical(next, after.capacity())
   prove placement.is_edited(next, table, edits)
   prove every piece: Piece {
     next.has(piece) == (meaning.payload_at(final, piece.key, settings) == piece.payload)

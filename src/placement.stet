@@ -113,7 +113,10 @@ pub fn lay_out(take pieces: List<Piece>, start: Count, capacity: Capacity) -> Li
     home = piece.key.home(capacity)
     spec run_start = if start + slots.size < home { done } else { run_start }
     if start + slots.size < home { slots.grow_to(home - start, none) }
+    spec before = slots
+    prove pieces_in(slots) == (old pieces)[..done]
     slots.push(piece)
+    prove pieces_in(slots) == pieces_in(before) + [(old pieces)[done]]
   }
 
   slots
