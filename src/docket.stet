@@ -248,11 +248,6 @@ fn plan_changes(edit pieces: HashTable, changes: [Change]) -> Plan {
   var plan = Plan {}, start: Size = 0
   spec var net = List<Change>()
   while start < order.size {
-    invariant SlotFile.read never failed
-    invariant pieces.slots.header == old pieces.slots.header
-      and pieces.capacity == old pieces.capacity
-    invariant start <= order.size and is_boundary(order, start)
-    invariant plan.edits.all_distinct(change => change.key)
     invariant every change in plan.edits {
       every i in start..order.size { change.key.record != order[i].0.record }
     }
@@ -337,8 +332,6 @@ fn in_file_order(changes: [Change], settings: Settings) -> List<Turn> {
     (piece_key(records.id_of(changes[index].key, settings), 0), index)
   })
 
-  prove every index in 0..changes.size { order[index].1 == index }
-  prove has_turns(order, changes, settings)
   order.sort()
   order
 }
@@ -367,7 +360,6 @@ fn Plan.replace_record(edit self, id: RecordId, before: [List<u8>], take after: 
 
   for number in after.size..before.size {
     invariant @edits.all_distinct(change => change.key)
-    invariant @edits.size == old @edits.size + max(number - after.size, 0)
     invariant has_edits(@edits, old @edits, id, before, after, 0, number)
 
     @edits.push(Edit { key: piece_key(id, number), payload: none })
@@ -411,7 +403,6 @@ fn read_record(edit pieces: HashTable, id: RecordId, first_payload: [u8]) -> Rec
   settings = pieces.slots.header.settings
   var payloads: List<List<u8>> = [first_payload]
   for number in 1..records.piece_count(first_payload, settings) {
-    invariant SlotFile.read never failed
     invariant pieces.slots.header == old pieces.slots.header
       and pieces.capacity == old pieces.capacity
       and payloads.size == number

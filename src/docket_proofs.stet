@@ -227,29 +227,13 @@ proof fn net_grows(
 
   id = order[start].0.record
   latest = order[end - 1].1
+
+  // A record's turns are in the batch's order, so the last of them is its last change.
   prove every later in latest + 1..changes.size {
     records.id_of(changes[later].key, settings) != id
-  } by {
-    if order.find_where(turn => turn.1 == later) is some(i) {
-      prove if start <= i < end { order[i].0 == order[end - 1].0 and order[i].1 <= latest }
-    }
   }
 
   last_change_is_at(changes, latest, id, settings)
-  prove (net + [changes[latest]])[..net.size] == net
-  prove every other: RecordId {
-    order[..end].any(turn => turn.0.record == other)
-      == (other == id or order[..start].any(turn => turn.0.record == other))
-  } by {
-    prove order[..end][start] == order[start]
-    if order[..end].find_where(turn => turn.0.record == other) is some(i) and i < start {
-      prove order[..start][i] == order[i]
-    }
-
-    if order[..start].find_where(turn => turn.0.record == other) is some(i) {
-      prove order[..end][i] == order[i]
-    }
-  }
 }
 
 proof fn plan_grows(
@@ -274,16 +258,6 @@ proof fn plan_grows(
   id = records.id_of(change.key, settings)
   so_far = updated(contents, net, settings)
   next = made(so_far, change, settings)
-  prove (net + [change])[..net.size] == net
-  prove identical(updated(contents, net + [change], settings), next)
-  prove so_far.get(id) == contents.get(id)
-  prove payloads_at(so_far, id, settings) == payloads_at(contents, id, settings)
-  prove payloads_at(next, id, settings)
-    == if change.value is some(value) {
-      records.payloads_of(change.key, value, settings)
-    } else {
-      []
-    }
 
   prove every other: RecordId {
     if other != id {
@@ -292,11 +266,6 @@ proof fn plan_grows(
   }
 
   meaning.total_follows(so_far, id, record_of(change), settings)
-  prove piece_total(next, settings)
-    == piece_total(so_far, settings)
-      + payloads_at(next, id, settings).size
-      - payloads_at(so_far, id, settings).size
-  prove next.size() == so_far.size() + Int(next.has(id)) - Int(so_far.has(id))
 }
 
 proof fn plan_is_whole(
@@ -336,18 +305,6 @@ proof fn group_is_apart(
   require every turn in order[start..end] { changes[turn.1].key == key }
   require if contents.get(order[start].0.record) is some(record) { record.key == key }
   claim every i in start..end { is_apart(changes[order[i].1], contents, changes, settings) }
-
-  prove every i in start..end {
-    order[start..end][i - start] == order[i] and changes[order[i].1].key == key
-  }
-
-  prove every index, other in changes {
-    if records.id_of(other.key, settings) == order[start].0.record { other.key == key }
-  } by {
-    if order.find_where(turn => turn.1 == index) is some(i) {
-      prove order[i].0.record == order[start].0.record
-    }
-  }
 }
 
 proof fn plan_is_carried_out(

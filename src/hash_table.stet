@@ -35,8 +35,6 @@ pub fn HashTable.find(edit self, key: PieceKey) -> List<u8>? {
 
   var position = key.home(@capacity)
   loop {
-    invariant SlotFile.read never failed
-    invariant @capacity == old @capacity and position >= key.home(@capacity)
     invariant every table: List<Piece?> {
       if reads_match(table) { has_passed(table, key, key.home(@capacity), position) }
     }
@@ -78,7 +76,6 @@ pub fn HashTable.shift(edit self, edits: Edits, edit writer: journal.Writer) -> 
   var rest = edits.list[..], slot_count = @slots.header.slot_count
   spec var reached = 0
   while rest.first() is some(first) {
-    invariant @slots.header == old @slots.header and @capacity == old @capacity
     invariant rest.size <= edits.list.size
       and rest == edits.list[edits.list.size - rest.size..]
       and edits_ascend(rest)
@@ -157,8 +154,6 @@ fn HashTable.write_differences(
   }
 
   for i, was in before {
-    invariant has_differences(@slots.writes, old @slots.writes, start, before[..i], after)
-
     content = if i < after.size { after[i] } else { none }
     if content != was { @slots.write(start + i, content, edit writer) }
   }
@@ -238,8 +233,6 @@ pub fn HashTable.resize(
   band_count: Capacity = max(capacity, @capacity).ceil_div(homes_per_band)
   var walk = Walk {}, done: Size = 0, written: Size = 0
   for band in 0..band_count {
-    invariant @slots.header == old @slots.header and @capacity == old @capacity
-    invariant done <= edits.list.size
     invariant every i, change in edits.list { (change.key.home(band_count) < band) == (i < done) }
     invariant every table: List<Piece?> {
       if reads_match(table) and (old self).is_over(table) {
@@ -359,11 +352,7 @@ fn end_of_band(edits: Edits, band: Size, band_count: Capacity) -> Size {
 fn HashTable.write_run(edit self, start: Size, run: [Piece?], edit writer: journal.Writer) {
   claim if succeeds { has_run(@slots.writes, old @slots.writes, start, run) }
 
-  for i, content in run {
-    invariant has_run(@slots.writes, old @slots.writes, start, run[..i])
-
-    @slots.write(start + i, content, edit writer)
-  }
+  for i, content in run { @slots.write(start + i, content, edit writer) }
 }
 
 // Finishes a shift or a resize that leaves the file with this header. Returns the tree's new root.

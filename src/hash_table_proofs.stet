@@ -148,8 +148,6 @@ proof fn lookup_may_stop(table: [Piece?], key: PieceKey, position: Size, capacit
   } by {
     placement.passed_only_betters(table, capacity, i, position)
   }
-
-  prove every i in 0..min(position, table.size) { table[i]?.key != key }
 }
 
 proof fn shift_step(
@@ -212,10 +210,6 @@ proof fn edits_add_up(
 ) {
   require is_edited(second, first, done), is_edited(third, second, due), edits_ascend(done + due)
   claim is_edited(third, first, done + due)
-
-  prove every i in 0..done.size {
-    every j in 0..due.size { (done + due)[i].key < (done + due)[done.size + j].key }
-  }
 }
 
 spec fn is_edited_band(
@@ -244,10 +238,6 @@ proof fn band_is_edited(
   require every i, change in edits { (change.key.home(band_count) == band) == (start <= i < end) }
   require merge(pieces, edits[start..end]) returns _
   claim is_edited_band(merge(pieces, edits[start..end]), table, edits, band, band_count)
-
-  prove every i, change in edits {
-    if start <= i < end { edits[start..end][i - start] == change }
-  }
 }
 
 proof fn resize_step(
@@ -271,7 +261,6 @@ proof fn resize_step(
   claim has_bands(writes, size + run.size, table, edits, band + 1, band_count, capacity)
 
   before = rewritten(table, earlier, size)
-  placement.has_same_pieces(run)
   prove rewritten(table, writes, size + run.size) == before + run
   prove if size > 0 and run.size > 0 and before[size - 1] is some(last) and run[0] is some(first) {
     before.has(last)
@@ -298,9 +287,6 @@ proof fn resize_ends(
 
   before = rewritten(table, earlier, size)
   after = rewritten(table, writes, max(size, capacity))
-  prove every i in 0..after.size { after[i] == slot_at(before, i) }
   prove after[..size] == before
-  prove every piece: Piece { after.has(piece) == before.has(piece) }
   prove every piece: Piece { piece.key.home(band_count) < band_count }
-  prove is_canonical(after, capacity)
 }

@@ -57,7 +57,6 @@ pub fn put_line(key: [u8], value: [u8]) -> Text {
   claim is_put_line(result.bytes[..result.size - 1], Change { key, value })
 
   (key_field, value_field) = (escape(key), escape(value))
-  proof fields_make_line(key_field.bytes, value_field.bytes, Change { key, value })
   "put\t{key_field}\t{value_field}\n"
 }
 
@@ -119,7 +118,6 @@ fn unescape(field: [u8]) -> List<u8> fails Mistake {
     (plain, after) = rest.cut('\\')
     proof plain_spells_itself(plain)
     proof unescaped_joins(plain, rest[plain.size..])
-    prove rest == plain + rest[plain.size..]
     bytes.extend(plain)
     code = after else return bytes
     (byte, size) = read_escape(code) else fail :bad_escape

@@ -83,22 +83,11 @@ proof fn unescaped_joins(a: [u8], b: [u8]) {
   }
 
   if a.size > 0 and a[0] != '\\' {
-    prove (a + b)[1..] == a[1..] + b
     unescaped_joins(a[1..], b)
   } else if a.size > 0 and escape_at(a[1..]) is some((_, size)) {
     prove escape_at((a + b)[1..]) == escape_at(a[1..])
-    prove (a + b)[1 + size..] == a[1 + size..] + b
     unescaped_joins(a[1 + size..], b)
   }
-}
-
-proof fn fields_make_line(key: [u8], value: [u8], filing: Change) {
-  require spells(key, filing.key), filing.value is some(bytes) and spells(value, bytes)
-  claim is_put_line("put\t".bytes + key + ['\t'] + value, filing)
-
-  parts_join(key, '\t', value)
-  parts_join("put".bytes, '\t', key + ['\t'] + value)
-  prove "put\t".bytes + key + ['\t'] + value == "put".bytes + ['\t'] + (key + ['\t'] + value)
 }
 
 proof fn lines_make_dump(filings: [Change], printed: [Text]) {
@@ -116,9 +105,5 @@ proof fn lines_make_dump(filings: [Change], printed: [Text]) {
     rest = printed[1..].flat_map(line => line.bytes)
     lines_make_dump(filings[1..], printed[1..])
     prove printed.flat_map(line => line.bytes) == first + rest
-    prove (first + rest).find('\n') == first.size - 1
-    prove (first + rest).cut('\n') is (line, some(after))
-      and line == first[..first.size - 1]
-      and after == rest
   }
 }

@@ -106,8 +106,6 @@ pub proof fn same_totals(a: Filed, b: Filed, settings: Settings) {
 
   if a.entry_list().first() is some(entry) {
     same_totals(a.without(entry.key), b.without(entry.key), settings)
-  } else if b.entry_list().first() is some(entry) {
-    prove b.has(entry.key)
   }
 }
 

@@ -103,7 +103,6 @@ pub fn lay_out(take pieces: List<Piece>, start: Count, capacity: Capacity) -> Li
     invariant done == 0
       or is_last_run((old pieces)[..done], run_start, start, start + slots.size, capacity)
     invariant pieces_in(slots) == (old pieces)[..done]
-    invariant if ascending(old pieces) { is_laid_out(slots, start, capacity) }
     invariant if done == 0 {
       slots.is_empty()
     } else {
@@ -113,10 +112,8 @@ pub fn lay_out(take pieces: List<Piece>, start: Count, capacity: Capacity) -> Li
     home = piece.key.home(capacity)
     spec run_start = if start + slots.size < home { done } else { run_start }
     if start + slots.size < home { slots.grow_to(home - start, none) }
-    spec before = slots
     prove pieces_in(slots) == (old pieces)[..done]
     slots.push(piece)
-    prove pieces_in(slots) == pieces_in(before) + [(old pieces)[done]]
   }
 
   slots

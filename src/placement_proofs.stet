@@ -30,8 +30,6 @@ pub proof fn table_is_unique(a: [Piece?], b: [Piece?], capacity: Capacity) {
   claim a == b
 
   arrangement_is_unique(a, b, capacity, max(a.size, b.size))
-  prove slot_at(a, a.size - 1) == slot_at(b, a.size - 1)
-    and slot_at(a, b.size - 1) == slot_at(b, b.size - 1)
 }
 
 // A shift needn't look beyond its stretch. If that has the edits' homes, ends with an empty slot
@@ -56,7 +54,6 @@ pub proof fn shift_keeps_rule(
   claim is_edited(after, before, edits)
 
   stretch_ascends(before, stretch, start, capacity)
-  has_same_pieces(stretch)
   has_same_pieces(moved)
   first_is_in_place(before, stretch, moved, start, edits, capacity)
   splice_has_pieces(before, after, stretch, moved, start, edits, capacity)
@@ -309,17 +306,6 @@ proof fn splice_has_pieces(
   } by {
     passed_only_betters(before, capacity, i, end - 1)
   }
-
-  prove every piece: Piece { after.has(piece) == remains(piece, before.has(piece), edits) } by {
-    if after.find(piece) is some(i) { prove slot_at(after, i) == piece }
-    if before.find(piece) is some(i) {
-      prove slot_at(before, i) == piece
-      prove if start <= i < end { stretch[i - start] == piece } else { slot_at(after, i) == piece }
-    }
-
-    if moved.find(piece) is some(i) { prove slot_at(after, start + i) == piece }
-    if stretch.find(piece) is some(i) { prove slot_at(before, start + i) == piece }
-  }
 }
 
 proof fn stretch_ascends(table: [Piece?], stretch: [Piece?], start: Count, capacity: Capacity) {
@@ -367,18 +353,9 @@ proof fn run_fits(run: [Piece], stretch: [Piece?], start: Size, edits: [Edit], c
     gaps_add_up(stretch, offset)
   }
 
-  gaps_add_up(stretch, offset)
-
   kept = keys_in(stretch[offset..])
   added = edits[earlier..].map(change => change.key)
   prove every piece in run { piece.key.home(capacity) >= run[0].key.home(capacity) }
-  prove every piece in run { kept.has(piece.key) or added.has(piece.key) } by {
-    if stretch.find(piece) is some(i) {
-      prove stretch[offset..][i - offset] == piece
-    } else if edits.find_where(change => change.key == piece.key) is some(i) {
-      prove added[i - earlier] == piece.key
-    }
-  }
 
   pigeonhole(run, piece => piece.key, kept + added)
 }

@@ -30,7 +30,6 @@ pub fn divide(key: [u8], value: [u8], settings: Settings) -> List<List<u8>> {
   leb128.put(edit bytes, u64(value.size))
   bytes.extend(key)
   bytes.extend(value)
-  prove bytes == bytes_of(key, value)
   cut_up(bytes, settings.payload_size())
 }
 
@@ -89,8 +88,6 @@ pub fn join(payloads: [List<u8>], settings: Settings) -> Record fails Damage {
         and bytes[found.key_start..found.value_start] == record.key
         and bytes[found.value_start..] == record.value
     }
-  } by {
-    bytes_have_outline(record, bytes)
   }
 
   outline = read_outline(bytes)

@@ -6,9 +6,6 @@ part of records
 pub proof fn record_reads_back(key: [u8], value: [u8], settings: Settings) {
   claim join(divide(key, value, settings), settings) == Record { key, value }
   claim piece_count(divide(key, value, settings)[0], settings) == divide(key, value, settings).size
-
-  record = Record { key, value }
-  prove divide(key, value, settings) == payloads_of(record.key, record.value, settings)
 }
 
 pub spec fn payloads_of(key: [u8], value: [u8], settings: Settings) -> List<List<u8>> {
@@ -42,9 +39,6 @@ spec fn runs_of(bytes: [u8], size: Int) -> List<List<u8>> {
 
 proof fn sizes_are_short(key_size: Size, value_size: Size) {
   claim sizes_of(key_size, value_size).size <= 20
-
-  leb128.reads_back(leb128.encoding(key_size), u64(key_size))
-  leb128.reads_back(leb128.encoding(value_size), u64(value_size))
 }
 
 proof fn first_payload_has_outline(record: Record, first: [u8], settings: Settings) {
@@ -54,20 +48,7 @@ proof fn first_payload_has_outline(record: Record, first: [u8], settings: Settin
       == payloads_of(record.key, record.value, settings).size
 
   sizes_are_short(record.key.size, record.value.size)
-  bytes = bytes_of(record.key, record.value)
-  prove first == bytes[..min(settings.payload_size(), bytes.size)]
   outline_reads_back(first, record.key.size, record.value.size)
-}
-
-proof fn bytes_have_outline(record: Record, bytes: [u8]) {
-  require bytes == bytes_of(record.key, record.value), bytes.size <= 1 << 48
-  claim read_outline(bytes) returns outline
-    and outline.key_start <= outline.value_start <= outline.end
-    and outline.end == bytes.size
-    and bytes[outline.key_start..outline.value_start] == record.key
-    and bytes[outline.value_start..] == record.value
-
-  outline_reads_back(bytes, record.key.size, record.value.size)
 }
 
 proof fn outline_reads_back(bytes: [u8], key_size: Size, value_size: Size) {
@@ -77,7 +58,4 @@ proof fn outline_reads_back(bytes: [u8], key_size: Size, value_size: Size) {
     and outline.key_start == sizes_of(key_size, value_size).size
     and outline.value_start == outline.key_start + key_size
     and outline.end == outline.value_start + value_size
-
-  leb128.reads_back(bytes, u64(key_size))
-  leb128.reads_back(bytes[leb128.encoding(key_size).size..], u64(value_size))
 }
