@@ -36,6 +36,8 @@ pub fn create(path: Path, settings: Settings) { io.save_new(path, slot_file.empt
 // Other readers may share the file. It only has to be writable if a change was interrupted, or if
 // it has to be converted.
 pub fn open_to_read(name: Path) -> Docket {
+  claim before journal.needs_recovery(file, _) { last io.File.lock(file, _, _) returned _ }
+
   path = own_name(name)
   file = io.open(path)
   file.lock(shared: true)
@@ -48,6 +50,12 @@ pub fn open_to_read(name: Path) -> Docket {
 }
 
 pub fn open_to_change(name: Path) -> Docket {
+  // Nothing is read or recovered until the file is this command's alone.
+  claim before journal.needs_recovery(file, _) { last io.File.lock(file, _, false) returned _ }
+  claim before journal.recover(file, _) { last io.File.lock(file, _, false) returned _ }
+  claim before load(file, _) { last io.File.lock(file, _, false) returned _ }
+  claim io.File.unlock never called
+
   path = own_name(name)
   file = io.open_to_write(path, create: false)
   file.lock()
@@ -82,6 +90,8 @@ fn read_header(file: io.File) -> Header { Header.decode(journal.read_header_byte
 
 // Rewrites a file of version 1. Left as it is, it would differ from a newer one with its records.
 fn Docket.convert(edit self) {
+  claim before write_edits(_, _, _, _) { Docket.check returned _ }
+
   @check()
   var pieces = HashTable(@file, @header), header = Header { ..@header, has_tree: true }
   no_edits = Edits([])
@@ -142,6 +152,8 @@ pub fn Docket.check(self) {
 // which no command accepts. An atomic save would leave that part in a hidden file, where a record
 // could outlive its withdrawal unnoticed.
 pub fn Docket.copy_to(self, destination: Path) {
+  claim before io.create_new(_, _) { Docket.check returned _ }
+
   @check()
   duplicate = io.create_new(destination, replacing: @path)  // It gets the docket's permissions.
   {

@@ -246,6 +246,16 @@ test "two commands at once act as if one ran after the other" with scenarios {
   with_records_for(:grow, () => check_concurrent(first, second))
 }
 
+test "two commands that both find version 1 convert it once" with scenarios {
+  set_time_limit(120s)
+  (first, second) = (each("d get a", "d put b entry"), each("d dump", "d delete a"))
+  with_docket(() => {
+    contents = Map.of_pairs([(copy "a".bytes, copy "entry".bytes)])
+    write_file("d", model.first_version_bytes(contents, 64, 0))
+    check_concurrent(first, second)
+  })
+}
+
 test "an export never catches a change halfway" with scenarios {
   (first, second) = each(("d export e", "d delete b"), ("d delete b", "d export e"))
   with_records_for(:shrink, () => check_concurrent(first, second))
