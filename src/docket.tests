@@ -158,10 +158,9 @@ test "a change to any byte is noticed, and never gives a wrong answer" {
   }
 }
 
-// Returns the file's bytes before and after a change to 300 records, which have 32 pages of slots
-// and so a tree of two levels.
-fn two_states(change: Change) -> (List<u8>, List<u8>) {
-  create("d", Settings { slot_size: 256 })
+// Returns the file's bytes before and after a change to 300 records, which have 512 slots.
+fn two_states(change: Change, slot_size: file_format.SlotSize = 256) -> (List<u8>, List<u8>) {
+  create("d", Settings { slot_size })
   var opened = open_to_change("d")
   opened.apply(List.filled_by(299, key => filing(key)) + [filing(-1, 500, 'A')])
   earlier = io.read("d")
@@ -190,11 +189,12 @@ test "a lost write is noticed, and never gives an earlier answer" {
 
 test "so are all of a record's writes, even with the digests above them" {
   change = each(sample_changes())
-  (earlier, later) = two_states(change)
+  (slot_size, height) = each((256, 2), (4096, 3))
+  (earlier, later) = two_states(change, slot_size)
   levels = Header.decode(later).levels()
-  expect levels.size == 2
+  expect levels.size == height
 
-  for end in [levels[0].offset, levels[1].offset, later.size] {
+  for end in levels.map(level => level.offset) + [later.size] {
     io.save("d", concat([later[..64], earlier[64..end], later[end..]]))
     expect open_and_check() fails Damage.mixed_states
     expect open_and_get(change.key) fails Damage.mixed_states
