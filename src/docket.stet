@@ -4,13 +4,13 @@ part docket_proofs
 
 import file_details
 import io
-import ./meaning {
-  Filed, describes, has_own_ids, holds, lookup_gives_payload, payloads_at, piece_total, value_in,
-}
 import ./digest_tree { DigestTree }
 import ./file_format { Damage, Header, Settings, piece_key }
 import ./hash_table { HashTable, is_outcome, rewritten }
 import ./journal
+import ./meaning {
+  Filed, describes, has_own_ids, holds, lookup_gives_payload, payloads_at, piece_total, value_in,
+}
 import ./placement { Count, Edit, Edits, Piece, PieceKey, RecordId }
 import ./records { Record }
 import ./slot_file { SlotFile, Writes, reads_match }
@@ -27,7 +27,7 @@ pub type Docket {
   file: io.File,
   path: Path,
   pub readonly header: Header,
-  writes: ProofOnly<Writes> = proof_only(Writes()),
+  writes: ProofOnly<Writes> = proof_only(Writes()),  // the slots that the last `apply` wrote
 }
 
 // Fails if the name is taken.
@@ -109,12 +109,7 @@ pub fn Docket.get(self, key: [u8]) -> List<u8>? {
   claim every table: List<Piece?> {
     every contents: Filed {
       if reads_match(table) and describes(@header, table, contents) and SlotFile.read never failed {
-        succeeds
-          and if value_in(contents, key, @header.settings) is some(value) {
-            result == value
-          } else {
-            result is none
-          }
+        succeeds and result == value_in(contents, key, @header.settings)
       }
     }
   }
@@ -258,7 +253,7 @@ fn plan_changes(edit pieces: HashTable, changes: [Change]) -> Plan {
   settings = pieces.slots.header.settings
   order = in_file_order(changes, settings)
   var plan = Plan {}, start: Size = 0
-  spec var net = List<Change>()
+  spec var net = List<Change>()  // the last change to each record that has been planned
   while start < order.size {
     invariant every change in plan.edits {
       every i in start..order.size { change.key.record != order[i].0.record }
@@ -439,15 +434,8 @@ fn find_payload(edit pieces: HashTable, id: RecordId, number: Size) -> List<u8>?
   claim if succeeds { SlotFile.read never failed }
   claim every table: List<Piece?> {
     every contents: Filed {
-      if reads_from(pieces, table, contents) {
-        succeeds
-          and if payloads_at(contents, id, pieces.slots.header.settings).get(number)
-              is some(payload) {
-                result == payload
-              } else {
-                result is none
-              }
-      }
+      payloads = payloads_at(contents, id, pieces.slots.header.settings)
+      if reads_from(pieces, table, contents) { succeeds and result == payloads.get(number) }
     }
   } by {
     if succeeds {

@@ -47,7 +47,7 @@ pub proof fn last_change_wins(
   require keys_are_apart(contents, changes, settings), key.size <= 1 << 48
   claim value_in(updated(contents, changes, settings), key, settings)
     == if changes.last_where(change => change.key == key) is some(change) {
-      change.value.map(v => v[..])
+      change.value
     } else {
       value_in(contents, key, settings)
     }

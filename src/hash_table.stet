@@ -6,9 +6,9 @@ import io
 import ./file_format { Damage, Header }
 import ./journal
 import ./placement {
-  Capacity, Count, Edit, Edits, Piece, PieceKey, ascending, remains, edits_ascend, gap_count,
-  has_gaps_for, homes_precede_gaps, is_canonical, is_edited, is_in_place, is_stretch_of, lay_out,
-  merge, obeys_rule, shifted, slot_at,
+  Capacity, Count, Edit, Edits, Piece, PieceKey, ascending, edits_ascend, gap_count, has_gaps_for,
+  homes_precede_gaps, is_canonical, is_edited, is_in_place, is_stretch_of, lay_out, merge,
+  obeys_rule, remains, shifted, slot_at,
 }
 import ./slot_file { SlotFile, Write, Writes, reads_match }
 
@@ -63,8 +63,8 @@ pub fn HashTable.each_piece<E>(edit self, visit: fn(Piece) fails E) {
   if @slots.header.slot_count > @capacity and walk.previous is none { fail Damage.wrong_counts }
 }
 
-// Makes edits by shifting the pieces around them. Only the slots that
-// change are written. Returns the new number of slots.
+// Makes edits by shifting the pieces around them. Only the slots that change are written. Returns
+// the new number of slots.
 pub fn HashTable.shift(edit self, edits: Edits, edit writer: journal.Writer) -> Count {
   // The writes leave the one arrangement, at the right length, of just the right pieces.
   claim every table: List<Piece?> {
@@ -74,7 +74,7 @@ pub fn HashTable.shift(edit self, edits: Edits, edit writer: journal.Writer) -> 
   }
 
   var rest = edits.list[..], slot_count = @slots.header.slot_count
-  spec var reached = 0
+  spec var reached = 0  // where the last stretch ended
   while rest.first() is some(first) {
     invariant rest.size <= edits.list.size
       and rest == edits.list[edits.list.size - rest.size..]
@@ -141,7 +141,7 @@ pub fn HashTable.shift(edit self, edits: Edits, edit writer: journal.Writer) -> 
   slot_count
 }
 
-// `after` is empty past its end.
+// Writes the slots that differ. Those past the end of `after` are to be empty.
 fn HashTable.write_differences(
   edit self,
   start: Count,
@@ -214,8 +214,8 @@ fn HashTable.read_stretch(edit self, start: Count, edits: [Edit]) -> (List<Piece
   }
 }
 
-// Moves every piece to its place for a new capacity, and makes the edits on the way. Returns
-// the new number of slots.
+// Moves every piece to its place for a new capacity, and makes the edits on the way. Returns the
+// new number of slots.
 //
 // Pieces keep their order at any capacity, so only one band of hashes is in memory at a time.
 pub fn HashTable.resize(

@@ -43,7 +43,7 @@ pub proof fn blank_table_has_no_records(settings: Settings, table: [Piece?]) {
   claim describes(Header { settings }, table, Filed())
 }
 
-pub spec fn value_in(contents: Filed, key: [u8], settings: Settings) -> [u8]? {
+pub spec fn value_in(contents: Filed, key: [u8], settings: Settings) -> List<u8>? {
   require key.size <= 1 << 48
 
   record = try contents.get(id_of(key, settings))

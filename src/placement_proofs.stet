@@ -1,4 +1,4 @@
-// Two theorems about whole tables, then the terms that placement's claims use, and then lemmas.
+// Theorems about whole tables, then the terms that placement's claims use, and then lemmas.
 
 part of placement
 
