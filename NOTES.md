@@ -3,6 +3,13 @@
 ## Open questions about the spec
 - **Does "revealing nothing" reach past the file's bytes?** It's taken not to. The modification time,
   the file system's freed blocks and any earlier copy can all show that something changed.
+- **Does an earlier state, whole, count as damage?** It's taken not to, since a file without a past
+  can't show that it's out of date. Every answer is true of the state that the header is from. So if the
+  header and all that a `get` reads were rolled back together, it gives that state's answer, and only
+  `check` notices any later pages.
+- **May a command that only reads convert a file of version 1?** It's taken that it may, so that rules
+  1 and 7 hold for every file that gives an answer. A mix of states that's already in such a file can't
+  always be noticed, and is then converted as it stands.
 - **Is a slow change at a threshold acceptable?** Sizes that depend only on the contents leave no
   room for slack, so filing and withdrawing one record right at a threshold rewrites the whole table
   each time. The promise was put ahead of the speed.
@@ -16,7 +23,8 @@
 5. A change happens completely or not at all, and one that was reported done is kept. After a kill,
    the next command restores all of these rules.
 6. Commands that run at the same time act as if they took turns.
-7. A damaged or half-changed file gets an error, and never a wrong answer.
+7. A damaged or half-changed file gets an error, and never a wrong answer. That includes one with sound
+   slots from another of its states, as a lost write or a backup taken during a change leaves.
 
 ## Other rules
 - Withdrawing a record that isn't there refuses the whole command, so a mistyped key can't pass for a
@@ -29,7 +37,10 @@
   an export get the docket's permissions.
 - A half-changed file that's moved, copied or opened by another hard link is refused until its journal
   is put beside it. Symbolic links are followed, so they need no care.
-- Reading needs no permission to write, unless there's an interrupted change to recover.
+- Reading needs no permission to write, unless there's an interrupted change to recover, or the file
+  is of version 1.
+- A command may still work if the damage is in pages that it doesn't read. A change never makes a stale
+  page pass for a current one.
 - A change that fails wasn't made, unless its message says that the next command will finish or drop it.
 - A change that alters nothing doesn't touch the file.
 - A command waits for its turn without a time limit.

@@ -49,34 +49,59 @@ file can't be read or written, and 4 if it's damaged.
 - **Size.** The number of homes is the smallest power of two, from 16, that's at most three quarters
   full. Pieces that are pushed past the last home add a slot each. Crossing a threshold, in either
   direction, rewrites the table.
+- **Digests.** A tree of digests after the slots ties each 4 KB page to the header, so a slot that's
+  left from an earlier state is refused (src/slot_file.stet, src/digest_tree.stet). It depends only on
+  the slots, and adds about 0.2% to a large file.
 - **Journal.** A change goes to FILE.docket-journal first. After a kill or a power cut, the next
   command to open the file finishes or drops the change, and removes the journal (src/journal.stet).
 
-The engine's interface is src/docket.stet. On one machine, loading a million short records (a 268 MB
-file) took 2.5 s and 350 MB of memory. After that, a `get`, `put` or `delete` took about 3 ms, and
-`check` 0.5 s. A batch, a listing or a single record has to fit in memory a few times over.
+A file from before the tree was added (version 1) is checked and converted by the first command that
+opens it, which needs permission to write. Earlier builds can't read it after that.
+
+The engine's interface is src/docket.stet. On one machine, loading a million short records (a 269 MB
+file) took 1.8 s and 210 MB of memory. After that, a `get` or a `put` took about 1 ms, and `check`
+0.3 s. A batch, a listing or a single record has to fit in memory a few times over.
 
 ## What's proved
 
-- The placement rule leaves no choice: two tables that obey it, with the same number of homes and the
-  same pieces, agree in every slot.
-- Shifting pieces within a stretch of slots keeps that rule for the whole table, and adds, replaces and
-  removes exactly the pieces asked for. Choosing a stretch that's long enough, and writing it back,
-  are only tested.
-- The number of homes for a number of pieces is the one given above.
-- The journal's steps come in order. A new journal is synced, and the file's header gets a synced mark,
-  before the journal is copied in. What's copied is synced before the mark is cleared, and the journal
-  is removed last. Recovery never drops a change once it has read a mark. Reading the mark, copying the
-  right bytes and surviving a crash are only tested.
-- A header reads back as it was written.
+The first three are about the header's counts and what each slot holds. They suppose that the file
+held just some set of records to begin with, as a blank table does, and that nothing else changes it
+during the command. src/meaning.stet says that exactly.
+
+- **The records fix the table.** Two files with the same settings and records have the same counts,
+  the same number of slots and the same piece in every slot. The number of homes is the one given above.
+- **A change leads to that table.** If a batch succeeds, its new counts and the slots that it writes
+  make the table of the records that it leaves, by a shift or by a resize. So no piece of a withdrawn
+  or replaced record stays in a slot. Each key has the value that its last change gave it, and no other
+  record changes. That a valid batch is accepted, and a missing key's withdrawal refused, is only tested.
+- **A record reads back.** The engine's `get` returns exactly the value that's filed under a key, or
+  nothing if there's none, and fails only if a slot can't be read. That covers dividing, finding and
+  joining its pieces. The reading of arguments and the printing are only tested.
+- **Bytes read back.** A header and a slot each decode to what was encoded. A slot that's read is the
+  one at its place in the file, even from a page that's already in memory, and one that's written is
+  given to the journal for its place.
+- **`apply` reads what `dump` writes.** The lines for any keys and values parse as filings of just
+  those, in order. That `dump` and `list` visit every record, in key order, is only tested.
+- **The journal's steps come in order.** A new journal is synced, and the file's header gets a synced
+  mark, before the journal is copied in. What's copied is synced before the mark is cleared, and the
+  journal is removed last. Recovery never drops a change once it has read a mark.
+- **Locks and checks come first.** Opening a file locks it before looking for an interrupted change,
+  and opening it for a change takes the exclusive lock before recovering or loading it. An export or a
+  conversion only starts after `check` has passed.
 
 ## What's only tested, or checked as it runs
 
-- **Identical bytes, and records that read back,** are tested. After each change in generated histories,
-  the whole file is compared with that of a model, which is given only the records. That includes
-  growing, shrinking and crowded slots.
-- **Recovery** is tested with simulated kills, power cuts and disk failures at each file operation, and
-  with real kills. It assumes that a torn write harms only the bytes being written.
+- **Identical bytes.** The proofs stop where a slot is given to the journal. That the journal copies
+  the right bytes and the new header into the file, that unused bytes are zeros, and that the digests
+  are right, are tested. So are `create` and the conversion from version 1. After each change in
+  generated histories, the whole file is compared with that of a model, which is given only the
+  records. That includes growing, shrinking and crowded slots.
+- **Recovery,** including reading the mark, is tested with simulated kills, power cuts and disk failures
+  at each file operation, and with real kills. It assumes that a torn write harms only the bytes being
+  written.
 - **Commands at the same time** are tested, in simulation and with real processes.
 - **Damage** is checked as it runs. The header and each slot that's read are checked against their
-  checksums, and `check`, `list`, `dump` and `export` check the whole file and its arrangement.
+  checksums, and each page that's read against the tree, up to the header. `check`, `list`, `dump` and
+  `export` check the whole file and its arrangement. The tests try changed bytes, forged arrangements,
+  lost writes and mixes of two states. A damaged or stale slot has about one chance in four billion of
+  passing, and none of this stops someone who rewrites the checksums on purpose.
