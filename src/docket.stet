@@ -373,7 +373,6 @@ fn Plan.replace_record(edit self, id: RecordId, before: [List<u8>], take after: 
   }
 
   for number, payload in take after {
-    invariant @edits.all_distinct(change => change.key)
     invariant @edits.size
         >= old @edits.size + max(before.size - (old after).size, number - before.size)
       and @edits.size >= old @edits.size

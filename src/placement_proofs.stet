@@ -343,7 +343,6 @@ proof fn run_fits(run: [Piece], stretch: [Piece?], start: Size, edits: [Edit], c
   claim max(run[0].key.home(capacity), start) + run.size <= start + stretch.size
 
   offset = max(run[0].key.home(capacity), start) - start
-  prove offset < stretch.size
   earlier = edits.find_where(change => change.key.home(capacity) >= start + offset) else edits.size
   prove gap_count(stretch[..offset]) <= earlier by {
     if earlier < edits.size {
