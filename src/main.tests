@@ -167,6 +167,28 @@ test "a backup that was taken during a change is refused" with scenarios {
   })
 }
 
+test "a lost write is noticed in a record that's a docket itself" with scenarios {
+  with_docket(() => {
+    succeed("case create")
+    succeed("archive create")
+    succeed("case put 1 Complaint")
+    succeed("archive put case", bytes_of("case"))
+    earlier = bytes_of("archive")
+    succeed("case put 2 Answer")
+    succeed("archive put case", bytes_of("case"))
+    later = bytes_of("archive")
+
+    // This slot has the record's first piece, and so the inner docket's header.
+    at = 64 + 11 * 128
+    expect earlier[at..at + 128] != later[at..at + 128]
+    write_file("archive", concat([later[..at], earlier[at..at + 128], later[at + 128..]]))
+    for command in ["check", "get case"] {
+      expect run_command("archive {command}")
+        == refused(4, "archive: part of the file is damaged, or is from another of its states")
+    }
+  })
+}
+
 test "an export is an exact copy, and replaces nothing" with scenarios {
   with_docket(() => {
     succeed("d put a entry")
