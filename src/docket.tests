@@ -1,4 +1,5 @@
 import codec
+import crc
 import file_details
 import random
 import sha256
@@ -249,6 +250,56 @@ test "any mix of two states is refused, or answers as its header's state does" (
   for key in 0..6 {
     found = open_and_get("{key}") catch Damage(_) { continue }
     expect found == trial.expected.get("{key}".bytes)
+  }
+}
+
+// Ways in which a value may carry a checksum of its own, which mustn't cancel out in the slot's.
+type Trailer = absent | crc32c | crc32 | crc64 | sum | parity
+
+fn Trailer.added_to(self, body: [u8]) -> List<u8> {
+  var value = copy body
+  match self {
+    :absent => {}
+    :crc32c => value.put_le32(crc.crc32c(0, body))
+    :crc32 => value.put_le32(crc.crc32(0, body))
+    :crc64 => value.put_le64(crc.crc64(0, body))
+    :sum => value.push(u8.wrap(-body.sum(byte => Int(byte))))
+    :parity => {
+      value.push(0)
+      for byte in body { value[body.size] ^= byte }
+    }
+  }
+
+  value
+}
+
+test "any one stale slot is refused, whatever the record holds" (
+  bodies: List<(u8, u8)>,
+  trailer: Trailer,
+  slot_size: SmallSlot,
+) {
+  create("d", Settings { slot_size })
+  var opened = open_to_change("d")
+  opened.apply([
+    Change { key: ['k'], value: trailer.added_to(bodies.map(pair => pair.0)) },
+    filing(1),
+  ])
+  earlier = io.read("d")
+
+  // Another record changes too, so that no mix is the whole of the earlier state.
+  value = trailer.added_to(bodies.map(pair => pair.1))
+  opened.apply([Change { key: ['k'], value }, filing(1, 1, 'y')])
+  later = io.read("d")
+  slot_count = opened.header.slot_count
+  _ = take opened
+
+  for position in 0..slot_count {
+    (from, to) = (64 + position * slot_size, 64 + (position + 1) * slot_size)
+    if earlier[from..to] == later[from..to] { continue }
+    io.save("d", concat([later[..from], earlier[from..to], later[to..]]))
+    expect open_and_check() fails Damage.mixed_states
+    found = open_and_get("k") catch Damage.mixed_states { continue }
+    expect found == value
   }
 }
 
