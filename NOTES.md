@@ -7,9 +7,10 @@
   can't show that it's out of date. Every answer is true of the state that the header is from. So if the
   header and all that a `get` reads were rolled back together, it gives that state's answer, and only
   `check` notices any later pages.
-- **May a command that only reads convert a file of version 1?** It's taken that it may, so that rules
-  1 and 7 hold for every file that gives an answer. A mix of states that's already in such a file can't
-  always be noticed, and is then converted as it stands.
+- **May a command that only reads convert a file of an earlier version?** It's taken that it may, so
+  that rules 1 and 7 hold for every file that gives an answer. So a read-only copy of version 1 or 2 has
+  to be copied to a writable place first. A mix of states that's already in such a file can't always be
+  noticed, and is then converted as it stands. In version 2, that takes a value with a CRC-32C inside it.
 - **Is a slow change at a threshold acceptable?** Sizes that depend only on the contents leave no
   room for slack, so filing and withdrawing one record right at a threshold rewrites the whole table
   each time. The promise was put ahead of the speed.
@@ -38,7 +39,7 @@
 - A half-changed file that's moved, copied or opened by another hard link is refused until its journal
   is put beside it. Symbolic links are followed, so they need no care.
 - Reading needs no permission to write, unless there's an interrupted change to recover, or the file
-  is of version 1.
+  is of an earlier version.
 - A command may still work if the damage is in pages that it doesn't read. A change never makes a stale
   page pass for a current one.
 - A change that fails wasn't made, unless its message says that the next command will finish or drop it.

@@ -55,8 +55,8 @@ file can't be read or written, and 4 if it's damaged.
 - **Journal.** A change goes to FILE.docket-journal first. After a kill or a power cut, the next
   command to open the file finishes or drops the change, and removes the journal (src/journal.stet).
 
-A file from before the tree was added (version 1) is checked and converted by the first command that
-opens it, which needs permission to write. Earlier builds can't read it after that.
+The file format is at version 3. A file of version 1 or 2 is checked and converted by the first command
+that opens it, which needs permission to write. Earlier builds can't read it after that.
 
 The engine's interface is src/docket.stet. On one machine, loading a million short records (a 269 MB
 file) took 1.8 s and 210 MB of memory. After that, a `get` or a `put` took about 1 ms, and `check`
@@ -93,7 +93,7 @@ during the command. src/meaning.stet says that exactly.
 
 - **Identical bytes.** The proofs stop where a slot is given to the journal. That the journal copies
   the right bytes and the new header into the file, that unused bytes are zeros, and that the digests
-  are right, are tested. So are `create` and the conversion from version 1. After each change in
+  are right, are tested. So are `create` and conversion from earlier versions. After each change in
   generated histories, the whole file is compared with that of a model, which is given only the
   records. That includes growing, shrinking and crowded slots.
 - **Recovery,** including reading the mark, is tested with simulated kills, power cuts and disk failures

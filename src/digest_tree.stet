@@ -75,7 +75,7 @@ fn DigestTree.entry(edit self, height: Size, index: Size) -> u64 {
   digest
 }
 
-// Returns a block's digest. It isn't another CRC, in which like changes to two slots could cancel
+// Returns a block's digest. It isn't a CRC, in which like changes to two slots could cancel
 // out.
 pub fn digest_of(bytes: [u8]) -> u64 { siphash.siphash13([0; 16], 0, bytes) }
 

@@ -5,7 +5,7 @@ part docket_proofs
 import file_details
 import io
 import ./digest_tree { DigestTree }
-import ./file_format { Damage, Header, Settings, piece_key }
+import ./file_format { Damage, Header, Settings, current_version, piece_key }
 import ./hash_table { HashTable, is_outcome, rewritten }
 import ./journal
 import ./meaning {
@@ -41,7 +41,7 @@ pub fn open_to_read(name: Path) -> Docket {
   path = own_name(name)
   file = io.open(path)
   file.lock(shared: true)
-  if not journal.needs_recovery(file, path) and read_header(file).has_tree {
+  if not journal.needs_recovery(file, path) and read_header(file).is_current() {
     return load(file, path)
   }
 
@@ -62,7 +62,7 @@ pub fn open_to_change(name: Path) -> Docket {
   if journal.needs_recovery(file, path) { journal.recover(file, path) }
 
   var opened = load(file, path)
-  if not opened.header.has_tree { opened.convert() }
+  if not opened.header.is_current() { opened.convert() }
   opened
 }
 
@@ -78,7 +78,7 @@ fn load(take file: io.File, path: Path) -> Docket {
   if file.size() != header.file_size() { fail Damage.wrong_size }
 
   // A header from another state is refused, even by a command that reads no slot.
-  if header.has_tree {
+  if header.has_tree() {
     var tree = DigestTree(file, header)
     _ = tree.digest_for(0)
   }
@@ -88,12 +88,12 @@ fn load(take file: io.File, path: Path) -> Docket {
 
 fn read_header(file: io.File) -> Header { Header.decode(journal.read_header_bytes(file)) }
 
-// Rewrites a file of version 1. Left as it is, it would differ from a newer one with its records.
+// Rewrites a file of an earlier version, which would differ from a newer one with its records.
 fn Docket.convert(edit self) {
   claim before write_edits(_, _, _, _) { Docket.check returned _ }
 
   @check()
-  var pieces = HashTable(@file, @header), header = Header { ..@header, has_tree: true }
+  var pieces = HashTable(@file, @header), header = Header { ..@header, version: current_version }
   no_edits = Edits([])
   journal.commit(
     @file,
@@ -220,8 +220,8 @@ fn write_edits(
     }
   }
 
-  // A file that has no tree yet needs every slot written, for its digests.
-  header.slot_count = if header.capacity() == pieces.capacity and pieces.slots.header.has_tree {
+  // A file of an earlier version needs every slot written, for its checksum and the tree.
+  header.slot_count = if header.capacity() == pieces.capacity and pieces.slots.header.is_current() {
     pieces.shift(edits, edit writer)
   } else {
     pieces.resize(header.capacity(), edits, edit writer)

@@ -355,22 +355,34 @@ test "a journal is found through a symbolic link" {
   expect io.list_names(".") == ["d", "link"]
 }
 
-test "the model's version 1 is what the first release wrote" {
-  bytes = model.first_version_bytes(Map.of_pairs([(['1'], copy "Complaint".bytes)]), 64, 0)
-  expect codec.hex(sha256.sha256(bytes))
+test "the model's earlier versions are what earlier releases wrote" {
+  contents: Contents = Map.of_pairs([(['1'], copy "Complaint".bytes)])
+  expect codec.hex(sha256.sha256(model.file_bytes(contents, 64, 0, version: 1)))
     == "108c5e48a98b69bb31d48ad29bbea5dd7e5b02f4625bad53fc269803b332d851"
+  expect codec.hex(sha256.sha256(model.file_bytes(contents, 64, 0, version: 2)))
+    == "a0757d6d240fcacde2f22fab48aa672f66a37feb694e645560d264e5d081a496"
 }
 
-test "a file of version 1 is converted when it's opened" (contents: Contents, seed: u64) {
-  io.save("d", model.first_version_bytes(contents, 1000, seed))
+test "a file of an earlier version is converted when it's opened" (contents: Contents, seed: u64) {
+  io.save("d", model.file_bytes(contents, 1000, seed, version: each(1, 2)))
   open_and_check()
   expect io.read("d") == model.file_bytes(contents, 1000, seed)
 }
 
 test "a damaged one is refused, and left alone" {
-  var bytes = model.first_version_bytes(Map.of_pairs([(['k'], ['v'])]), 64, 0)
+  var bytes = model.file_bytes(Map.of_pairs([(['k'], ['v'])]), 64, 0, version: each(1, 2))
   bytes[each(16, 100)] ^= 1
   io.save("d", bytes)
   expect open_to_read("d") fails Damage(_)
   expect io.read("d") == bytes
+}
+
+test "so is a file of version 2 with a stale slot" {
+  earlier = model.file_bytes(Map.of_pairs([(['k'], ['v'])]), 64, 0, version: 2)
+  later = model.file_bytes(Map.of_pairs([(['k'], ['w'])]), 64, 0, version: 2)
+  end = 64 + 16 * 64
+  mixed = concat([later[..64], earlier[64..end], later[end..]])
+  io.save("d", mixed)
+  expect open_to_read("d") fails Damage.mixed_states
+  expect io.read("d") == mixed
 }

@@ -1,20 +1,20 @@
 // The bytes of a docket file: a header, slots of one size, and then the levels of a tree of
-// digests, from the lowest up (digest_tree.stet). Numbers are little-endian, and checksums are
-// CRC-32C. No field records a time, a sequence number or anything else about the past.
+// digests, from the lowest up (digest_tree.stet). Numbers are little-endian. No field records a
+// time, a sequence number or anything else about the past.
 //
 //   The header                            A slot
-//    0  "DOCKET", 0, version 2             0  checksum of its position (8 bytes) and the rest of it
+//    0  "DOCKET", 0, version 3             0  checksum of its position (8 bytes) and the rest of it
 //    8  seed                               4  size of the payload, or 0 if the slot is empty
 //   16  number of records                  8  record id, as two numbers
 //   22  number of pieces                  24  number of the piece within its record
 //   28  number of slots                   32  payload, and then zeros
 //   34  slot size, less 1
 //   36  root of the tree                  An empty slot is all zeros after its checksum.
-//   44  checksum of the above
+//   44  CRC-32C of the above
 //   48  16 zeros, which the journal marks during a change
 //
-// Version 1 had the same slots and no tree. Its counts were at 16, 24 and 32, and its slot size
-// at 40.
+// Earlier versions are only read in order to convert them. In both, a slot's checksum was a
+// CRC-32C. Version 1 also had no tree. Its counts were at 16, 24 and 32, and its slot size at 40.
 
 must not panic
 
@@ -22,8 +22,8 @@ import crc
 import siphash
 import ./placement { Capacity, Count, Piece, PieceKey, RecordId, capacity_for, min_capacity }
 
-const magic: [u8; 8] = ['D', 'O', 'C', 'K', 'E', 'T', 0, 2]
-const first_magic: [u8; 8] = ['D', 'O', 'C', 'K', 'E', 'T', 0, 1]
+const magic: [u8; 7] = ['D', 'O', 'C', 'K', 'E', 'T', 0]
+pub const current_version = 3
 pub const mark_offset = 48
 pub const mark_size = 16
 pub const header_size = mark_offset + mark_size
@@ -34,6 +34,7 @@ pub const max_page_slots = page_size / 64
 pub const digest_size = 8
 pub const block_size = 16  // digests
 
+pub type Version = Int where 1 <= it <= current_version
 pub type SlotSize = Int where 64 <= it <= max_slot_size
 pub type PageSlots = Int where 1 <= it <= max_page_slots
 
@@ -45,7 +46,7 @@ pub data Header {
   piece_count: Count = 0,
   slot_count: Count = min_capacity,  // the capacity, and any pieces that were pushed past it
   root: u64 = 0,
-  has_tree: Bool = true,  // false in version 1, which is only read in order to convert it
+  version: Version = current_version,
 }
 
 // One level of the tree: where it is in the file, and how many digests it has.
@@ -91,6 +92,10 @@ pub fn Header.page_bounds(self, page: Count) -> (Count, Count) {
   (min(page * size, @slot_count), min((page + 1) * size, @slot_count))
 }
 
+pub fn Header.is_current(self) -> Bool { @version == current_version }
+
+pub fn Header.has_tree(self) -> Bool { @version > 1 }
+
 pub fn Header.capacity(self) -> Capacity { capacity_for(@piece_count) }
 
 // Returns the tree's levels, from the one with a digest for each page up to one with a single
@@ -121,7 +126,7 @@ pub fn Level.block_bounds(self, block: Count) -> (Count, Count) {
 }
 
 pub fn Header.file_size(self) -> Int {
-  if not @has_tree { return @settings.slot_offset(@slot_count) }
+  if not @has_tree() { return @settings.slot_offset(@slot_count) }
 
   levels = @levels()
   top = levels[levels.size - 1]
@@ -139,7 +144,8 @@ pub fn piece_key(record: RecordId, number: Size) -> PieceKey {
 // Returns the header up to its mark.
 pub fn Header.encode(self) -> [u8; mark_offset] {
   var bytes = [u8(0); mark_offset]
-  bytes[..8].copy_from(magic)
+  bytes[..7].copy_from(magic)
+  bytes[7] = current_version
   bytes.store_le64(8, @settings.seed)
   bytes[16..22].copy_from(count_bytes(@record_count))
   bytes[22..28].copy_from(count_bytes(@piece_count))
@@ -150,18 +156,23 @@ pub fn Header.encode(self) -> [u8; mark_offset] {
   bytes
 }
 
-pub fn has_magic(bytes: [u8]) -> Bool { bytes.starts_with(magic) or bytes.starts_with(first_magic) }
+// Returns none unless these bytes begin as a docket file does.
+pub fn version_of(bytes: [u8]) -> Version? {
+  if not bytes.starts_with(magic) { return none }
+  Version.of(try bytes.get(7))
+}
 
 pub fn Header.decode(bytes: [u8]) -> Header fails Damage {
-  if bytes.size < mark_offset or not has_magic(bytes) { fail :not_a_docket }
+  if bytes.size < mark_offset { fail :not_a_docket }
+  version = version_of(bytes) else fail :not_a_docket
   if bytes.load_le32(44) != crc.crc32c(0, bytes[..44]) { fail :bad_header }
 
-  header = if bytes.starts_with(magic) { read_fields(bytes) } else { read_first_fields(bytes) }
+  header = if version == 1 { read_first_fields(bytes) } else { read_fields(bytes, version) }
   if header.slot_count < header.capacity() { fail :bad_header }
   header
 }
 
-fn read_fields(bytes: [u8]) -> Header fails Damage {
+fn read_fields(bytes: [u8], version: Version) -> Header fails Damage {
   require bytes.size >= mark_offset
 
   Header {
@@ -173,6 +184,7 @@ fn read_fields(bytes: [u8]) -> Header fails Damage {
     piece_count: read_count(bytes[22..28]),
     slot_count: read_count(bytes[28..34]),
     root: bytes.load_le64(36),
+    version,
   }
 }
 
@@ -187,7 +199,7 @@ fn read_first_fields(bytes: [u8]) -> Header fails Damage {
     record_count: Count.of(bytes.load_le64(16)) else fail :bad_header,
     piece_count: Count.of(bytes.load_le64(24)) else fail :bad_header,
     slot_count: Count.of(bytes.load_le64(32)) else fail :bad_header,
-    has_tree: false,
+    version: 1,
   }
 }
 
@@ -205,16 +217,23 @@ fn read_count(bytes: [u8]) -> Count fails Damage {
 }
 
 pub proof fn header_reads_back(header: Header) {
-  require header.has_tree, header.slot_count >= header.capacity()
+  require header.is_current(), header.slot_count >= header.capacity()
   claim Header.decode(header.encode()) == header
 }
 
 // An empty slot has a checksum too, and each covers its position. Otherwise a block that a disk
 // zeroed or misplaced would pass for slots, and its records would seem never to have been filed.
-fn slot_checksum(slot: [u8], position: Size) -> u32 {
+//
+// The tree tells a slot's states apart by this alone, so it can't be a CRC. That would be the same
+// for all payloads of one size that end with their own CRC, as a docket's header does.
+fn slot_checksum(slot: [u8], position: Size, version: Version = current_version) -> u32 {
   require slot.size >= payload_offset
 
-  crc.crc32c(crc.crc32c(0, u64(position).le_bytes()), slot[4..])
+  if version < 3 {
+    return crc.crc32c(crc.crc32c(0, u64(position).le_bytes()), slot[4..])
+  }
+
+  u32.wrap(siphash.siphash13([0; 16], u64(position), slot[4..]))
 }
 
 pub fn stored_checksum(slot: [u8]) -> u32 {
@@ -245,10 +264,11 @@ pub fn encode_slot(edit slot: [u8], position: Size, content: Piece?) {
 
 // Returns none for an empty slot. It accepts only what `encode_slot` writes, so nothing can hide in
 // the unused bytes.
-pub fn decode_slot(slot: [u8], position: Size) -> Piece? fails Damage {
+pub fn decode_slot(slot: [u8], position: Size, version: Version = current_version) -> Piece?
+    fails Damage {
   require slot.size >= payload_offset
 
-  if stored_checksum(slot) != slot_checksum(slot, position) { fail :bad_slot(position) }
+  if stored_checksum(slot) != slot_checksum(slot, position, version) { fail :bad_slot(position) }
   payload_size = Int(slot.load_le32(4))
   used = if payload_size == 0 { 4 } else { payload_offset + payload_size }
   if used > slot.size or not is_zeros(slot[used..]) { fail :bad_slot(position) }

@@ -25,8 +25,10 @@ test "a header reads back" (
 test "a header with any byte changed is refused" {
   var bytes = Header { settings: Settings {} }.encode()
   at = each(0..mark_offset)
-  bytes[at] ^= 1
-  if at < magic.size {
+  bytes[at] ^= each(1, 0x10)
+
+  // The byte after the magic may come to name another version.
+  if at < magic.size or bytes[magic.size] > 3 {
     expect Header.decode(bytes) fails :not_a_docket
   } else {
     expect Header.decode(bytes) fails :bad_header

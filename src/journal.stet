@@ -139,7 +139,7 @@ fn read_mark(file: io.File) -> Mark {
 
 pub fn read_header_bytes(file: io.File) -> List<u8> {
   bytes = file.read_exact(0, header_size) else fail file_format.Damage.not_a_docket
-  if not file_format.has_magic(bytes) { fail file_format.Damage.not_a_docket }
+  if file_format.version_of(bytes) is none { fail file_format.Damage.not_a_docket }
   bytes
 }
 

@@ -248,11 +248,11 @@ test "recovery leaves exactly the old bytes or the new ones, and no journal" wit
   })
 }
 
-test "a conversion from version 1 survives whatever fails" with scenarios {
+test "a conversion from an earlier version survives whatever fails" with scenarios {
   set_time_limit(120s)
   with_docket(() => {
     contents = Map.of_pairs([(copy "a".bytes, copy "entry".bytes)])
-    write_file("d", model.first_version_bytes(contents, 64, 0))
+    write_file("d", model.file_bytes(contents, 64, 0, version: each(1, 2)))
     _ = simulate(() => run_command("d info"))
     expect run_command("d get a") == printed("entry")
     expect bytes_of("d") == model.file_bytes(contents, 64, 0)
@@ -273,7 +273,7 @@ test "two commands that both find version 1 convert it once" with scenarios {
   (first, second) = (each("d get a", "d put b entry"), each("d dump", "d delete a"))
   with_docket(() => {
     contents = Map.of_pairs([(copy "a".bytes, copy "entry".bytes)])
-    write_file("d", model.first_version_bytes(contents, 64, 0))
+    write_file("d", model.file_bytes(contents, 64, 0, version: 1))
     check_concurrent(first, second)
   })
 }

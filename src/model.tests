@@ -8,7 +8,7 @@ pub type Contents = Map<List<u8>, List<u8>>
 
 data Entry { priority: (u64, u64, u64, Int), id: List<u8>, number: Int, payload: List<u8> }
 
-pub fn file_bytes(contents: Contents, slot_size: Int, seed: u64) -> List<u8> {
+pub fn file_bytes(contents: Contents, slot_size: Int, seed: u64, version: u8 = 3) -> List<u8> {
   var entries = List<Entry>()
   for key, value in contents { entries.append(entries_of(key, value, slot_size, seed)) }
   slots = arrange(entries)
@@ -24,15 +24,33 @@ pub fn file_bytes(contents: Contents, slot_size: Int, seed: u64) -> List<u8> {
     }
 
     body.grow_to(slot_size - 4, 0)
-    table_bytes.put_le32(crc.crc32c(0, concat([u64(position).le_bytes(), body])))
+    table_bytes.put_le32(
+      if version == 3 {
+        u32.wrap(siphash.siphash13([0; 16], u64(position), body))
+      } else {
+        crc.crc32c(0, concat([u64(position).le_bytes(), body]))
+      }
+    )
+
     table_bytes.extend(body)
   }
 
-  file_around(table_bytes, slot_size, seed, contents.size, entries.size)
+  if version == 1 {
+    return first_header(seed, [contents.size, entries.size, slots.size], slot_size) + table_bytes
+  }
+
+  file_around(table_bytes, slot_size, seed, contents.size, entries.size, version)
 }
 
 // Puts a header before the bytes of some slots, and their tree after them.
-pub fn file_around(slots: [u8], slot_size: Int, seed: u64, records: Int, pieces: Int) -> List<u8> {
+pub fn file_around(
+  slots: [u8],
+  slot_size: Int,
+  seed: u64,
+  records: Int,
+  pieces: Int,
+  version: u8 = 3,
+) -> List<u8> {
   checksums = slots.chunks(slot_size).map(slot => copy slot[..4]).join([])
   var level = digests(checksums, 4 * 4096.ceil_div(slot_size)), tree = List<u8>()
   loop {
@@ -42,7 +60,7 @@ pub fn file_around(slots: [u8], slot_size: Int, seed: u64, records: Int, pieces:
   }
 
   var header = copy "DOCKET".bytes
-  header.extend([0, 2])
+  header.extend([0, version])
   header.put_le64(seed)
   for n in [records, pieces, slots.size / slot_size] { header.extend(u64(n).le_bytes()[..6]) }
   header.put_le16(u16(slot_size - 1))
@@ -96,16 +114,13 @@ fn arrange(entries: [Entry]) -> List<Entry?> {
   slots
 }
 
-// Returns the file that version 1 of the format had for these records.
-pub fn first_version_bytes(contents: Contents, slot_size: Int, seed: u64) -> List<u8> {
-  current = file_bytes(contents, slot_size, seed)
-  counts = [16, 22, 28].map(at => current.load_le64(at) % (1 << 48))
-
-  var file = copy "DOCKET".bytes
-  file.extend([0, 1])
-  for number in [seed] + counts { file.put_le64(number) }
-  file.put_le32(u32(slot_size))
-  file.put_le32(crc.crc32c(0, file))
-  file.grow_to(64, 0)
-  file + current[64..64 + Int(counts[2]) * slot_size]
+fn first_header(seed: u64, counts: [Int], slot_size: Int) -> List<u8> {
+  var header = copy "DOCKET".bytes
+  header.extend([0, 1])
+  header.put_le64(seed)
+  for count in counts { header.put_le64(u64(count)) }
+  header.put_le32(u32(slot_size))
+  header.put_le32(crc.crc32c(0, header))
+  header.grow_to(64, 0)
+  header
 }

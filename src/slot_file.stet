@@ -48,8 +48,11 @@ pub fn SlotFile.read(edit self, position: Size) -> Piece? {
     if succeeds and io.holds(@file.name, contents) and (old self).has_page_of(contents) {
       @has_page_of(contents)
         and if position < @header.slot_count {
-          result
-            == decode_slot(slots_in(contents, @header.settings, position, position + 1), position)
+          result == decode_slot(
+            slots_in(contents, @header.settings, position, position + 1),
+            position,
+            @header.version,
+          )
         }
     }
   }
@@ -58,7 +61,7 @@ pub fn SlotFile.read(edit self, position: Size) -> Piece? {
 
   if position >= @header.slot_count { return none }
   @turn_to(position)
-  decode_slot(@bytes_of(position), position)
+  decode_slot(@bytes_of(position), position, @header.version)
 }
 
 pub fn SlotFile.write(edit self, position: Count, content: Piece?, edit writer: journal.Writer) {
@@ -136,7 +139,7 @@ fn SlotFile.turn_to(edit self, position: Count) {
     else fail Damage.wrong_size
 
   digest = page_digest(end - start, i => stored_checksum(page[i * settings.slot_size..]))
-  if @header.has_tree and digest != @tree.digest_for(number) { fail Damage.mixed_states }
+  if @header.has_tree() and digest != @tree.digest_for(number) { fail Damage.mixed_states }
   (@page, @page_start, @page_end) = (page, start, end)
 }
 
