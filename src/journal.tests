@@ -37,10 +37,16 @@ fn recovered() -> List<u8> {
 // Leaves the file marked, by failing each of a change's operations in turn until that happens.
 fn interrupt_change_to(version: Version) {
   for passing in 0..20 {
-    Fs.failing_changes = [Fs.changes_tried + passing]
-    change_to(version) catch _ {}
-    if read_mark(io.open("d")) != no_mark { return }
-    expect recovered() == original.bytes()
+    Fs.failing_changes = [passing]
+    change_to(version) catch _ {
+      if read_mark(io.open("d")) != no_mark { return }
+      expect recovered() == original.bytes()
+      continue
+    }
+
+    // A change goes on if its journal can't be given the file's attributes.
+    expect recovered() == version.bytes()
+    io.save("d", original.bytes())
   }
 
   panic("no failure left the file marked")
@@ -101,6 +107,18 @@ test "a journal isn't applied to a file that has since been replaced" {
   interrupt_change_to(smaller)
   io.save("d", larger.bytes())
   expect recovered() == larger.bytes()
+}
+
+test "a change to a file that was moved leaves the new file's journal alone" {
+  io.save("d", original.bytes())
+  moved = io.open_to_write("d", create: false)
+  io.make_folders("../archive")
+  io.rename("d", "../archive/d")
+  io.save("d", original.bytes())
+  interrupt_change_to(smaller)
+
+  expect commit(moved, "d", (edit _writer) => original.header()) fails io.Error { .. }
+  expect recovered() == smaller.bytes()
 }
 
 test "a journal is as private as its docket" {
