@@ -4,6 +4,7 @@ import server/scenarios {
   count_writes_containing, power_loss, read_file, read_file_bytes, run_command, set_disk_fault,
   write_file,
 }
+import sim
 import ./model
 
 // Runs a scene on a machine that has an empty docket named d, with the smallest slots.
@@ -281,4 +282,41 @@ test "two commands that both find version 1 convert it once" with scenarios {
 test "an export never catches a change halfway" with scenarios {
   (first, second) = each(("d export e", "d delete b"), ("d delete b", "d export e"))
   with_records_for(:shrink, () => check_concurrent(first, second))
+}
+
+// Moves d aside, starts a new docket under its name, and files a record there.
+fn start_new_volume() -> CommandResult {
+  io.rename("d", "old")
+  write_file("d", model.file_bytes(Map(), 64, 0))
+  run_command("d put new entry")
+}
+
+test "moving a docket aside during a command harms neither it nor its successor" with scenarios {
+  set_time_limit(120s)
+  with_docket(() => {
+    succeed("d put a entry")
+    if each(false, true) { write_file("d.docket-journal", "the start of a change") }
+    operation = each(1..=70)
+    (first, second) = sim.pause_at_file_operation(
+      operation,
+      1m,
+      () => run_command("d put b entry"),
+      _ => start_new_volume(),
+    )
+
+    if operation == 70 { expect second is none }  // So no operation was left out.
+    new_volume = second else return
+    expect new_volume == CommandResult {}
+
+    // The first record goes to just one of the files, or is refused because of the move.
+    keys = (run_command("old list"), run_command("d list"))
+    if first == CommandResult {} {
+      expect keys == (printed("a\nb\n"), printed("new\n"))
+        or keys == (printed("a\n"), printed("b\nnew\n"))
+    } else {
+      expect first.exit_code == 3 and keys == (printed("a\n"), printed("new\n"))
+    }
+
+    expect read_file_bytes("d.docket-journal") is none
+  })
 }
