@@ -38,6 +38,8 @@
   an export get the docket's permissions.
 - A half-changed file that's moved, copied or opened by another hard link is refused until its journal
   is put beside it. Symbolic links are followed, so they need no care.
+- A change is refused, with exit code 3, if its file is moved or replaced before its journal is begun.
+  After that, it's finished in the file that was moved, and a new file of that name waits for it.
 - Reading needs no permission to write, unless there's an interrupted change to recover, or the file
   is of an earlier version.
 - A command may still work if the damage is in pages that it doesn't read. A change never makes a stale

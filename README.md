@@ -99,7 +99,8 @@ during the command. src/meaning.stet says that exactly.
 - **Recovery,** including reading the mark, is tested with simulated kills, power cuts and disk failures
   at each file operation, and with real kills. It assumes that a torn write harms only the bytes being
   written.
-- **Commands at the same time** are tested, in simulation and with real processes.
+- **Commands at the same time** are tested, in simulation and with real processes. So is moving the
+  file aside during a command and starting another under its name, in simulation.
 - **Damage** is checked as it runs. The header and each slot that's read are checked against their
   checksums, and each page that's read against the tree, up to the header. `check`, `list`, `dump` and
   `export` check the whole file and its arrangement. The tests try changed bytes, forged arrangements,

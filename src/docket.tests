@@ -355,6 +355,22 @@ test "a journal is found through a symbolic link" {
   expect io.list_names(".") == ["d", "link"]
 }
 
+test "whatever has the journal's name is removed" {
+  create("d", Settings {})
+  match each(0..4) {
+    0 => file_details.make_symlink("d", "d.docket-journal")
+    1 => file_details.make_symlink("nowhere", "d.docket-journal")
+    2 => io.make_folders("d.docket-journal")
+    else => {
+      io.save("d.docket-journal", "the start of a change")
+      file_details.chmod("d.docket-journal", 0)
+    }
+  }
+
+  open_to_read("d").check()
+  expect io.list_names(".") == ["d"]
+}
+
 test "the model's earlier versions are what earlier releases wrote" {
   contents: Contents = Map.of_pairs([(['1'], copy "Complaint".bytes)])
   expect codec.hex(sha256.sha256(model.file_bytes(contents, 64, 0, version: 1)))

@@ -9,6 +9,10 @@
 // The mark means that a half-changed file is recognized even after it's parted from its journal,
 // and that a journal is never applied to another file that has taken the name.
 //
+// The file's lock doesn't protect the journal's name, since the file can be moved and another put
+// in its place. So a command also locks the journal that it's writing or recovering, and only
+// starts on one while its file still has its name.
+//
 // A journal is a series of patches, each an offset (8 bytes), a size (4 bytes) and that many bytes.
 // It holds only what the file will hold, so a withdrawn record is never copied anywhere.
 
@@ -34,7 +38,10 @@ pub Problem is Shown {
   }
 }
 
-// A journal that's being written.
+// What has the journal's name. A link, or a file that this user can't write, can't be locked.
+type Leftover = absent | locked(io.File) | unlockable
+
+// A journal that's being written. It holds the journal's lock until it's dropped.
 pub type Writer {
   file: io.File,
   digest: sha256.Sha256,
@@ -84,8 +91,10 @@ fn Writer.finish(edit self, path: Path) -> Mark {
 // If this fails with anything but `unfinished`, the change wasn't made.
 pub fn commit<E>(file: io.File, path: Path, plan: fn(edit Writer) -> Header fails E) {
   claim before complete(_, _, mark) { prepare returned mark }
+  claim before clean_up(_, _) { begin(file, path) returned _ }
 
-  mark = prepare(file, path, plan) catch failure {
+  var writer = begin(file, path)
+  mark = prepare(file, path, edit writer, plan) catch failure {
     clean_up(file, path) catch _ {}  // If this fails too, the next command does it.
     fail failure
   }
@@ -103,21 +112,62 @@ pub fn recover(file: io.File, path: Path) {
     read_mark(file) returned no_mark or replay(file, path) returned _
   }
 
-  found = read_mark(file)
-  if found == no_mark { return clean_up(file, path) }
+  claim before clean_up(_, _) {
+    hold(path) returned _ and confirm_name(file, path) returned _
+  }
 
-  var digest = sha256.Sha256.new()
-  journal = io.open(journal_path(path)) catch io.Error { reason: :missing, .. } {
+  found = read_mark(file)
+  leftover = hold(path)
+  if leftover is :absent {
+    if found == no_mark { return }
     fail Problem.missing
   }
 
-  journal.read_with(chunk => digest.add(chunk))
+  confirm_name(file, path)
+  if found == no_mark { return clean_up(file, path) }
+
+  var digest = sha256.Sha256.new()
+  io.open(journal_path(path)).read_with(chunk => digest.add(chunk))
   mark = mark_of(digest)
   if not is_part_of(found, mark) { fail Problem.mismatched }
   complete(file, path, mark)
 }
 
 fn journal_path(path: Path) -> Path { "{path}.docket-journal" }
+
+fn begin(file: io.File, path: Path) -> Writer {
+  confirm_name(file, path)
+  journal = io.create_new(journal_path(path), replacing: path)  // It gets the docket's permissions.
+  journal.lock()
+  confirm_name(journal, journal_path(path))  // Until it was locked, it could pass for a leftover.
+  Writer { file: journal, digest: sha256.Sha256.new() }
+}
+
+// Waits until no command is using the journal. It then stays locked until the result is dropped.
+fn hold(path: Path) -> Leftover {
+  name = journal_path(path)
+  loop {
+    found = io.stat_no_follow(name) else return :absent
+    if found.kind is not :file { return :unlockable }
+
+    journal = io.open_to_write(name, create: false) catch e {
+      if e.reason is :missing { return :absent }
+      if e.reason is :denied { return :unlockable }
+      fail e
+    }
+
+    journal.lock()
+    if has_name(journal, name) { return :locked(journal) }
+  }
+}
+
+fn has_name(file: io.File, path: Path) -> Bool {
+  io.stat(path) is some(named) and named.is_same_file(file.stat())
+}
+
+fn confirm_name(file: io.File, path: Path) {
+  if not has_name(file, path) { fail file.error(:changed) }
+}
 
 fn mark_of(digest: sha256.Sha256) -> Mark {
   var mark = no_mark
@@ -144,13 +194,13 @@ pub fn read_header_bytes(file: io.File) -> List<u8> {
 }
 
 // Does step 1, and returns the journal's mark.
-fn prepare<E>(file: io.File, path: Path, plan: fn(edit Writer) -> Header fails E) -> Mark {
+fn prepare<E>(
+  file: io.File,
+  path: Path,
+  edit writer: Writer,
+  plan: fn(edit Writer) -> Header fails E,
+) -> Mark {
   claim if succeeds { Writer.finish returned result }
-
-  var writer = Writer {
-    file: io.create_new(journal_path(path), replacing: path),  // It gets the docket's permissions.
-    digest: sha256.Sha256.new(),
-  }
 
   header = plan(edit writer)
   writer.patch(0, header.encode())

@@ -85,12 +85,26 @@ test "a withdrawn record leaves nothing behind" with scenarios {
 
     // The longer one makes the table grow.
     succeed("d put sealed", "secret ".repeat(each(10, 100)))
-    expect count_files_containing("secret") == 1
+    expect bytes_of("d").contains("secret") and read_file_bytes("d.docket-journal") is none
     writes = count_writes_containing("secret")
 
     succeed("d delete sealed")
     expect bytes_of("d") == before and read_file_bytes("d.docket-journal") is none
     expect count_files_containing("secret") == 0 and count_writes_containing("secret") == writes
+  })
+}
+
+test "a filed record is only in the docket, and a replaced one is nowhere" with scenarios {
+  with_docket(() => {
+    succeed("d put sealed", "secret ".repeat(each(10, 100)))
+
+    // The disk keeps a file that was removed while it was open until the next sync.
+    expect run_command("d check") == printed("ok\n")
+    expect count_files_containing("secret") == 1
+
+    succeed("d put sealed secret")
+    succeed("d put sealed redacted")
+    expect count_files_containing("secret") == 0
   })
 }
 
@@ -299,7 +313,7 @@ test "moving a docket aside during a command harms neither it nor its successor"
     operation = each(1..=70)
     (first, second) = sim.pause_at_file_operation(
       operation,
-      1m,
+      5s,  // A longer wait for a lock would be logged.
       () => run_command("d put b entry"),
       _ => start_new_volume(),
     )
@@ -318,5 +332,25 @@ test "moving a docket aside during a command harms neither it nor its successor"
     }
 
     expect read_file_bytes("d.docket-journal") is none
+  })
+}
+
+test "the successor survives if both commands pause, or are killed" with scenarios {
+  set_time_limit(120s)
+  with_docket(() => {
+    if each(false, true) { write_file("d.docket-journal", "the start of a change") }
+    operation = each(1..=40)
+    (_, second) = simulate(
+      only: [:process_crash, :slow],
+      () => sim.pause_at_file_operation(
+        operation,
+        10ms,
+        () => run_command("d put b entry"),
+        _ => start_new_volume(),
+      ),
+    )
+
+    expect run_command("d check") == printed("ok\n")
+    if second?.exit_code == 0 { expect run_command("d get new") == printed("entry") }
   })
 }
