@@ -34,6 +34,14 @@ expect_text out '-caf\xe9'
 expect_exit 0 "$PROGRAM" a.docket delete -- "$key"
 expect_exit 1 "$PROGRAM" a.docket get -- "$key"
 
+# Output that can't be written is reported like any other file that can't be.
+"$PROGRAM" full.docket create
+"$PROGRAM" full.docket put 1 Complaint
+for command in 'get 1' list dump check info; do
+  expect_exit 3 sh -c "\"\$PROGRAM\" full.docket $command > /dev/full"
+  expect_text err 'standard output: the disk is full'
+done
+
 # Forty clerks at once make the same file as one who works alone, in another folder.
 mkdir annex
 "$PROGRAM" annex/b.docket create
