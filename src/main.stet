@@ -78,10 +78,13 @@ fn run(path: Path, command: Command) {
     :dump => print_records(path, record => lines.put_line(record.key, record.value))
     :check => {
       docket.open_to_read(path).check()
-      Console.print("ok")
+      io.with_stdout(add => add("ok\n"))
     }
     :export(destination) => docket.open_to_read(path).copy_to(destination.path())
-    :info => Console.print(describe(docket.open_to_read(path).header))
+    :info => {
+      header = docket.open_to_read(path).header
+      io.with_stdout(add => add(describe(header)))
+    }
   }
 }
 
@@ -113,5 +116,6 @@ fn describe(header: Header) -> Text {
     records: {header.record_count}
     pieces: {header.piece_count}
     slots: {header.slot_count}
+
     """
 }
