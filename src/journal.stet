@@ -108,6 +108,10 @@ pub fn needs_recovery(file: io.File, path: Path) -> Bool {
 
 // Finishes an interrupted change if it was committed, and otherwise drops it.
 pub fn recover(file: io.File, path: Path) {
+  claim if succeeds {
+    read_mark(file) returned no_mark or replay(file, path) returned _
+  }
+
   claim before clean_up(_, _) {
     read_mark(file) returned no_mark or replay(file, path) returned _
   }
