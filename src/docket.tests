@@ -280,6 +280,7 @@ test "any one stale slot is refused, whatever the record holds" (
 ) {
   create("d", Settings { slot_size })
   var opened = open_to_change("d")
+  opened.apply(List.filled_by(60, key => filing(key)))  // These give the table several pages.
   opened.apply([
     Change { key: ['k'], value: trailer.added_to(bodies.map(pair => pair.0)) },
     filing(1),
