@@ -3,6 +3,17 @@
 ## Open questions about the spec
 - **Does "revealing nothing" reach past the file's bytes?** It's taken not to. The modification time,
   the file system's freed blocks and any earlier copy can all show that something changed.
+- **What should happen to a journal whose file was moved after a kill?** A journal is only found by its
+  file's name, and that's taken to be enough. It leaves two harms, until the journal is moved too:
+  - If another docket takes the name, the first command on it removes the journal, for rule 3. A
+    half-changed file that was moved aside is then refused for good. The alternative is to refuse the
+    new docket until someone moves or removes the journal.
+  - If the change hadn't reached the file, the file works under its new name or by another hard link.
+    The journal then stays at the old name, with records that may later be withdrawn. The alternative is
+    to mark the file before its journal is begun, so that it's refused under any other name.
+- **May readers keep a change waiting?** It's taken that they may, since there's no queue. While reads
+  keep overlapping, even a withdrawal waits, and exports still have its record. A queue would need a
+  second lock, and the alternative is to let in one reader at a time.
 - **Does an earlier state, whole, count as damage?** It's taken not to, since a file without a past
   can't show that it's out of date. Every answer is true of the state that the header is from. So if the
   header and all that a `get` reads were rolled back together, it gives that state's answer, and only
@@ -33,9 +44,11 @@
 - The changes in a batch take effect in order. Every line ends with LF or CR LF, even the last, so
   input that was cut off within a line is refused. So is a blank line.
 - `create` and `export` never replace a file. A killed `export` may leave part of a copy, which
-  commands refuse as damaged.
+  commands refuse as damaged. Its records can still be read from its bytes.
 - The name FILE.docket-journal belongs to the program, which removes whatever has it. The journal and
   an export get the docket's permissions.
+- A docket's name has to leave room for that ending, so on most disks it can have 240 bytes. `create` and
+  `export` accept a longer one, but the file can't be opened until it's renamed.
 - A half-changed file that's moved, copied or opened by another hard link is refused until its journal
   is put beside it. Symbolic links are followed, so they need no care.
 - A change is refused, with exit code 3, if its file is moved or replaced before its journal is begun.
@@ -46,5 +59,5 @@
   page pass for a current one.
 - A change that fails wasn't made, unless its message says that the next command will finish or drop it.
 - A change that alters nothing doesn't touch the file.
-- A command waits for its turn without a time limit.
+- A command waits for its turn without a time limit, and says so on standard error after 10 s.
 - If two keys ever had the same 128-bit hash, the second would be refused, with exit code 1.

@@ -33,8 +33,9 @@ the records themselves can still tell: the keys 1 and 3 above suggest a 2. Nothi
 | `export TO` | Checks the file and copies it to a new name. Use this to hand it out, since `cp` can catch a change halfway. |
 | `info` | Prints the settings and the table's size. |
 
-Keys and values are any bytes. A line for `apply` is `put KEY VALUE` or `delete KEY`, with tabs between
-the fields. In those lines, and in `list`'s, `\t`, `\n`, `\r`, `\\` and `\xHH` are escapes.
+Keys and values are any bytes. If one may begin with a dash, put `--` first, as in `delete -- "$key"`.
+A line for `apply` is `put KEY VALUE` or `delete KEY`, with tabs between the fields. In those lines, and
+in `list`'s, `\t`, `\n`, `\r`, `\\` and `\xHH` are escapes.
 
 The exit code is 1 if there's no such record, 2 for a mistake in the arguments or the input, 3 if a
 file can't be read or written, and 4 if it's damaged.
@@ -54,13 +55,14 @@ file can't be read or written, and 4 if it's damaged.
   the slots, and adds about 0.2% to a large file.
 - **Journal.** A change goes to FILE.docket-journal first. After a kill or a power cut, the next
   command to open the file finishes or drops the change, and removes the journal (src/journal.stet).
+  So run `check` before you move a file that was interrupted, or else move its journal with it.
 
 The file format is at version 3. A file of version 1 or 2 is checked and converted by the first command
 that opens it, which needs permission to write. Earlier builds can't read it after that.
 
 The engine's interface is src/docket.stet. On one machine, loading a million short records (a 269 MB
-file) took 1.8 s and 210 MB of memory. After that, a `get` or a `put` took about 1 ms, and `check`
-0.3 s. A batch, a listing or a single record has to fit in memory a few times over.
+file) took 2.5 s and 210 MB of memory. After that, a `get` or a `put` took about 1 ms, and `check`
+0.6 s. A batch, a listing or a single record has to fit in memory a few times over.
 
 ## What's proved
 
@@ -105,4 +107,4 @@ during the command. src/meaning.stet says that exactly.
   checksums, and each page that's read against the tree, up to the header. `check`, `list`, `dump` and
   `export` check the whole file and its arrangement. The tests try changed bytes, forged arrangements,
   lost writes and mixes of two states. A damaged or stale slot has about one chance in four billion of
-  passing, and none of this stops someone who rewrites the checksums on purpose.
+  passing. None of this stops someone who rewrites the checksums, or searches for values that share one.
