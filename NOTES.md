@@ -1,30 +1,11 @@
 # Notes
 
 ## Open questions about the spec
-- **Does "revealing nothing" reach past the file's bytes?** It's taken not to. The modification time,
-  the file system's freed blocks and any earlier copy can all show that something changed.
-- **What should happen to a journal whose file was moved after a kill?** A journal is only found by its
-  file's name, and that's taken to be enough. It leaves two harms, until the journal is moved too:
-  - If another docket takes the name, the first command on it removes the journal, for rule 3. A
-    half-changed file that was moved aside is then refused for good. The alternative is to refuse the
-    new docket until someone moves or removes the journal.
-  - If the change hadn't reached the file, the file works under its new name or by another hard link.
-    The journal then stays at the old name, with records that may later be withdrawn. The alternative is
-    to mark the file before its journal is begun, so that it's refused under any other name.
+- **What should happen to a journal whose file was moved after a kill?** If another docket takes the
+  name, the first command on it removes the journal, and a half-changed file is then refused for good.
 - **May readers keep a change waiting?** It's taken that they may, since there's no queue. While reads
   keep overlapping, even a withdrawal waits, and exports still have its record. A queue would need a
   second lock, and the alternative is to let in one reader at a time.
-- **Does an earlier state, whole, count as damage?** It's taken not to, since a file without a past
-  can't show that it's out of date. Every answer is true of the state that the header is from. So if the
-  header and all that a `get` reads were rolled back together, it gives that state's answer, and only
-  `check` notices any later pages.
-- **May a command that only reads convert a file of an earlier version?** It's taken that it may, so
-  that rules 1 and 7 hold for every file that gives an answer. So a read-only copy of version 1 or 2 has
-  to be copied to a writable place first. A mix of states that's already in such a file can't always be
-  noticed, and is then converted as it stands. In version 2, that takes a value with a CRC-32C inside it.
-- **Is a slow change at a threshold acceptable?** Sizes that depend only on the contents leave no
-  room for slack, so filing and withdrawing one record right at a threshold rewrites the whole table
-  each time. The promise was put ahead of the speed.
 
 ## Rules that must always hold
 1. Two files with the same settings and records are identical byte for byte, whatever their
@@ -39,6 +20,16 @@
    slots from another of its states, as a lost write or a backup taken during a change leaves.
 
 ## Other rules
+- The promise covers the file's bytes, and not its times or the disk's freed blocks.
+- An earlier state, whole, isn't damage. Every answer is true of the state that the header is from, so
+  if the header and all that a `get` reads were rolled back together, only `check` notices later pages.
+- A command that only reads may convert a file of an earlier version, so a read-only copy of one has to
+  be copied to a writable place first. A mix of states that's already in such a file can't always be
+  noticed, and is then converted as it stands.
+- A change at a threshold may be slow: filing and withdrawing one record there rewrites the whole table
+  each time.
+- If a change hadn't reached a file that's then renamed, the file works, and its journal may stay at the
+  old name.
 - Withdrawing a record that isn't there refuses the whole command, so a mistyped key can't pass for a
   sealed entry.
 - The changes in a batch take effect in order. Every line ends with LF or CR LF, even the last, so

@@ -56,6 +56,9 @@ file can't be read or written, and 4 if it's damaged.
 - **Journal.** A change goes to FILE.docket-journal first. After a kill or a power cut, the next
   command to open the file finishes or drops the change, and removes the journal (src/journal.stet).
   So run `check` before you move a file that was interrupted, or else move its journal with it.
+  **A journal holds records.** If the change hadn't reached the file, the file works under a new name
+  without it. The journal then stays at the old name, and keeps those records even after they're
+  withdrawn, until you remove it.
 
 The file format is at version 3. A file of version 1 or 2 is checked and converted by the first command
 that opens it, which needs permission to write. Earlier builds can't read it after that.
