@@ -354,3 +354,54 @@ test "the successor survives if both commands pause, or are killed" with scenari
     if second?.exit_code == 0 { expect run_command("d get new") == printed("entry") }
   })
 }
+
+// Runs a command, and kills it just before this file operation. Returns false if it ended first.
+fn kill_before(operation: Int, arguments: Str) -> Bool {
+  (_, killed) =
+    sim.pause_at_file_operation(operation, 1s, () => run_command(arguments), id => sim.kill(id))
+  killed is not none
+}
+
+// Kills a change to d as soon as it has overwritten a slot.
+fn kill_once_half_changed(arguments: Str) {
+  before = bytes_of("d")
+  for operation in 1..100 {
+    expect kill_before(operation, arguments)
+    if bytes_of("d")[64..before.size] != before[64..] { return }
+    expect run_command("d check") == printed("ok\n")
+    write_file("d", before)
+  }
+
+  panic("no kill left the file half changed")
+}
+
+fn refused_for_journal() -> CommandResult {
+  refused(
+    4,
+    "d: d.docket-journal may be another docket's journal. Move it beside the docket that it belongs to, or remove it if that docket is gone",
+  )
+}
+
+test "a half-changed docket keeps its journal when another takes its name" with scenarios {
+  with_records_for(:replace, () => {
+    succeed("d export backup")
+    kill_once_half_changed("d delete a b")
+    io.rename("d", "old")
+    if each(true, false) { io.rename("backup", "d") } else { succeed("d create") }
+
+    (successor, patches) = (bytes_of("d"), bytes_of("d.docket-journal"))
+    for command in [
+      "get a", "put c entry", "delete a", "apply", "list", "dump", "check", "export e", "info",
+    ] {
+      expect run_command("d {command}") == refused_for_journal()
+    }
+
+    expect bytes_of("d") == successor and bytes_of("d.docket-journal") == patches
+    expect read_file_bytes("e") is none
+
+    io.rename("d.docket-journal", "old.docket-journal")
+    succeed("old list")
+    expect run_command("d check") == printed("ok\n") and bytes_of("d") == successor
+    expect read_file_bytes("old.docket-journal") is none
+  })
+}
