@@ -405,3 +405,69 @@ test "a half-changed docket keeps its journal when another takes its name" with 
     expect read_file_bytes("old.docket-journal") is none
   })
 }
+
+// How a docket gives up its name. A copy leaves the inode to its successor, as a move to another
+// disk may.
+type Parting = renamed | copied
+
+// What takes the name: the docket as it was before the change, as it would be after it, or another.
+type Successor = backup | twin | stranger
+
+// Replaces a file's bytes and keeps its inode, as cp does.
+fn overwrite(name: Path, bytes: [u8]) {
+  file = io.open_to_write(name)
+  file.resize(bytes.size)
+  file.write_at(0, bytes)
+  file.sync()
+}
+
+test "however a change is cut off, no successor keeps its docket from recovering" with scenarios {
+  set_time_limit(120s)
+  workload = each(Workload.replace, Workload.grow, Workload.shrink)
+  (parting, successor) = (each(Parting.all), each(Successor.all))
+  with_records_for(workload, () => {
+    before = bytes_of("d")
+    succeed(workload.arguments)
+    after = bytes_of("d")
+    write_file("d", before)
+    _ = simulate(only: [:crash, :power_loss], () => run_command(workload.arguments))
+
+    left = bytes_of("d")
+    replacement = match successor {
+      :backup => copy before
+      :twin => copy after
+      :stranger => model.file_bytes(Map(), 64, 0)
+    }
+
+    if parting is :renamed {
+      io.rename("d", "old")
+      write_file("d", replacement)
+    } else {
+      // Nothing tells these from a docket that stayed in place, and d has all of old's records.
+      if successor is :twin or (successor is :backup and left[64..].starts_with(before[64..])) {
+        return
+      }
+
+      write_file("old", left)
+      overwrite("d", replacement)
+    }
+
+    patches = read_file_bytes("d.docket-journal")
+    outcome = run_command("d check")
+    expect bytes_of("d") == replacement
+    if outcome != printed("ok\n") {
+      expect outcome == refused_for_journal() and read_file_bytes("d.docket-journal") == patches
+      io.rename("d.docket-journal", "old.docket-journal")
+      expect run_command("d check") == printed("ok\n")
+
+      // A copy that isn't marked can't show that the journal is its own.
+      if parting is :copied and left[48..64].all(byte => byte == 0) {
+        write_file("old.docket-journal", "")
+      }
+    }
+
+    expect run_command("old check") == printed("ok\n")
+    expect bytes_of("old") == after or bytes_of("old") == before
+    expect read_file_bytes("old.docket-journal") is none
+  })
+}
