@@ -1,8 +1,11 @@
 # Notes
 
 ## Open questions about the spec
-- **What should happen to a journal whose file was moved after a kill?** If another docket takes the
-  name, the first command on it removes the journal, and a half-changed file is then refused for good.
+- **What about a finished journal from an earlier build, beside a docket that isn't marked?** It doesn't
+  say whose it is, so it's refused, for rule 8, even if the docket stayed in place. The alternative is to
+  drop it as those builds did, which loses a half-changed docket that was moved aside.
+- **Should `create` and `export` refuse a name that has another docket's journal beside it?** It's taken
+  that they don't. The new docket is refused until the journal is moved, and then works.
 - **May readers keep a change waiting?** It's taken that they may, since there's no queue. While reads
   keep overlapping, even a withdrawal waits, and exports still have its record. A queue would need a
   second lock, and the alternative is to let in one reader at a time.
@@ -18,6 +21,8 @@
 6. Commands that run at the same time act as if they took turns.
 7. A damaged or half-changed file gets an error, and never a wrong answer. That includes one with sound
    slots from another of its states, as a lost write or a backup taken during a change leaves.
+8. No command on one docket makes another impossible to recover. So none removes or alters a journal that
+   another file needs. README.md has the limits of telling whose a journal is.
 
 ## Other rules
 - The promise covers the file's bytes, and not its times or the disk's freed blocks.
@@ -36,8 +41,8 @@
   input that was cut off within a line is refused. So is a blank line.
 - `create` and `export` never replace a file. A killed `export` may leave part of a copy, which
   commands refuse as damaged. Its records can still be read from its bytes.
-- The name FILE.docket-journal belongs to the program, which removes whatever has it. The journal and
-  an export get the docket's permissions.
+- The name FILE.docket-journal belongs to the program, which removes whatever has it, unless that may be
+  another docket's journal, or is a docket itself. The journal and an export get the docket's permissions.
 - A docket's name has to leave room for that ending, so on most disks it can have 240 bytes. `create` and
   `export` accept a longer one, but the file can't be opened until it's renamed.
 - A half-changed file that's moved, copied or opened by another hard link is refused until its journal

@@ -67,6 +67,29 @@ The engine's interface is src/docket.stet. On one machine, loading a million sho
 file) took 2.5 s and 210 MB of memory. After that, a `get` or a `put` took about 1 ms, and `check`
 0.6 s. A batch, a listing or a single record has to fit in memory a few times over.
 
+## Whose journal is it?
+
+A docket is marked while its slots are being overwritten, and a marked docket needs its journal. The
+mark says which journal that is, so the two can be moved or copied together.
+
+A docket that isn't marked only removes a journal that's its own, or that was barely begun. Its own has
+its inode number, and its header from just before the change or just after it (src/journal_format.stet).
+So one that stayed in place, or was renamed with its journal, recovers by itself. Beside any other
+journal, every command changes nothing and exits with 4. Move that journal beside the docket that it
+belongs to, as OTHER.docket-journal, or remove it if that docket is gone.
+
+The rule has limits:
+- **It may refuse a docket's own journal,** if the docket isn't marked. That happens if the two were
+  copied or moved to another disk, if the disk doesn't keep inode numbers, as FAT doesn't, if you can't
+  read the journal, or if an earlier build finished writing it. If you're sure that no other docket needs
+  the journal, empty it, and the next command drops it. Removing it instead can leave the docket at the
+  wrong size.
+- **It doesn't know about copies.** If you copy a half-changed docket, copy its journal too, since the
+  original removes that when it recovers.
+- **It can be fooled by a file with the same inode number,** as after `cp d old; cp backup d`, but only
+  if that has exactly the records that the change would leave, or has the earlier ones and no slot had
+  been overwritten yet. `old` may then be left without its journal, and `d` has its records.
+
 ## What's proved
 
 The first three are about the header's counts and what each slot holds. They suppose that the file
@@ -93,6 +116,9 @@ during the command. src/meaning.stet says that exactly.
 - **Locks and checks come first.** Opening a file locks it before looking for an interrupted change,
   and opening it for a change takes the exclusive lock before recovering or loading it. An export or a
   conversion only starts after `check` has passed.
+- **A journal's label is heeded.** Recovery only removes a journal after copying it in, or after the
+  check of whose it is has passed. That check accepts a new label for the docket that it was made for,
+  and for none with another inode number. Reading the label, and the check's other cases, are only tested.
 
 ## What's only tested, or checked as it runs
 
@@ -103,7 +129,7 @@ during the command. src/meaning.stet says that exactly.
   records. That includes growing, shrinking and crowded slots.
 - **Recovery,** including reading the mark, is tested with simulated kills, power cuts and disk failures
   at each file operation, and with real kills. It assumes that a torn write harms only the bytes being
-  written.
+  written. So is giving the name to another docket after a kill or a power cut at each step.
 - **Commands at the same time** are tested, in simulation and with real processes. So is moving the
   file aside during a command and starting another under its name, in simulation.
 - **Damage** is checked as it runs. The header and each slot that's read are checked against their

@@ -41,7 +41,9 @@ pub fn open_to_read(name: Path) -> Docket {
   path = own_name(name)
   file = io.open(path)
   file.lock(shared: true)
-  if not journal.needs_recovery(file, path) and read_header(file).is_current() {
+  if journal.needs_recovery(file, path) {
+    journal.refuse_foreign(file, path)
+  } else if read_header(file).is_current() {
     return load(file, path)
   }
 

@@ -356,7 +356,7 @@ test "a journal is found through a symbolic link" {
   expect io.list_names(".") == ["d", "link"]
 }
 
-test "whatever has the journal's name is removed" {
+test "whatever else has the journal's name is removed" {
   create("d", Settings {})
   match each(0..4) {
     0 => file_details.make_symlink("d", "d.docket-journal")
@@ -370,6 +370,14 @@ test "whatever has the journal's name is removed" {
 
   open_to_read("d").check()
   expect io.list_names(".") == ["d"]
+}
+
+test "but not another docket, even by a reader who can't write" {
+  create("d", Settings {})
+  io.copy_file("d", "d.docket-journal")
+  file_details.chmod("d", each(0o644, 0o444))
+  expect open_to_read("d") fails journal.Problem.foreign(_)
+  expect io.read("d.docket-journal") == io.read("d")
 }
 
 test "the model's earlier versions are what earlier releases wrote" {

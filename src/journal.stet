@@ -2,44 +2,49 @@
 //
 //   1. Write the new bytes to a journal beside the file, and make room in the file if it will grow.
 //   2. Mark the file's header with the journal's digest. This commits the change.
-//   3. Copy the new bytes into the file.
+//   3. Set the journal's flag, and copy the new bytes into the file.
 //   4. Cut the file to its size and clear the mark.
 //   5. Remove the journal.
 //
 // The mark means that a half-changed file is recognized even after it's parted from its journal,
-// and that a journal is never applied to another file that has taken the name.
+// and that a journal is never applied to another file that has taken the name. The journal's label
+// means that such a file doesn't remove it either (journal_format.stet).
 //
 // The file's lock doesn't protect the journal's name, since the file can be moved and another put
 // in its place. So a command also locks the journal that it's writing or recovering, and only
 // starts on one while its file still has its name.
 //
-// A journal is a series of patches, each an offset (8 bytes), a size (4 bytes) and that many bytes.
-// It holds only what the file will hold, so a withdrawn record is never copied anywhere.
+// A journal holds only the slots that the file will hold, so a withdrawn record is never copied
+// anywhere.
 
 import io
 import sha256
 import ./file_format { Header, header_size, mark_offset, mark_size }
+import ./journal_format { Identity, flag_offset, label_size, last_patch_size, patch_head_size }
 
-const patch_head_size = 12
-const buffer_size = 1 << 20
+const buffer_size = journal_format.max_patch_size / 2
 
 type Mark = [u8; mark_size]
 const no_mark: Mark = [0; mark_size]
 
-pub type Problem = missing | mismatched | unfinished(io.Error)
+pub type Problem = missing | mismatched | foreign(journal: Path) | unfinished(io.Error)
 
 pub Problem is Shown {
   fn text(self) -> Text {
     match self {
       :missing => "a change was interrupted, and its journal is missing"
       :mismatched => "a change was interrupted, and the journal is damaged or is another change's"
+      :foreign(journal) => "{journal} may be another docket's journal. Move it beside the docket that it belongs to, or remove it if that docket is gone"
       :unfinished(cause) => "the change was interrupted, and the next command will finish or drop it ({cause.unquoted()})"
     }
   }
 }
 
-// What has the journal's name. A link, or a file that this user can't write, can't be locked.
-type Leftover = absent | locked(io.File) | unlockable
+// An open journal. It holds the journal's lock until it's dropped.
+type Journal { file: io.File, is_writable: Bool }
+
+// What has the journal's name.
+type Leftover = absent | locked(Journal) | unreadable(size: Int) | not_a_file
 
 // A journal that's being written. It holds the journal's lock until it's dropped.
 pub type Writer {
@@ -90,7 +95,7 @@ fn Writer.finish(edit self, path: Path) -> Mark {
 //
 // If this fails with anything but `unfinished`, the change wasn't made.
 pub fn commit<E>(file: io.File, path: Path, plan: fn(edit Writer) -> Header fails E) {
-  claim before complete(_, _, mark) { prepare returned mark }
+  claim before complete(_, _, _, mark) { prepare returned mark }
   claim before clean_up(_, _) { begin(file, path) returned _ }
 
   var writer = begin(file, path)
@@ -99,7 +104,8 @@ pub fn commit<E>(file: io.File, path: Path, plan: fn(edit Writer) -> Header fail
     fail failure
   }
 
-  complete(file, path, mark) catch io.Error(cause) { fail Problem.unfinished(cause) }
+  journal = Journal { file: take writer.file, is_writable: true }
+  complete(file, path, journal, mark) catch io.Error(cause) { fail Problem.unfinished(cause) }
 }
 
 pub fn needs_recovery(file: io.File, path: Path) -> Bool {
@@ -109,15 +115,20 @@ pub fn needs_recovery(file: io.File, path: Path) -> Bool {
 // Finishes an interrupted change if it was committed, and otherwise drops it.
 pub fn recover(file: io.File, path: Path) {
   claim if succeeds {
-    read_mark(file) returned no_mark or replay(file, path) returned _
+    read_mark(file) returned no_mark or replay(file, path, _) returned _
   }
 
   claim before clean_up(_, _) {
-    read_mark(file) returned no_mark or replay(file, path) returned _
+    read_mark(file) returned no_mark or replay(file, path, _) returned _
   }
 
   claim before clean_up(_, _) {
     hold(path) returned _ and confirm_name(file, path) returned _
+  }
+
+  // A journal is only removed if the file's mark shows whose it is, or it's found to be no other's.
+  claim before clean_up(_, _) {
+    replay(file, path, _) returned _ or confirm_droppable(file, path, _) returned _
   }
 
   found = read_mark(file)
@@ -128,13 +139,52 @@ pub fn recover(file: io.File, path: Path) {
   }
 
   confirm_name(file, path)
-  if found == no_mark { return clean_up(file, path) }
+  if found == no_mark {
+    confirm_droppable(file, path, leftover)
+    return clean_up(file, path)
+  }
 
-  var digest = sha256.Sha256.new()
-  io.open(journal_path(path)).read_with(chunk => digest.add(chunk))
-  mark = mark_of(digest)
+  journal = match take leftover {
+    :locked(held) => held
+    else => Journal { file: io.open(journal_path(path)), is_writable: false }  // It may be a link.
+  }
+
+  mark = read_digest(journal.file)
   if not is_part_of(found, mark) { fail Problem.mismatched }
-  complete(file, path, mark)
+  complete(file, path, journal, mark)
+}
+
+// Fails as `recover` would for another docket's journal, but needs no permission to write.
+pub fn refuse_foreign(file: io.File, path: Path) {
+  if read_mark(file) == no_mark { confirm_droppable(file, path, hold(path)) }
+}
+
+// `file` isn't marked.
+fn confirm_droppable(file: io.File, path: Path, leftover: Leftover) {
+  is_droppable = match leftover {
+    :absent | :not_a_file => true
+    :unreadable(size) => size < label_size
+    :locked(journal) => journal_format.may_drop(
+      identify(file),
+      read_up_to(journal.file, 0, label_size),
+      read_up_to(journal.file, max(journal.file.size() - last_patch_size, 0), last_patch_size),
+    )
+  }
+
+  if not is_droppable { fail Problem.foreign(journal_path(path)) }
+}
+
+fn identify(file: io.File) -> Identity {
+  var header = [u8(0); mark_offset]
+  header.copy_from(read_header_bytes(file)[..mark_offset])
+  Identity { inode: u64.wrap(file.stat().inode), header }
+}
+
+fn read_up_to(file: io.File, offset: Int, size: Size) -> List<u8> {
+  var bytes = List.filled(size, u8(0))
+  count = file.read_at(offset, edit bytes)
+  bytes.truncate(count)
+  bytes
 }
 
 fn journal_path(path: Path) -> Path { "{path}.docket-journal" }
@@ -152,17 +202,26 @@ fn hold(path: Path) -> Leftover {
   name = journal_path(path)
   loop {
     found = io.stat_no_follow(name) else return :absent
-    if found.kind is not :file { return :unlockable }
+    if found.kind is not :file { return :not_a_file }
 
-    journal = io.open_to_write(name, create: false) catch e {
+    journal = open_journal(name) catch e {
       if e.reason is :missing { return :absent }
-      if e.reason is :denied { return :unlockable }
+      if e.reason is :denied { return :unreadable(found.size) }
       fail e
     }
 
-    journal.lock()
-    if has_name(journal, name) { return :locked(journal) }
+    journal.file.lock(shared: not journal.is_writable)  // An exclusive lock needs that permission.
+    if has_name(journal.file, name) { return :locked(journal) }
   }
+}
+
+fn open_journal(name: Path) -> Journal {
+  file = io.open_to_write(name, create: false) catch e {
+    if e.reason is not :denied | :read_only { fail e }
+    return Journal { file: io.open(name), is_writable: false }
+  }
+
+  Journal { file, is_writable: true }
 }
 
 fn has_name(file: io.File, path: Path) -> Bool {
@@ -177,6 +236,15 @@ fn mark_of(digest: sha256.Sha256) -> Mark {
   var mark = no_mark
   mark.copy_from(digest.digest()[..mark_size])
   mark
+}
+
+// Returns the mark of a journal as it was written, before its flag was set.
+fn read_digest(journal: io.File) -> Mark {
+  var start = read_up_to(journal, 0, label_size), digest = sha256.Sha256.new()
+  if journal_format.has_label(start) { start[flag_offset] = 0 }
+  digest.add(start)
+  journal.read_with(at: start.size, chunk => digest.add(chunk))
+  mark_of(digest)
 }
 
 // A power cut may tear the write that sets the mark, or the one that clears it.
@@ -206,6 +274,10 @@ fn prepare<E>(
 ) -> Mark {
   claim if succeeds { Writer.finish returned result }
 
+  // The label goes first, since planning may take long.
+  writer.buffer.extend(journal_format.label_for(identify(file)))
+  writer.flush()
+
   header = plan(edit writer)
   writer.patch(0, header.encode())
   mark = writer.finish(path)
@@ -228,13 +300,18 @@ fn make_room(file: io.File, new_size: Int) {
 
 // Does steps 2 to 5. Recovery repeats them all, because after a failed sync, bytes that read back
 // may not be on the disk.
-fn complete(file: io.File, path: Path, mark: Mark) {
+fn complete(file: io.File, path: Path, journal: Journal, mark: Mark) {
   // Slots are only overwritten under a synced mark, which is only cleared once they're all synced.
-  claim before replay(_, _) { last write_mark(file, mark) returned _ }
-  claim before clean_up(_, _) { replay(file, path) returned _ }
+  claim before replay(_, _, _) { last write_mark(file, mark) returned _ }
+  claim before clean_up(_, _) { replay(file, path, _) returned _ }
+
+  // A flag without the mark would have the file refuse its own journal.
+  claim before set_flag(_) { write_mark(file, mark) returned _ }
 
   write_mark(file, mark)
-  replay(file, path)
+  is_labeled = journal_format.has_label(read_up_to(journal.file, 0, label_size))
+  if is_labeled and journal.is_writable { set_flag(journal.file) }
+  replay(file, path, if is_labeled { label_size } else { 0 })
   clean_up(file, path)
 }
 
@@ -248,24 +325,27 @@ fn write_mark(file: io.File, mark: Mark) {
   file.sync()
 }
 
-fn replay(file: io.File, path: Path) {
+fn set_flag(journal: io.File) {
+  journal.write_at(flag_offset, [1])
+  journal.sync()
+}
+
+fn replay(file: io.File, path: Path, first_patch: Size) {
   claim if succeeds {
     after io.File.write_at(_, _, _) returned _ { io.File.sync(file) returned _ }
   }
 
   claim if succeeds { io.File.write_at never failed }
 
-  var patches = io.reader(journal_path(path))
+  journal = io.open(journal_path(path))
+  var patches = journal.reader(at: first_patch)
   while patches.fill(patch_head_size) > 0 {
-    offset = patches.buffered().le64(0) else fail Problem.mismatched
-    size = patches.buffered().le32(8) else fail Problem.mismatched
+    patch = journal_format.read_patch_head(patches.buffered()) else fail Problem.mismatched
     patches.skip(patch_head_size)
-    if offset > 1 << 62 or size > 2 * buffer_size or patches.fill(size) < size {
-      fail Problem.mismatched
-    }
+    if patches.fill(patch.size) < patch.size { fail Problem.mismatched }
 
-    file.write_at(Int(offset), patches.buffered()[..size])
-    patches.skip(size)
+    file.write_at(patch.offset, patches.buffered()[..patch.size])
+    patches.skip(patch.size)
   }
 
   file.sync()

@@ -105,8 +105,64 @@ test "a marked file is refused without its own journal, and left alone" {
 test "a journal isn't applied to a file that has since been replaced" {
   io.save("d", original.bytes())
   interrupt_change_to(smaller)
+  patches = io.read("d.docket-journal")
   io.save("d", larger.bytes())
-  expect recovered() == larger.bytes()
+  expect recovered() fails Problem.foreign(_)
+  expect io.read("d") == larger.bytes() and io.read("d.docket-journal") == patches
+}
+
+test "nor is it removed by a user who can't write it, or read it" {
+  io.save("d", original.bytes())
+  interrupt_change_to(smaller)
+  io.save("d", original.bytes())
+  file_details.chmod("d.docket-journal", each(0o444, 0))
+  expect recovered() fails Problem.foreign(_)
+}
+
+test "a marked file recovers from a copy of its journal, even a read-only one or a link" {
+  io.save("d", original.bytes())
+  interrupt_change_to(smaller)
+  io.save("d", io.read("d"))
+  io.save("../patches", io.read("d.docket-journal"))
+  io.remove("d.docket-journal")
+  if each(true, false) {
+    file_details.make_symlink("../patches", "d.docket-journal")
+  } else {
+    io.copy_file("../patches", "d.docket-journal")
+    file_details.chmod("d.docket-journal", 0o444)
+  }
+
+  expect recovered() == smaller.bytes()
+}
+
+// Returns the journal that earlier builds wrote for a change, which has no label.
+fn unlabeled_journal(version: Version) -> List<u8> {
+  slots = version.slots()
+  concat([
+    u64(header_size).le_bytes(),
+    u32(slots.size).le_bytes(),
+    slots,
+    u64(0).le_bytes(),
+    u32(mark_offset).le_bytes(),
+    version.header().encode(),
+  ])
+}
+
+test "an earlier build's committed change is finished" {
+  patches = unlabeled_journal(smaller)
+  io.save("d.docket-journal", patches)
+  io.save("d", concat([original.header().encode(), sha256.sha256(patches)[..16], original.slots()]))
+  expect recovered() == smaller.bytes()
+}
+
+test "an unmarked file drops an earlier build's journal, unless that's finished" {
+  patches = unlabeled_journal(smaller)
+  io.save("d", original.bytes())
+  io.save("d.docket-journal", patches[..each(0, 12, 100, patches.size - 1)])
+  expect recovered() == original.bytes()
+
+  io.save("d.docket-journal", patches)
+  expect recovered() fails Problem.foreign(_)
 }
 
 test "a change to a file that was moved leaves the new file's journal alone" {

@@ -310,7 +310,7 @@ test "moving a docket aside during a command harms neither it nor its successor"
   with_docket(() => {
     succeed("d put a entry")
     if each(false, true) { write_file("d.docket-journal", "the start of a change") }
-    operation = each(1..=70)
+    operation = each(1..=90)
     (first, second) = sim.pause_at_file_operation(
       operation,
       5s,  // A longer wait for a lock would be logged.
@@ -318,7 +318,7 @@ test "moving a docket aside during a command harms neither it nor its successor"
       _ => start_new_volume(),
     )
 
-    if operation == 70 { expect second is none }  // So no operation was left out.
+    if operation == 90 { expect second is none }  // So no operation was left out.
     new_volume = second else return
     expect new_volume == CommandResult {}
 
@@ -335,11 +335,11 @@ test "moving a docket aside during a command harms neither it nor its successor"
   })
 }
 
-test "the successor survives if both commands pause, or are killed" with scenarios {
+test "both survive if their commands pause, or are killed" with scenarios {
   set_time_limit(120s)
   with_docket(() => {
     if each(false, true) { write_file("d.docket-journal", "the start of a change") }
-    operation = each(1..=40)
+    operation = each(1..=50)
     (_, second) = simulate(
       only: [:process_crash, :slow],
       () => sim.pause_at_file_operation(
@@ -350,7 +350,12 @@ test "the successor survives if both commands pause, or are killed" with scenari
       ),
     )
 
+    if run_command("d check") == refused_for_journal() {
+      io.rename("d.docket-journal", "old.docket-journal")
+    }
+
     expect run_command("d check") == printed("ok\n")
+    if second is not none { expect run_command("old check") == printed("ok\n") }
     if second?.exit_code == 0 { expect run_command("d get new") == printed("entry") }
   })
 }
@@ -452,6 +457,8 @@ test "however a change is cut off, no successor keeps its docket from recovering
       overwrite("d", replacement)
     }
 
+    // Another power cut may follow the next command, and mustn't be what alters the journal.
+    if io.exists("d.docket-journal") { io.sync("d.docket-journal") }
     patches = read_file_bytes("d.docket-journal")
     outcome = run_command("d check")
     expect bytes_of("d") == replacement
@@ -469,5 +476,27 @@ test "however a change is cut off, no successor keeps its docket from recovering
     expect run_command("old check") == printed("ok\n")
     expect bytes_of("old") == after or bytes_of("old") == before
     expect read_file_bytes("old.docket-journal") is none
+  })
+}
+
+test "a docket that's renamed with its journal recovers by itself" with scenarios {
+  workload = each(Workload.grow, Workload.shrink)
+  with_records_for(workload, () => {
+    _ = simulate(only: [:crash, :power_loss], () => run_command(workload.arguments))
+    io.rename("d", "e")
+    if io.exists("d.docket-journal") { io.rename("d.docket-journal", "e.docket-journal") }
+    expect run_command("e check") == printed("ok\n")
+    expect read_file_bytes("e.docket-journal") is none
+  })
+}
+
+test "one that the change hadn't reached works without it" with scenarios {
+  with_records_for(:grow, () => {
+    before = bytes_of("d")
+    _ = kill_before(each(1..=50), "d put c entry")
+    if bytes_of("d") != before { return }
+    io.rename("d", "e")
+    succeed("e delete b")
+    expect run_command("e list") == printed("a\n")
   })
 }
