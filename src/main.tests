@@ -367,14 +367,16 @@ fn kill_before(operation: Int, arguments: Str) -> Bool {
   killed is not none
 }
 
-// Kills a change to d as soon as it has overwritten a slot.
-fn kill_once_half_changed(arguments: Str) {
-  before = bytes_of("d")
+fn is_marked(bytes: [u8]) -> Bool { bytes[48..64].any(byte => byte != 0) }
+
+// Kills a change as soon as it has overwritten a slot.
+fn kill_once_half_changed(name: Str, command: Str) {
+  before = bytes_of(name)
   for operation in 1..100 {
-    expect kill_before(operation, arguments)
-    if bytes_of("d")[64..before.size] != before[64..] { return }
-    expect run_command("d check") == printed("ok\n")
-    write_file("d", before)
+    expect kill_before(operation, "{name} {command}")
+    if bytes_of(name)[64..before.size] != before[64..] { return }
+    expect run_command("{name} check") == printed("ok\n")
+    write_file(name, before)
   }
 
   panic("no kill left the file half changed")
@@ -390,7 +392,7 @@ fn refused_for_journal() -> CommandResult {
 test "a half-changed docket keeps its journal when another takes its name" with scenarios {
   with_records_for(:replace, () => {
     succeed("d export backup")
-    kill_once_half_changed("d delete a b")
+    kill_once_half_changed("d", "delete a b")
     io.rename("d", "old")
     if each(true, false) { io.rename("backup", "d") } else { succeed("d create") }
 
@@ -468,9 +470,7 @@ test "however a change is cut off, no successor keeps its docket from recovering
       expect run_command("d check") == printed("ok\n")
 
       // A copy that isn't marked can't show that the journal is its own.
-      if parting is :copied and left[48..64].all(byte => byte == 0) {
-        write_file("old.docket-journal", "")
-      }
+      if parting is :copied and not is_marked(left) { write_file("old.docket-journal", "") }
     }
 
     expect run_command("old check") == printed("ok\n")
@@ -498,5 +498,40 @@ test "one that the change hadn't reached works without it" with scenarios {
     io.rename("d", "e")
     succeed("e delete b")
     expect run_command("e list") == printed("a\n")
+  })
+}
+
+test "a command leaves the next journal alone if its own is moved with its docket" with scenarios {
+  set_time_limit(120s)
+  with_records_for(:replace, () => {
+    succeed("d export next")
+    kill_once_half_changed("next", "delete a b")
+    if each(false, true) { kill_once_half_changed("d", "put b shorter") }
+    operation = each(1..=100)
+    (first, second) = sim.pause_at_file_operation(
+      operation,
+      5s,
+      () => run_command("d put c 3"),
+      _ => {
+        // No system can check a name and remove it in one step, so this leaves out the last moment,
+        // when the journal has its flag and the mark is gone.
+        patches = read_file_bytes("d.docket-journal") else return false
+        if patches.get(76) == 1 and not is_marked(bytes_of("d")) { return false }
+
+        io.rename("d", "old")
+        io.rename("d.docket-journal", "old.docket-journal")
+
+        // The successor is a docket whose change was cut off, with its journal.
+        io.rename("next", "d")
+        io.rename("next.docket-journal", "d.docket-journal")
+        true
+      },
+    )
+
+    if operation == 100 { expect second is none }  // So no operation was left out.
+    if second != true { return }
+    succeed("d list")
+    expect run_command("old check") == printed("ok\n")
+    if first.exit_code == 0 { expect run_command("old get c") == printed("3") }
   })
 }
