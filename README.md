@@ -89,6 +89,8 @@ The rule has limits:
 - **It can be fooled by a file with the same inode number,** as after `cp d old; cp backup d`, but only
   if that has exactly the records that the change would leave, or has the earlier ones and no slot had
   been overwritten yet. `old` may then be left without its journal, and `d` has its records.
+- **Don't swap journals under a running command.** One whose journal is moved leaves it for the next
+  command to remove, but it can't notice a swap at the very moment that it removes it.
 
 ## What's proved
 

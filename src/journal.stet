@@ -12,7 +12,8 @@
 //
 // The file's lock doesn't protect the journal's name, since the file can be moved and another put
 // in its place. So a command also locks the journal that it's writing or recovering, and only
-// starts on one while its file still has its name.
+// starts on one while its file still has its name. The journal can be moved too, so it's only read
+// through its handle, and only removed while it still has its name.
 //
 // A journal holds only the slots that the file will hold, so a withdrawn record is never copied
 // anywhere.
@@ -96,11 +97,11 @@ fn Writer.finish(edit self, path: Path) -> Mark {
 // If this fails with anything but `unfinished`, the change wasn't made.
 pub fn commit<E>(file: io.File, path: Path, plan: fn(edit Writer) -> Header fails E) {
   claim before complete(_, _, _, mark) { prepare returned mark }
-  claim before clean_up(_, _) { begin(file, path) returned _ }
+  claim before clean_up(_, _, _) { begin(file, path) returned _ }
 
   var writer = begin(file, path)
   mark = prepare(file, path, edit writer, plan) catch failure {
-    clean_up(file, path) catch _ {}  // If this fails too, the next command does it.
+    clean_up(file, path, writer.file) catch _ {}  // If this fails too, the next command does it.
     fail failure
   }
 
@@ -115,20 +116,20 @@ pub fn needs_recovery(file: io.File, path: Path) -> Bool {
 // Finishes an interrupted change if it was committed, and otherwise drops it.
 pub fn recover(file: io.File, path: Path) {
   claim if succeeds {
-    read_mark(file) returned no_mark or replay(file, path, _) returned _
+    read_mark(file) returned no_mark or replay(file, _, _) returned _
   }
 
-  claim before clean_up(_, _) {
-    read_mark(file) returned no_mark or replay(file, path, _) returned _
+  claim before clean_up(_, _, _) {
+    read_mark(file) returned no_mark or replay(file, _, _) returned _
   }
 
-  claim before clean_up(_, _) {
+  claim before clean_up(_, _, _) {
     hold(path) returned _ and confirm_name(file, path) returned _
   }
 
   // A journal is only removed if the file's mark shows whose it is, or it's found to be no other's.
-  claim before clean_up(_, _) {
-    replay(file, path, _) returned _ or confirm_droppable(file, path, _) returned _
+  claim before clean_up(_, _, _) {
+    replay(file, _, _) returned _ or confirm_droppable(file, path, _) returned _
   }
 
   found = read_mark(file)
@@ -141,7 +142,8 @@ pub fn recover(file: io.File, path: Path) {
   confirm_name(file, path)
   if found == no_mark {
     confirm_droppable(file, path, leftover)
-    return clean_up(file, path)
+    if leftover is :locked(held) { return clean_up(file, path, held.file) }
+    return clean_up(file, path, none)
   }
 
   journal = match take leftover {
@@ -303,7 +305,7 @@ fn make_room(file: io.File, new_size: Int) {
 fn complete(file: io.File, path: Path, journal: Journal, mark: Mark) {
   // Slots are only overwritten under a synced mark, which is only cleared once they're all synced.
   claim before replay(_, _, _) { last write_mark(file, mark) returned _ }
-  claim before clean_up(_, _) { replay(file, path, _) returned _ }
+  claim before clean_up(_, _, _) { replay(file, _, _) returned _ }
 
   // A flag without the mark would have the file refuse its own journal.
   claim before set_flag(_) { write_mark(file, mark) returned _ }
@@ -311,8 +313,8 @@ fn complete(file: io.File, path: Path, journal: Journal, mark: Mark) {
   write_mark(file, mark)
   is_labeled = journal_format.has_label(read_up_to(journal.file, 0, label_size))
   if is_labeled and journal.is_writable { set_flag(journal.file) }
-  replay(file, path, if is_labeled { label_size } else { 0 })
-  clean_up(file, path)
+  replay(file, journal.file, if is_labeled { label_size } else { 0 })
+  clean_up(file, path, journal.file)
 }
 
 fn write_mark(file: io.File, mark: Mark) {
@@ -330,14 +332,13 @@ fn set_flag(journal: io.File) {
   journal.sync()
 }
 
-fn replay(file: io.File, path: Path, first_patch: Size) {
+fn replay(file: io.File, journal: io.File, first_patch: Size) {
   claim if succeeds {
     after io.File.write_at(_, _, _) returned _ { io.File.sync(file) returned _ }
   }
 
   claim if succeeds { io.File.write_at never failed }
 
-  journal = io.open(journal_path(path))
   var patches = journal.reader(at: first_patch)
   while patches.fill(patch_head_size) > 0 {
     patch = journal_format.read_patch_head(patches.buffered()) else fail Problem.mismatched
@@ -351,12 +352,14 @@ fn replay(file: io.File, path: Path, first_patch: Size) {
   file.sync()
 }
 
-// Does steps 4 and 5. For a change that wasn't committed, that undoes step 1.
-fn clean_up(file: io.File, path: Path) {
+// Does steps 4 and 5. For a change that wasn't committed, that undoes step 1. There's no `journal`
+// if what has its name can't be opened.
+fn clean_up(file: io.File, path: Path, journal: read io.File?) {
   claim before io.remove(_, _) { last write_mark(file, no_mark) returned _ }
 
   size = Header.decode(read_header_bytes(file)).file_size()
   if file.size() >= size { file.resize(size) }
   write_mark(file, no_mark)
+  if journal is some(own) and not has_name(own, journal_path(path)) { return }
   io.remove(journal_path(path))
 }

@@ -530,8 +530,14 @@ test "a command leaves the next journal alone if its own is moved with its docke
 
     if operation == 100 { expect second is none }  // So no operation was left out.
     if second != true { return }
-    succeed("d list")
-    expect run_command("old check") == printed("ok\n")
-    if first.exit_code == 0 { expect run_command("old get c") == printed("3") }
+
+    // The record goes to just one of the files, or is refused because of the move.
+    keys = (run_command("old list"), run_command("d list"))
+    if first == CommandResult {} {
+      expect keys == (printed("a\nb\nc\n"), printed(""))
+        or keys == (printed("a\nb\n"), printed("c\n"))
+    } else {
+      expect first.exit_code is 3 | 4 and keys == (printed("a\nb\n"), printed(""))
+    }
   })
 }
