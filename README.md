@@ -117,7 +117,8 @@ during the command. src/meaning.stet says that exactly.
   journal is removed last. Recovery never drops a change once it has read a mark.
 - **Locks and checks come first.** Opening a file locks it before looking for an interrupted change,
   and opening it for a change takes the exclusive lock before recovering or loading it. An export or a
-  conversion only starts after `check` has passed.
+  conversion only starts after `check` has passed. Recovery checks a journal's name again once it has
+  that journal's lock.
 - **A journal's label is heeded.** Recovery only removes a journal after copying it in, or after the
   check of whose it is has passed. That check accepts a new label for the docket that it was made for,
   and for none with another inode number. Reading the label, and the check's other cases, are only tested.
@@ -133,7 +134,7 @@ during the command. src/meaning.stet says that exactly.
   at each file operation, and with real kills. It assumes that a torn write harms only the bytes being
   written. So is giving the name to another docket after a kill or a power cut at each step.
 - **Commands at the same time** are tested, in simulation and with real processes. So is moving the
-  file aside during a command and starting another under its name, in simulation.
+  file aside during a command and starting another under its name, even twice over, in simulation.
 - **Damage** is checked as it runs. The header and each slot that's read are checked against their
   checksums, and each page that's read against the tree, up to the header. `check`, `list`, `dump` and
   `export` check the whole file and its arrangement. The tests try changed bytes, forged arrangements,

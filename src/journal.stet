@@ -201,6 +201,12 @@ fn begin(file: io.File, path: Path) -> Writer {
 
 // Waits until no command is using the journal. It then stays locked until the result is dropped.
 fn hold(path: Path) -> Leftover {
+  // The journal that it waited for may be gone by then, and its lock would keep nobody out.
+  claim if succeeds and result is :locked(_) {
+    after io.File.lock(_, _, _) returned _ { has_name(_, journal_path(path)) called }
+      and last has_name returned true
+  }
+
   name = journal_path(path)
   loop {
     found = io.stat_no_follow(name) else return :absent

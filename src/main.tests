@@ -1,8 +1,8 @@
 // These tests run the real main on a simulated machine.
 import server/scenarios {
-  CommandResult, check_all_or_nothing, check_concurrent, count_files_containing,
-  count_writes_containing, power_loss, read_file, read_file_bytes, run_command, set_disk_fault,
-  write_file,
+  CommandResult, HostProcess, wait, start_command, check_all_or_nothing, check_concurrent,
+  count_files_containing, count_writes_containing, power_loss, read_file, read_file_bytes,
+  run_command, set_disk_fault, write_file,
 }
 import sim
 import ./model
@@ -538,6 +538,69 @@ test "a command leaves the next journal alone if its own is moved with its docke
         or keys == (printed("a\nb\n"), printed("c\n"))
     } else {
       expect first.exit_code is 3 | 4 and keys == (printed("a\nb\n"), printed(""))
+    }
+  })
+}
+
+// Starts a change to d, and returns once it has marked the file, or has had plenty of time to.
+fn start_until_marked(arguments: Str) -> HostProcess {
+  process = start_command(arguments)
+  for _ in 0..100 {
+    if is_marked(bytes_of("d")) { break }
+    wait(1ms)
+  }
+
+  process
+}
+
+// Moves d aside, and puts an empty docket in its place.
+fn move_aside(name: Path) {
+  io.rename("d", name)
+  write_file("d", model.file_bytes(Map(), 64, 0))
+}
+
+test "three dockets that pass through one name each keep their change" with scenarios {
+  set_time_limit(120s)
+  with_docket(() => {
+    first = start_until_marked("d put 1 entry")
+    first.signal(:stop)
+    expect is_marked(bytes_of("d"))
+    move_aside("one")
+
+    second = start_command("d put 2 entry")
+    expect second.wait_for_exit(100ms) is none  // It's waiting for the journal.
+    second.signal(:stop)
+    first.signal(:cont)
+    expect first.wait_for_exit(1s) == 0
+
+    operation = each(1..=60)
+    (_, started) = sim.pause_at_file_operation(
+      operation,
+      5s,
+      () => {
+        second.signal(:cont)
+        second.wait_for_exit(100ms)
+      },
+      _ => {
+        move_aside("two")
+        start_until_marked("d put 3 entry")
+      },
+    )
+
+    if operation == 60 { expect started is none }  // So no operation was left out.
+    third = started else return
+
+    // The second goes on while the third is halfway through its change, or is waiting.
+    third.signal(:stop)
+    _ = second.wait_for_exit(1s)
+    third.signal(:cont)
+    expect third.wait_for_exit(1s) == 0
+
+    is_done = second.wait_for_exit(1s) == 0
+    expect is_done or second.exit_code() == 3  // It may be refused because of the move.
+    for (name, keys) in [("one", "1\n"), ("two", if is_done { "2\n" } else { "" }), ("d", "3\n")] {
+      expect run_command("{name} check") == printed("ok\n")
+      expect run_command("{name} list") == printed(keys)
     }
   })
 }
