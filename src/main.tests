@@ -604,3 +604,42 @@ test "three dockets that pass through one name each keep their change" with scen
     }
   })
 }
+
+// Stands for a read of d that runs until the result is dropped.
+fn long_read() -> io.File {
+  file = io.open("d")
+  file.lock(shared: true)
+  file
+}
+
+test "a read that begins while a withdrawal is waiting doesn't have the record" with scenarios {
+  with_records_for(:withdraw, () => {
+    reading = long_read()
+    expect run_command("d list") == printed("a\nb\n")  // Reads run side by side.
+    withdrawal = start_command("d delete b")
+    wait(3s)
+    exporting = start_command("d export e")
+    wait(1s)
+    _ = take reading
+
+    expect withdrawal.wait_for_exit(1s) == 0 and exporting.wait_for_exit(1s) == 0
+    expect run_command("e list") == printed("a\n")
+  })
+}
+
+test "a command says once, after 10 s, that it's waiting" with scenarios {
+  with_records_for(:withdraw, () => {
+    busy = io.open_to_write(each("d", "d.docket-journal"))
+    busy.lock()
+    processes = ["d delete b", "d get a"].map(arguments => start_command(arguments))
+    wait(9s)
+    for process in processes { expect process.stderr() == "" }
+    wait(16s)
+    _ = take busy
+
+    for process in processes {
+      expect process.wait_for_exit(1s) == 0
+      expect process.stderr() == "docket: d: another command is using it\n"
+    }
+  })
+}
