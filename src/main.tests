@@ -643,3 +643,45 @@ test "a command says once, after 10 s, that it's waiting" with scenarios {
     }
   })
 }
+
+type Arrival = read | change | killed_read | killed_change
+type Arrivals = List<Arrival> where it.size <= 8
+
+test "a read waits for the changes that came before it, and for no others" (
+  arrivals: Arrivals,
+  begins_with_read: Bool,
+) with scenarios {
+  set_time_limit(120s)
+  with_docket(() => {
+    running = io.open_to_write("d")
+    running.lock(shared: begins_with_read)
+    var processes = List<HostProcess>()
+    for n, arrival in arrivals {
+      is_read = arrival is :read | :killed_read
+      processes.push(start_command(if is_read { "d list" } else { "d put {n} entry" }))
+      wait(20ms)
+    }
+
+    for n, arrival in arrivals {
+      if arrival is :killed_read | :killed_change { processes[n].signal(:kill) }
+    }
+
+    // This one never takes its turn, like the last of a stream of changes that never ends.
+    wait(20ms)
+    latecomer = start_command("d put late entry")
+    wait(20ms)
+    latecomer.signal(:stop)
+    _ = take running
+
+    for n, arrival in arrivals {
+      if arrival is :read | :change { expect processes[n].wait_for_exit(1s) == 0 }
+      if arrival is not :read { continue }
+      for earlier in 0..n {
+        if arrivals[earlier] is :change { expect processes[n].stdout().contains("{earlier}\n") }
+      }
+    }
+
+    latecomer.signal(:kill)
+    expect run_command("d check") == printed("ok\n")
+  })
+}
