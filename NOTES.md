@@ -6,9 +6,6 @@
   drop it as those builds did, which loses a half-changed docket that was moved aside.
 - **Should `create` and `export` refuse a name that has another docket's journal beside it?** It's taken
   that they don't. The new docket is refused until the journal is moved, and then works.
-- **May readers keep a change waiting?** It's taken that they may, since there's no queue. While reads
-  keep overlapping, even a withdrawal waits, and exports still have its record. A queue would need a
-  second lock, and the alternative is to let in one reader at a time.
 
 ## Rules that must always hold
 1. Two files with the same settings and records are identical byte for byte, whatever their
@@ -23,6 +20,7 @@
    slots from another of its states, as a lost write or a backup taken during a change leaves.
 8. No command on one docket makes another impossible to recover. So none removes or alters a journal that
    another file needs. README.md has the limits of telling whose a journal is.
+9. However many reads keep arriving, a waiting change gets its turn.
 
 ## Other rules
 - The promise covers the file's bytes, and not its times or the disk's freed blocks.
@@ -55,5 +53,8 @@
   page pass for a current one.
 - A change that fails wasn't made, unless its message says that the next command will finish or drop it.
 - A change that alters nothing doesn't touch the file.
-- A command waits for its turn without a time limit, and says so on standard error after 10 s.
+- A command waits for its turn without a time limit. After 10 s it names the docket on standard error,
+  and says that another command is using it.
+- A read waits for the changes that were already waiting when it began. Changes aren't served in order.
+  A command that's killed while it waits holds up nobody, but a change that's suspended holds up reads.
 - If two keys ever had the same 128-bit hash, the second would be refused, with exit code 1.

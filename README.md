@@ -59,6 +59,9 @@ file can't be read or written, and 4 if it's damaged.
   **A journal holds records.** If the change hadn't reached the file, the file works under a new name
   without it. The journal then stays at the old name, and keeps those records even after they're
   withdrawn, until you remove it.
+- **Turns.** Reads run side by side, and a change runs alone. A read that begins while a change is
+  waiting goes after it, so a change only waits for the reads that had begun (src/turns.stet). That takes
+  both flock and byte-range locks, as a local disk on Linux has. Earlier builds don't join the queue.
 
 The file format is at version 3. A file of version 1 or 2 is checked and converted by the first command
 that opens it, which needs permission to write. Earlier builds can't read it after that.
@@ -134,7 +137,8 @@ during the command. src/meaning.stet says that exactly.
   at each file operation, and with real kills. It assumes that a torn write harms only the bytes being
   written. So is giving the name to another docket after a kill or a power cut at each step.
 - **Commands at the same time** are tested, in simulation and with real processes. So is moving the
-  file aside during a command and starting another under its name, even twice over, in simulation.
+  file aside during a command and starting another under its name, even twice over, in simulation. So is
+  the order of reads and changes that wait.
 - **Damage** is checked as it runs. The header and each slot that's read are checked against their
   checksums, and each page that's read against the tree, up to the header. `check`, `list`, `dump` and
   `export` check the whole file and its arrangement. The tests try changed bytes, forged arrangements,

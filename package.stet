@@ -4,4 +4,4 @@ stet 55 sha384:26ddffcae810c9e652173bd82c143449b901fbec22662ef3d37be99e9c436ea6b
 limits src/main.stet
   // The journal sits beside the named file, in any folder, and no narrower entry covers that.
   may edit anything
-  only src/docket, src/journal may use files except files.read
+  only src/docket, src/journal, src/turns may use files except files.read

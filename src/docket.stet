@@ -14,6 +14,7 @@ import ./meaning {
 import ./placement { Count, Edit, Edits, Piece, PieceKey, RecordId }
 import ./records { Record }
 import ./slot_file { SlotFile, Writes, reads_match }
+import ./turns { Wait }
 
 // Files a value under a key, or withdraws the key's record if there's no value.
 pub data Change { key: List<u8>, value: List<u8>? }
@@ -31,7 +32,10 @@ pub type Docket {
 }
 
 // Fails if the name is taken.
-pub fn create(path: Path, settings: Settings) { io.save_new(path, slot_file.empty_file(settings)) }
+pub fn create(path: Path, settings: Settings) {
+  var wait = Wait(path)
+  wait.persist(limit => io.save_new(path, slot_file.empty_file(settings), limit))
+}
 
 // Other readers may share the file. It only has to be writable if a change was interrupted, or if
 // it has to be converted.
@@ -40,7 +44,7 @@ pub fn open_to_read(name: Path) -> Docket {
 
   path = own_name(name)
   file = io.open(path)
-  file.lock(shared: true)
+  turns.lock_to_read(file, path)
   if journal.needs_recovery(file, path) {
     journal.refuse_foreign(file, path)
   } else if read_header(file).is_current() {
@@ -55,12 +59,12 @@ pub fn open_to_change(name: Path) -> Docket {
   // Nothing is read or recovered until the file is this command's alone.
   claim before journal.needs_recovery(file, _) { last io.File.lock(file, _, false) returned _ }
   claim before journal.recover(file, _) { last io.File.lock(file, _, false) returned _ }
-  claim before load(file, _) { last io.File.lock(file, _, false) returned _ }
+  claim before load(file, _) { last turns.lock_to_change(file, _) returned _ }
   claim io.File.unlock never called
 
   path = own_name(name)
   file = io.open_to_write(path, create: false)
-  file.lock()
+  turns.lock_to_change(file, path)
   if journal.needs_recovery(file, path) { journal.recover(file, path) }
 
   var opened = load(file, path)

@@ -22,6 +22,7 @@ import io
 import sha256
 import ./file_format { Header, header_size, mark_offset, mark_size }
 import ./journal_format { Identity, flag_offset, label_size, last_patch_size, patch_head_size }
+import ./turns { Wait }
 
 const buffer_size = journal_format.max_patch_size / 2
 
@@ -194,7 +195,8 @@ fn journal_path(path: Path) -> Path { "{path}.docket-journal" }
 fn begin(file: io.File, path: Path) -> Writer {
   confirm_name(file, path)
   journal = io.create_new(journal_path(path), replacing: path)  // It gets the docket's permissions.
-  journal.lock()
+  var wait = Wait(path)
+  wait.lock(journal, shared: false)
   confirm_name(journal, journal_path(path))  // Until it was locked, it could pass for a leftover.
   Writer { file: journal, digest: sha256.Sha256.new() }
 }
@@ -208,6 +210,7 @@ fn hold(path: Path) -> Leftover {
   }
 
   name = journal_path(path)
+  var wait = Wait(path)
   loop {
     found = io.stat_no_follow(name) else return :absent
     if found.kind is not :file { return :not_a_file }
@@ -218,7 +221,7 @@ fn hold(path: Path) -> Leftover {
       fail e
     }
 
-    journal.file.lock(shared: not journal.is_writable)  // An exclusive lock needs that permission.
+    wait.lock(journal.file, shared: not journal.is_writable)  // An exclusive lock needs that.
     if has_name(journal.file, name) { return :locked(journal) }
   }
 }

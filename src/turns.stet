@@ -1,0 +1,106 @@
+// How commands take turns. Reads share a docket's lock, and a change holds it alone.
+//
+// That lock has no queue, so overlapping reads would keep a change out. A change that has to wait
+// therefore takes a place in a queue, by locking the byte after the last that's locked. Those locks
+// are of another kind, which leaves the file's own lock and its bytes alone, and they too end with
+// the process. A read waits until the places that were taken when it began are free. It takes none
+// itself, so it needs no permission to write.
+
+import io
+import system { Disk }
+import tasks
+
+const patience = 10s
+const last_place = 1 << 60
+
+// A wait for a docket. It has no time limit, and says once what it's waiting for.
+pub type Wait { docket: Path, began: MonotonicTime, has_spoken: Bool = false }
+
+pub fn Wait.new(docket: Path) -> Wait { Wait { docket, began: Clock.monotonic() } }
+
+pub fn lock_to_read(file: io.File, path: Path) {
+  claim if succeeds { last io.File.lock(file, _, true) returned _ }
+
+  var wait = Wait(path)
+  if queue_end(file) is some(end) and end > 0 {
+    while is_any_taken(file, 0, end) { wait.pause(file) }
+  }
+
+  wait.lock(file, shared: true)
+}
+
+pub fn lock_to_change(file: io.File, path: Path) {
+  claim if succeeds { last io.File.lock(file, _, false) returned _ }
+
+  file.lock(0s) catch io.Error { reason: :busy, .. } {
+    join_queue(file)
+    var wait = Wait(path)
+    wait.lock(file, shared: false)
+  }
+}
+
+pub fn Wait.lock(edit self, file: io.File, shared: Bool) {
+  claim if succeeds { last io.File.lock(file, _, shared) returned _ }
+
+  @persist(limit => file.lock(limit, shared))
+}
+
+// Repeats an attempt for as long as it fails with `busy`, which it does after the time it's given.
+// That's never `forever`, for which std/io would log a message of its own.
+pub fn Wait.persist(edit self, attempt: fn(Duration) fails io.Error) {
+  loop {
+    attempt(if @has_spoken { 1h } else { max(patience - @elapsed(), 0s) }) catch e {
+      if e.reason is not :busy { fail e }
+      @speak_if_due()
+      continue
+    }
+
+    return
+  }
+}
+
+// The pauses grow, so that a long wait costs little.
+fn Wait.pause(edit self, file: io.File) {
+  if tasks.sleep(min(1ms + @elapsed() / 100, 50ms)) is not :woke { fail file.error(:canceled) }
+  @speak_if_due()
+}
+
+fn Wait.elapsed(self) -> Duration { Clock.monotonic() - @began }
+
+fn Wait.speak_if_due(edit self) {
+  if @has_spoken or @elapsed() < patience { return }
+  io.print_error("docket: {@docket}: another command is using it")
+  @has_spoken = true
+}
+
+// The place is kept until the file is closed. Changes that arrive together may share one.
+fn join_queue(file: io.File) {
+  place = queue_end(file) else return
+  if Disk.lock(file.handle, place, 1, :shared) is :failed(reason)
+      and reason is not :busy | :unsupported {
+    fail file.error(reason)
+  }
+}
+
+// Returns the place after the last one that's taken. There's no queue if every byte is locked, as
+// another program's lock may make it, or a disk that has only one kind of lock.
+fn queue_end(file: io.File) -> Int? {
+  if not is_any_taken(file, 0, last_place + 1) { return 0 }
+  if is_any_taken(file, last_place, last_place + 1) { return none }
+
+  var taken = 0, free = last_place
+  while free - taken > 1 {
+    middle = (taken + free) / 2
+    if is_any_taken(file, middle, last_place) { taken = middle } else { free = middle }
+  }
+
+  free
+}
+
+fn is_any_taken(file: io.File, start: Int, end: Int) -> Bool {
+  match Disk.is_locked(file.handle, start, end - start) {
+    :locked => true
+    :unlocked | :failed(:unsupported) => false
+    :failed(reason) => fail file.error(reason)
+  }
+}
