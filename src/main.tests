@@ -685,3 +685,24 @@ test "a read waits for the changes that came before it, and for no others" (
     expect run_command("d check") == printed("ok\n")
   })
 }
+
+test "a name that can't work is refused, and one of 240 bytes isn't" with scenarios {
+  with_docket(() => {
+    succeed("d put 1 Complaint")
+    for (name, message) in [
+      ("d.docket-journal", "a docket's name can't end in .docket-journal"),
+      ("e.docket-journal", "a docket's name can't end in .docket-journal"),
+      ("n".repeat(241), "a docket's name can't have over 240 bytes"),
+      ("é".repeat(120) + "n", "a docket's name can't have over 240 bytes"),
+    ] {
+      expect run_command("d export {name}") == refused(2, "{name}: {message}")
+      expect run_command("{name} create") == refused(2, "{name}: {message}")
+    }
+
+    expect io.list_names(".") == ["d"]
+
+    longest = "n".repeat(240)
+    succeed("d export ./{longest}")
+    expect run_command("{longest} get 1") == printed("Complaint")
+  })
+}
