@@ -706,3 +706,44 @@ test "a name that can't work is refused, and one of 240 bytes isn't" with scenar
     expect run_command("{longest} get 1") == printed("Complaint")
   })
 }
+
+type NameSize = Int where 0 <= it <= 260
+
+table Ending | text: Str {
+  plain      | ".docket"
+  journal    | ".docket-journal"
+  similar    | "-docket-journal"
+  inside     | ".docket-journal.1"
+  accented   | "é"
+}
+
+test "a docket that's reported as made can be used, and one that isn't leaves nothing" (
+  size: NameSize,
+  ending: Ending,
+  is_exported: Bool,
+) with scenarios {
+  with_docket(() => {
+    // Only the last part of a path counts.
+    folder: Path = "x.docket-journal"
+    io.make_folders(folder)
+    stem = "n".repeat(size)
+    name = "{stem}{ending.text}"
+    path = "{folder}/{name}"
+    made = run_command(if is_exported { "d export {path}" } else { "{path} create" })
+    if made != CommandResult {} {
+      expect made.exit_code == 2 and io.list_names(folder).is_empty()
+      expect name.size > 240 or ending is :journal
+      return
+    }
+
+    succeed("{path} put 1 Complaint")
+
+    // Nor is it in the way of a docket beside it.
+    if size > 0 {
+      succeed("{folder}/{stem} create")
+      succeed("{folder}/{stem} put 2 Answer")
+    }
+
+    expect run_command("{path} dump") == printed("put\t1\tComplaint\n")
+  })
+}
