@@ -21,6 +21,7 @@
 8. No command on one docket makes another impossible to recover. So none removes or alters a journal that
    another file needs. README.md has the limits of telling whose a journal is.
 9. However many reads keep arriving, a waiting change gets its turn.
+10. A docket that `create` or `export` reports as made has a name that the other commands can use.
 
 ## Other rules
 - The promise covers the file's bytes, and not its times or the disk's freed blocks.
@@ -41,8 +42,8 @@
   commands refuse as damaged. Its records can still be read from its bytes.
 - The name FILE.docket-journal belongs to the program, which removes whatever has it, unless that may be
   another docket's journal, or is a docket itself. The journal and an export get the docket's permissions.
-- A docket's name has to leave room for that ending, so on most disks it can have 240 bytes. `create` and
-  `export` accept a longer one, but the file can't be opened until it's renamed.
+- `create` and `export` also make nothing, and exit with 3, if the journal's path would be too long for
+  the system. A docket that's renamed to over 240 bytes can't be opened until it's renamed again.
 - A half-changed file that's moved, copied or opened by another hard link is refused until its journal
   is put beside it. Symbolic links are followed, so they need no care.
 - A change is refused, with exit code 3, if its file is moved or replaced before its journal is begun.

@@ -33,12 +33,15 @@ the records themselves can still tell: the keys 1 and 3 above suggest a 2. Nothi
 | `export TO` | Checks the file and copies it to a new name. Use this to hand it out, since `cp` can catch a change halfway. |
 | `info` | Prints the settings and the table's size. |
 
+`create` and `export` refuse a name whose last part ends in `.docket-journal` or has over 240 bytes, and
+exit with 2.
+
 Keys and values are any bytes. If one may begin with a dash, put `--` first, as in `delete -- "$key"`.
 A line for `apply` is `put KEY VALUE` or `delete KEY`, with tabs between the fields. In those lines, and
 in `list`'s, `\t`, `\n`, `\r`, `\\` and `\xHH` are escapes.
 
 The exit code is 1 if there's no such record, 2 for a mistake in the arguments or the input, 3 if a
-file can't be read or written, and 4 if it's damaged.
+file can't be read or written, and 4 if it's damaged or may have another docket's journal beside it.
 
 ## How it works
 
@@ -130,7 +133,8 @@ during the command. src/meaning.stet says that exactly.
 
 - **Identical bytes.** The proofs stop where a slot is given to the journal. That the journal copies
   the right bytes and the new header into the file, that unused bytes are zeros, and that the digests
-  are right, are tested. So are `create` and conversion from earlier versions. After each change in
+  are right, are tested. So are `create`, the names that it and `export` accept, and conversion from
+  earlier versions. After each change in
   generated histories, the whole file is compared with that of a model, which is given only the
   records. That includes growing, shrinking and crowded slots.
 - **Recovery,** including reading the mark, is tested with simulated kills, power cuts and disk failures

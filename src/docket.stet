@@ -11,6 +11,7 @@ import ./journal
 import ./meaning {
   Filed, describes, has_own_ids, holds, lookup_gives_payload, payloads_at, piece_total, value_in,
 }
+import ./names { NewName }
 import ./placement { Count, Edit, Edits, Piece, PieceKey, RecordId }
 import ./records { Record }
 import ./slot_file { SlotFile, Writes, reads_match }
@@ -32,9 +33,9 @@ pub type Docket {
 }
 
 // Fails if the name is taken.
-pub fn create(path: Path, settings: Settings) {
-  var wait = Wait(path)
-  wait.persist(limit => io.save_new(path, slot_file.empty_file(settings), limit))
+pub fn create(name: NewName, settings: Settings) {
+  var wait = Wait(name.path)
+  wait.persist(limit => io.save_new(name.path, slot_file.empty_file(settings), limit))
 }
 
 // Other readers may share the file. It only has to be writable if a change was interrupted, or if
@@ -152,17 +153,19 @@ pub fn Docket.check(self) {
 // Checks the file, and copies it to a name that isn't taken. A kill may leave part of a copy there,
 // which no command accepts. An atomic save would leave that part in a hidden file, where a record
 // could outlive its withdrawal unnoticed.
-pub fn Docket.copy_to(self, destination: Path) {
+pub fn Docket.copy_to(self, destination: NewName) {
   claim before io.create_new(_, _) { Docket.check returned _ }
 
   @check()
-  duplicate = io.create_new(destination, replacing: @path)  // It gets the docket's permissions.
+
+  // It gets the docket's permissions.
+  duplicate = io.create_new(destination.path, replacing: @path)
   {
     @file.read_with(chunk => duplicate.add(chunk))
     duplicate.sync()
-    io.sync_parent(destination)
+    io.sync_parent(destination.path)
   } catch failure {
-    io.remove(destination)
+    io.remove(destination.path)
     fail failure
   }
 }

@@ -13,7 +13,7 @@ with Fs, Disk, FileInfo, FileControl = FakeDisk.new(), Stdin = FakeStdin.new("")
 type Trial { docket: Docket, expected: Contents = Map() }
 
 fn Trial.new(settings: Settings = Settings { slot_size: 64 }) -> Trial {
-  create("d", settings)
+  create(NewName("d"), settings)
   Trial { docket: open_to_change("d") }
 }
 
@@ -161,7 +161,7 @@ test "a change to any byte is noticed, and never gives a wrong answer" {
 
 // Returns the file's bytes before and after a change to 300 records, which have 512 slots.
 fn two_states(change: Change, slot_size: file_format.SlotSize = 256) -> (List<u8>, List<u8>) {
-  create("d", Settings { slot_size })
+  create(NewName("d"), Settings { slot_size })
   var opened = open_to_change("d")
   opened.apply(List.filled_by(299, key => filing(key)) + [filing(-1, 500, 'A')])
   earlier = io.read("d")
@@ -278,7 +278,7 @@ test "any one stale slot is refused, whatever the record holds" (
   trailer: Trailer,
   slot_size: SmallSlot,
 ) {
-  create("d", Settings { slot_size })
+  create(NewName("d"), Settings { slot_size })
   var opened = open_to_change("d")
   opened.apply(List.filled_by(60, key => filing(key)))  // These give the table several pages.
   opened.apply([
@@ -349,7 +349,7 @@ test "a copy that can't be written can still be read" {
 }
 
 test "a journal is found through a symbolic link" {
-  create("d", Settings {})
+  create(NewName("d"), Settings {})
   file_details.make_symlink("d", "link")
   io.save("d.docket-journal", "the start of a change")
   open_to_read("link").check()
@@ -357,7 +357,7 @@ test "a journal is found through a symbolic link" {
 }
 
 test "whatever else has the journal's name is removed" {
-  create("d", Settings {})
+  create(NewName("d"), Settings {})
   match each(0..4) {
     0 => file_details.make_symlink("d", "d.docket-journal")
     1 => file_details.make_symlink("nowhere", "d.docket-journal")
@@ -373,7 +373,7 @@ test "whatever else has the journal's name is removed" {
 }
 
 test "but not another docket, even by a reader who can't write" {
-  create("d", Settings {})
+  create(NewName("d"), Settings {})
   io.copy_file("d", "d.docket-journal")
   file_details.chmod("d", each(0o644, 0o444))
   expect open_to_read("d") fails journal.Problem.foreign(_)

@@ -22,6 +22,7 @@ import io
 import sha256
 import ./file_format { Header, header_size, mark_offset, mark_size }
 import ./journal_format { Identity, flag_offset, label_size, last_patch_size, patch_head_size }
+import ./names { journal_path }
 import ./turns { Wait }
 
 const buffer_size = journal_format.max_patch_size / 2
@@ -189,8 +190,6 @@ fn read_up_to(file: io.File, offset: Int, size: Size) -> List<u8> {
   bytes.truncate(count)
   bytes
 }
-
-fn journal_path(path: Path) -> Path { "{path}.docket-journal" }
 
 fn begin(file: io.File, path: Path) -> Writer {
   confirm_name(file, path)

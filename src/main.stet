@@ -7,6 +7,7 @@ import ./docket { Change, Refusal }
 import ./file_format { Damage, Header, Settings, SlotSize }
 import ./journal
 import ./lines
+import ./names { BadName, NewName }
 import ./records { Record }
 
 // Keeps records in a file whose bytes depend only on what it holds now.
@@ -46,6 +47,7 @@ fn main() -> u8 {
     (code, message) = match failure {
       Refusal(e) => (exit_refused, explain(e))
       lines.BadLine(e) => (exit_bad_input, "line {e.number}: {e.mistake.message}")
+      BadName(e) => (exit_bad_input, "{e}")
       io.Error(e) => (exit_io_error, e.unquoted())
       journal.Problem(e) if e is :unfinished(_) => (exit_io_error, "{path}: {e}")
       journal.Problem(e) => (exit_damaged, "{path}: {e}")
@@ -61,7 +63,7 @@ fn main() -> u8 {
 fn run(path: Path, command: Command) {
   match command {
     :create(options) =>
-      docket.create(path, Settings { slot_size: options.slot_size, seed: options.seed })
+      docket.create(NewName(path), Settings { slot_size: options.slot_size, seed: options.seed })
     :put(key, given) => {
       value = if given is some(text) { raw_name_bytes(text) } else { io.read_stdin() }
       make_changes(path, [Change { key: raw_name_bytes(key), value }])
@@ -80,7 +82,10 @@ fn run(path: Path, command: Command) {
       docket.open_to_read(path).check()
       io.with_stdout(add => add("ok\n"))
     }
-    :export(destination) => docket.open_to_read(path).copy_to(destination.path())
+    :export(destination) => {
+      name = NewName(destination.path())  // Opening the docket may wait, or convert it.
+      docket.open_to_read(path).copy_to(name)
+    }
     :info => {
       header = docket.open_to_read(path).header
       io.with_stdout(add => add(describe(header)))

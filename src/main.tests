@@ -689,6 +689,7 @@ test "a read waits for the changes that came before it, and for no others" (
 test "a name that can't work is refused, and one of 240 bytes isn't" with scenarios {
   with_docket(() => {
     succeed("d put 1 Complaint")
+    listed = io.list_names(".")
     for (name, message) in [
       ("d.docket-journal", "a docket's name can't end in .docket-journal"),
       ("e.docket-journal", "a docket's name can't end in .docket-journal"),
@@ -699,7 +700,7 @@ test "a name that can't work is refused, and one of 240 bytes isn't" with scenar
       expect run_command("{name} create") == refused(2, "{name}: {message}")
     }
 
-    expect io.list_names(".") == ["d"]
+    expect io.list_names(".") == listed
 
     longest = "n".repeat(240)
     succeed("d export ./{longest}")

@@ -34,6 +34,13 @@ expect_text out '-caf\xe9'
 expect_exit 0 "$PROGRAM" a.docket delete -- "$key"
 expect_exit 1 "$PROGRAM" a.docket get -- "$key"
 
+# A path that leaves no room for the journal's isn't made, though its last part is short.
+deep=$(for _ in $(seq 20); do printf '%0200d/' 0; done)
+mkdir -p "$deep"
+expect_exit 3 "$PROGRAM" "$deep$(printf '%070d' 0)" create
+[ -z "$(ls -A "$deep")" ]
+rm -r "${deep%%/*}"
+
 # Output that can't be written is reported like any other file that can't be.
 "$PROGRAM" full.docket create
 "$PROGRAM" full.docket put 1 Complaint

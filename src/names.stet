@@ -1,0 +1,38 @@
+// The names that a docket can have. Its journal's name is its own with an ending.
+
+import io
+
+const journal_ending = ".docket-journal"
+const max_name_size = 255 - journal_ending.size  // bytes
+
+pub type Flaw = reserved_ending | too_long
+
+pub data BadName { path: Path, flaw: Flaw }
+
+pub BadName is Shown {
+  fn text(self) -> Text {
+    match @flaw {
+      :reserved_ending => "{@path}: a docket's name can't end in {journal_ending}"
+      :too_long => "{@path}: a docket's name can't have over {max_name_size} bytes"
+    }
+  }
+}
+
+// A path at which a new docket could be used. Nothing else can be created or exported to.
+pub type NewName { pub readonly path: Path }
+
+pub fn NewName.new(path: Path) -> NewName {
+  if path.name() is some(name) {
+    if name.bytes.ends_with(journal_ending) { fail BadName { path, flaw: :reserved_ending } }
+    if name.bytes.size > max_name_size { fail BadName { path, flaw: :too_long } }
+  }
+
+  // The system may have a lower limit, or one on the whole path. Making the file reports the rest.
+  _ = io.exists(journal_path(path)) catch e {
+    if e.reason is :invalid { fail io.error(path, :invalid) }
+  }
+
+  NewName { path }
+}
+
+pub fn journal_path(path: Path) -> Path { "{path}.docket-journal" }
