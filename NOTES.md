@@ -56,6 +56,7 @@
 - A change that alters nothing doesn't touch the file.
 - A command waits for its turn without a time limit. After 10 s it names the docket on standard error,
   and says that another command is using it.
-- A read waits for the changes that were already waiting when it began. Changes aren't served in order.
-  A command that's killed while it waits holds up nobody, but a change that's suspended holds up reads.
+- A read waits for the changes that were already waiting when it began, and then competes with any
+  later ones. Changes aren't served in order. A command that's killed while it waits holds up nobody, but
+  a change that's suspended holds up reads.
 - If two keys ever had the same 128-bit hash, the second would be refused, with exit code 1.

@@ -647,11 +647,8 @@ test "a command says once, after 10 s, that it's waiting" with scenarios {
 type Arrival = read | change | killed_read | killed_change
 type Arrivals = List<Arrival> where it.size <= 8
 
-test "a read waits for the changes that came before it, and for no others" (
-  arrivals: Arrivals,
-  begins_with_read: Bool,
-) with scenarios {
-  set_time_limit(120s)
+// The commands arrive in this order while d is in use.
+fn check_order_of(arrivals: [Arrival], begins_with_read: Bool) {
   with_docket(() => {
     running = io.open_to_write("d")
     running.lock(shared: begins_with_read)
@@ -684,6 +681,18 @@ test "a read waits for the changes that came before it, and for no others" (
     latecomer.signal(:kill)
     expect run_command("d check") == printed("ok\n")
   })
+}
+
+test "a read waits for the changes that came before it, and for no others" (
+  arrivals: Arrivals,
+  begins_with_read: Bool,
+) with scenarios {
+  set_time_limit(120s)
+  check_order_of(arrivals, begins_with_read)
+}
+
+test "nor for one that takes a killed change's place" with scenarios {
+  check_order_of([:change, :killed_change, :read], each(true, false))
 }
 
 test "a name that can't work is refused, and one of 240 bytes isn't" with scenarios {

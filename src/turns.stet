@@ -11,7 +11,7 @@ import system { Disk }
 import tasks
 
 const patience = 10s
-const last_place = 1 << 60
+const place_count = 1 << 60
 
 // A wait for a docket. It has no time limit, and says once what it's waiting for.
 pub type Wait { docket: Path, began: MonotonicTime, has_spoken: Bool = false }
@@ -21,9 +21,10 @@ pub fn Wait.new(docket: Path) -> Wait { Wait { docket, began: Clock.monotonic() 
 pub fn lock_to_read(file: io.File, path: Path) {
   claim if succeeds { last io.File.lock(file, _, true) returned _ }
 
-  var wait = Wait(path)
-  if queue_end(file) is some(end) and end > 0 {
-    while is_any_taken(file, 0, end) { wait.pause(file) }
+  var wait = Wait(path), end = queue_end(file) else 0
+  while end > 0 {
+    wait.pause(file)
+    end = end_below(file, end)  // A place that has been freed may go to a later change.
   }
 
   wait.lock(file, shared: true)
@@ -85,13 +86,19 @@ fn join_queue(file: io.File) {
 // Returns the place after the last one that's taken. There's no queue if every byte is locked, as
 // another program's lock may make it, or a disk that has only one kind of lock.
 fn queue_end(file: io.File) -> Int? {
-  if not is_any_taken(file, 0, last_place + 1) { return 0 }
-  if is_any_taken(file, last_place, last_place + 1) { return none }
+  end = end_below(file, place_count)
+  if end < place_count { end } else { none }
+}
 
-  var taken = 0, free = last_place
+// Returns the place after the last one below `limit` that's taken, or 0 if none is.
+fn end_below(file: io.File, limit: Int) -> Int {
+  if not is_any_taken(file, 0, limit) { return 0 }
+  if is_any_taken(file, limit - 1, limit) { return limit }
+
+  var taken = 0, free = limit - 1
   while free - taken > 1 {
     middle = (taken + free) / 2
-    if is_any_taken(file, middle, last_place) { taken = middle } else { free = middle }
+    if is_any_taken(file, middle, limit) { taken = middle } else { free = middle }
   }
 
   free
