@@ -6,9 +6,9 @@
 // the process. A read waits until the places that were taken when it began are free. It takes none
 // itself, so it needs no permission to write.
 
+import clock { Timer }
 import io
 import system { Disk }
-import tasks
 
 const patience = 10s
 const place_count = 1 << 60
@@ -62,7 +62,7 @@ pub fn Wait.persist(edit self, attempt: fn(Duration) fails io.Error) {
 
 // The pauses grow, so that a long wait costs little.
 fn Wait.pause(edit self, file: io.File) {
-  if tasks.sleep(min(1ms + @elapsed() / 100, 50ms)) is not :woke { fail file.error(:canceled) }
+  if Timer.sleep(min(1ms + @elapsed() / 100, 50ms)) is not :woke { fail file.error(:canceled) }
   @speak_if_due()
 }
 
