@@ -82,7 +82,7 @@ A docket that isn't marked only removes a journal that's its own, or that was ba
 its inode number, and its header from just before the change or just after it (src/journal_format.stet).
 So one that stayed in place, or was renamed with its journal, recovers by itself. Beside any other
 journal, every command changes nothing and exits with 4. Move that journal beside the docket that it
-belongs to, as OTHER.docket-journal, or remove it if that docket is gone.
+belongs to, as OTHER.docket-journal, or remove it if that docket is gone or passes `check` without it.
 
 The rule has limits:
 - **It may refuse a docket's own journal,** if the docket isn't marked. That happens if the two were
