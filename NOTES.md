@@ -1,15 +1,11 @@
 # Notes
 
 ## Open questions about the spec
-- **What about a finished journal from an earlier build, beside a docket that isn't marked?** It doesn't
-  say whose it is, so it's refused, for rule 8, even if the docket stayed in place. The alternative is to
-  drop it as those builds did, which loses a half-changed docket that was moved aside.
-- **Should `create` and `export` refuse a name that has another docket's journal beside it?** It's taken
-  that they don't. The new docket is refused until the journal is moved, and then works.
+None.
 
 ## Rules that must always hold
-1. Two files with the same settings and records are identical byte for byte, whatever their
-   histories.
+1. Two files with the same settings, records and seals are identical byte for byte, whatever their
+   histories. One with no sealed record has the bytes that it had before there were seals.
 2. The table's size depends only on what it holds now.
 3. A withdrawn or replaced record leaves nothing behind, in the file or beside it.
 4. A record reads back exactly as it was filed, until it's replaced or withdrawn.
@@ -22,6 +18,10 @@
    another file needs. README.md has the limits of telling whose a journal is.
 9. However many reads keep arriving, a waiting change gets its turn.
 10. A docket that `create` or `export` reports as made has a name that the other commands can use.
+11. A public copy is, byte for byte, the docket in which only the public records that were asked for were
+    ever filed. No sealed record is written to it or beside it, even by an export that's killed.
+12. A sealed record stays sealed until it's unsealed or withdrawn. Neither an earlier build nor damage
+    to the file exports it or turns it public.
 
 ## Other rules
 - The promise covers the file's bytes, and not its times or the disk's freed blocks.
@@ -31,15 +31,20 @@
   be copied to a writable place first. A mix of states that's already in such a file can't always be
   noticed, and is then converted as it stands.
 - A change at a threshold may be slow: filing and withdrawing one record there rewrites the whole table
-  each time.
+  each time. A seal adds two bytes to its record, which may need one more piece, so it can cross one too.
 - If a change hadn't reached a file that's then renamed, the file works, and its journal may stay at the
   old name.
-- Withdrawing a record that isn't there refuses the whole command, so a mistyped key can't pass for a
-  sealed entry.
+- Withdrawing, sealing or unsealing a record that isn't there refuses the whole command, so a mistyped
+  key can't pass for a sealed entry. In a batch, it has to be there when its line's turn comes.
+- `--prefix` takes the next argument as it is, even if that begins with a dash. It has no escapes.
 - The changes in a batch take effect in order. Every line ends with LF or CR LF, even the last, so
   input that was cut off within a line is refused. So is a blank line.
 - `create` and `export` never replace a file. A killed `export` may leave part of a copy, which
   commands refuse as damaged. Its records can still be read from its bytes.
+- `create` and `export` succeed beside another docket's journal, and leave it alone. The new docket is
+  refused until the journal is moved, and then works.
+- A finished journal from a build that didn't label them is refused beside a docket that isn't marked,
+  even if the docket stayed in place, since it doesn't say whose it is.
 - The name FILE.docket-journal belongs to the program, which removes whatever has it, unless that may be
   another docket's journal, or is a docket itself. The journal and an export get the docket's permissions.
 - `create` and `export` also make nothing, and exit with 3, if the journal's path would be too long for
