@@ -9,6 +9,7 @@ import ./journal
 import ./lines
 import ./names { BadName, NewName }
 import ./records { Record }
+import ./selection { Selection }
 
 // Keeps records in a file whose bytes depend only on what it holds now.
 data Options { file: cli.File, command: Command }
@@ -19,8 +20,8 @@ type Command =
   | get(key: Text)                // print a record's value
   | delete(keys: KeyNames)        // withdraw all of these records, or none if one is absent
   | apply                         // make all of the changes on standard input, or none
-  | list                          // print the keys in order
-  | dump                          // print the records in order, as lines for apply
+  | list(Listing)                 // print the keys in order
+  | dump(Listing)                 // print the records in order, as lines for apply
   | check                         // confirm that the file is exactly the one that its records make
   | export(to: cli.File)          // make a checked copy to hand out
   | info                          // print the settings and the table's size
@@ -32,8 +33,13 @@ data Create {
   seed: u64 = 0,              // varies where the records are placed
 }
 
+data Listing {
+  prefix: cli.AnyText?,  // show only the keys that begin with this
+}
+
 Options is cli.Cli { file as "FILE", command as "COMMAND" }
 Create is cli.Cli { slot_size as "--slot-size BYTES", seed as "--seed NUMBER" }
+Listing is cli.Cli { prefix as "--prefix TEXT" }
 
 const exit_refused = 1
 const exit_bad_input = 2
@@ -76,8 +82,10 @@ fn run(path: Path, command: Command) {
     :delete(keys) =>
       make_changes(path, keys.map(key => Change { key: raw_name_bytes(key), value: none }))
     :apply => make_changes(path, lines.parse(io.read_stdin()))
-    :list => print_records(path, record => "{lines.escape(record.key)}\n")
-    :dump => print_records(path, record => lines.put_line(record.key, record.value))
+    :list(options) =>
+      print_records(path, options.selection(), record => "{lines.escape(record.key)}\n")
+    :dump(options) =>
+      print_records(path, options.selection(), record => lines.put_line(record.key, record.value))
     :check => {
       docket.open_to_read(path).check()
       io.with_stdout(add => add("ok\n"))
@@ -93,16 +101,23 @@ fn run(path: Path, command: Command) {
   }
 }
 
+fn Listing.selection(self) -> Selection { Selection { prefix: prefix_bytes(@prefix) } }
+
+fn prefix_bytes(given: cli.AnyText?) -> List<u8> { raw_name_bytes(given?.text() else "") }
+
 fn make_changes(path: Path, changes: [Change]) {
   var opened = docket.open_to_change(path)
   opened.apply(changes)
 }
 
-// Prints a line for each record, in the order of their keys. The file is unlocked by then, so a
-// script can change it as it reads them.
-fn print_records(path: Path, line_for: fn(Record) -> Text) {
+// Prints a line for each selected record, in the order of their keys. The file is unlocked by then,
+// so a script can change it as it reads them.
+fn print_records(path: Path, selection: Selection, line_for: fn(Record) -> Text) {
   var rows = List<(List<u8>, Text)>()
-  docket.open_to_read(path).each_record(record => rows.push((record.key, line_for(record))))
+  docket.open_to_read(path).each_record(record => {
+    if selection.has(record) { rows.push((record.key, line_for(record))) }
+  })
+
   rows.sort_by(row => row.0[..])
   io.with_stdout(add => for (_, line) in rows { add(line) })
 }

@@ -145,6 +145,19 @@ test "a dump is in key order, and makes the same file again" with scenarios {
   })
 }
 
+test "a prefix matches the keys that begin with exactly its bytes" with scenarios {
+  with_docket(() => {
+    keys = ["-a", "CV-1", `a\tb`, "cv-1", "cv-1/1", "cv-10/1", "x/cv-1"]
+    succeed("d apply", keys.map(key => "put\t{key}\tentry\n").join(""))
+    expect run_command("d list --prefix cv-1") == printed("cv-1\ncv-1/1\ncv-10/1\n")
+    expect run_command("d dump --prefix cv-1/") == printed("put\tcv-1/1\tentry\n")
+    expect run_command("d list --prefix -a") == printed("-a\n")
+    expect run_command("d list --prefix 'a\t'") == printed("a\\tb\n")
+    expect run_command("d list --prefix ''") == printed("{keys.join("\n")}\n")
+    for prefix in ["cv-2", "cv-1/1/", `'a\t'`] { succeed("d dump --prefix {prefix}") }
+  })
+}
+
 test "nothing is listed or exported from a damaged file" with scenarios {
   with_docket(() => {
     succeed("d put a entry")

@@ -31,6 +31,8 @@ key=$(printf -- '-caf\351')
 expect_exit 0 "$PROGRAM" a.docket put -- "$key" 'Notice of appeal'
 expect_exit 0 "$PROGRAM" a.docket list
 expect_text out '-caf\xe9'
+expect_exit 0 "$PROGRAM" a.docket list --prefix "$key"
+expect_text out '-caf\xe9'
 expect_exit 0 "$PROGRAM" a.docket delete -- "$key"
 expect_exit 1 "$PROGRAM" a.docket get -- "$key"
 
