@@ -5,6 +5,7 @@ part docket_proofs
 import file_details
 import io
 import ./digest_tree { DigestTree }
+import ./file_builder
 import ./file_format { Damage, Header, Settings, current_version, piece_key }
 import ./hash_table { HashTable, is_outcome, rewritten }
 import ./journal
@@ -35,7 +36,7 @@ pub type Docket {
 // Fails if the name is taken.
 pub fn create(name: NewName, settings: Settings) {
   var wait = Wait(name.path)
-  wait.persist(limit => io.save_new(name.path, slot_file.empty_file(settings), limit))
+  wait.persist(limit => io.save_new(name.path, file_builder.empty_file(settings), limit))
 }
 
 // Other readers may share the file. It only has to be writable if a change was interrupted, or if

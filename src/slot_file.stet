@@ -2,7 +2,7 @@
 // to a journal, so reads don't see them.
 
 import io
-import ./digest_tree { DigestTree, digest_of, page_digest }
+import ./digest_tree { DigestTree, page_digest }
 import ./file_format {
   Damage, Header, Settings, decode_slot, encode_slot, header_size, stored_checksum,
 }
@@ -141,26 +141,4 @@ fn SlotFile.turn_to(edit self, position: Count) {
   digest = page_digest(end - start, i => stored_checksum(page[i * settings.slot_size..]))
   if @header.has_tree() and digest != @tree.digest_for(number) { fail Damage.mixed_states }
   (@page, @page_start, @page_end) = (page, start, end)
-}
-
-// Returns the bytes of a file that has no records.
-pub fn empty_file(settings: Settings) -> List<u8> {
-  var header = Header { settings }, bytes = List.filled(header_size, u8(0))
-  var slot = List.filled(settings.slot_size, u8(0)), block = List<u8>()
-  for page in 0..header.levels()[0].size {
-    (start, end) = header.page_bounds(page)
-    for position in start..end {
-      encode_slot(edit slot, position, none)
-      bytes.extend(slot)
-    }
-
-    block.put_le64(page_digest(end - start, i => {
-      stored_checksum(bytes[settings.slot_offset(start + i)..])
-    }))
-  }
-
-  // So few pages need just one block.
-  header.root = digest_of(block)
-  bytes[..file_format.mark_offset].copy_from(header.encode())
-  bytes + block
 }

@@ -1,0 +1,40 @@
+import ./model { Contents }
+import ./records
+
+type SmallSlot = Int where 64 <= it <= 5000
+
+fn built(contents: Contents, settings: Settings) -> List<u8> {
+  var pieces = List<Piece>()
+  for key, value in contents {
+    for number, payload in records.divide(key, value, settings) {
+      id = records.id_of(key, settings)
+      pieces.push(Piece { key: file_format.piece_key(id, number), payload })
+    }
+  }
+
+  var builder = FileBuilder(settings, contents.size, pieces.size), bytes = List<u8>()
+  for piece in pieces.sorted_by(piece => piece.key) {
+    builder.add(piece)
+    bytes.extend(builder.take_bytes())
+  }
+
+  builder.finish()
+  bytes.extend(builder.take_bytes())
+  bytes[..file_format.mark_offset].copy_from(builder.header.encode())
+  bytes
+}
+
+test "any records give the model's file" (contents: Contents, slot_size: SmallSlot, seed: u64) {
+  expect built(contents, Settings { slot_size, seed })
+    == model.file_bytes(contents, slot_size, seed)
+}
+
+test "so do enough for a tree of three levels" {
+  contents = Map.of(List.filled_by(200, n => [u8(n)]), key => (copy key[..], copy key[..]))
+  expect built(contents, Settings { slot_size: 4096 }) == model.file_bytes(contents, 4096, 0)
+}
+
+test "so do none" {
+  slot_size = each(64, 256, 1000, 65_536)
+  expect empty_file(Settings { slot_size }) == model.file_bytes(Map(), slot_size, 0)
+}
