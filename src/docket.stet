@@ -5,7 +5,7 @@ part docket_proofs
 import file_details
 import io
 import ./digest_tree { DigestTree }
-import ./file_builder
+import ./file_builder { FileBuilder }
 import ./file_format { Damage, Header, Settings, current_version, piece_key }
 import ./hash_table { HashTable, is_outcome, rewritten }
 import ./journal
@@ -15,6 +15,7 @@ import ./meaning {
 import ./names { NewName }
 import ./placement { Count, Edit, Edits, Piece, PieceKey, RecordId }
 import ./records { Record }
+import ./selection { Selection }
 import ./slot_file { SlotFile, Writes, reads_match }
 import ./turns { Wait }
 
@@ -127,17 +128,18 @@ pub fn Docket.get(self, key: [u8]) -> List<u8>? {
   if record.key == key { record.value } else { none }
 }
 
-// Visits every record, in the order of their hashes. It fails, perhaps only at the end, unless the
-// file is exactly the one that those records make.
-pub fn Docket.each_record<E>(self, visit: fn(Record) fails E) {
+// Visits every record, with its id and its number of pieces, in the order of their hashes. It
+// fails, perhaps only at the end, unless the file is exactly the one that those records make.
+pub fn Docket.each_record<E>(self, visit: fn(Record, RecordId, Size) fails E) {
   var pieces = HashTable(@file, @header), lookups = HashTable(@file, @header)
   var record_count = 0, piece_count = 0, pieces_in_records = 0
   pieces.each_piece(piece => {
     piece_count += 1
     if piece.key.number == 0 {
-      visit(read_record(edit lookups, piece.key.record, piece.payload))
+      size = records.piece_count(piece.payload, @header.settings)
+      visit(read_record(edit lookups, piece.key.record, piece.payload), piece.key.record, size)
       record_count += 1
-      pieces_in_records += records.piece_count(piece.payload, @header.settings)
+      pieces_in_records += size
     }
   })
 
@@ -148,27 +150,58 @@ pub fn Docket.each_record<E>(self, visit: fn(Record) fails E) {
 }
 
 pub fn Docket.check(self) {
-  @each_record(_ => {})
+  @each_record((_, _, _) => {})
 }
 
-// Checks the file, and copies it to a name that isn't taken. A kill may leave part of a copy there,
-// which no command accepts. An atomic save would leave that part in a hidden file, where a record
-// could outlive its withdrawal unnoticed.
-pub fn Docket.copy_to(self, destination: NewName) {
-  claim before io.create_new(_, _) { Docket.check returned _ }
+// Checks the file, and copies the selected records to a new docket, at a name that isn't taken. A
+// kill may leave part of a copy there, which no command accepts. An atomic save would leave that
+// part in a hidden file, where a record could outlive its withdrawal unnoticed.
+pub fn Docket.copy_to(self, destination: NewName, selection: Selection) {
+  claim before io.create_new(_, _) { Docket.each_record returned _ }
 
-  @check()
+  chosen = @choose(selection)
 
   // It gets the docket's permissions.
   duplicate = io.create_new(destination.path, replacing: @path)
   {
-    @file.read_with(chunk => duplicate.add(chunk))
+    if chosen.ids.size == @header.record_count {
+      @file.read_with(chunk => duplicate.add(chunk))
+    } else {
+      @write_copy(chosen, duplicate)
+    }
+
     duplicate.sync()
     io.sync_parent(destination.path)
   } catch failure {
     io.remove(destination.path)
     fail failure
   }
+}
+
+// The records that a copy is to have.
+data Chosen { ids: Set<RecordId> = Set(), piece_count: Count = 0 }
+
+// This checks the whole file, and not just the records that it chooses.
+fn Docket.choose(self, selection: Selection) -> Chosen {
+  var chosen = Chosen {}
+  @each_record((record, id, piece_count) => {
+    if selection.has(record) {
+      chosen.ids.add(id)
+      chosen.piece_count += piece_count
+    }
+  })
+
+  chosen
+}
+
+// The header comes last, so that no part of a copy passes for a docket with fewer records.
+fn Docket.write_copy(self, chosen: Chosen, duplicate: io.File) {
+  var pieces = HashTable(@file, @header)
+  var builder = FileBuilder(@header.settings, chosen.ids.size, chosen.piece_count)
+  pieces.copy_records(chosen.ids, edit builder, bytes => duplicate.add(bytes))
+  builder.finish()
+  duplicate.add(builder.bytes)
+  duplicate.write_at(0, builder.header.encode())
 }
 
 // Makes all of these changes, in order, or none of them. Open the docket again if this fails.

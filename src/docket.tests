@@ -32,8 +32,21 @@ fn Trial.apply(edit self, changes: [Change]) {
   for change in changes { expect @docket.get(change.key) == @expected.get(change.key) }
 
   var listed: Contents = Map()
-  @docket.each_record(record => listed.put(record.key, record.value))
+  @docket.each_record((record, _, _) => listed.put(record.key, record.value))
   expect listed == @expected
+}
+
+// Compares a copy with the model's file for just the records that it should have.
+fn Trial.check_copy(self, prefix: Str) {
+  before = io.read("d")
+  @docket.copy_to(NewName("copy"), Selection { prefix: copy prefix.bytes })
+
+  var wanted = copy @expected
+  wanted.retain((key, _) => key.starts_with(prefix))
+  settings = @docket.header.settings
+  expect io.read("copy") == model.file_bytes(wanted, settings.slot_size, settings.seed)
+  expect io.read("d") == before and io.list_names(".") == ["copy", "d"]
+  io.remove("copy")
 }
 
 // Returns none if a change withdraws a record that isn't there.
@@ -89,6 +102,7 @@ test "any history gives the model's file" (
 ) {
   var trial = Trial(Settings { slot_size, seed })
   for batch in batches { trial.apply(batch.map(step => step.change())) }
+  for prefix in ["", "1", "none"] { trial.check_copy(prefix) }
 }
 
 test "so does a long history, which fills the table and empties it again" {
@@ -132,6 +146,18 @@ test "so do the largest slots, and a key that's longer than one" {
   key = List.filled(100_000, u8('k'))
   trial.apply([Change { key, value: [] }, Change { key: [], value: key }])
   trial.apply([Change { key, value: none }])
+}
+
+test "a copy has the model's file, though its table is smaller, or is written in several parts" {
+  var trial = Trial(Settings { slot_size: 256, seed: 7 })
+  trial.apply(List.filled_by(2100, key => filing(key, key % 300)))
+  for prefix in ["1", "2", "19", "199", "1999"] { trial.check_copy(prefix) }
+}
+
+test "so does a copy whose pieces are pushed past its last home" {
+  var trial = Trial(Settings { slot_size: each(64, 1500, 4096) })
+  trial.apply(keys_at(15, 60).map(key => filing(key)))
+  for digit in 1..=9 { trial.check_copy("{digit}") }
 }
 
 test "a small change to a large table writes little" {

@@ -3,16 +3,18 @@
 part hash_table_proofs
 
 import io
+import ./file_builder { FileBuilder }
 import ./file_format { Damage, Header }
 import ./journal
 import ./placement {
-  Capacity, Count, Edit, Edits, Piece, PieceKey, ascending, edits_ascend, gap_count, has_gaps_for,
-  homes_precede_gaps, is_canonical, is_edited, is_in_place, is_stretch_of, lay_out, merge,
-  obeys_rule, remains, shifted, slot_at,
+  Capacity, Count, Edit, Edits, Piece, PieceKey, RecordId, ascending, edits_ascend, gap_count,
+  has_gaps_for, homes_precede_gaps, is_canonical, is_edited, is_in_place, is_stretch_of, lay_out,
+  merge, obeys_rule, remains, shifted, slot_at,
 }
 import ./slot_file { SlotFile, Write, Writes, reads_match }
 
 const homes_per_band = 1024
+const output_size = 1 << 18  // bytes
 
 pub type HashTable { pub readonly slots: SlotFile, pub readonly capacity: Capacity }
 
@@ -61,6 +63,20 @@ pub fn HashTable.each_piece<E>(edit self, visit: fn(Piece) fails E) {
 
   // Only a piece can make the table longer than its capacity.
   if @slots.header.slot_count > @capacity and walk.previous is none { fail Damage.wrong_counts }
+}
+
+// Gives the builder the pieces of just these records, and passes its bytes on as they mount up.
+pub fn HashTable.copy_records(
+  edit self,
+  ids: Set<RecordId>,
+  edit builder: FileBuilder,
+  output: fn([u8]) fails io.Error,
+) {
+  var walk = Walk {}
+  while walk.position < @slots.header.slot_count {
+    if @step(edit walk) is some(piece) and ids.has(piece.key.record) { builder.add(piece) }
+    if builder.bytes.size >= output_size { output(builder.take_bytes()) }
+  }
 }
 
 // Makes edits by shifting the pieces around them. Only the slots that change are written. Returns

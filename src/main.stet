@@ -23,7 +23,7 @@ type Command =
   | list(Listing)                 // print the keys in order
   | dump(Listing)                 // print the records in order, as lines for apply
   | check                         // confirm that the file is exactly the one that its records make
-  | export(to: cli.File)          // make a checked copy to hand out
+  | export(to: cli.File, Export)  // make a checked copy to hand out
   | info                          // print the settings and the table's size
 
 type KeyNames = List<Text> where it.size > 0
@@ -37,9 +37,14 @@ data Listing {
   prefix: cli.AnyText?,  // show only the keys that begin with this
 }
 
+data Export {
+  prefix: cli.AnyText?,  // copy only the keys that begin with this
+}
+
 Options is cli.Cli { file as "FILE", command as "COMMAND" }
 Create is cli.Cli { slot_size as "--slot-size BYTES", seed as "--seed NUMBER" }
 Listing is cli.Cli { prefix as "--prefix TEXT" }
+Export is cli.Cli { prefix as "--prefix TEXT" }
 
 const exit_refused = 1
 const exit_bad_input = 2
@@ -90,9 +95,9 @@ fn run(path: Path, command: Command) {
       docket.open_to_read(path).check()
       io.with_stdout(add => add("ok\n"))
     }
-    :export(destination) => {
+    :export(destination, options) => {
       name = NewName(destination.path())  // Opening the docket may wait, or convert it.
-      docket.open_to_read(path).copy_to(name)
+      docket.open_to_read(path).copy_to(name, options.selection())
     }
     :info => {
       header = docket.open_to_read(path).header
@@ -102,6 +107,8 @@ fn run(path: Path, command: Command) {
 }
 
 fn Listing.selection(self) -> Selection { Selection { prefix: prefix_bytes(@prefix) } }
+
+fn Export.selection(self) -> Selection { Selection { prefix: prefix_bytes(@prefix) } }
 
 fn prefix_bytes(given: cli.AnyText?) -> List<u8> { raw_name_bytes(given?.text() else "") }
 
@@ -114,7 +121,7 @@ fn make_changes(path: Path, changes: [Change]) {
 // so a script can change it as it reads them.
 fn print_records(path: Path, selection: Selection, line_for: fn(Record) -> Text) {
   var rows = List<(List<u8>, Text)>()
-  docket.open_to_read(path).each_record(record => {
+  docket.open_to_read(path).each_record((record, _, _) => {
     if selection.has(record) { rows.push((record.key, line_for(record))) }
   })
 

@@ -166,7 +166,7 @@ test "nothing is listed or exported from a damaged file" with scenarios {
     var bytes = bytes_of("d")
     bytes[64 + 16 * 64 - 1] ^= 1
     write_file("d", bytes)
-    for command in ["check", "list", "dump", "export e"] {
+    for command in ["check", "list", "dump", "export e", "list --prefix b", "export --prefix b e"] {
       expect run_command("d {command}") == refused(4, "d: slot 15 is damaged")
     }
 
@@ -229,6 +229,25 @@ test "an export is an exact copy, and replaces nothing" with scenarios {
 
     set_disk_fault(:full)
     expect run_command("d export f").exit_code == 3
+    expect read_file_bytes("f") is none
+  })
+}
+
+test "a copy of one case is the docket in which only that was filed" with scenarios {
+  with_docket(() => {
+    succeed("d apply", "put\tcv-1/1\tComplaint\nput\tcv-10/1\tPetition\n")
+    succeed("alone create --slot-size 64")
+    succeed("d export --prefix cv-2/ nothing")
+    expect bytes_of("nothing") == bytes_of("alone")
+
+    succeed("alone put cv-1/1 Complaint")
+    succeed("d export --prefix cv-1/ case")
+    expect bytes_of("case") == bytes_of("alone")
+    expect run_command("d export --prefix cv-2/ case") == refused(3, "case: it already exists")
+    expect bytes_of("case") == bytes_of("alone")
+
+    set_disk_fault(:full)
+    expect run_command("d export --prefix cv-1/ f").exit_code == 3
     expect read_file_bytes("f") is none
   })
 }
@@ -423,6 +442,23 @@ test "a half-changed docket keeps its journal when another takes its name" with 
     succeed("old list")
     expect run_command("d check") == printed("ok\n") and bytes_of("d") == successor
     expect read_file_bytes("old.docket-journal") is none
+  })
+}
+
+test "an export leaves another docket's journal beside its copy alone" with scenarios {
+  with_records_for(:replace, () => {
+    succeed("d export source")
+    kill_once_half_changed("d", "delete a b")
+    io.rename("d", "old")
+    patches = bytes_of("d.docket-journal")
+
+    succeed("source export --prefix {each("''", "a")} d")
+    expect run_command("d get a") == refused_for_journal()
+    expect bytes_of("d.docket-journal") == patches
+
+    io.rename("d.docket-journal", "old.docket-journal")
+    succeed("old list")
+    expect run_command("d get a") == printed("entry")
   })
 }
 
