@@ -321,8 +321,12 @@ fn plan_changes(edit pieces: HashTable, changes: [Change]) -> Plan {
     spec earlier = plan
     plan.replace_record(
       id,
-      if stored is some(record) { records.divide(record.key, record.value, settings) } else { [] },
-      if latest.value is some(value) { records.divide(latest.key, value, settings) } else { [] },
+      if stored is some(record) { records.divide(record, settings) } else { [] },
+      if latest.value is some(value) {
+        records.divide(Record { key: latest.key, value }, settings)
+      } else {
+        []
+      },
     )
 
     proof net_grows(net, order, start, end, changes, settings)

@@ -345,7 +345,10 @@ fn forged(pieces: [(Int, Piece)], record_count: Count, slot_count: Count = 16) -
 fn piece_of(key: Int, number: Size = 0, value: Str = "v") -> Piece {
   Piece {
     key: piece_key(records.id_of("{key}", Settings {}), number),
-    payload: records.divide("{key}", value, Settings {})[number],
+    payload: records.divide(
+      Record { key: "{key}".into_bytes(), value: copy value.bytes },
+      Settings {},
+    )[number],
   }
 }
 

@@ -251,7 +251,7 @@ proof fn plan_grows(
     earlier,
     records.id_of(change.key, settings),
     payloads_at(contents, records.id_of(change.key, settings), settings),
-    if change.value is some(value) { records.payloads_of(change.key, value, settings) } else { [] },
+    if record_of(change) is some(record) { records.payloads_of(record, settings) } else { [] },
   )
   claim is_plan(plan, contents, updated(contents, net + [change], settings), settings)
 

@@ -1,12 +1,12 @@
 import ./model { Contents }
-import ./records
+import ./records { Record }
 
 type SmallSlot = Int where 64 <= it <= 5000
 
 fn built(contents: Contents, settings: Settings) -> List<u8> {
   var pieces = List<Piece>()
   for key, value in contents {
-    for number, payload in records.divide(key, value, settings) {
+    for number, payload in records.divide(Record { key, value }, settings) {
       id = records.id_of(key, settings)
       pieces.push(Piece { key: file_format.piece_key(id, number), payload })
     }

@@ -73,11 +73,11 @@ pub spec fn payloads_at(contents: Filed, id: RecordId, settings: Settings) -> Li
   claim result.is_empty() == not contents.has(id)
 
   record = contents.get(id) else return []
-  payloads_of(record.key, record.value, settings)
+  payloads_of(record, settings)
 }
 
 pub spec fn piece_total(contents: Filed, settings: Settings) -> Int {
-  contents.entry_list().sum(entry => payloads_of(entry.value.key, entry.value.value, settings).size)
+  contents.entry_list().sum(entry => payloads_of(entry.value, settings).size)
 }
 
 pub proof fn lookup_gives_payload(
@@ -114,6 +114,6 @@ pub proof fn total_follows(contents: Filed, id: RecordId, record: Record?, setti
   claim piece_total(contents.without(id), settings) == others
   claim if record is some(filed) {
     piece_total(contents.with_entry(id, filed), settings)
-      == others + payloads_of(filed.key, filed.value, settings).size
+      == others + payloads_of(filed, settings).size
   }
 }

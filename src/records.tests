@@ -1,18 +1,21 @@
 const small = Settings { slot_size: 64 }
 
-test "a record reads back" (key: List<u8>, value: List<u8>) {
-  payloads = divide(key, value, small)
-  expect join(payloads, small) == Record { key, value }
+test "a record reads back, with its seal" (record: Record) {
+  payloads = divide(record, small)
+  expect join(payloads, small) == record
   expect piece_count(payloads[0], small) == payloads.size
 }
 
 test "a piece is filled before the next is begun" {
-  sizes = [0, 29, 30, 61, 62].map(size => divide("k", "v".repeat(size), small).map(p => p.size))
+  sizes = [0, 29, 30, 61, 62].map(size => {
+    divide(Record { key: ['k'], value: List.filled(size, 'v') }, small).map(p => p.size)
+  })
+
   expect sizes == [[3], [32], [32, 1], [32, 32], [32, 32, 1]]
 }
 
 test "an empty key with an empty value still has a piece" {
-  expect divide("", "", small) == [[0, 0]]
+  expect divide(Record { key: [], value: [] }, small) == [[0, 0]]
 }
 
 test "any other form of a record is refused" {
@@ -22,6 +25,20 @@ test "any other form of a record is refused" {
   expect join([[1, 1, 'k'], ['v']], small) fails :bad_record
   expect join([[0x81, 0, 1, 'k', 'v']], small) fails :bad_record
   expect join([], small) fails :bad_record
+}
+
+test "a seal has just one form too" {
+  expect join([[0x80, 0, 1, 1, 'k', 'v']], small)
+    == Record { key: ['k'], value: ['v'], is_sealed: true }
+  expect join([[0x80, 0]], small) fails :bad_record
+  expect join([[0x80, 0, 0x80, 0, 1, 1, 'k', 'v']], small) fails :bad_record
+  expect join([[0x80, 0x80, 0, 1, 1, 'k', 'v']], small) fails :bad_record
+}
+
+test "a key whose size begins as a seal does is still public" {
+  record = Record { key: List.filled(each(128, 256, 16_384), 0), value: [] }
+  payloads = divide(record, small)
+  expect payloads[0][0] == 0x80 and join(payloads, small) == record
 }
 
 test "sizes that no record could have are refused" {

@@ -3,21 +3,37 @@
 part of records
 
 // A record reads back from its payloads, and the first of them says how many there are.
-pub proof fn record_reads_back(key: [u8], value: [u8], settings: Settings) {
-  claim join(divide(key, value, settings), settings) == Record { key, value }
-  claim piece_count(divide(key, value, settings)[0], settings) == divide(key, value, settings).size
+pub proof fn record_reads_back(record: Record, settings: Settings) {
+  claim join(divide(record, settings), settings) == record
+  claim piece_count(divide(record, settings)[0], settings) == divide(record, settings).size
 }
 
-pub spec fn payloads_of(key: [u8], value: [u8], settings: Settings) -> List<List<u8>> {
+// Earlier builds only accept a record's pieces if they're just those of a public record.
+pub proof fn no_sealed_record_begins_as_a_public_one(
+  sealed: Record,
+  public: Record,
+  settings: Settings,
+) {
+  require sealed.is_sealed, not public.is_sealed
+  claim divide(sealed, settings)[0] != divide(public, settings)[0]
+
+  first_payload_has_outline(sealed, payloads_of(sealed, settings)[0], settings)
+  first_payload_has_outline(public, payloads_of(public, settings)[0], settings)
+}
+
+pub spec fn payloads_of(record: Record, settings: Settings) -> List<List<u8>> {
   opaque
 
   claim result.size > 0
   claim every payload in result { 1 <= payload.size <= settings.payload_size() }
 
-  runs_of(bytes_of(key, value), settings.payload_size())
+  runs_of(head_of(record) + record.key + record.value, settings.payload_size())
 }
 
-spec fn bytes_of(key: [u8], value: [u8]) -> [u8] { sizes_of(key.size, value.size) + key + value }
+spec fn head_of(record: Record) -> [u8] {
+  sizes = sizes_of(record.key.size, record.value.size)
+  if record.is_sealed { [0x80, 0] + sizes } else { sizes }
+}
 
 spec fn sizes_of(key_size: Int, value_size: Int) -> [u8] {
   require key_size >= 0, value_size >= 0
@@ -42,20 +58,20 @@ proof fn sizes_are_short(key_size: Size, value_size: Size) {
 }
 
 proof fn first_payload_has_outline(record: Record, first: [u8], settings: Settings) {
-  require first == payloads_of(record.key, record.value, settings)[0]
+  require first == payloads_of(record, settings)[0]
   claim read_outline(first) returns outline
-    and outline.end.ceil_div(settings.payload_size())
-      == payloads_of(record.key, record.value, settings).size
+    and outline.is_sealed == record.is_sealed
+    and outline.end.ceil_div(settings.payload_size()) == payloads_of(record, settings).size
 
   sizes_are_short(record.key.size, record.value.size)
-  outline_reads_back(first, record.key.size, record.value.size)
+  outline_reads_back(first, record)
 }
 
-proof fn outline_reads_back(bytes: [u8], key_size: Size, value_size: Size) {
-  require sizes_of(key_size, value_size).is_prefix_of(bytes), bytes.size <= 1 << 48
-  require key_size <= 1 << 48, value_size <= 1 << 48
+proof fn outline_reads_back(bytes: [u8], record: Record) {
+  require head_of(record).is_prefix_of(bytes), bytes.size <= 1 << 48
   claim read_outline(bytes) returns outline
-    and outline.key_start == sizes_of(key_size, value_size).size
-    and outline.value_start == outline.key_start + key_size
-    and outline.end == outline.value_start + value_size
+    and outline.is_sealed == record.is_sealed
+    and outline.key_start == head_of(record).size
+    and outline.value_start == outline.key_start + record.key.size
+    and outline.end == outline.value_start + record.value.size
 }
