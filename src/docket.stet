@@ -19,8 +19,10 @@ import ./selection { Selection }
 import ./slot_file { SlotFile, Writes, reads_match }
 import ./turns { Wait }
 
-// Files a value under a key, or withdraws the key's record if there's no value.
-pub data Change { key: List<u8>, value: List<u8>? }
+pub data Change { key: List<u8>, action: Action }
+
+// `put` leaves a record's seal as it is. The last three need a record that's filed.
+pub type Action = put(List<u8>) | put_sealed(List<u8>) | seal | unseal | withdraw
 
 // Each case holds the key that it's about. Nobody knows of two keys with one id, but the second
 // would be refused.
@@ -296,17 +298,17 @@ fn plan_changes(edit pieces: HashTable, changes: [Change]) -> Plan {
   settings = pieces.slots.header.settings
   order = in_file_order(changes, settings)
   var plan = Plan {}, start: Size = 0
-  spec var net = List<Change>()  // the last change to each record that has been planned
+  spec var done = List<RecordId>()
   while start < order.size {
     invariant every change in plan.edits {
       every i in start..order.size { change.key.record != order[i].0.record }
     }
 
-    invariant is_net(net, order[..start], changes, settings)
+    invariant lists_records(done, order[..start])
     invariant every table: List<Piece?> {
       every contents: Filed {
         if reads_from(pieces, table, contents) {
-          is_plan(plan, contents, updated(contents, net, settings), settings)
+          is_plan(plan, contents, partly_updated(contents, changes, done, settings), settings)
             and every i in 0..start { is_apart(changes[order[i].1], contents, changes, settings) }
         }
       }
@@ -314,35 +316,32 @@ fn plan_changes(edit pieces: HashTable, changes: [Change]) -> Plan {
 
     end = end_of_record(order, start)
     id = order[start].0.record
-    latest = changes[order[end - 1].1]
+    key = changes[order[end - 1].1].key[..]
     stored = find_record(edit pieces, id)
-    check_turns(order[start..end], changes, latest.key, stored)
+    before = payloads_for(stored, settings)
+    final = take_turns(order[start..end], changes, key, stored)
 
     spec earlier = plan
-    plan.replace_record(
-      id,
-      if stored is some(record) { records.divide(record, settings) } else { [] },
-      if latest.value is some(value) {
-        records.divide(Record { key: latest.key, value }, settings)
-      } else {
-        []
-      },
-    )
+    plan.replace_record(id, before, payloads_for(final, settings))
 
-    proof net_grows(net, order, start, end, changes, settings)
     prove every table: List<Piece?> {
       every contents: Filed {
         if reads_from(pieces, table, contents) {
-          is_plan(plan, contents, updated(contents, net + [latest], settings), settings)
-            and every i in start..end { is_apart(changes[order[i].1], contents, changes, settings) }
+          is_plan(
+            plan,
+            contents,
+            partly_updated(contents, changes, done + [id], settings),
+            settings,
+          ) and every i in start..end { is_apart(changes[order[i].1], contents, changes, settings) }
         }
       }
     } by {
-      plan_grows(plan, earlier, contents, net, latest, settings)
-      group_is_apart(contents, order, start, end, changes, latest.key, settings)
+      group_gives_record(contents, order, start, end, changes, settings)
+      plan_grows(plan, earlier, contents, changes, done, id, settings)
+      group_is_apart(contents, order, start, end, changes, key, settings)
     }
 
-    spec net = net + [latest]
+    spec done = done + [id]
     start = end
   }
 
@@ -353,27 +352,50 @@ fn plan_changes(edit pieces: HashTable, changes: [Change]) -> Plan {
       }
     }
   } by {
-    plan_is_whole(plan, contents, net, order, changes, settings)
+    plan_is_whole(plan, contents, done, order, changes, settings)
   }
 
   plan
 }
 
-// Refuses one record's changes unless all are for this key, and each withdrawal finds it filed.
-fn check_turns(turns: [Turn], changes: [Change], key: [u8], stored: Record?) {
+fn payloads_for(record: Record?, settings: Settings) -> List<List<u8>> {
+  if record is some(filed) { records.divide(filed, settings) } else { [] }
+}
+
+// Returns what one record's changes leave of it. Refuses them unless all are for this key.
+fn take_turns(turns: [Turn], changes: [Change], key: [u8], take stored: Record?) -> Record? {
   claim if succeeds {
     (every turn in turns { turn.1 < changes.size and changes[turn.1].key == key })
-      and if stored is some(record) { record.key == key }
+      and (if old stored is some(record) { record.key == key })
+      and result == after_turns(old stored, turns, changes)
   }
 
   if stored is some(record) and record.key != key { fail Refusal.id_is_taken(key) }
 
-  var is_filed = stored is not none
-  for (_, index) in turns {
+  for taken, (_, index) in turns {
+    invariant every turn in turns[..taken] { turn.1 < changes.size and changes[turn.1].key == key }
+    invariant stored == after_turns(old stored, turns[..taken], changes)
+
     change = changes[index]
     if change.key != key { fail Refusal.id_is_taken(change.key) }
-    if change.value is none and not is_filed { fail Refusal.no_such_record(change.key) }
-    is_filed = change.value is not none
+    change.make(edit stored)
+  }
+
+  stored
+}
+
+fn Change.make(self, edit record: Record?) {
+  claim fails == (old record is none and @action is :seal | :unseal | :withdraw)
+  claim if succeeds { record == after_change(old record, self) }
+
+  match @action {
+    :put(value) => record = Record { key: @key, value, is_sealed: record?.is_sealed else false }
+    :put_sealed(value) => record = Record { key: @key, value, is_sealed: true }
+    :seal | :unseal => {
+      edit filed = record else fail Refusal.no_such_record(@key)
+      filed.is_sealed = @action is :seal
+    }
+    :withdraw => _ = record.take() else fail Refusal.no_such_record(@key)
   }
 }
 

@@ -4,13 +4,13 @@ import file_details
 import random
 import sha256
 import system { FakeDisk, FakeStdin }
-import ./model { Contents }
+import ./model { Contents, Seals }
 import ./placement { Piece }
 
 with Fs, Disk, FileInfo, FileControl = FakeDisk.new(), Stdin = FakeStdin.new("")
 
-// A docket, and the records that it should have.
-type Trial { docket: Docket, expected: Contents = Map() }
+// A docket, and the records and seals that it should have.
+type Trial { docket: Docket, expected: Contents = Map(), sealed: Seals = Set() }
 
 fn Trial.new(settings: Settings = Settings { slot_size: 64 }) -> Trial {
   create(NewName("d"), settings)
@@ -19,20 +19,25 @@ fn Trial.new(settings: Settings = Settings { slot_size: 64 }) -> Trial {
 
 // Makes the changes, and compares every byte of the file with the model's.
 fn Trial.apply(edit self, changes: [Change]) {
-  if after_changes(@expected, changes) is some(changed) {
+  if after_changes(@expected, @sealed, changes) is some((contents, sealed)) {
     @docket.apply(changes)
-    @expected = changed
+    (@expected, @sealed) = (contents, sealed)
   } else {
     expect @docket.apply(changes) fails Refusal.no_such_record(_)
   }
 
   settings = @docket.header.settings
-  expect io.read("d") == model.file_bytes(@expected, settings.slot_size, settings.seed)
+  expect io.read("d")
+    == model.file_bytes(@expected, settings.slot_size, settings.seed, sealed: @sealed)
   expect io.list_names(".") == ["d"]
   for change in changes { expect @docket.get(change.key) == @expected.get(change.key) }
 
   var listed: Contents = Map()
-  @docket.each_record((record, _, _) => listed.put(record.key, record.value))
+  @docket.each_record((record, _, _) => {
+    expect record.is_sealed == @sealed.has(record.key)
+    listed.put(record.key, record.value)
+  })
+
   expect listed == @expected
 }
 
@@ -44,28 +49,45 @@ fn Trial.check_copy(self, prefix: Str) {
   var wanted = copy @expected
   wanted.retain((key, _) => key.starts_with(prefix))
   settings = @docket.header.settings
-  expect io.read("copy") == model.file_bytes(wanted, settings.slot_size, settings.seed)
+  expect io.read("copy")
+    == model.file_bytes(wanted, settings.slot_size, settings.seed, sealed: @sealed)
   expect io.read("d") == before and io.list_names(".") == ["copy", "d"]
   io.remove("copy")
 }
 
-// Returns none if a change withdraws a record that isn't there.
-fn after_changes(take contents: Contents, changes: [Change]) -> Contents? {
+// Returns none if a change needs a record that isn't there.
+fn after_changes(
+  take contents: Contents,
+  take sealed: Seals,
+  changes: [Change],
+) -> (Contents, Seals)? {
   for change in changes {
-    match change.value {
-      some(value) => contents[change.key] = value
-      none => _ = try contents.swap_remove(change.key)
+    match change.action {
+      :put(value) | :put_sealed(value) => contents[change.key] = value
+      :seal | :unseal => if not contents.has(change.key) { return none }
+      :withdraw => _ = try contents.swap_remove(change.key)
     }
+
+    if change.action is :put_sealed(_) | :seal { sealed.add(change.key) }
+    if change.action is :unseal | :withdraw { _ = sealed.swap_remove(change.key) }
   }
 
-  contents
+  (contents, sealed)
 }
 
 fn filing(key: Int, size: Size = 1, filler: u8 = 'x') -> Change {
-  Change { key: "{key}".into_bytes(), value: List.filled(size, filler) }
+  Change { key: "{key}".into_bytes(), action: :put(List.filled(size, filler)) }
 }
 
-fn withdrawal(key: Int) -> Change { Change { key: "{key}".into_bytes(), value: none } }
+fn change_to(key: Int, take action: Action) -> Change {
+  Change { key: "{key}".into_bytes(), action }
+}
+
+fn withdrawal(key: Int) -> Change { change_to(key, :withdraw) }
+
+fn Change.value(self) -> List<u8>? {
+  if @action is :put(value) { value } else { none }
+}
 
 // Returns keys whose first pieces all have this home in a table of 16.
 fn keys_at(home: Int, count: Int) -> List<Int> {
@@ -80,7 +102,13 @@ fn keys_at(home: Int, count: Int) -> List<Int> {
 
 type FewKeys = Int where 0 <= it < 6
 type SmallSlot = Int where 64 <= it <= 200
-type Step = file(key: FewKeys, size: u8, filler: u8) | withdraw(FewKeys)
+
+type Step =
+  | file(key: FewKeys, size: u8, filler: u8)
+  | file_sealed(key: FewKeys, size: u8, filler: u8)
+  | seal(FewKeys)
+  | unseal(FewKeys)
+  | withdraw(FewKeys)
 
 table MixedRun | size: Size {
   slot         | 512
@@ -91,6 +119,9 @@ table MixedRun | size: Size {
 fn Step.change(self) -> Change {
   match self {
     :file(key, size, filler) => filing(key, size, filler)
+    :file_sealed(key, size, filler) => change_to(key, :put_sealed(List.filled(size, filler)))
+    :seal(key) => change_to(key, :seal)
+    :unseal(key) => change_to(key, :unseal)
     :withdraw(key) => withdrawal(key)
   }
 }
@@ -111,11 +142,29 @@ test "so does a long history, which fills the table and empties it again" {
     trial.apply(List.filled_by(1 + rng.below(4), _ => {
       change = withdrawal(rng.below(80))
       if trial.expected.has(change.key) and rng.below(3) == 0 { return change }
-      Change { ..change, value: List.filled(rng.below(80), u8(rng.below(2))) }
+      Change { ..change, action: :put(List.filled(rng.below(80), u8(rng.below(2)))) }
     }))
   }
 
-  for key in trial.expected.keys() { trial.apply([Change { key, value: none }]) }
+  for key in trial.expected.keys() { trial.apply([Change { key, action: :withdraw }]) }
+}
+
+test "so does every batch of three changes to one record, whatever it was" {
+  // With this value, a seal takes one more piece.
+  value = List.filled(29, u8('v'))
+  actions: List<Action> = [:put(value), :put_sealed(value), :seal, :unseal, :withdraw]
+  var trial = Trial()
+  trial.apply([change_to(1, each(actions))])
+  trial.apply([each(actions), each(actions), each(actions)].map(action => change_to(1, action)))
+}
+
+test "so does a seal that makes the table grow, and its removal" {
+  var trial = Trial()
+  trial.apply(List.filled_by(12, key => filing(key, 28)))
+  trial.apply([change_to(11, :seal)])
+  expect trial.docket.header.capacity() == 32
+  trial.apply([change_to(11, each(Action.unseal, Action.withdraw))])
+  expect trial.docket.header.capacity() == 16
 }
 
 test "so does a table that's resized in several bands" {
@@ -144,8 +193,8 @@ test "so do records that all want one slot, even the last" {
 test "so do the largest slots, and a key that's longer than one" {
   var trial = Trial(Settings { slot_size: 65_536 })
   key = List.filled(100_000, u8('k'))
-  trial.apply([Change { key, value: [] }, Change { key: [], value: key }])
-  trial.apply([Change { key, value: none }])
+  trial.apply([Change { key, action: :put([]) }, Change { key: [], action: :put(key) }])
+  trial.apply([Change { key, action: :withdraw }])
 }
 
 test "a copy has the model's file, though its table is smaller, or is written in several parts" {
@@ -166,6 +215,20 @@ test "a small change to a large table writes little" {
   earlier = Disk.write_at.calls.size
   trial.apply([filing(-1), withdrawal(7)])
   expect 0 < Disk.write_at.calls[earlier..].sum(call => call.args.data.size) < 2000
+}
+
+test "so do the first seal and the removal of the last, and one that's repeated writes nothing" {
+  var trial = Trial()
+  trial.apply(List.filled_by(2000, key => filing(key)))
+  for action in [Action.seal, Action.unseal] {
+    earlier = Disk.write_at.calls.size
+    trial.apply([change_to(7, action)])
+    expect 0 < Disk.write_at.calls[earlier..].sum(call => call.args.data.size) < 2000
+
+    later = Disk.write_at.calls.size
+    trial.apply([change_to(7, action)])
+    expect Disk.write_at.calls.size == later
+  }
 }
 
 fn open_and_check() { open_to_read("d").check() }
@@ -210,7 +273,7 @@ test "a lost write is noticed, and never gives an earlier answer" {
     io.save("d", concat([later[..from], earlier[from..to], later[to..]]))
     expect open_and_check() fails Damage.mixed_states
     found = open_and_get(change.key) catch Damage.mixed_states { continue }
-    expect found == change.value
+    expect found == change.value()
   }
 }
 
@@ -308,14 +371,14 @@ test "any one stale slot is refused, whatever the record holds" (
   var opened = open_to_change("d")
   opened.apply(List.filled_by(60, key => filing(key)))  // These give the table several pages.
   opened.apply([
-    Change { key: ['k'], value: trailer.added_to(bodies.map(pair => pair.0)) },
+    Change { key: ['k'], action: :put(trailer.added_to(bodies.map(pair => pair.0))) },
     filing(1),
   ])
   earlier = io.read("d")
 
   // Another record changes too, so that no mix is the whole of the earlier state.
   value = trailer.added_to(bodies.map(pair => pair.1))
-  opened.apply([Change { key: ['k'], value }, filing(1, 1, 'y')])
+  opened.apply([Change { key: ['k'], action: :put(value) }, filing(1, 1, 'y')])
   later = io.read("d")
   slot_count = opened.header.slot_count
   _ = take opened

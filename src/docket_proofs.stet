@@ -24,20 +24,26 @@ pub spec fn is_applied(
 // Returns the records after these changes, which are made one at a time.
 pub spec fn updated(contents: Filed, changes: [Change], settings: Settings) -> Filed {
   decreases changes.size
-  claim every id: RecordId {
-    result.get(id)
-      == if last_change(changes, id, settings) is some(change) {
-        record_of(change)
-      } else {
-        contents.get(id)
-      }
-  }
 
   change = changes.last() else return contents
-  made(updated(contents, changes[..changes.size - 1], settings), change, settings)
+  earlier = updated(contents, changes[..changes.size - 1], settings)
+  id = records.id_of(change.key, settings)
+  with_record(earlier, id, after_change(earlier.get(id), change))
 }
 
-// Each key has the value that its last change gave it, and no other key's record is touched.
+// Returns what a change leaves under its key.
+pub spec fn after_change(record: Record?, change: Change) -> Record? {
+  was_sealed = record is some(filed) and filed.is_sealed
+  match change.action {
+    :put(value) => Record { key: change.key, value, is_sealed: was_sealed }
+    :put_sealed(value) => Record { key: change.key, value, is_sealed: true }
+    :seal => Record { ..(try record), is_sealed: true }
+    :unseal => Record { ..(try record), is_sealed: false }
+    :withdraw => none
+  }
+}
+
+// Each key has the value that its last filing or withdrawal gave it, or else the one that it had.
 pub proof fn last_change_wins(
   contents: Filed,
   changes: [Change],
@@ -46,15 +52,20 @@ pub proof fn last_change_wins(
 ) {
   require keys_are_apart(contents, changes, settings), key.size <= 1 << 48
   claim value_in(updated(contents, changes, settings), key, settings)
-    == if changes.last_where(change => change.key == key) is some(change) {
-      change.value
-    } else {
-      value_in(contents, key, settings)
-    }
+    == if changes.last_where(change => change.key == key and change.action is not :seal | :unseal)
+        is some(change) {
+          value_of(change)
+        } else {
+          value_in(contents, key, settings)
+        }
 
   if changes.size > 0 {
     last_change_wins(contents, changes[..changes.size - 1], key, settings)
   }
+}
+
+spec fn value_of(change: Change) -> List<u8>? {
+  if change.action is :put(value) | :put_sealed(value) { value } else { none }
 }
 
 // Whether no key in the batch has the id of another, or of a different key that's filed.
@@ -69,24 +80,33 @@ spec fn is_apart(change: Change, contents: Filed, changes: [Change], settings: S
   }
 }
 
-spec fn made(contents: Filed, change: Change, settings: Settings) -> Filed {
-  id = records.id_of(change.key, settings)
-  if record_of(change) is some(record) {
-    contents.with_entry(id, record)
-  } else {
-    contents.without(id)
-  }
+spec fn with_record(contents: Filed, id: RecordId, record: Record?) -> Filed {
+  if record is some(filed) { contents.with_entry(id, filed) } else { contents.without(id) }
 }
 
-spec fn record_of(change: Change) -> Record? { Record { key: change.key, value: try change.value } }
+spec fn after_turns(record: Record?, turns: [Turn], changes: [Change]) -> Record? {
+  decreases turns.size
 
-spec fn last_change(changes: [Change], id: RecordId, settings: Settings) -> Change? {
-  decreases changes.size
-  claim if result is some(change) { records.id_of(change.key, settings) == id }
+  turn = turns.last() else return record
+  after_change(after_turns(record, turns[..turns.size - 1], changes), try changes.get(turn.1))
+}
 
-  change = changes.last() else return none
-  if records.id_of(change.key, settings) == id { return change }
-  last_change(changes[..changes.size - 1], id, settings)
+// Returns the records once those with these ids have had all of their changes.
+spec fn partly_updated(
+  contents: Filed,
+  changes: [Change],
+  done: [RecordId],
+  settings: Settings,
+) -> Filed {
+  decreases done.size
+  claim every id: RecordId {
+    result.get(id)
+      == if done.has(id) { updated(contents, changes, settings).get(id) } else { contents.get(id) }
+  }
+
+  id = done.last() else return contents
+  earlier = partly_updated(contents, changes, done[..done.size - 1], settings)
+  with_record(earlier, id, updated(contents, changes, settings).get(id))
 }
 
 // Whether the slots that have been read are from a table that holds these records.
@@ -143,7 +163,7 @@ spec fn adds_record(
 
 spec fn is_grouped(order: [Turn]) -> Bool {
   (every turn in order { turn.0 == piece_key(turn.0.record, 0) }) and every j in 0..order.size {
-    every i in 0..j { order[i] <= order[j] }
+    every i in 0..j { order[i] < order[j] }
   }
 }
 
@@ -186,34 +206,48 @@ spec fn is_group(order: [Turn], start: Int, end: Int) -> Bool {
   }
 }
 
-// Whether `net` has the last change to each record of these turns, and no other.
-spec fn is_net(net: [Change], turns: [Turn], changes: [Change], settings: Settings) -> Bool {
-  every id: RecordId {
-    last_change(net, id, settings)
-      == if turns.any(turn => turn.0.record == id) {
-        last_change(changes, id, settings)
-      } else {
-        none
-      }
+// Whether these are just the ids of the records that have these turns.
+spec fn lists_records(ids: [RecordId], turns: [Turn]) -> Bool {
+  every id: RecordId { ids.has(id) == turns.any(turn => turn.0.record == id) }
+}
+
+// Only its own changes matter to a record. This is about the first `count` of the batch.
+proof fn turns_give_record(
+  contents: Filed,
+  id: RecordId,
+  turns: [Turn],
+  changes: [Change],
+  count: Size,
+  settings: Settings,
+) {
+  require count <= changes.size, every turn in turns { turn.1 < count }
+  require every j in 0..turns.size {
+    every i in 0..j { turns[i].1 < turns[j].1 }
+  }
+
+  require every index in 0..count {
+    (records.id_of(changes[index].key, settings) == id) == turns.any(turn => turn.1 == index)
+  }
+
+  decreases count
+  claim updated(contents, changes[..count], settings).get(id)
+    == after_turns(contents.get(id), turns, changes)
+
+  if count > 0 {
+    is_its_turn = records.id_of(changes[count - 1].key, settings) == id
+    turns_give_record(
+      contents,
+      id,
+      turns[..turns.size - Int(is_its_turn)],
+      changes,
+      count - 1,
+      settings,
+    )
   }
 }
 
-proof fn last_change_is_at(changes: [Change], index: Int, id: RecordId, settings: Settings) {
-  require -1 <= index < changes.size,
-    if index >= 0 { records.id_of(changes[index].key, settings) == id }
-  require every later in index + 1..changes.size {
-    records.id_of(changes[later].key, settings) != id
-  }
-
-  claim last_change(changes, id, settings) == if index >= 0 { some(changes[index]) } else { none }
-
-  if index < changes.size - 1 {
-    last_change_is_at(changes[..changes.size - 1], index, id, settings)
-  }
-}
-
-proof fn net_grows(
-  net: [Change],
+proof fn group_gives_record(
+  contents: Filed,
   order: [Turn],
   start: Size,
   end: Size,
@@ -221,43 +255,37 @@ proof fn net_grows(
   settings: Settings,
 ) {
   require is_grouped(order), has_turns(order, changes, settings), is_group(order, start, end)
-  require is_net(net, order[..start], changes, settings)
-  claim last_change(net, order[start].0.record, settings) is none
-  claim is_net(net + [changes[order[end - 1].1]], order[..end], changes, settings)
+  require changes.size <= 1 << 48
+  claim updated(contents, changes, settings).get(order[start].0.record)
+    == after_turns(contents.get(order[start].0.record), order[start..end], changes)
 
   id = order[start].0.record
-  latest = order[end - 1].1
-
-  // A record's turns are in the batch's order, so the last of them is its last change.
-  prove every later in latest + 1..changes.size {
-    records.id_of(changes[later].key, settings) != id
-  }
-
-  last_change_is_at(changes, latest, id, settings)
+  turns_give_record(contents, id, order[start..end], changes, changes.size, settings)
 }
 
 proof fn plan_grows(
   plan: Plan,
   earlier: Plan,
   contents: Filed,
-  net: [Change],
-  change: Change,
+  changes: [Change],
+  done: [RecordId],
+  id: RecordId,
   settings: Settings,
 ) {
-  require is_plan(earlier, contents, updated(contents, net, settings), settings)
-  require last_change(net, records.id_of(change.key, settings), settings) is none
+  require is_plan(earlier, contents, partly_updated(contents, changes, done, settings), settings)
+  require not done.has(id)
   require adds_record(
     plan,
     earlier,
-    records.id_of(change.key, settings),
-    payloads_at(contents, records.id_of(change.key, settings), settings),
-    if record_of(change) is some(record) { records.payloads_of(record, settings) } else { [] },
+    id,
+    payloads_at(contents, id, settings),
+    payloads_at(updated(contents, changes, settings), id, settings),
   )
-  claim is_plan(plan, contents, updated(contents, net + [change], settings), settings)
+  claim is_plan(plan, contents, partly_updated(contents, changes, done + [id], settings), settings)
 
-  id = records.id_of(change.key, settings)
-  so_far = updated(contents, net, settings)
-  next = made(so_far, change, settings)
+  so_far = partly_updated(contents, changes, done, settings)
+  record = updated(contents, changes, settings).get(id)
+  next = with_record(so_far, id, record)
 
   prove every other: RecordId {
     if other != id {
@@ -265,29 +293,29 @@ proof fn plan_grows(
     }
   }
 
-  meaning.total_follows(so_far, id, record_of(change), settings)
+  meaning.total_follows(so_far, id, record, settings)
 }
 
 proof fn plan_is_whole(
   plan: Plan,
   contents: Filed,
-  net: [Change],
+  done: [RecordId],
   order: [Turn],
   changes: [Change],
   settings: Settings,
 ) {
-  require has_turns(order, changes, settings), is_net(net, order, changes, settings)
-  require is_plan(plan, contents, updated(contents, net, settings), settings)
+  require has_turns(order, changes, settings), lists_records(done, order), changes.size <= 1 << 48
+  require is_plan(plan, contents, partly_updated(contents, changes, done, settings), settings)
   claim is_plan(plan, contents, updated(contents, changes, settings), settings)
 
-  prove every id: RecordId {
-    last_change(net, id, settings) == last_change(changes, id, settings)
-  } by {
-    if not order.any(turn => turn.0.record == id) { last_change_is_at(changes, -1, id, settings) }
+  a = partly_updated(contents, changes, done, settings)
+  b = updated(contents, changes, settings)
+  prove every id: RecordId { a.get(id) == b.get(id) } by {
+    if not done.has(id) {
+      turns_give_record(contents, id, [], changes, changes.size, settings)
+    }
   }
 
-  a = updated(contents, net, settings)
-  b = updated(contents, changes, settings)
   meaning.same_totals(a, b, settings)
   prove every id: RecordId { payloads_at(a, id, settings) == payloads_at(b, id, settings) }
 }
@@ -298,7 +326,7 @@ proof fn group_is_apart(
   start: Size,
   end: Size,
   changes: [Change],
-  key: List<u8>,
+  key: [u8],
   settings: Settings,
 ) {
   require has_turns(order, changes, settings), is_group(order, start, end)

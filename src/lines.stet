@@ -46,15 +46,15 @@ fn parse_line(line: [u8]) -> Change fails Mistake {
   }
 
   match line.split('\t').list() {
-    ["put", key, value] => Change { key: unescape(key), value: unescape(value) }
-    ["delete", key] => Change { key: unescape(key), value: none }
+    ["put", key, value] => Change { key: unescape(key), action: :put(unescape(value)) }
+    ["delete", key] => Change { key: unescape(key), action: :withdraw }
     else => fail :not_a_change
   }
 }
 
 pub fn put_line(key: [u8], value: [u8]) -> Text {
   claim result.size > 0 and result[result.size - 1] == '\n'
-  claim is_put_line(result.bytes[..result.size - 1], Change { key, value })
+  claim is_put_line(result.bytes[..result.size - 1], Change { key, action: :put(value) })
 
   (key_field, value_field) = (escape(key), escape(value))
   "put\t{key_field}\t{value_field}\n"

@@ -1,6 +1,6 @@
 test "any key and value survive a line" (key: List<u8>, value: List<u8>) {
   expect parse("{put_line(key, value)}delete\t{escape(key)}\r\n")
-    == [Change { key, value }, Change { key, value: none }]
+    == [Change { key, action: :put(value) }, Change { key, action: :withdraw }]
 }
 
 test "every byte survives a field" {

@@ -6,7 +6,7 @@ part of lines
 pub proof fn dump_reads_back(filings: [Change], printed: [Text], input: [u8]) {
   require printed.size == filings.size, input == printed.flat_map(line => line.bytes)
   require every i, filing in filings {
-    filing.value is some(value)
+    filing.action is :put(value)
       and put_line(filing.key, value) returns _
       and put_line(filing.key, value) == printed[i]
   }
@@ -33,7 +33,7 @@ spec fn is_put_line(line: [u8], filing: Change) -> Bool {
     and fields.size == 3
     and fields[0] == "put".bytes
     and spells(fields[1], filing.key)
-    and filing.value is some(value)
+    and filing.action is :put(value)
     and spells(fields[2], value)
 }
 

@@ -77,7 +77,7 @@ fn run(path: Path, command: Command) {
       docket.create(NewName(path), Settings { slot_size: options.slot_size, seed: options.seed })
     :put(key, given) => {
       value = if given is some(text) { raw_name_bytes(text) } else { io.read_stdin() }
-      make_changes(path, [Change { key: raw_name_bytes(key), value }])
+      make_changes(path, [Change { key: raw_name_bytes(key), action: :put(value) }])
     }
     :get(name) => {
       key = raw_name_bytes(name)
@@ -85,7 +85,7 @@ fn run(path: Path, command: Command) {
       io.with_stdout(add => add(value))
     }
     :delete(keys) =>
-      make_changes(path, keys.map(key => Change { key: raw_name_bytes(key), value: none }))
+      make_changes(path, keys.map(key => Change { key: raw_name_bytes(key), action: :withdraw }))
     :apply => make_changes(path, lines.parse(io.read_stdin()))
     :list(options) =>
       print_records(path, options.selection(), record => "{lines.escape(record.key)}\n")

@@ -5,12 +5,22 @@ import sha256
 import siphash
 
 pub type Contents = Map<List<u8>, List<u8>>
+pub type Seals = Set<List<u8>>  // the keys of the sealed records
 
 data Entry { priority: (u64, u64, u64, Int), id: List<u8>, number: Int, payload: List<u8> }
 
-pub fn file_bytes(contents: Contents, slot_size: Int, seed: u64, version: u8 = 3) -> List<u8> {
+pub fn file_bytes(
+  contents: Contents,
+  slot_size: Int,
+  seed: u64,
+  version: u8 = 3,
+  sealed: Seals = Set(),
+) -> List<u8> {
   var entries = List<Entry>()
-  for key, value in contents { entries.append(entries_of(key, value, slot_size, seed)) }
+  for key, value in contents {
+    entries.append(entries_of(key, value, sealed.has(key), slot_size, seed))
+  }
+
   slots = arrange(entries)
 
   var table_bytes = List<u8>()
@@ -76,12 +86,15 @@ fn digests(bytes: [u8], run_size: Int) -> List<u8> {
   joined
 }
 
-fn entries_of(key: [u8], value: [u8], slot_size: Int, seed: u64) -> List<Entry> {
+fn entries_of(key: [u8], value: [u8], is_sealed: Bool, slot_size: Int, seed: u64) -> List<Entry> {
   var id = [u8(0); 16]
   id.copy_from(sha256.sha256(concat([seed.le_bytes(), key]))[..16])
 
+  var bytes = concat([varint(key.size), varint(value.size), key, value])
+  if is_sealed { bytes = [0x80, 0] + bytes }
+
   var entries = List<Entry>()
-  for payload in concat([varint(key.size), varint(value.size), key, value]).chunks(slot_size - 32) {
+  for payload in bytes.chunks(slot_size - 32) {
     number = entries.size
     hash = siphash.siphash(id, u64(number).le_bytes())
     priority = (hash, id.load_le64(0), id.load_le64(8), number)
