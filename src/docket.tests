@@ -41,18 +41,20 @@ fn Trial.apply(edit self, changes: [Change]) {
   expect listed == @expected
 }
 
-// Compares a copy with the model's file for just the records that it should have.
-fn Trial.check_copy(self, prefix: Str) {
+// Compares each kind of copy with the model's file for just the records that it should have.
+fn Trial.check_copies(self, prefix: Str) {
   before = io.read("d")
-  @docket.copy_to(NewName("copy"), Selection { prefix: copy prefix.bytes })
-
-  var wanted = copy @expected
-  wanted.retain((key, _) => key.starts_with(prefix))
   settings = @docket.header.settings
-  expect io.read("copy")
-    == model.file_bytes(wanted, settings.slot_size, settings.seed, sealed: @sealed)
-  expect io.read("d") == before and io.list_names(".") == ["copy", "d"]
-  io.remove("copy")
+  for kind in [selection.Kind.public, selection.Kind.both] {
+    @docket.copy_to(NewName("copy"), Selection { kind, prefix: copy prefix.bytes })
+
+    var wanted = copy @expected
+    wanted.retain((key, _) => key.starts_with(prefix) and (kind is :both or not @sealed.has(key)))
+    expect io.read("copy")
+      == model.file_bytes(wanted, settings.slot_size, settings.seed, sealed: @sealed)
+    expect io.read("d") == before and io.list_names(".") == ["copy", "d"]
+    io.remove("copy")
+  }
 }
 
 // Returns none if a change needs a record that isn't there.
@@ -133,7 +135,7 @@ test "any history gives the model's file" (
 ) {
   var trial = Trial(Settings { slot_size, seed })
   for batch in batches { trial.apply(batch.map(step => step.change())) }
-  for prefix in ["", "1", "none"] { trial.check_copy(prefix) }
+  for prefix in ["", "1", "none"] { trial.check_copies(prefix) }
 }
 
 test "so does a long history, which fills the table and empties it again" {
@@ -200,13 +202,14 @@ test "so do the largest slots, and a key that's longer than one" {
 test "a copy has the model's file, though its table is smaller, or is written in several parts" {
   var trial = Trial(Settings { slot_size: 256, seed: 7 })
   trial.apply(List.filled_by(2100, key => filing(key, key % 300)))
-  for prefix in ["1", "2", "19", "199", "1999"] { trial.check_copy(prefix) }
+  trial.apply(List.filled_by(300, n => change_to(7 * n, :seal)))
+  for prefix in ["1", "2", "19", "199", "1999"] { trial.check_copies(prefix) }
 }
 
 test "so does a copy whose pieces are pushed past its last home" {
   var trial = Trial(Settings { slot_size: each(64, 1500, 4096) })
   trial.apply(keys_at(15, 60).map(key => filing(key)))
-  for digit in 1..=9 { trial.check_copy("{digit}") }
+  for digit in 1..=9 { trial.check_copies("{digit}") }
 }
 
 test "a small change to a large table writes little" {
@@ -340,6 +343,45 @@ test "any mix of two states is refused, or answers as its header's state does" (
     found = open_and_get("{key}") catch Damage(_) { continue }
     expect found == trial.expected.get("{key}".bytes)
   }
+}
+
+fn open_and_publish() {
+  open_to_read("d").copy_to(NewName("copy"), Selection { kind: :public, prefix: [] })
+}
+
+test "no changed bit makes a sealed record public" {
+  good = model.file_bytes(Map.of_pairs([(['k'], ['v'])]), 64, 0, sealed: Set.of([copy "k".bytes]))
+  bit = each(0..8)
+  for at in 0..good.size {
+    var bytes = copy good
+    bytes[at] ^= u8(1 << bit)
+    io.save("d", bytes)
+    expect open_and_publish() fails _
+    expect not io.exists("copy")
+  }
+}
+
+test "nor does any part that's left from before its seal, even after another change" {
+  (earlier, later) = two_states(change_to(7, :seal))
+  tree = Header.decode(later).levels()[0].offset
+  parts = [(0, 64), (64, tree), (tree, later.size)]
+
+  // Each bit stands for a part. All three would be the earlier state, whole.
+  stale = each(1..7)
+  var mixed = copy later
+  for i, (from, to) in parts {
+    if ((stale >> i) & 1) == 1 { mixed[from..to].copy_from(earlier[from..to]) }
+  }
+
+  io.save("d", mixed)
+  expect open_and_publish() fails Damage.mixed_states
+  {
+    var opened = open_to_change("d")
+    opened.apply([filing(each(7, 8), 2)])
+  } catch Damage.mixed_states {}
+
+  expect open_and_publish() fails Damage.mixed_states
+  expect not io.exists("copy")
 }
 
 // Ways in which a value may carry a checksum of its own, which mustn't cancel out in the slot's.

@@ -23,7 +23,7 @@ type Command =
   | list(Listing)                 // print the keys in order
   | dump(Listing)                 // print the records in order, as lines for apply
   | check                         // confirm that the file is exactly the one that its records make
-  | export(to: cli.File, Export)  // make a checked copy to hand out
+  | export(to: cli.File, Export)  // make a checked copy of the public records
   | info                          // print the settings and the table's size
 
 type KeyNames = List<Text> where it.size > 0
@@ -38,6 +38,7 @@ data Listing {
 }
 
 data Export {
+  with_sealed: Bool,     // keep the sealed records, so the copy is NOT for the public
   prefix: cli.AnyText?,  // copy only the keys that begin with this
 }
 
@@ -106,9 +107,11 @@ fn run(path: Path, command: Command) {
   }
 }
 
-fn Listing.selection(self) -> Selection { Selection { prefix: prefix_bytes(@prefix) } }
+fn Listing.selection(self) -> Selection { Selection { kind: :both, prefix: prefix_bytes(@prefix) } }
 
-fn Export.selection(self) -> Selection { Selection { prefix: prefix_bytes(@prefix) } }
+fn Export.selection(self) -> Selection {
+  Selection { kind: if @with_sealed { :both } else { :public }, prefix: prefix_bytes(@prefix) }
+}
 
 fn prefix_bytes(given: cli.AnyText?) -> List<u8> { raw_name_bytes(given?.text() else "") }
 

@@ -252,6 +252,61 @@ test "a copy of one case is the docket in which only that was filed" with scenar
   })
 }
 
+// Returns a docket with the smallest slots, in which the records whose values begin with "secret"
+// are sealed.
+fn docket_of(filed: [(Str, Str)]) -> List<u8> {
+  contents = Map.of(filed, ((key, value)) => (copy key.bytes, copy value.bytes))
+  sealed = Set.of(contents.filter_map((key, value) => {
+    if value.starts_with("secret") { some(copy key) } else { none }
+  }))
+
+  model.file_bytes(contents, 64, 0, sealed: sealed)
+}
+
+const cases: [(Str, Str)] = [
+  ("cv-1/1", "Complaint"),
+  ("cv-1/2", "secret informant"),
+  ("cv-2/1", "secret petition"),
+  ("cv-3/1", "Order"),
+]
+
+test "a copy only has sealed records if they're asked for, and they stay sealed" with scenarios {
+  with_docket(() => {
+    write_file("d", docket_of(cases))
+    succeed("d export public")
+    expect bytes_of("public") == docket_of([cases[0], cases[3]])
+    succeed("d export --prefix cv-1/ case")
+    expect bytes_of("case") == docket_of(cases[..1])
+    succeed("d export --prefix cv-2/ sealed-case")
+    expect bytes_of("sealed-case") == docket_of([])
+
+    succeed("d export --with-sealed backup")
+    expect bytes_of("backup") == docket_of(cases)
+    succeed("d export --with-sealed --prefix cv-1/ appeal")
+    expect bytes_of("appeal") == docket_of(cases[..2])
+    expect bytes_of("d") == docket_of(cases)
+  })
+}
+
+test "whatever fails, an export writes no sealed record, and no part passes for a copy"
+    with scenarios {
+  set_time_limit(120s)
+  with_docket(() => {
+    write_file("d", docket_of(cases))
+    io.sync("d")
+    writes = count_writes_containing("secret")
+    outcome = simulate(() => run_command("d export e"))
+    expect count_writes_containing("secret") == writes and count_files_containing("secret") == 1
+    expect bytes_of("d") == docket_of(cases)
+
+    left = read_file_bytes("e")
+    if left != docket_of([cases[0], cases[3]]) {
+      expect outcome.exit_code != 0
+      expect run_command("e list").exit_code == if left is none { 3 } else { 4 }
+    }
+  })
+}
+
 // Each starts from a docket with a short record a, and a record b of `size` bytes.
 table Workload | size: Size | arguments: Str {
   insert       | 200        | "d put c 'An entry that is long enough for two pieces'"
