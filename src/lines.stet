@@ -1,16 +1,18 @@
-// Changes as lines of text, with tabs between the fields: `put KEY VALUE` or `delete KEY`.
+// Changes as lines of text, with tabs between the fields: `put KEY VALUE`, `put-sealed KEY VALUE`,
+// `delete KEY`, `seal KEY` or `unseal KEY`.
 //
 // In a field, \t, \n, \r and \\ have their usual meanings, and \x with two hex digits is any byte.
 
 part lines_proofs
 
 import ./docket { Change }
+import ./records { Record }
 
 pub data BadLine { number: Int, mistake: Mistake }
 
 pub table Mistake | message: Str {
   unfinished      | "it has no line break, so the input may have been cut short"
-  not_a_change    | "expected put, a key and a value, or delete and a key, with tabs between them"
+  not_a_change    | "expected put or put-sealed, a key and a value, or delete, seal or unseal and a key, with tabs between them"
   bad_escape      | `a backslash has to begin \t, \n, \r, \\ or \xHH`
 }
 
@@ -47,17 +49,24 @@ fn parse_line(line: [u8]) -> Change fails Mistake {
 
   match line.split('\t').list() {
     ["put", key, value] => Change { key: unescape(key), action: :put(unescape(value)) }
+    ["put-sealed", key, value] => Change {
+      key: unescape(key),
+      action: :put_sealed(unescape(value)),
+    }
     ["delete", key] => Change { key: unescape(key), action: :withdraw }
+    ["seal", key] => Change { key: unescape(key), action: :seal }
+    ["unseal", key] => Change { key: unescape(key), action: :unseal }
     else => fail :not_a_change
   }
 }
 
-pub fn put_line(key: [u8], value: [u8]) -> Text {
+pub fn put_line(record: Record) -> Text {
   claim result.size > 0 and result[result.size - 1] == '\n'
-  claim is_put_line(result.bytes[..result.size - 1], Change { key, action: :put(value) })
+  claim is_put_line(result.bytes[..result.size - 1], filing_of(record))
 
-  (key_field, value_field) = (escape(key), escape(value))
-  "put\t{key_field}\t{value_field}\n"
+  (key_field, value_field) = (escape(record.key), escape(record.value))
+  word = if record.is_sealed { "put-sealed" } else { "put" }
+  "{word}\t{key_field}\t{value_field}\n"
 }
 
 // The result is safe to show on a terminal.

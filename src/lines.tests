@@ -1,6 +1,15 @@
 test "any key and value survive a line" (key: List<u8>, value: List<u8>) {
-  expect parse("{put_line(key, value)}delete\t{escape(key)}\r\n")
+  expect parse("{put_line(Record { key, value })}delete\t{escape(key)}\r\n")
     == [Change { key, action: :put(value) }, Change { key, action: :withdraw }]
+}
+
+test "so does a seal" (key: List<u8>, value: List<u8>) {
+  line = put_line(Record { key, value, is_sealed: true })
+  expect parse("{line}unseal\t{escape(key)}\nseal\t{escape(key)}\r\n") == [
+    Change { key, action: :put_sealed(value) },
+    Change { key, action: :unseal },
+    Change { key, action: :seal },
+  ]
 }
 
 test "every byte survives a field" {
@@ -18,7 +27,10 @@ test "a mistake is reported with its line" {
   expect parse("") == []
   expect parse("delete\ta\nput\tb\tcut sh") fails BadLine { number: 2, mistake: :unfinished }
 
-  for line in ["", "put a b", "put\ta", "put\ta\tb\tc", "delete\ta\tb", "get\ta"] {
+  for line in [
+    "", "put a b", "put\ta", "put\ta\tb\tc", "delete\ta\tb", "get\ta", "put-sealed\ta", "seal",
+    "seal\ta\tb", "unseal\ta\tb",
+  ] {
     expect parse("{line}\n") fails BadLine { number: 1, mistake: :not_a_change }
   }
 

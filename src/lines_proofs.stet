@@ -2,18 +2,24 @@
 
 part of lines
 
-// The lines that are printed for any records are read as filings of just those records, in order.
-pub proof fn dump_reads_back(filings: [Change], printed: [Text], input: [u8]) {
-  require printed.size == filings.size, input == printed.flat_map(line => line.bytes)
-  require every i, filing in filings {
-    filing.action is :put(value)
-      and put_line(filing.key, value) returns _
-      and put_line(filing.key, value) == printed[i]
+// The lines that are printed for any records are read as filings of just those records, in order,
+// and sealed if they were.
+pub proof fn dump_reads_back(dumped: [Record], printed: [Text], input: [u8]) {
+  require printed.size == dumped.size, input == printed.flat_map(line => line.bytes)
+  require every i, record in dumped {
+    put_line(record) returns _ and put_line(record) == printed[i]
   }
 
-  claim parse(input) == filings
+  claim parse(input) == dumped.map(record => filing_of(record))
 
-  lines_make_dump(filings, printed)
+  lines_make_dump(dumped.map(record => filing_of(record)), printed)
+}
+
+spec fn filing_of(record: Record) -> Change {
+  Change {
+    key: record.key,
+    action: if record.is_sealed { :put_sealed(record.value) } else { :put(record.value) },
+  }
 }
 
 spec fn is_dump(input: [u8], filings: [Change]) -> Bool {
@@ -31,10 +37,12 @@ spec fn is_put_line(line: [u8], filing: Change) -> Bool {
   not line.has('\n')
     and not line.has('\r')
     and fields.size == 3
-    and fields[0] == "put".bytes
     and spells(fields[1], filing.key)
-    and filing.action is :put(value)
-    and spells(fields[2], value)
+    and match filing.action {
+      :put(value) => fields[0] == "put".bytes and spells(fields[2], value)
+      :put_sealed(value) => fields[0] == "put-sealed".bytes and spells(fields[2], value)
+      :seal | :unseal | :withdraw => false
+    }
 }
 
 // Whether this text is a field that stands for these bytes, and that nothing in it can end it

@@ -34,8 +34,10 @@ data Create {
 }
 
 data Listing {
+  public: Bool,          // show only the public records
+  sealed: Bool,          // show only the sealed records
   prefix: cli.AnyText?,  // show only the keys that begin with this
-}
+} where not (public and sealed), "give --public or --sealed, but not both"
 
 data Export {
   with_sealed: Bool,     // keep the sealed records, so the copy is NOT for the public
@@ -90,8 +92,7 @@ fn run(path: Path, command: Command) {
     :apply => make_changes(path, lines.parse(io.read_stdin()))
     :list(options) =>
       print_records(path, options.selection(), record => "{lines.escape(record.key)}\n")
-    :dump(options) =>
-      print_records(path, options.selection(), record => lines.put_line(record.key, record.value))
+    :dump(options) => print_records(path, options.selection(), record => lines.put_line(record))
     :check => {
       docket.open_to_read(path).check()
       io.with_stdout(add => add("ok\n"))
@@ -107,7 +108,12 @@ fn run(path: Path, command: Command) {
   }
 }
 
-fn Listing.selection(self) -> Selection { Selection { kind: :both, prefix: prefix_bytes(@prefix) } }
+fn Listing.selection(self) -> Selection {
+  Selection {
+    kind: if @public { :public } else if @sealed { :sealed } else { :both },
+    prefix: prefix_bytes(@prefix),
+  }
+}
 
 fn Export.selection(self) -> Selection {
   Selection { kind: if @with_sealed { :both } else { :public }, prefix: prefix_bytes(@prefix) }

@@ -270,6 +270,34 @@ const cases: [(Str, Str)] = [
   ("cv-3/1", "Order"),
 ]
 
+test "the clerk sees sealed records, and can list either kind" with scenarios {
+  with_docket(() => {
+    write_file("d", docket_of(cases))
+    expect run_command("d get cv-1/2") == printed("secret informant")
+    expect run_command("d info").stdout.contains("records: 4\n")
+    expect run_command("d list") == printed("cv-1/1\ncv-1/2\ncv-2/1\ncv-3/1\n")
+    expect run_command("d list --public") == printed("cv-1/1\ncv-3/1\n")
+    expect run_command("d list --sealed") == printed("cv-1/2\ncv-2/1\n")
+    expect run_command("d dump --public --prefix cv-1") == printed("put\tcv-1/1\tComplaint\n")
+    expect run_command("d dump --sealed --prefix cv-1")
+      == printed("put-sealed\tcv-1/2\tsecret informant\n")
+    succeed("d list --public --prefix cv-2")
+
+    for command in ["list", "dump"] {
+      both = run_command("d {command} --public --sealed")
+      expect both.exit_code == 2 and both.stdout == "" and both.stderr.contains("but not both")
+    }
+  })
+}
+
+test "a dump with sealed records makes the same file again" with scenarios {
+  with_docket(() => {
+    write_file("e", docket_of(cases))
+    succeed("d apply", run_command("e dump").stdout)
+    expect bytes_of("d") == docket_of(cases)
+  })
+}
+
 test "a copy only has sealed records if they're asked for, and they stay sealed" with scenarios {
   with_docket(() => {
     write_file("d", docket_of(cases))
