@@ -3,7 +3,7 @@
 import cli
 import io
 import system { raw_name_bytes }
-import ./docket { Change, Refusal }
+import ./docket { Action, Change, Refusal }
 import ./file_format { Damage, Header, Settings, SlotSize }
 import ./journal
 import ./lines
@@ -15,10 +15,14 @@ import ./selection { Selection }
 data Options { file: cli.File, command: Command }
 
 type Command =
-  | create(Create)                // make an empty docket file
-  | put(key: Text, value: Text?)  // file or replace a record. With no VALUE, read standard input
-  | get(key: Text)                // print a record's value
-  | delete(keys: KeyNames)        // withdraw all of these records, or none if one is absent
+  | create(Create)  // make an empty docket file
+  // file or replace a record. With no VALUE, read standard input
+  | put(key: Text, value: Text?, Put)
+  | get(key: Text)          // print a record's value
+  | delete(keys: KeyNames)  // withdraw all of these records, or none if one is absent
+  // keep all of these records out of public copies, or none if one is absent
+  | seal(keys: KeyNames)
+  | unseal(keys: KeyNames)        // make all of these records public, or none if one is absent
   | apply                         // make all of the changes on standard input, or none
   | list(Listing)                 // print the keys in order
   | dump(Listing)                 // print the records in order, as lines for apply
@@ -31,6 +35,10 @@ type KeyNames = List<Text> where it.size > 0
 data Create {
   slot_size: SlotSize = 128,  // the size of each slot, 32 bytes of which are overhead
   seed: u64 = 0,              // varies where the records are placed
+}
+
+data Put {
+  sealed: Bool,  // seal the record too. Without this, it keeps any seal that it has
 }
 
 data Listing {
@@ -46,6 +54,7 @@ data Export {
 
 Options is cli.Cli { file as "FILE", command as "COMMAND" }
 Create is cli.Cli { slot_size as "--slot-size BYTES", seed as "--seed NUMBER" }
+Put is cli.Cli
 Listing is cli.Cli { prefix as "--prefix TEXT" }
 Export is cli.Cli { prefix as "--prefix TEXT" }
 
@@ -78,17 +87,19 @@ fn run(path: Path, command: Command) {
   match command {
     :create(options) =>
       docket.create(NewName(path), Settings { slot_size: options.slot_size, seed: options.seed })
-    :put(key, given) => {
+    :put(key, given, options) => {
       value = if given is some(text) { raw_name_bytes(text) } else { io.read_stdin() }
-      make_changes(path, [Change { key: raw_name_bytes(key), action: :put(value) }])
+      action: Action = if options.sealed { :put_sealed(value) } else { :put(value) }
+      make_changes(path, [Change { key: raw_name_bytes(key), action }])
     }
     :get(name) => {
       key = raw_name_bytes(name)
       value = docket.open_to_read(path).get(key) else fail Refusal.no_such_record(key)
       io.with_stdout(add => add(value))
     }
-    :delete(keys) =>
-      make_changes(path, keys.map(key => Change { key: raw_name_bytes(key), action: :withdraw }))
+    :delete(keys) => change_each(path, keys, :withdraw)
+    :seal(keys) => change_each(path, keys, :seal)
+    :unseal(keys) => change_each(path, keys, :unseal)
     :apply => make_changes(path, lines.parse(io.read_stdin()))
     :list(options) =>
       print_records(path, options.selection(), record => "{lines.escape(record.key)}\n")
@@ -120,6 +131,10 @@ fn Export.selection(self) -> Selection {
 }
 
 fn prefix_bytes(given: cli.AnyText?) -> List<u8> { raw_name_bytes(given?.text() else "") }
+
+fn change_each(path: Path, keys: [Text], action: Action) {
+  make_changes(path, keys.map(key => Change { key: raw_name_bytes(key), action }))
+}
 
 fn make_changes(path: Path, changes: [Change]) {
   var opened = docket.open_to_change(path)

@@ -270,6 +270,74 @@ const cases: [(Str, Str)] = [
   ("cv-3/1", "Order"),
 ]
 
+test "a record stays sealed until it's unsealed or withdrawn" with scenarios {
+  with_docket(() => {
+    succeed("d put a entry")
+    if each(true, false) { succeed("d put --sealed a", "secret") } else { succeed("d seal a a") }
+    succeed("d put a 'secret, amended'")
+    succeed("d seal a")
+    expect bytes_of("d") == docket_of([("a", "secret, amended")])
+
+    succeed("d {each("unseal", "delete")} a")
+    succeed("d put a entry")
+    succeed("d unseal a")
+    expect bytes_of("d") == docket_of([("a", "entry")])
+  })
+}
+
+test "nothing is sealed or unsealed if one key is mistyped" with scenarios {
+  with_docket(() => {
+    write_file("d", docket_of(cases))
+    command = each("seal", "unseal")
+    expect run_command("d {command} cv-1/1 cv-1/2 cv-1/9") == refused(1, "no such record: cv-1/9")
+    expect run_command("d apply", "{command}\tnew\nput\tnew\tentry\n")
+      == refused(1, "no such record: new")
+    expect run_command("d {command}").exit_code == 2
+    expect bytes_of("d") == docket_of(cases)
+  })
+}
+
+test "a clerk seals entries in a batch and alone, and hands out one case" with scenarios {
+  with_docket(() => {
+    succeed(
+      "d apply",
+      """
+        put\tcv-1/1\tComplaint
+        put-sealed\tcv-1/2\tInformant\\tA
+        put\tcv-1/3\tAnswer
+        seal\tcv-1/3
+        put\tcv-1/3\tAmended answer
+        put-sealed\tcv-1/4\tDraft
+        delete\tcv-1/4
+        put\tcv-1/4\tOrder
+        put-sealed\tcv-1/5\tExhibit
+        unseal\tcv-1/5
+        unseal\tcv-1/1
+        put\tcv-10/1\tPetition
+        put\tcv-10/2\tReport
+
+        """,
+    )
+    succeed("d put --sealed cv-10/2 'Medical report'")
+    expect run_command("d unseal cv-1/2 cv-1/9") == refused(1, "no such record: cv-1/9")
+
+    succeed("d export --prefix cv-1/ public")
+    expect run_command("public dump")
+      == printed("put\tcv-1/1\tComplaint\nput\tcv-1/4\tOrder\nput\tcv-1/5\tExhibit\n")
+    expect run_command("d dump") == printed("""
+      put\tcv-1/1\tComplaint
+      put-sealed\tcv-1/2\tInformant\\tA
+      put-sealed\tcv-1/3\tAmended answer
+      put\tcv-1/4\tOrder
+      put\tcv-1/5\tExhibit
+      put\tcv-10/1\tPetition
+      put-sealed\tcv-10/2\tMedical report
+
+      """)
+    expect run_command("d list --sealed --prefix cv-1") == printed("cv-1/2\ncv-1/3\ncv-10/2\n")
+  })
+}
+
 test "the clerk sees sealed records, and can list either kind" with scenarios {
   with_docket(() => {
     write_file("d", docket_of(cases))
@@ -340,6 +408,8 @@ table Workload | size: Size | arguments: Str {
   insert       | 200        | "d put c 'An entry that is long enough for two pieces'"
   replace      | 200        | "d put b shorter"
   withdraw     | 200        | "d delete b"
+  seal         | 200        | "d seal a b"
+  put_sealed   | 200        | "d put --sealed b shorter"
   grow         | 340        | "d put c entry"
   shrink       | 400        | "d delete b"
 }
@@ -411,6 +481,14 @@ test "two commands that both find version 1 convert it once" with scenarios {
 test "an export never catches a change halfway" with scenarios {
   (first, second) = each(("d export e", "d delete b"), ("d delete b", "d export e"))
   with_records_for(:shrink, () => check_concurrent(first, second))
+}
+
+test "a seal takes turns with other changes, and with an export" with scenarios {
+  set_time_limit(120s)
+  sealing = each("d seal a b", "d put --sealed b secret")
+  other = each("d put b amended", "d unseal b", "d delete b", "d export e")
+  (first, second) = each((sealing, other), (other, sealing))
+  with_records_for(:seal, () => check_concurrent(first, second))
 }
 
 // Moves d aside, starts a new docket under its name, and files a record there.
@@ -745,10 +823,11 @@ fn long_read() -> io.File {
 }
 
 test "a read that begins while a withdrawal is waiting doesn't have the record" with scenarios {
+  command = each("d delete b", "d seal b")  // A seal withdraws it from public copies.
   with_records_for(:withdraw, () => {
     reading = long_read()
     expect run_command("d list") == printed("a\nb\n")  // Reads run side by side.
-    withdrawal = start_command("d delete b")
+    withdrawal = start_command(command)
     wait(3s)
     exporting = start_command("d export e")
     wait(1s)
