@@ -181,14 +181,14 @@ pub fn Docket.copy_to(self, destination: NewName, selection: Selection) {
 }
 
 // The records that a copy is to have.
-data Chosen { ids: Set<RecordId> = Set(), piece_count: Count = 0 }
+data Chosen { ids: List<RecordId> = [], piece_count: Count = 0 }
 
 // This checks the whole file, and not just the records that it chooses.
 fn Docket.choose(self, selection: Selection) -> Chosen {
   var chosen = Chosen {}
   @each_record((record, id, piece_count) => {
     if selection.has(record) {
-      chosen.ids.add(id)
+      chosen.ids.push(id)
       chosen.piece_count += piece_count
     }
   })
@@ -200,7 +200,7 @@ fn Docket.choose(self, selection: Selection) -> Chosen {
 fn Docket.write_copy(self, chosen: Chosen, duplicate: io.File) {
   var pieces = HashTable(@file, @header)
   var builder = FileBuilder(@header.settings, chosen.ids.size, chosen.piece_count)
-  pieces.copy_records(chosen.ids, edit builder, bytes => duplicate.add(bytes))
+  pieces.copy_records(Set.of(chosen.ids), edit builder, bytes => duplicate.add(bytes))
   builder.finish()
   duplicate.add(builder.bytes)
   duplicate.write_at(0, builder.header.encode())
