@@ -24,6 +24,7 @@ pub spec fn is_applied(
 // Returns the records after these changes, which are made one at a time.
 pub spec fn updated(contents: Filed, changes: [Change], settings: Settings) -> Filed {
   decreases changes.size
+  claim if has_own_ids(contents, settings) { has_own_ids(result, settings) }
 
   change = changes.last() else return contents
   earlier = updated(contents, changes[..changes.size - 1], settings)
