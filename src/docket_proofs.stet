@@ -65,6 +65,38 @@ pub proof fn last_change_wins(
   }
 }
 
+// A record that's sealed before a batch, or at any point in it, is still sealed after it, unless a
+// later change unseals or withdraws that very key.
+pub proof fn seal_lasts(
+  contents: Filed,
+  changes: [Change],
+  since: Size,
+  key: List<u8>,
+  settings: Settings,
+) {
+  require keys_are_apart(contents, changes, settings), since <= changes.size
+  require is_sealed_in(updated(contents, changes[..since], settings), key, settings)
+  require every change in changes[since..] {
+    change.key != key or change.action is not :unseal | :withdraw
+  }
+
+  decreases changes.size
+  claim is_sealed_in(updated(contents, changes, settings), key, settings)
+
+  if changes.size > since {
+    earlier = changes[..changes.size - 1]
+    prove earlier[..since] == changes[..since]
+    seal_lasts(contents, earlier, since, key, settings)
+    keys_stay(contents, earlier, records.id_of(key, settings), settings)
+  }
+}
+
+spec fn is_sealed_in(contents: Filed, key: List<u8>, settings: Settings) -> Bool {
+  contents.get(records.id_of(key, settings)) is some(record)
+    and record.key == key
+    and record.is_sealed
+}
+
 spec fn value_of(change: Change) -> List<u8>? {
   if change.action is :put(value) | :put_sealed(value) { value } else { none }
 }
@@ -210,6 +242,16 @@ spec fn is_group(order: [Turn], start: Int, end: Int) -> Bool {
 // Whether these are just the ids of the records that have these turns.
 spec fn lists_records(ids: [RecordId], turns: [Turn]) -> Bool {
   every id: RecordId { ids.has(id) == turns.any(turn => turn.0.record == id) }
+}
+
+// A record has the key that it had, or else one of the batch's.
+proof fn keys_stay(contents: Filed, changes: [Change], id: RecordId, settings: Settings) {
+  decreases changes.size
+  claim if updated(contents, changes, settings).get(id) is some(record) {
+    contents.get(id)?.key == record.key or changes.any(change => change.key == record.key)
+  }
+
+  if changes.size > 0 { keys_stay(contents, changes[..changes.size - 1], id, settings) }
 }
 
 // Only its own changes matter to a record. This is about the first `count` of the batch.
