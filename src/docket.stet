@@ -7,7 +7,7 @@ import io
 import ./digest_tree { DigestTree }
 import ./file_builder { FileBuilder }
 import ./file_format { Damage, Header, Settings, current_version, piece_key }
-import ./hash_table { HashTable, is_outcome, rewritten }
+import ./hash_table { HashTable, Walk, is_outcome, rewritten }
 import ./journal
 import ./meaning {
   Filed, describes, has_own_ids, holds, lookup_gives_payload, payloads_at, piece_total, value_in,
@@ -130,43 +130,66 @@ pub fn Docket.get(self, key: [u8]) -> List<u8>? {
   if record.key == key { record.value } else { none }
 }
 
-// Visits every record, with its id and its number of pieces, in the order of their hashes. It
-// fails, perhaps only at the end, unless the file is exactly the one that those records make.
-pub fn Docket.each_record<E>(self, visit: fn(Record, RecordId, Size) fails E) {
-  var pieces = HashTable(@file, @header), lookups = HashTable(@file, @header)
-  var record_count = 0, piece_count = 0, pieces_in_records = 0
-  pieces.each_piece(piece => {
-    piece_count += 1
-    if piece.key.number == 0 {
-      size = records.piece_count(piece.payload, @header.settings)
-      visit(read_record(edit lookups, piece.key.record, piece.payload), piece.key.record, size)
-      record_count += 1
-      pieces_in_records += size
-    }
-  })
+// Visits every record, in the order of their hashes. It fails, perhaps only at the end, unless the
+// file is exactly the one that those records make.
+pub fn Docket.each_record<E>(self, visit: fn(Record) fails E) {
+  var scan = Scan(@file, @header)
+  while scan.next() is some(found) { visit(found.record) }
+}
 
-  if pieces_in_records != piece_count { fail Damage.bad_record }
-  if record_count != @header.record_count or piece_count != @header.piece_count {
+// A pass through a file's records. The whole file has been checked once `next` returns none.
+type Scan {
+  pieces: HashTable,
+  lookups: HashTable,
+  walk: Walk = Walk {},
+  record_count: Int = 0,
+  piece_count: Int = 0,
+  pieces_in_records: Int = 0,
+}
+
+data Found { id: RecordId, record: Record, piece_count: Size }
+
+fn Scan.new(file: io.File, header: Header) -> Scan {
+  Scan { pieces: HashTable(file, header), lookups: HashTable(file, header) }
+}
+
+fn Scan.next(edit self) -> Found? {
+  header = @pieces.slots.header
+  while @pieces.next_piece(edit @walk) is some(piece) {
+    @piece_count += 1
+    if piece.key.number > 0 { continue }
+
+    record = read_record(edit @lookups, piece.key.record, piece.payload)
+    piece_count = records.piece_count(piece.payload, header.settings)
+    @record_count += 1
+    @pieces_in_records += piece_count
+    return Found { id: piece.key.record, record, piece_count }
+  }
+
+  if @pieces_in_records != @piece_count { fail Damage.bad_record }
+  if @record_count != header.record_count or @piece_count != header.piece_count {
     fail Damage.wrong_counts
   }
+
+  none
 }
 
 pub fn Docket.check(self) {
-  @each_record((_, _, _) => {})
+  @each_record(_ => {})
 }
 
 // Checks the file, and copies the selected records to a new docket, at a name that isn't taken. A
 // kill may leave part of a copy there, which no command accepts. An atomic save would leave that
 // part in a hidden file, where a record could outlive its withdrawal unnoticed.
 pub fn Docket.copy_to(self, destination: NewName, selection: Selection) {
-  claim before io.create_new(_, _) { Docket.each_record returned _ }
+  claim before io.create_new(_, _) { Scan.next returned none }
 
   chosen = @choose(selection)
 
   // It gets the docket's permissions.
   duplicate = io.create_new(destination.path, replacing: @path)
   {
-    if chosen.ids.size == @header.record_count {
+    if chosen.is_everything {
       @file.read_with(chunk => duplicate.add(chunk))
     } else {
       @write_copy(chosen, duplicate)
@@ -181,17 +204,19 @@ pub fn Docket.copy_to(self, destination: NewName, selection: Selection) {
 }
 
 // The records that a copy is to have.
-data Chosen { ids: List<RecordId> = [], piece_count: Count = 0 }
+data Chosen { ids: List<RecordId> = [], piece_count: Count = 0, is_everything: Bool = true }
 
 // This checks the whole file, and not just the records that it chooses.
 fn Docket.choose(self, selection: Selection) -> Chosen {
-  var chosen = Chosen {}
-  @each_record((record, id, piece_count) => {
-    if selection.has(record) {
-      chosen.ids.push(id)
-      chosen.piece_count += piece_count
+  var chosen = Chosen {}, scan = Scan(@file, @header)
+  while scan.next() is some(found) {
+    if selection.has(found.record) {
+      chosen.ids.push(found.id)
+      chosen.piece_count += found.piece_count
+    } else {
+      chosen.is_everything = false
     }
-  })
+  }
 
   chosen
 }

@@ -33,7 +33,7 @@ fn Trial.apply(edit self, changes: [Change]) {
   for change in changes { expect @docket.get(change.key) == @expected.get(change.key) }
 
   var listed: Contents = Map()
-  @docket.each_record((record, _, _) => {
+  @docket.each_record(record => {
     expect record.is_sealed == @sealed.has(record.key)
     listed.put(record.key, record.value)
   })

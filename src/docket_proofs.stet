@@ -251,7 +251,9 @@ proof fn keys_stay(contents: Filed, changes: [Change], id: RecordId, settings: S
     contents.get(id)?.key == record.key or changes.any(change => change.key == record.key)
   }
 
-  if changes.size > 0 { keys_stay(contents, changes[..changes.size - 1], id, settings) }
+  if changes.size > 0 {
+    keys_stay(contents, changes[..changes.size - 1], id, settings)
+  }
 }
 
 // Only its own changes matter to a record. This is about the first `count` of the batch.

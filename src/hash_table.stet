@@ -19,7 +19,7 @@ const output_size = 1 << 18  // bytes
 pub type HashTable { pub readonly slots: SlotFile, pub readonly capacity: Capacity }
 
 // A place in a walk through the slots, with the key in the slot before it.
-data Walk { position: Size = 0, previous: PieceKey? = none }
+pub data Walk { position: Size = 0, previous: PieceKey? = none }
 
 pub fn HashTable.new(file: io.File, header: Header) -> HashTable {
   HashTable { slots: SlotFile(file, header), capacity: header.capacity() }
@@ -54,15 +54,15 @@ pub fn HashTable.find(edit self, key: PieceKey) -> List<u8>? {
   }
 }
 
-// Visits every piece in key order, and checks every slot on the way.
-pub fn HashTable.each_piece<E>(edit self, visit: fn(Piece) fails E) {
-  var walk = Walk {}
+// Returns a walk's next piece, in key order, and checks every slot on the way.
+pub fn HashTable.next_piece(edit self, edit walk: Walk) -> Piece? {
   while walk.position < @slots.header.slot_count {
-    if @step(edit walk) is some(piece) { visit(piece) }
+    if @step(edit walk) is some(piece) { return piece }
   }
 
   // Only a piece can make the table longer than its capacity.
   if @slots.header.slot_count > @capacity and walk.previous is none { fail Damage.wrong_counts }
+  none
 }
 
 // Gives the builder the pieces of just these records, and passes its bytes on as they mount up.

@@ -145,7 +145,7 @@ fn make_changes(path: Path, changes: [Change]) {
 // so a script can change it as it reads them.
 fn print_records(path: Path, selection: Selection, line_for: fn(Record) -> Text) {
   var rows = List<(List<u8>, Text)>()
-  docket.open_to_read(path).each_record((record, _, _) => {
+  docket.open_to_read(path).each_record(record => {
     if selection.has(record) { rows.push((record.key, line_for(record))) }
   })
 
