@@ -226,8 +226,6 @@ fn Docket.write_copy(self, chosen: Chosen, duplicate: io.File) {
   var pieces = HashTable(@file, @header)
   var builder = FileBuilder(@header.settings, chosen.ids.size, chosen.piece_count)
   pieces.copy_records(Set.of(chosen.ids), edit builder, bytes => duplicate.add(bytes))
-  builder.finish()
-  duplicate.add(builder.bytes)
   duplicate.write_at(0, builder.header.encode())
 }
 

@@ -5,16 +5,18 @@ import ./digest_tree { digest_of, page_digest }
 import ./file_format {
   Header, Settings, block_size, digest_size, encode_slot, header_size, stored_checksum,
 }
-import ./placement { Capacity, Count, Piece }
+import ./placement { Capacity, Count, Piece, obeys_rule, slot_at }
 
 // `bytes` has those that haven't been taken yet. They begin with zeros in the header's place.
 pub type FileBuilder {
   pub readonly header: Header,  // its number of slots is those so far
   pub readonly capacity: Capacity,
   pub readonly bytes: List<u8>,
-  checksums: List<u32> = [],  // of the page that's being filled
-  digests: List<u8> = [],     // of the pages before it
+  checksums: List<u32> = [],                                     // of the page that's being filled
+  digests: List<u8> = [],                                        // of the pages before it
+  pub readonly table: ProofOnly<List<Piece?>> = proof_only([]),  // what the slots so far hold
 }
+  claim @table.size == @header.slot_count and @capacity == @header.capacity()
 
 pub fn FileBuilder.new(settings: Settings, record_count: Count, piece_count: Count) -> FileBuilder {
   header = Header { settings, record_count, piece_count, slot_count: 0 }
@@ -23,6 +25,16 @@ pub fn FileBuilder.new(settings: Settings, record_count: Count, piece_count: Cou
 
 // Pieces have to come in key order.
 pub fn FileBuilder.add(edit self, take piece: Piece) {
+  claim every other: Piece {
+    @table.has(other) == ((old @table).has(other) or other == old piece)
+  }
+
+  claim if (old self).is_laid_out() and every other: Piece {
+    if (old @table).has(other) { other.key < (old piece).key }
+  } {
+    @is_laid_out()
+  }
+
   @add_blanks(piece.key.home(@capacity))
   @add_slot(piece)
 }
@@ -31,6 +43,9 @@ pub fn FileBuilder.take_bytes(edit self) -> List<u8> { replace(edit @bytes, []) 
 
 // Adds the rest of the slots and the tree, and completes the header.
 pub fn FileBuilder.finish(edit self) {
+  claim every piece: Piece { @table.has(piece) == (old @table).has(piece) }
+  claim if (old self).is_laid_out() { placement.is_canonical(@table, @capacity) }
+
   @add_blanks(@capacity)
   if not @checksums.is_empty() { @end_page() }
 
@@ -45,14 +60,26 @@ pub fn FileBuilder.finish(edit self) {
 }
 
 fn FileBuilder.add_blanks(edit self, end: Size) {
-  while @header.slot_count < end { @add_slot(none) }
+  claim @table.size == max((old @table).size, end) and is_padded(@table, old @table)
+
+  while @header.slot_count < end {
+    invariant @table.size <= max((old @table).size, end) and is_padded(@table, old @table)
+
+    @add_slot(none)
+  }
 }
 
 fn FileBuilder.add_slot(edit self, content: Piece?) {
+  claim @table == old @table + [content]
+  claim if file_format.is_well_keyed(content) {
+    file_format.decode_slot(@bytes[(old @bytes).size..], (old @table).size) == content
+  }
+
   start = @bytes.size
   @bytes.grow_by(@header.settings.slot_size, 0)
   encode_slot(edit @bytes[start..], @header.slot_count, content)
   @header.slot_count += 1
+  @table = proof_only(@table + [content])
   @checksums.push(stored_checksum(@bytes[start..]))
   if @checksums.size == @header.settings.slots_per_page() { @end_page() }
 }
@@ -67,4 +94,13 @@ pub fn empty_file(settings: Settings) -> List<u8> {
   var builder = FileBuilder(settings, 0, 0)
   builder.finish()
   concat([builder.header.encode(), builder.bytes[file_format.mark_offset..]])
+}
+
+// Whether the slots so far obey the placement rule, and end with their last piece.
+pub spec fn FileBuilder.is_laid_out(self) -> Bool {
+  obeys_rule(@table, @capacity) and (@table.is_empty() or @table[@table.size - 1] is not none)
+}
+
+spec fn is_padded(table: [Piece?], earlier: [Piece?]) -> Bool {
+  table.size >= earlier.size and every i in 0..table.size { table[i] == slot_at(earlier, i) }
 }

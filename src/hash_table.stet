@@ -65,18 +65,44 @@ pub fn HashTable.next_piece(edit self, edit walk: Walk) -> Piece? {
   none
 }
 
-// Gives the builder the pieces of just these records, and passes its bytes on as they mount up.
+// Builds a file with the pieces of just these records, and passes its bytes on as they mount up.
 pub fn HashTable.copy_records(
   edit self,
   ids: Set<RecordId>,
   edit builder: FileBuilder,
   output: fn([u8]) fails io.Error,
 ) {
+  // Its table is the one arrangement of those pieces, as if there had never been any others.
+  claim every table: List<Piece?> {
+    if succeeds
+        and reads_match(table)
+        and (old self).is_over(table)
+        and (old builder).table.is_empty() {
+      is_canonical(builder.table, builder.header.capacity()) and has_just(builder.table, table, ids)
+    }
+  }
+
   var walk = Walk {}
   while walk.position < @slots.header.slot_count {
+    invariant walk.position <= @slots.header.slot_count
+    invariant every table: List<Piece?> {
+      if reads_match(table) and (old self).is_over(table) and (old builder).table.is_empty() {
+        builder.is_laid_out() and has_just(builder.table, table[..walk.position], ids)
+      }
+    }
+
+    prove every table: List<Piece?> {
+      if (old self).is_over(table) { placement.slots_ascend(table) }
+    } by {
+      placement.table_ascends(table, @capacity)
+    }
+
     if @step(edit walk) is some(piece) and ids.has(piece.key.record) { builder.add(piece) }
     if builder.bytes.size >= output_size { output(builder.take_bytes()) }
   }
+
+  builder.finish()
+  output(builder.take_bytes())
 }
 
 // Makes edits by shifting the pieces around them. Only the slots that change are written. Returns

@@ -48,6 +48,13 @@ pub spec fn is_outcome(
     })
 }
 
+// Whether a table has the original's pieces of these records, and no others.
+spec fn has_just(table: [Piece?], original: [Piece?], ids: Set<RecordId>) -> Bool {
+  every piece: Piece {
+    table.has(piece) == (original.has(piece) and ids.has(piece.key.record))
+  }
+}
+
 spec fn has_differences(
   writes: Writes,
   earlier: Writes,
