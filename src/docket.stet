@@ -15,7 +15,7 @@ import ./meaning {
 import ./names { NewName }
 import ./placement { Count, Edit, Edits, Piece, PieceKey, RecordId }
 import ./records { Record }
-import ./selection { Selection }
+import ./selection { Kind, Selection }
 import ./slot_file { SlotFile, Writes, reads_match }
 import ./turns { Wait }
 
@@ -154,8 +154,28 @@ fn Scan.new(file: io.File, header: Header) -> Scan {
 }
 
 fn Scan.next(edit self) -> Found? {
+  claim if succeeds { SlotFile.read never failed }
+  claim every table: List<Piece?> {
+    every contents: Filed {
+      if succeeds and reads_match(table) and (old self).is_over(table, contents) {
+        @is_over(table, contents)
+          and is_next_record(result, table, contents, old @walk.position, @walk.position)
+      }
+    }
+  }
+
   header = @pieces.slots.header
   while @pieces.next_piece(edit @walk) is some(piece) {
+    invariant every table: List<Piece?> {
+      every contents: Filed {
+        if reads_match(table) and (old self).is_over(table, contents) {
+          @is_over(table, contents) and every id: RecordId {
+            begins_before(table, @walk.position, id) == begins_before(table, old @walk.position, id)
+          }
+        }
+      }
+    }
+
     @piece_count += 1
     if piece.key.number > 0 { continue }
 
@@ -184,6 +204,41 @@ pub fn Docket.check(self) {
 pub fn Docket.copy_to(self, destination: NewName, selection: Selection) {
   claim before io.create_new(_, _) { Scan.next returned none }
 
+  // However early it stops, no piece of a record that wasn't asked for has gone into the copy.
+  claim before FileBuilder.add(_, piece) {
+    every table: List<Piece?> {
+      every contents: Filed {
+        if reads_match(table) and describes(@header, table, contents) {
+          is_asked_for(contents.get(piece.key.record), selection)
+        }
+      }
+    }
+  }
+
+  // The file's own bytes are only copied if all of its records were asked for.
+  claim before io.File.read_with(_, _, _, _) {
+    every table: List<Piece?> {
+      every contents: Filed {
+        if reads_match(table) and describes(@header, table, contents) {
+          every id: RecordId {
+            if contents.has(id) { is_asked_for(contents.get(id), selection) }
+          }
+        }
+      }
+    }
+  }
+
+  // Otherwise the copy is built from nothing but those that were, and has them all.
+  claim before HashTable.copy_records(_, ids, builder, _) {
+    builder.table.is_empty() and every table: List<Piece?> {
+      every contents: Filed {
+        if reads_match(table) and describes(@header, table, contents) {
+          every id: RecordId { ids.has(id) == is_asked_for(contents.get(id), selection) }
+        }
+      }
+    }
+  }
+
   chosen = @choose(selection)
 
   // It gets the docket's permissions.
@@ -208,14 +263,50 @@ data Chosen { ids: List<RecordId> = [], piece_count: Count = 0, is_everything: B
 
 // This checks the whole file, and not just the records that it chooses.
 fn Docket.choose(self, selection: Selection) -> Chosen {
+  claim every table: List<Piece?> {
+    every contents: Filed {
+      if succeeds and reads_match(table) and describes(@header, table, contents) {
+        every id: RecordId {
+          is_settled(result, id, contents.has(id), contents, selection)
+        }
+      }
+    }
+  }
+
   var chosen = Chosen {}, scan = Scan(@file, @header)
   while scan.next() is some(found) {
+    invariant every table: List<Piece?> {
+      every contents: Filed {
+        if reads_match(table) and describes(@header, table, contents) {
+          scan.is_over(table, contents) and every id: RecordId {
+            is_settled(
+              chosen,
+              id,
+              begins_before(table, scan.walk.position, id),
+              contents,
+              selection,
+            )
+          }
+        }
+      }
+    }
+
     if selection.has(found.record) {
       chosen.ids.push(found.id)
       chosen.piece_count += found.piece_count
     } else {
       chosen.is_everything = false
     }
+  }
+
+  prove every table: List<Piece?> {
+    every contents: Filed {
+      if describes(@header, table, contents) {
+        every id: RecordId { begins_before(table, table.size, id) == contents.has(id) }
+      }
+    }
+  } by {
+    records_begin_in_table(table, contents, @header.settings)
   }
 
   chosen

@@ -45,7 +45,7 @@ fn Trial.apply(edit self, changes: [Change]) {
 fn Trial.check_copies(self, prefix: Str) {
   before = io.read("d")
   settings = @docket.header.settings
-  for kind in [selection.Kind.public, selection.Kind.both] {
+  for kind in [Kind.public, Kind.both] {
     @docket.copy_to(NewName("copy"), Selection { kind, prefix: copy prefix.bytes })
 
     var wanted = copy @expected

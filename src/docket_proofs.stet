@@ -101,6 +101,13 @@ spec fn value_of(change: Change) -> List<u8>? {
   if change.action is :put(value) | :put_sealed(value) { value } else { none }
 }
 
+// Whether a copy is to have this record.
+pub spec fn is_asked_for(filed: Record?, selection: Selection) -> Bool {
+  filed is some(record)
+    and selection.prefix.is_prefix_of(record.key)
+    and selection.kind != if record.is_sealed { Kind.public } else { Kind.sealed }
+}
+
 // Whether no key in the batch has the id of another, or of a different key that's filed.
 pub spec fn keys_are_apart(contents: Filed, changes: [Change], settings: Settings) -> Bool {
   every change in changes { is_apart(change, contents, changes, settings) }
@@ -150,6 +157,47 @@ spec fn reads_from(pieces: HashTable, table: [Piece?], contents: Filed) -> Bool 
     and placement.obeys_rule(table, pieces.capacity)
     and holds(table, contents, settings)
     and has_own_ids(contents, settings)
+}
+
+spec fn Scan.is_over(self, table: [Piece?], contents: Filed) -> Bool {
+  header = @pieces.slots.header
+  describes(header, table, contents)
+    and @lookups.slots.header == header
+    and @lookups.capacity == header.capacity()
+    and @walk.position <= table.size
+}
+
+// Whether this record's first piece is in a slot before `end`.
+spec fn begins_before(table: [Piece?], end: Int, id: RecordId) -> Bool {
+  any i in 0..end {
+    placement.slot_at(table, i) is some(piece) and piece.key.record == id and piece.key.number == 0
+  }
+}
+
+// Whether a scan that went from `start` to `end` has met this record, and passed over none.
+spec fn is_next_record(
+  found: Found?,
+  table: [Piece?],
+  contents: Filed,
+  start: Int,
+  end: Int,
+) -> Bool {
+  (if found is some(next) { contents.get(next.id) == next.record } else { end == table.size })
+    and every id: RecordId {
+      begins_before(table, end, id) == (begins_before(table, start, id) or found?.id == id)
+    }
+}
+
+// Whether a record has been chosen just if it should, given whether the scan has met it.
+spec fn is_settled(
+  chosen: Chosen,
+  id: RecordId,
+  is_met: Bool,
+  contents: Filed,
+  selection: Selection,
+) -> Bool {
+  is_wanted = is_asked_for(contents.get(id), selection)
+  chosen.ids.has(id) == (is_met and is_wanted) and if is_met and chosen.is_everything { is_wanted }
 }
 
 // Whether a plan has an edit for just the pieces that differ, and the right counts.
@@ -242,6 +290,17 @@ spec fn is_group(order: [Turn], start: Int, end: Int) -> Bool {
 // Whether these are just the ids of the records that have these turns.
 spec fn lists_records(ids: [RecordId], turns: [Turn]) -> Bool {
   every id: RecordId { ids.has(id) == turns.any(turn => turn.0.record == id) }
+}
+
+proof fn records_begin_in_table(table: [Piece?], contents: Filed, settings: Settings) {
+  require holds(table, contents, settings)
+  claim every id: RecordId { begins_before(table, table.size, id) == contents.has(id) }
+
+  prove every id: RecordId { begins_before(table, table.size, id) == contents.has(id) } by {
+    if payloads_at(contents, id, settings).first() is some(payload) {
+      prove table.has(Piece { key: piece_key(id, 0), payload })
+    }
+  }
 }
 
 // A record has the key that it had, or else one of the batch's.

@@ -56,7 +56,23 @@ pub fn HashTable.find(edit self, key: PieceKey) -> List<u8>? {
 
 // Returns a walk's next piece, in key order, and checks every slot on the way.
 pub fn HashTable.next_piece(edit self, edit walk: Walk) -> Piece? {
+  claim if succeeds { SlotFile.read never failed }
+  claim every table: List<Piece?> {
+    if succeeds
+        and reads_match(table)
+        and old walk.position <= table.size == @slots.header.slot_count {
+      is_next_piece(result, table, old walk.position, walk.position)
+    }
+  }
+
   while walk.position < @slots.header.slot_count {
+    invariant old walk.position <= walk.position <= max(old walk.position, @slots.header.slot_count)
+    invariant every table: List<Piece?> {
+      if reads_match(table) {
+        every i in old walk.position..walk.position { slot_at(table, i) is none }
+      }
+    }
+
     if @step(edit walk) is some(piece) { return piece }
   }
 

@@ -48,6 +48,14 @@ pub spec fn is_outcome(
     })
 }
 
+// Whether this is the first piece from `start` on, and is just before `end`. If there's none, `end`
+// is the table's.
+pub spec fn is_next_piece(found: Piece?, table: [Piece?], start: Int, end: Int) -> Bool {
+  0 <= start <= end <= table.size
+    and (if found is none { end == table.size } else { start < end and table[end - 1] == found })
+    and every i in start..end - Int(found is not none) { table[i] is none }
+}
+
 // Whether a table has the original's pieces of these records, and no others.
 spec fn has_just(table: [Piece?], original: [Piece?], ids: Set<RecordId>) -> Bool {
   every piece: Piece {
