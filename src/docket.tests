@@ -522,6 +522,14 @@ test "the model's earlier versions are what earlier releases wrote" {
     == "a0757d6d240fcacde2f22fab48aa672f66a37feb694e645560d264e5d081a496"
 }
 
+test "a docket whose last seal is gone has the bytes that builds without seals wrote" {
+  var trial = Trial()
+  trial.apply([change_to(1, :put_sealed(copy "Complaint".bytes)), change_to(2, :put_sealed([]))])
+  trial.apply([change_to(1, :unseal), withdrawal(2)])
+  expect codec.hex(sha256.sha256(io.read("d")))
+    == "52d49d0c7f3d56f8148a6e0a25fbff79ad3ae81c97ac6041d7f6982bc8e31c61"
+}
+
 test "a file of an earlier version is converted when it's opened" (contents: Contents, seed: u64) {
   io.save("d", model.file_bytes(contents, 1000, seed, version: each(1, 2)))
   open_and_check()

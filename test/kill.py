@@ -1,5 +1,5 @@
 #!/usr/bin/env python3
-"""Kills the built program partway through real changes, and compares what recovery leaves."""
+"""Kills the built program partway through real changes and exports, and compares what's left."""
 import os
 import subprocess
 import time
@@ -9,6 +9,7 @@ PROGRAM = os.environ["PROGRAM"]
 DOCKET = Path("d")
 JOURNAL = Path("d.docket-journal")
 BATCH = Path("batch")
+COPY = Path("copy")
 
 
 def run(*arguments, input=b""):
@@ -23,15 +24,19 @@ def withdrawals(keys):
     return "".join(f"delete\t{key}\n" for key in keys).encode()
 
 
+def sealings(keys):
+    return "".join(f"put-sealed\t{key}\tSecret\nseal\t{key + 1}\n" for key in keys).encode()
+
+
 def is_marked():
     with DOCKET.open("rb") as file:
         return any(file.read(64)[48:])
 
 
-def kill_change(is_ready, delay):
-    """Starts the batch, and kills it `delay` seconds after `is_ready` is first true."""
+def kill(arguments, is_ready, delay):
+    """Starts a command on the batch, and kills it `delay` seconds after `is_ready` is true."""
     with BATCH.open("rb") as batch:
-        process = subprocess.Popen([PROGRAM, DOCKET, "apply"], stdin=batch)
+        process = subprocess.Popen([PROGRAM, DOCKET, *arguments], stdin=batch)
     while process.poll() is None and not is_ready():
         pass
     time.sleep(delay)
@@ -46,8 +51,9 @@ before = DOCKET.read_bytes()
 shift = filings(range(40_000, 45_000)) + withdrawals(range(5_000))
 grow = filings(range(40_000, 50_000))
 shrink = withdrawals(range(20_000))
+seal = sealings(range(0, 40_000, 10))
 half_changed = 0
-for changes in [shift, grow, shrink]:
+for changes in [shift, grow, shrink, seal]:
     BATCH.write_bytes(changes)
     DOCKET.write_bytes(before)
     run("apply", input=changes)
@@ -56,7 +62,7 @@ for changes in [shift, grow, shrink]:
     for is_ready in [JOURNAL.exists, is_marked]:
         for delay in [0, 0.001, 0.002, 0.005, 0.01, 0.02, 0.05]:
             DOCKET.write_bytes(before)
-            kill_change(is_ready, delay)
+            kill(["apply"], is_ready, delay)
             was_committed = is_marked()
             half_changed += was_committed
 
@@ -65,3 +71,22 @@ for changes in [shift, grow, shrink]:
             assert not JOURNAL.exists()
 
 assert half_changed > 0, "no kill came while the file was being changed"
+
+DOCKET.write_bytes(before)
+run("apply", input=seal)
+original = DOCKET.read_bytes()
+run("export", COPY)
+whole = COPY.read_bytes()
+names = sorted(os.listdir())
+half_copied = 0
+for delay in [0, 0, 0.001, 0.002, 0.005, 0.01, 0.02, 0.05]:
+    COPY.unlink()
+    kill(["export", COPY], COPY.exists, delay)
+    left = COPY.read_bytes()
+    assert b"Secret" not in left and sorted(os.listdir()) == names
+    assert DOCKET.read_bytes() == original
+    if left != whole:
+        half_copied += 1
+        assert subprocess.run([PROGRAM, COPY, "info"], capture_output=True).returncode == 4
+
+assert half_copied > 0, "no kill came while the copy was being written"
