@@ -1,13 +1,13 @@
 # docket: a file without a past
 
-A record file whose bytes depend only on its settings and the records that it holds now. Its layout
-shows nothing of the order of filings, or of what was withdrawn.
+A record file whose bytes depend only on its settings, and the records and seals that it holds now. Its
+layout shows nothing of the order of filings, or of what was withdrawn.
 
 Build it with `stet build -o tmp/docket`, and put that on your PATH.
 
     docket a.docket create
     docket a.docket put 1 'Complaint'
-    docket a.docket put 2 'Sealed motion'
+    docket a.docket put 2 'Motion filed in error'
     docket a.docket put 3 'Answer'
     docket a.docket delete 2
     docket a.docket export public.docket
@@ -19,26 +19,47 @@ Build it with `stet build -o tmp/docket`, and put that on your PATH.
 The promise covers the file's bytes. It doesn't cover the file's times or the disk's freed blocks, and
 the records themselves can still tell: the keys 1 and 3 above suggest a 2. Nothing is encrypted.
 
+## Sealing an entry, and handing out its case
+
+    docket court.docket create
+    docket court.docket put cv-1/complaint 'Complaint'
+    docket court.docket put cv-1/witness 'Name of the informant'
+    docket court.docket put cv-10/petition 'Petition'
+    docket court.docket seal cv-1/witness
+    docket court.docket export --prefix cv-1/ cv-1.docket
+    docket cv-1.docket list    # prints just cv-1/complaint
+
+The copy is, byte for byte, the docket in which only the complaint was ever filed. A case that's wholly
+sealed gives an empty docket, as one that was never filed does. End the prefix with the separator, since
+`cv-1` would also match `cv-10/petition`.
+
+**A seal isn't encryption, so the docket itself must stay with the court.** Anyone who has the file can
+read its sealed records. That goes for its journal, a `dump` and a copy made `--with-sealed` too.
+
 ## Commands
 
 | `docket FILE …` | |
 |-|-|
 | `create [--slot-size BYTES] [--seed NUMBER]` | Makes an empty file with these settings. Slots are 64 to 65,536 bytes, and 128 by default. Larger ones suit long records. The seed, 0 by default, varies the hashes. |
-| `put KEY [VALUE]` | Files or replaces a record. With no VALUE, it reads standard input. |
+| `put [--sealed] KEY [VALUE]` | Files or replaces a record. With no VALUE, it reads standard input. `--sealed` seals it too. Without that, a new record is public, and a sealed one stays sealed. |
 | `get KEY` | Prints the value exactly, with no line break added. |
-| `delete KEY...` | Withdraws records. |
+| `delete KEY...` | Withdraws records, with their seals. |
+| `seal KEY...`, `unseal KEY...` | Seal or unseal all of these records, or none if one is absent. |
 | `apply` | Makes all of the changes on standard input, or none. |
-| `list`, `dump` | Print the keys, or the records as lines for `apply`, in the byte order of the keys. |
+| `list`, `dump` `[--public \| --sealed] [--prefix TEXT]` | Print the keys, or the records as lines for `apply`, in the byte order of the keys. The options show just one kind, or just the keys that begin with those bytes. |
 | `check` | Confirms that the file is exactly the one that its records make. |
-| `export TO` | Checks the file and copies it to a new name. Use this to hand it out, since `cp` can catch a change halfway. |
+| `export [--with-sealed] [--prefix TEXT] TO` | Checks the whole file, and copies its public records to a new docket with the same settings. `--with-sealed` keeps the sealed ones, still sealed. Use that for a backup, since `cp` can catch a change halfway. |
 | `info` | Prints the settings and the table's size. |
+
+`get`, `list`, `dump` and `info` are for the clerk, and include sealed records.
 
 `create` and `export` refuse a name whose last part ends in `.docket-journal` or has over 240 bytes, and
 exit with 2.
 
 Keys and values are any bytes. If one may begin with a dash, put `--` first, as in `delete -- "$key"`.
-A line for `apply` is `put KEY VALUE` or `delete KEY`, with tabs between the fields. In those lines, and
-in `list`'s, `\t`, `\n`, `\r`, `\\` and `\xHH` are escapes.
+A line for `apply` is `put KEY VALUE`, `put-sealed KEY VALUE`, `delete KEY`, `seal KEY` or `unseal KEY`,
+with tabs between the fields. In those lines, and in `list`'s, `\t`, `\n`, `\r`, `\\` and `\xHH` are
+escapes.
 
 The exit code is 1 if there's no such record, 2 for a mistake in the arguments or the input, 3 if a
 file can't be read or written, and 4 if it's damaged or may have another docket's journal beside it.
@@ -47,6 +68,10 @@ file can't be read or written, and 4 if it's damaged or may have another docket'
 
 - **Pieces.** A record is divided into pieces of one slot each, keyed by a hash of the record's key and
   the piece's number (src/records.stet, src/file_format.stet).
+- **Seals.** A sealed record begins with two bytes that no public one can (src/records.stet). Nothing
+  else in the file records a seal.
+- **Copies.** An export that leaves records out lays the others' pieces out afresh, straight into the
+  new file, and writes its header last (src/file_builder.stet). One that leaves none out copies the bytes.
 - **Placement.** Each piece has a home slot, and where two want one slot, the lower key gets it. A
   change shifts the pieces nearby, and blanks any slot that it frees (src/placement.stet,
   src/hash_table.stet).
@@ -69,9 +94,14 @@ file can't be read or written, and 4 if it's damaged or may have another docket'
 The file format is at version 3. A file of version 1 or 2 is checked and converted by the first command
 that opens it, which needs permission to write. Earlier builds can't read it after that.
 
+A docket with no sealed record has the bytes that it had before there were seals, so any build for version
+3 opens a public copy. Such a build takes a sealed record for damage. It refuses to read or change that
+record, or to list, check or export its docket.
+
 The engine's interface is src/docket.stet. On one machine, loading a million short records (a 269 MB
 file) took 2.5 s and 210 MB of memory. After that, a `get` or a `put` took about 1 ms, and `check`
-0.6 s. A batch, a listing or a single record has to fit in memory a few times over.
+0.6 s. A public copy of all but one took 1.5 s and 50 MB. A batch,
+a listing or a single record has to fit in memory a few times over.
 
 ## Whose journal is it?
 
@@ -100,30 +130,39 @@ The rule has limits:
 
 ## What's proved
 
-The first three are about the header's counts and what each slot holds. They suppose that the file
+The first five are about the header's counts and what each slot holds. They suppose that the file
 held just some set of records to begin with, as a blank table does, and that nothing else changes it
 during the command. src/meaning.stet says that exactly.
 
-- **The records fix the table.** Two files with the same settings and records have the same counts,
+- **The records fix the table.** Two files with the same settings, records and seals have the same counts,
   the same number of slots and the same piece in every slot. The number of homes is the one given above.
 - **A change leads to that table.** If a batch succeeds, its new counts and the slots that it writes
   make the table of the records that it leaves, by a shift or by a resize. So no piece of a withdrawn
-  or replaced record stays in a slot. Each key has the value that its last change gave it, and no other
-  record changes. That a valid batch is accepted, and a missing key's withdrawal refused, is only tested.
+  or replaced record stays in a slot. Its changes take effect in order, so each key has the value that
+  its last filing gave it, unless it was then withdrawn, and no other record changes. That a valid batch
+  is accepted, and one that needs a missing record refused, is only tested.
+- **A seal lasts.** A record that's sealed before a batch, or during it, is still sealed afterward, unless
+  a later change in it unseals or withdraws that key.
+- **A copy has just the records that were asked for.** No piece of any other is put in a copy that's being
+  built, however early it stops, so no sealed record is put in a public one. Its table is the one
+  arrangement of those records' pieces, for the size in its header. The original's own bytes are only
+  copied if all of its records were asked for. The counts in a copy's header, its digests, the writing of
+  its bytes and the reading of `export`'s options are only tested.
 - **A record reads back.** The engine's `get` returns exactly the value that's filed under a key, or
   nothing if there's none, and fails only if a slot can't be read. That covers dividing, finding and
   joining its pieces. The reading of arguments and the printing are only tested.
 - **Bytes read back.** A header and a slot each decode to what was encoded. A slot that's read is the
-  one at its place in the file, even from a page that's already in memory, and one that's written is
-  given to the journal for its place.
+  one at its place in the file, even from a page that's already in memory, and one that a change writes is
+  given to the journal for its place. A sealed record's first piece is never that of a public record.
 - **`apply` reads what `dump` writes.** The lines for any keys and values parse as filings of just
-  those, in order. That `dump` and `list` visit every record, in key order, is only tested.
+  those, in order, and sealed if they were. That `dump` and `list` print just the selected records, in key
+  order, is only tested, as is the reading of the other kinds of line.
 - **The journal's steps come in order.** A new journal is synced, and the file's header gets a synced
   mark, before the journal is copied in. What's copied is synced before the mark is cleared, and the
   journal is removed last. Recovery never drops a change once it has read a mark.
 - **Locks and checks come first.** Opening a file locks it before looking for an interrupted change,
   and opening it for a change takes the exclusive lock before recovering or loading it. An export or a
-  conversion only starts after `check` has passed. Recovery checks a journal's name again once it has
+  conversion only starts after the check has passed. Recovery checks a journal's name again once it has
   that journal's lock.
 - **A journal's label is heeded.** Recovery only removes a journal after copying it in, or after the
   check of whose it is has passed. That check accepts a new label for the docket that it was made for,
@@ -136,7 +175,10 @@ during the command. src/meaning.stet says that exactly.
   are right, are tested. So are `create`, the names that it and `export` accept, and conversion from
   earlier versions. After each change in
   generated histories, the whole file is compared with that of a model, which is given only the
-  records. That includes growing, shrinking and crowded slots.
+  records. That includes growing, shrinking and crowded slots. Copies are compared with the model's too.
+- **An export that's cut off** writes no sealed record anywhere, and leaves nothing that passes for a
+  copy. That's tested with simulated faults and real kills. That the last build without seals refuses a
+  sealed record was tried by hand.
 - **Recovery,** including reading the mark, is tested with simulated kills, power cuts and disk failures
   at each file operation, and with real kills. It assumes that a torn write harms only the bytes being
   written. So is giving the name to another docket after a kill or a power cut at each step.
