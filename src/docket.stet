@@ -486,10 +486,7 @@ fn take_turns(turns: [Turn], changes: [Change], key: [u8], take stored: Record?)
 
   if stored is some(record) and record.key != key { fail Refusal.id_is_taken(key) }
 
-  for taken, (_, index) in turns {
-    invariant every turn in turns[..taken] { turn.1 < changes.size and changes[turn.1].key == key }
-    invariant stored == after_turns(old stored, turns[..taken], changes)
-
+  for (_, index) in turns {
     change = changes[index]
     if change.key != key { fail Refusal.id_is_taken(change.key) }
     change.make(edit stored)

@@ -85,7 +85,6 @@ pub proof fn seal_lasts(
 
   if changes.size > since {
     earlier = changes[..changes.size - 1]
-    prove earlier[..since] == changes[..since]
     seal_lasts(contents, earlier, since, key, settings)
     keys_stay(contents, earlier, records.id_of(key, settings), settings)
   }

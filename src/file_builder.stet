@@ -62,11 +62,7 @@ pub fn FileBuilder.finish(edit self) {
 fn FileBuilder.add_blanks(edit self, end: Size) {
   claim @table.size == max((old @table).size, end) and is_padded(@table, old @table)
 
-  while @header.slot_count < end {
-    invariant @table.size <= max((old @table).size, end) and is_padded(@table, old @table)
-
-    @add_slot(none)
-  }
+  while @header.slot_count < end { @add_slot(none) }
 }
 
 fn FileBuilder.add_slot(edit self, content: Piece?) {

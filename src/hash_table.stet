@@ -100,7 +100,6 @@ pub fn HashTable.copy_records(
 
   var walk = Walk {}
   while walk.position < @slots.header.slot_count {
-    invariant walk.position <= @slots.header.slot_count
     invariant every table: List<Piece?> {
       if reads_match(table) and (old self).is_over(table) and (old builder).table.is_empty() {
         builder.is_laid_out() and has_just(builder.table, table[..walk.position], ids)

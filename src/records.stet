@@ -97,10 +97,7 @@ pub fn join(payloads: [List<u8>], settings: Settings) -> Record fails Damage {
         and bytes[found.value_start..] == record.value
     }
   } by {
-    if payloads == payloads_of(record, settings) {
-      prove bytes == head_of(record) + record.key + record.value
-      outline_reads_back(bytes, record)
-    }
+    if payloads == payloads_of(record, settings) { outline_reads_back(bytes, record) }
   }
 
   outline = read_outline(bytes)

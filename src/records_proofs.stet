@@ -17,6 +17,7 @@ pub proof fn no_sealed_record_begins_as_a_public_one(
   require sealed.is_sealed, not public.is_sealed
   claim divide(sealed, settings)[0] != divide(public, settings)[0]
 
+  // Each first payload says whether its record is sealed, so they differ.
   first_payload_has_outline(sealed, payloads_of(sealed, settings)[0], settings)
   first_payload_has_outline(public, payloads_of(public, settings)[0], settings)
 }
