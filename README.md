@@ -100,8 +100,8 @@ record, or to list, check or export its docket.
 
 The engine's interface is src/docket.stet. On one machine, loading a million short records (a 269 MB
 file) took 2.5 s and 210 MB of memory. After that, a `get` or a `put` took about 1 ms, and `check`
-0.6 s. A public copy of all but one took 1.5 s and 50 MB. A batch,
-a listing or a single record has to fit in memory a few times over.
+0.6 s. A public copy of all but one took 1.3 s and 52 MB. A batch, a listing or a single record has to fit
+in memory a few times over.
 
 ## Whose journal is it?
 

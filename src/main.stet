@@ -15,20 +15,18 @@ import ./selection { Selection }
 data Options { file: cli.File, command: Command }
 
 type Command =
-  | create(Create)  // make an empty docket file
-  // file or replace a record. With no VALUE, read standard input
-  | put(key: Text, value: Text?, Put)
-  | get(key: Text)          // print a record's value
-  | delete(keys: KeyNames)  // withdraw all of these records, or none if one is absent
-  // keep all of these records out of public copies, or none if one is absent
-  | seal(keys: KeyNames)
-  | unseal(keys: KeyNames)        // make all of these records public, or none if one is absent
-  | apply                         // make all of the changes on standard input, or none
-  | list(Listing)                 // print the keys in order
-  | dump(Listing)                 // print the records in order, as lines for apply
-  | check                         // confirm that the file is exactly the one that its records make
-  | export(to: cli.File, Export)  // make a checked copy of the public records
-  | info                          // print the settings and the table's size
+  | create(Create)                     // make an empty docket file
+  | put(key: Text, value: Text?, Put)  // file or replace a record. With no VALUE, read stdin
+  | get(key: Text)                     // print a record's value
+  | delete(keys: KeyNames)             // withdraw all of these records, or none if one is absent
+  | seal(keys: KeyNames)               // seal all of these records, or none if one is absent
+  | unseal(keys: KeyNames)             // unseal all of these records, or none if one is absent
+  | apply                              // make all of the changes on standard input, or none
+  | list(Listing)                      // print the keys in order
+  | dump(Listing)                      // print the records in order, as lines for apply
+  | check                              // confirm that the file is the one that its records make
+  | export(to: cli.File, Export)       // make a checked copy of the public records
+  | info                               // print the settings and the table's size
 
 type KeyNames = List<Text> where it.size > 0
 
