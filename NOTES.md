@@ -1,7 +1,8 @@
 # Notes
 
 ## Open questions about the spec
-None.
+- Should `export --replace` override a copy's read-only mode? It doesn't: TO is changed in place, like any
+  docket, so a user who can't write it gets exit code 3.
 
 ## Rules that must always hold
 1. Two files with the same settings, records and seals are identical byte for byte, whatever their
@@ -22,6 +23,10 @@ None.
     ever filed. No sealed record is written to it or beside it, even by an export that's killed.
 12. A sealed record stays sealed until it's unsealed or withdrawn. Neither an earlier build nor damage
     to the file exports it or turns it public.
+13. Once TO is a docket, a command on it finds the whole earlier copy or the whole new one, even if its
+    refresh (`export --replace`) fails or is killed. That includes a reader who can't write it.
+14. A refresh never changes the original's records, and one that's refused leaves TO's as they were.
+15. A refresh without `--with-sealed` never replaces a docket that has a sealed record.
 
 ## Other rules
 - The promise covers the file's bytes, and not its times or the disk's freed blocks.
@@ -39,26 +44,35 @@ None.
 - `--prefix` takes the next argument as it is, even if that begins with a dash. It has no escapes.
 - The changes in a batch take effect in order. Every line ends with LF or CR LF, even the last, so
   input that was cut off within a line is refused. So is a blank line.
-- `create` and `export` never replace a file. A killed `export` may leave part of a copy, which
-  commands refuse as damaged. Its records can still be read from its bytes.
+- `create` never replaces a file, and nor does `export` without `--replace`. A killed `export` to a new
+  name may leave part of a copy, which commands refuse as damaged, even a refresh. Its records can still
+  be read from its bytes. A command waits for a new copy that's being written, unless it comes in the
+  instant after the file is made, when it's refused in the same way.
+- A refresh is a change to TO and a read of the original, both at one moment. So a slow refresh never
+  brings back a record that a later one left out. It follows a symbolic link at TO, and TO's other hard
+  links get the new copy too.
+- A refresh looks at TO's name first, then at whether it's the original, then at TO's `check`, and then at
+  its seals, even those outside `--prefix`. The first of these to fail gives the exit code. It may
+  recover or convert either docket, as `check` would, even if it's then refused.
 - `create` and `export` succeed beside another docket's journal, and leave it alone. The new docket is
   refused until the journal is moved, and then works.
 - A finished journal from a build that didn't label them is refused beside a docket that isn't marked,
   even if the docket stayed in place, since it doesn't say whose it is.
 - The name FILE.docket-journal belongs to the program, which removes whatever has it, unless that may be
-  another docket's journal, or is a docket itself. The journal and an export get the docket's permissions.
+  another docket's journal, or is a docket itself. The journal and a new copy get the docket's permissions.
 - `create` and `export` also make nothing, and exit with 3, if the journal's path would be too long for
   the system. A docket that's renamed to over 240 bytes can't be opened until it's renamed again.
 - A half-changed file that's moved, copied or opened by another hard link is refused until its journal
   is put beside it. Symbolic links are followed, so they need no care.
 - A change is refused, with exit code 3, if its file is moved or replaced before its journal is begun.
   After that, it's finished in the file that was moved, and a new file of that name waits for it.
-- Reading needs no permission to write, unless there's an interrupted change to recover, or the file
-  is of an earlier version.
+- Reading needs no permission to write, unless the file is of an earlier version, or an interrupted change
+  was overwriting just a part of it. After any other interruption, a reader who can't write gets the
+  answers that recovery would lead to, even from `check`, and leaves the journal for one who can.
 - A command may still work if the damage is in pages that it doesn't read. A change never makes a stale
   page pass for a current one.
 - A change that fails wasn't made, unless its message says that the next command will finish or drop it.
-- A change that alters nothing doesn't touch the file.
+- A change that alters nothing doesn't touch the file, but a refresh always rewrites TO.
 - A command waits for its turn without a time limit. After 10 s it names the docket on standard error,
   and says that another command is using it.
 - A read waits for the changes that were already waiting when it began, and then competes with any
