@@ -1,6 +1,6 @@
 // The storage engine: a file of records whose bytes depend only on its settings and its records.
 
-part docket_proofs
+part docket_proofs, docket_refresh
 
 import file_details
 import io
@@ -247,7 +247,9 @@ pub fn Docket.copy_to(self, destination: NewName, selection: Selection) {
     if chosen.is_everything {
       @file.read_with(chunk => duplicate.add(chunk))
     } else {
-      @write_copy(chosen, duplicate)
+      // The header comes last, so that no part of a copy passes for a docket with fewer records.
+      header = @build_copy(chosen, bytes => duplicate.add(bytes))
+      duplicate.write_at(0, header.encode())
     }
 
     duplicate.sync()
@@ -312,12 +314,12 @@ fn Docket.choose(self, selection: Selection) -> Chosen {
   chosen
 }
 
-// The header comes last, so that no part of a copy passes for a docket with fewer records.
-fn Docket.write_copy(self, chosen: Chosen, duplicate: io.File) {
+// Passes on a copy's bytes in order, with zeros in its header's place. Returns that header.
+fn Docket.build_copy(self, chosen: Chosen, output: fn([u8]) fails io.Error) -> Header {
   var pieces = HashTable(@file, @header)
   var builder = FileBuilder(@header.settings, chosen.ids.size, chosen.piece_count)
-  pieces.copy_records(Set.of(chosen.ids), edit builder, bytes => duplicate.add(bytes))
-  duplicate.write_at(0, builder.header.encode())
+  pieces.copy_records(Set.of(chosen.ids), edit builder, output)
+  builder.header
 }
 
 // Makes all of these changes, in order, or none of them. Open the docket again if this fails.

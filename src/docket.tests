@@ -41,17 +41,25 @@ fn Trial.apply(edit self, changes: [Change]) {
   expect listed == @expected
 }
 
-// Compares each kind of copy with the model's file for just the records that it should have.
+// Compares each kind of copy with the model's file for just the records that it should have. So
+// too for one that replaces another docket.
 fn Trial.check_copies(self, prefix: Str) {
   before = io.read("d")
   settings = @docket.header.settings
   for kind in [Kind.public, Kind.both] {
-    @docket.copy_to(NewName("copy"), Selection { kind, prefix: copy prefix.bytes })
+    selection = Selection { kind, prefix: copy prefix.bytes }
+    @docket.copy_to(NewName("copy"), selection)
 
     var wanted = copy @expected
     wanted.retain((key, _) => key.starts_with(prefix) and (kind is :both or not @sealed.has(key)))
     expect io.read("copy")
       == model.file_bytes(wanted, settings.slot_size, settings.seed, sealed: @sealed)
+    expect io.read("d") == before and io.list_names(".") == ["copy", "d"]
+
+    fresh = io.read("copy")
+    io.save("copy", model.file_bytes(Map.of_pairs([(['k'], ['v'])]), 100, 9))
+    @docket.copy_over(open_to_change("copy"), selection)
+    expect io.read("copy") == fresh
     expect io.read("d") == before and io.list_names(".") == ["copy", "d"]
     io.remove("copy")
   }
@@ -210,6 +218,12 @@ test "so does a copy whose pieces are pushed past its last home" {
   var trial = Trial(Settings { slot_size: each(64, 1500, 4096) })
   trial.apply(keys_at(15, 60).map(key => filing(key)))
   for digit in 1..=9 { trial.check_copies("{digit}") }
+}
+
+test "so does a copy with more blank slots in a row than one of a journal's patches can hold" {
+  var trial = Trial(Settings { slot_size: 65_536 })
+  trial.apply(keys_at(0, 25).map(key => filing(key)))
+  trial.check_copies("")
 }
 
 test "a small change to a large table writes little" {

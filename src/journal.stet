@@ -72,6 +72,13 @@ pub fn Writer.patch(edit self, offset: Int, bytes: [u8]) {
   if @buffer.size >= buffer_size { @flush() }
 }
 
+// Does the same for any number of bytes, even more than one patch can hold.
+pub fn Writer.patch_run(edit self, offset: Int, bytes: [u8]) {
+  for start in 0..bytes.size by buffer_size {
+    @patch(offset + start, bytes[start..].first_items(buffer_size))
+  }
+}
+
 fn Writer.flush(edit self) {
   @file.add(@buffer)
   @digest.add(@buffer)
