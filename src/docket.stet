@@ -45,10 +45,18 @@ pub fn create(name: NewName, settings: Settings) {
 // Other readers may share the file. It only has to be writable if a change was interrupted, or if
 // it has to be converted.
 pub fn open_to_read(name: Path) -> Docket {
-  claim before journal.needs_recovery(file, _) { last io.File.lock(file, _, _) returned _ }
-
   path = own_name(name)
-  file = io.open(path)
+  begin_reading(io.open(path), path)
+}
+
+pub fn open_to_change(name: Path) -> Docket {
+  path = own_name(name)
+  begin_changing(io.open_to_write(path, create: false), path)
+}
+
+fn begin_reading(take file: io.File, path: Path) -> Docket {
+  claim before journal.needs_recovery(held, _) { last io.File.lock(held, _, _) returned _ }
+
   turns.lock_to_read(file, path)
   if journal.needs_recovery(file, path) {
     journal.refuse_foreign(file, path)
@@ -60,15 +68,13 @@ pub fn open_to_read(name: Path) -> Docket {
   open_to_change(path)
 }
 
-pub fn open_to_change(name: Path) -> Docket {
+fn begin_changing(take file: io.File, path: Path) -> Docket {
   // Nothing is read or recovered until the file is this command's alone.
-  claim before journal.needs_recovery(file, _) { last io.File.lock(file, _, false) returned _ }
-  claim before journal.recover(file, _) { last io.File.lock(file, _, false) returned _ }
-  claim before load(file, _) { last turns.lock_to_change(file, _) returned _ }
+  claim before journal.needs_recovery(held, _) { last io.File.lock(held, _, false) returned _ }
+  claim before journal.recover(held, _) { last io.File.lock(held, _, false) returned _ }
+  claim before load(held, _) { last turns.lock_to_change(held, _) returned _ }
   claim io.File.unlock never called
 
-  path = own_name(name)
-  file = io.open_to_write(path, create: false)
   turns.lock_to_change(file, path)
   if journal.needs_recovery(file, path) { journal.recover(file, path) }
 

@@ -3,6 +3,97 @@
 
 part of docket
 
+// Why the file at `path` wasn't replaced, or may not have been.
+pub data TargetError { path: Path, cause: Cause }
+
+pub type Cause =
+  | is_original
+  | has_sealed_record
+  | damage(Damage)
+  | journal(journal.Problem)
+  | io(io.Error)
+
+pub TargetError is Shown {
+  fn text(self) -> Text {
+    match @cause {
+      :is_original => "{@path}: it's the docket that's being exported"
+      :has_sealed_record => "{@path}: it has a sealed record, so it isn't a public copy"
+      :damage(damage) => "{@path}: {damage}"
+      :journal(problem) => "{@path}: {problem}"
+      :io(e) if e.path == "{@path}" => e.unquoted()
+      :io(e) => "{@path}: {e.unquoted()}"  // It's about a link's target, or the journal.
+    }
+  }
+}
+
+// Copies the selected records of the docket at `source`, and replaces any docket that has the name.
+pub fn refresh(source: Path, name: NewName, selection: Selection) {
+  target = name.path
+  if not io.exists(target) { return open_to_read(source).copy_to(name, selection) }
+  if io.is_same_file(source, target) { fail TargetError { path: target, cause: :is_original } }
+
+  // Each is first opened alone, to read. That gives the errors that `check` would, even for a file
+  // that can't be written. And the copy's readers aren't held up while this waits for the original,
+  // or for a journal, which may even be the other file under another name.
+  about(target, () => open_to_read(target).confirm_replaceable(selection))
+  _ = open_to_read(source)
+
+  (original, earlier) = open_both(source, target)
+  about(target, () => earlier.confirm_replaceable(selection))  // It may have changed since.
+  original.copy_over(earlier, selection) catch journal.Problem(problem) {
+    fail TargetError { path: target, cause: :journal(problem) }
+  }
+}
+
+// Opens one docket to read and another to change. Both are held for the whole refresh, or a slow
+// one could bring back a record that was sealed meanwhile, over a later copy without it.
+fn open_both(source: Path, target: Path) -> (Docket, Docket) {
+  (from, to) = (own_name(source), own_name(target))
+  (original, earlier) = (io.open(from), io.open_to_write(to, create: false))
+  (a, b) = (original.stat(), earlier.stat())
+  if a.is_same_file(b) { fail TargetError { path: target, cause: :is_original } }
+
+  // Every refresh locks files in one order, so that none waits for another that's waiting for it.
+  if (a.device, a.inode) < (b.device, b.inode) {
+    first = begin_reading(original, from)
+    (first, begin_replacing(earlier, to, target))
+  } else {
+    first = begin_replacing(earlier, to, target)
+    (begin_reading(original, from), first)
+  }
+}
+
+fn begin_replacing(take file: io.File, path: Path, target: Path) -> Docket {
+  begin_changing(file, path) catch failure { about(target, () => fail failure) }
+}
+
+// Has a failure name the target, since it would otherwise be taken for the original's.
+fn about<T>(
+  target: Path,
+  action: fn() -> T fails Cause | Damage | journal.Problem | io.Error,
+) -> T {
+  action() catch failure {
+    cause: Cause = match failure {
+      Cause(e) => e
+      Damage(e) => :damage(e)
+      journal.Problem(e) => :journal(e)
+      io.Error(e) => :io(e)
+    }
+
+    fail TargetError { path: target, cause }
+  }
+}
+
+// This checks the whole file, so damage is reported even if there's also a sealed record.
+fn Docket.confirm_replaceable(self, selection: Selection) {
+  var scan = Scan(@file, @header), has_sealed = false
+  while scan.next() is some(found) {
+    if found.record.is_sealed { has_sealed = true }
+  }
+
+  if has_sealed and selection.kind is :public { fail Cause.has_sealed_record }
+}
+
 // Gives `target`, which is open to change, the bytes that `copy_to` would give a new file.
 fn Docket.copy_over(self, take target: Docket, selection: Selection) {
   chosen = @choose(selection)

@@ -3,7 +3,7 @@
 import cli
 import io
 import system { raw_name_bytes }
-import ./docket { Action, Change, Refusal }
+import ./docket { Action, Change, Refusal, TargetError }
 import ./file_format { Damage, Header, Settings, SlotSize }
 import ./journal
 import ./lines
@@ -48,6 +48,7 @@ data Listing {
 data Export {
   with_sealed: Bool,     // keep the sealed records, so the copy is NOT for the public
   prefix: cli.AnyText?,  // copy only the keys that begin with this
+  replace: Bool,         // if TO is a docket, replace all that it has
 }
 
 Options is cli.Cli { file as "FILE", command as "COMMAND" }
@@ -70,15 +71,28 @@ fn main() -> u8 {
       lines.BadLine(e) => (exit_bad_input, "line {e.number}: {e.mistake.message}")
       BadName(e) => (exit_bad_input, "{e}")
       io.Error(e) => (exit_io_error, e.unquoted())
-      journal.Problem(e) if e is :unfinished(_) => (exit_io_error, "{path}: {e}")
-      journal.Problem(e) => (exit_damaged, "{path}: {e}")
+      journal.Problem(e) => (code_for_journal(e), "{path}: {e}")
       Damage(e) => (exit_damaged, "{path}: {e}")
+      TargetError(e) => (code_for_target(e.cause), "{e}")
     }
 
     return io.report(u8(code), "docket: {system.unquoted_line(message)}")
   }
 
   0
+}
+
+fn code_for_journal(problem: journal.Problem) -> Int {
+  if problem is :unfinished(_) { exit_io_error } else { exit_damaged }
+}
+
+fn code_for_target(cause: docket.Cause) -> Int {
+  match cause {
+    :is_original | :has_sealed_record => exit_bad_input
+    :damage(_) => exit_damaged
+    :journal(problem) => code_for_journal(problem)
+    :io(_) => exit_io_error
+  }
 }
 
 fn run(path: Path, command: Command) {
@@ -108,7 +122,11 @@ fn run(path: Path, command: Command) {
     }
     :export(destination, options) => {
       name = NewName(destination.path())  // Opening the docket may wait, or convert it.
-      docket.open_to_read(path).copy_to(name, options.selection())
+      if options.replace {
+        docket.refresh(path, name, options.selection())
+      } else {
+        docket.open_to_read(path).copy_to(name, options.selection())
+      }
     }
     :info => {
       header = docket.open_to_read(path).header

@@ -1,4 +1,5 @@
 // These tests run the real main on a simulated machine.
+import file_details
 import server/scenarios {
   CommandResult, HostProcess, wait, start_command, check_all_or_nothing, check_concurrent,
   count_files_containing, count_writes_containing, power_loss, read_file, read_file_bytes,
@@ -966,5 +967,157 @@ test "a docket that's reported as made can be used, and one that isn't leaves no
     }
 
     expect run_command("{path} dump") == printed("put\t1\tComplaint\n")
+  })
+}
+
+test "a clerk refreshes the public copy, and is stopped from replacing other files" with scenarios {
+  with_docket(() => {
+    write_file("letter", "Dear counsel, the hearing has been moved to the ninth of February.\n")
+    succeed("d apply", "put\tcv-1/1\tComplaint\nput\tcv-1/2\tWitness list\nput\tcv-2/1\tPetition\n")
+    succeed("d export --replace public")
+    expect bytes_of("public") == bytes_of("d")
+
+    succeed("d apply", "seal\tcv-1/2\nput\tcv-1/1\tAmended complaint\nput\tcv-1/3\tAnswer\n")
+    expect run_command("public export --replace d")
+      == refused(2, "d: it has a sealed record, so it isn't a public copy")
+    expect run_command("d export --replace letter") == refused(4, "letter: not a docket file")
+
+    succeed("d export --replace --prefix cv-1/ public")
+    expect run_command("public dump")
+      == printed("put\tcv-1/1\tAmended complaint\nput\tcv-1/3\tAnswer\n")
+    expect count_files_containing("Witness list") == 1
+  })
+}
+
+// A docket with other settings than d's, and one public record.
+fn earlier_copy(slot_size: Int = 80, version: u8 = 3) -> List<u8> {
+  model.file_bytes(Map.of_pairs([(copy "old".bytes, copy "stale".bytes)]), slot_size, 5, version)
+}
+
+// Runs a scene in which d has the cases, and e is an earlier copy.
+fn with_copy(scene: fn()) {
+  with_docket(() => {
+    write_file("d", docket_of(cases))
+    write_file("e", earlier_copy())
+    scene()
+  })
+}
+
+test "a refreshed copy has a new one's bytes, and its own permissions" with scenarios {
+  with_copy(() => {
+    options = each("", "--with-sealed", "--prefix cv-1/", "--with-sealed --prefix cv-2/")
+    write_file("e", earlier_copy(each(64, 1000), each(1, 3)))
+    file_details.chmod("d", 0o400)
+    file_details.chmod("e", 0o664)
+    succeed("d export --replace {options} e")
+    succeed("d export {options} fresh")
+    expect bytes_of("e") == bytes_of("fresh") and bytes_of("d") == docket_of(cases)
+    expect file_details.metadata("e", follow: false)?.mode == 0o664
+    expect read_file_bytes("e.docket-journal") is none and count_files_containing("stale") == 0
+  })
+}
+
+test "a refresh goes through a symbolic link, and reaches a hard link" with scenarios {
+  with_copy(() => {
+    file_details.make_symlink("e", "link")
+    file_details.make_hard_link("e", "twin")
+    succeed("d export --replace link")
+    expect bytes_of("e") == docket_of([cases[0], cases[3]]) and io.read("twin") == bytes_of("e")
+    expect io.stat_no_follow("link")?.kind == :link
+  })
+}
+
+test "a docket isn't replaced by its own copy, under any name" with scenarios {
+  with_copy(() => {
+    file_details.make_symlink("d", "link")
+    file_details.make_hard_link("d", "twin")
+    (from, to) = (each("d", "link"), each("d", "./d", "link", "twin"))
+    expect run_command("{from} export --replace {each("", "--with-sealed")} {to}")
+      == refused(2, "{to}: it's the docket that's being exported")
+    expect bytes_of("d") == docket_of(cases)
+  })
+}
+
+test "a docket with any sealed record is only replaced by a copy with seals" with scenarios {
+  with_copy(() => {
+    file_details.chmod("d", each(0o444, 0o644))
+    expect run_command("e export --replace --prefix {each("''", "cv-3/")} d")
+      == refused(2, "d: it has a sealed record, so it isn't a public copy")
+    expect bytes_of("d") == docket_of(cases)
+
+    file_details.chmod("d", 0o644)
+    succeed("e export --replace --with-sealed d")
+    expect bytes_of("d") == earlier_copy() and count_files_containing("secret") == 0
+  })
+}
+
+type Unfit = letter | empty | folder | unreadable | cut_short | bad_slot | half_changed | foreign
+
+test "a file that wouldn't pass check gets check's error, and is left alone" with scenarios {
+  with_copy(() => {
+    var bytes = docket_of(cases)  // Its damage counts for more than its seals.
+    bytes[64 + 16 * 64 - 1] ^= 1
+    unfit = each(Unfit.all)
+    match unfit {
+      :letter => write_file("e", "Dear clerk, ".repeat(10))
+      :empty => write_file("e", "")
+      :folder => {
+        io.remove("e")
+        io.make_folders("e")
+      }
+      :unreadable => file_details.chmod("e", 0)
+      :cut_short => write_file("e", bytes[..500])
+      :bad_slot => write_file("e", bytes)
+      :half_changed => {
+        kill_once_half_changed("e", "delete old")
+        io.remove("e.docket-journal")
+      }
+      :foreign => write_file("e.docket-journal", earlier_copy())
+    }
+
+    if unfit is not :unreadable and each(true, false) { file_details.chmod("e", 0o555) }
+    before = (read_file_bytes("e"), read_file_bytes("e.docket-journal"))
+    outcome = run_command("d export --replace e")
+    expect outcome == run_command("e check")
+    expect outcome.exit_code is 3 | 4 and outcome.stderr.starts_with("docket: e: ")
+    expect (read_file_bytes("e"), read_file_bytes("e.docket-journal")) == before
+  })
+}
+
+test "so does a link that leads nowhere, and the error has the link's name" with scenarios {
+  with_copy(() => {
+    file_details.make_symlink("nowhere", "link")
+    expect run_command("d export --replace link")
+      == refused(3, "link: nowhere: no such file or folder")
+    expect not io.exists("nowhere")
+  })
+}
+
+test "a copy is left alone if the original is damaged, or it can't be written" with scenarios {
+  with_copy(() => {
+    var bytes = docket_of(cases)
+    bytes[64 + 16 * 64 - 1] ^= 1
+    write_file("bad", bytes)
+    expect run_command("bad export --replace e") == refused(4, "bad: slot 15 is damaged")
+    expect run_command("gone export --replace e") == refused(3, "gone: no such file or folder")
+    expect run_command("d export --replace e.docket-journal").exit_code == 2
+
+    if each(true, false) { file_details.chmod("e", 0o444) } else { set_disk_fault(:full) }
+    expect run_command("d export --replace e").exit_code == 3
+    expect bytes_of("e") == earlier_copy()
+
+    // A full disk may stop the cleaning up too, which the next command then does.
+    set_disk_fault(:ok)
+    expect run_command("e list") == printed("old\n") and read_file_bytes("e.docket-journal") is none
+  })
+}
+
+test "neither docket is taken for the other's journal" with scenarios {
+  with_copy(() => {
+    (name, beside) = each(("d", "e"), ("e", "d"))
+    file_details.make_hard_link("./{name}", "./{beside}.docket-journal")
+    expect run_command("d export --replace e") == run_command("{beside} check")
+    expect bytes_of("d") == docket_of(cases) and bytes_of("e") == earlier_copy()
+    expect io.read("./{beside}.docket-journal") == bytes_of(name)
   })
 }
