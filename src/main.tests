@@ -1121,3 +1121,110 @@ test "neither docket is taken for the other's journal" with scenarios {
     expect io.read("./{beside}.docket-journal") == bytes_of(name)
   })
 }
+
+test "whatever fails, even in recovery, a refresh is all or nothing" with scenarios {
+  set_time_limit(120s)
+  with_copy(() => check_all_or_nothing("d export --replace e", reads: [
+    "e dump", "e info", "d dump",
+  ]))
+}
+
+// A refresh of e from d, which has the cases and this many bytes of a public exhibit.
+table Refresh | exhibit: Size {
+  shrinks     | 0
+  grows       | 400
+}
+
+// Gives the scene the bytes that e should end up with.
+fn with_refresh(refresh: Refresh, scene: fn(List<u8>)) {
+  with_copy(() => {
+    succeed("d put exhibit", "x".repeat(refresh.exhibit))
+    fresh = docket_of([cases[0], cases[3], ("exhibit", "x".repeat(refresh.exhibit))])
+    expect (fresh.size > earlier_copy().size) == (refresh is :grows)
+    scene(fresh)
+  })
+}
+
+test "it leaves one whole copy, writes no sealed record and doesn't touch the original"
+    with scenarios {
+  set_time_limit(120s)
+  with_refresh(each(Refresh.all), fresh => {
+    (original, writes) = (bytes_of("d"), count_writes_containing("secret"))
+    outcome = simulate(() => run_command("d export --replace e"))
+    expect run_command("e check") == printed("ok\n")
+    recovered = bytes_of("e")
+    expect recovered == fresh or (recovered == earlier_copy() and outcome.exit_code != 0)
+    expect read_file_bytes("e.docket-journal") is none
+    expect bytes_of("d") == original and count_writes_containing("secret") == writes
+
+    power_loss()
+    expect bytes_of("e") == recovered
+  })
+}
+
+test "a refresh first finishes an interrupted change to either docket" with scenarios {
+  with_copy(() => {
+    kill_once_half_changed("d", "seal cv-1/1")
+    kill_once_half_changed("e", "delete old")
+    succeed("d export --replace e")
+    expect bytes_of("e") == docket_of([cases[3]])
+    for name in ["d", "e"] { expect read_file_bytes("{name}.docket-journal") is none }
+  })
+}
+
+test "a refresh takes turns with commands on either docket, and with other refreshes"
+    with scenarios {
+  set_time_limit(120s)
+  refresh = "d export --replace e"
+  other = each(
+    "e dump",
+    "e put --sealed new secret",
+    "d seal cv-1/1",
+    "d export --replace --prefix cv-3/ e",
+  )
+  (first, second) = each((refresh, other), (other, refresh))
+  with_copy(() => check_concurrent(first, second))
+}
+
+test "two refreshes in opposite directions don't wait for each other forever" with scenarios {
+  set_time_limit(120s)
+  (from, to) = each(("d", "e"), ("e", "d"))
+  with_copy(
+    () => check_concurrent(
+      "{from} export --replace --with-sealed {to}",
+      "{to} export --replace --with-sealed {from}",
+    )
+  )
+}
+
+test "a slow refresh doesn't bring back a record that a later one left out" with scenarios {
+  set_time_limit(120s)
+  with_copy(() => {
+    if each(false, true) { write_file("d", bytes_of("d")) }  // This reverses their inodes' order.
+    operation = each(1..=170)
+    (slow, later) = sim.pause_at_file_operation(
+      operation,
+      5s,
+      () => run_command("d export --replace e"),
+      _ => (run_command("d seal cv-1/1"), run_command("d export --replace e")),
+    )
+
+    if operation == 170 { expect later is none }  // So no operation was left out.
+    outcomes = later else return
+    expect slow == CommandResult {} and outcomes == (CommandResult {}, CommandResult {})
+    expect bytes_of("e") == docket_of([cases[3]])
+  })
+}
+
+test "a copy can be read while its refresh waits for the original" with scenarios {
+  with_copy(() => {
+    if each(false, true) { write_file("d", bytes_of("d")) }
+    busy = io.open_to_write("d")
+    busy.lock()
+    refresh = start_command("d export --replace e")
+    wait(1s)
+    expect start_command("e list").wait_for_exit(1s) == 0
+    _ = take busy
+    expect refresh.wait_for_exit(1s) == 0
+  })
+}
