@@ -250,6 +250,7 @@ pub fn Docket.copy_to(self, destination: NewName, selection: Selection) {
   // It gets the docket's permissions.
   duplicate = io.create_new(destination.path, replacing: @path)
   {
+    turns.hold_new(duplicate, destination.path)
     if chosen.is_everything {
       @file.read_with(chunk => duplicate.add(chunk))
     } else {

@@ -29,7 +29,13 @@ pub TargetError is Shown {
 // Copies the selected records of the docket at `source`, and replaces any docket that has the name.
 pub fn refresh(source: Path, name: NewName, selection: Selection) {
   target = name.path
-  if not io.exists(target) { return open_to_read(source).copy_to(name, selection) }
+  if not io.exists(target) {
+    opened = open_to_read(source)
+
+    // Another command may have taken the name since, and then its file is the one to replace.
+    { return opened.copy_to(name, selection) } catch io.Error { reason: :exists, .. } {}
+  }
+
   if io.is_same_file(source, target) { fail TargetError { path: target, cause: :is_original } }
 
   // Each is first opened alone, to read. That gives the errors that `check` would, even for a file

@@ -1228,3 +1228,29 @@ test "a copy can be read while its refresh waits for the original" with scenario
     expect refresh.wait_for_exit(1s) == 0
   })
 }
+
+test "of two first refreshes at once, one replaces the other's copy" with scenarios {
+  with_copy(() => {
+    operation = each(1..=70)
+    (first, paused) = sim.pause_at_file_operation(
+      operation,
+      5s,
+      () => run_command("d export --replace --prefix cv-1/ new"),
+      _ => {
+        // No system can make a file and lock it in one step, so this leaves out the moment between.
+        if io.exists("new") and is_unlocked("new") and bytes_of("new").is_empty() { return none }
+        some(run_command("d export --replace --prefix cv-3/ new"))
+      },
+    )
+
+    if operation == 70 { expect paused is none }  // So no operation was left out.
+    some(some(second)) = paused else return
+    expect first == CommandResult {} and second == CommandResult {}
+    expect bytes_of("new") == docket_of([cases[0]]) or bytes_of("new") == docket_of([cases[3]])
+  })
+}
+
+fn is_unlocked(name: Path) -> Bool {
+  io.open(name).lock(0s, shared: true) catch io.Error { reason: :busy, .. } { return false }
+  true
+}

@@ -40,6 +40,12 @@ pub fn lock_to_change(file: io.File, path: Path) {
   }
 }
 
+// Has other commands wait for a file that's being written. That's only a courtesy, since they'd
+// refuse a part of one, so a copy can still be made on a disk whose locks don't work.
+pub fn hold_new(file: io.File, path: Path) {
+  lock_to_change(file, path) catch _ {}
+}
+
 pub fn Wait.lock(edit self, file: io.File, shared: Bool) {
   claim if succeeds { last io.File.lock(file, _, shared) returned _ }
 
