@@ -68,7 +68,8 @@
   After that, it's finished in the file that was moved, and a new file of that name waits for it.
 - Reading needs no permission to write, unless the file is of an earlier version, or an interrupted change
   was overwriting just a part of it. After any other interruption, a reader who can't write gets the
-  answers that recovery would lead to, even from `check`, and leaves the journal for one who can.
+  answers that recovery would lead to, even from `check`, and leaves the journal for one who can. Until
+  then, a power cut may still drop a change that wasn't reported done, though that reader has seen it.
 - A command may still work if the damage is in pages that it doesn't read. A change never makes a stale
   page pass for a current one.
 - A change that fails wasn't made, unless its message says that the next command will finish or drop it.

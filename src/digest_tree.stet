@@ -5,21 +5,20 @@
 // the level below, and the header has the digest of the highest. So a lookup reads one block of
 // each level, and the tree depends on nothing but the slots.
 
-import io
 import siphash
 import ./file_format { Damage, Header, Level, block_size, digest_size, max_page_slots }
-import ./journal
+import ./journal { Image }
 
 // `blocks` has the ones that have been checked, by their height and their number.
 pub type DigestTree {
-  file: read io.File,
+  image: Image,
   root: u64,
   levels: List<Level>,
   blocks: Map<(Size, Size), List<u8>> = Map(),
 }
 
-pub fn DigestTree.new(file: io.File, header: Header) -> DigestTree {
-  DigestTree { file, root: header.root, levels: header.levels() }
+pub fn DigestTree.new(image: Image, header: Header) -> DigestTree {
+  DigestTree { image, root: header.root, levels: header.levels() }
 }
 
 // Fails unless the header vouches for the digest.
@@ -67,7 +66,7 @@ fn DigestTree.entry(edit self, height: Size, index: Size) -> u64 {
   at = (index - start) * digest_size
   if @blocks.get((height, number)) is some(checked) { return checked.load_le64(at) }
 
-  block = @file.read_exact(level.offset_of(start), (end - start) * digest_size)
+  block = @image.read_exact(level.offset_of(start), (end - start) * digest_size)
     else fail Damage.wrong_size
   if digest_of(block) != @entry(height + 1, number) { fail Damage.mixed_states }
   digest = block.load_le64(at)

@@ -8,7 +8,7 @@ import ./digest_tree { DigestTree }
 import ./file_builder { FileBuilder }
 import ./file_format { Damage, Header, Settings, current_version, piece_key }
 import ./hash_table { HashTable, Walk, is_outcome, rewritten }
-import ./journal
+import ./journal { Image, View }
 import ./meaning {
   Filed, describes, has_own_ids, holds, lookup_gives_payload, payloads_at, piece_total, value_in,
 }
@@ -33,6 +33,7 @@ pub type Docket {
   file: io.File,
   path: Path,
   pub readonly header: Header,
+  view: View,
   writes: ProofOnly<Writes> = proof_only(Writes()),  // the slots that the last `apply` wrote
 }
 
@@ -42,8 +43,8 @@ pub fn create(name: NewName, settings: Settings) {
   wait.persist(limit => io.save_new(name.path, file_builder.empty_file(settings), limit))
 }
 
-// Other readers may share the file. It only has to be writable if a change was interrupted, or if
-// it has to be converted.
+// Other readers may share the file. It only has to be writable if it has to be converted, or if a
+// change to just a part of it was interrupted.
 pub fn open_to_read(name: Path) -> Docket {
   path = own_name(name)
   begin_reading(io.open(path), path)
@@ -58,27 +59,36 @@ fn begin_reading(take file: io.File, path: Path) -> Docket {
   claim before journal.needs_recovery(held, _) { last io.File.lock(held, _, _) returned _ }
 
   turns.lock_to_read(file, path)
-  if journal.needs_recovery(file, path) {
+  is_interrupted = journal.needs_recovery(file, path)
+  if is_interrupted {
     journal.refuse_foreign(file, path)
   } else if read_header(file).is_current() {
-    return load(file, path)
+    return load(file, path, :settled)
   }
 
   file.unlock()
-  open_to_change(path)
+  open_to_change(path) catch io.Error(e) {
+    if not is_interrupted or e.reason is not :denied | :read_only { fail e }
+
+    turns.lock_to_read(file, path)
+    view = journal.view(file, path) else fail e
+    opened = load(file, path, view)
+    if not opened.header.is_current() { fail e }
+    opened
+  }
 }
 
 fn begin_changing(take file: io.File, path: Path) -> Docket {
   // Nothing is read or recovered until the file is this command's alone.
   claim before journal.needs_recovery(held, _) { last io.File.lock(held, _, false) returned _ }
   claim before journal.recover(held, _) { last io.File.lock(held, _, false) returned _ }
-  claim before load(held, _) { last turns.lock_to_change(held, _) returned _ }
+  claim before load(held, _, _) { last turns.lock_to_change(held, _) returned _ }
   claim io.File.unlock never called
 
   turns.lock_to_change(file, path)
   if journal.needs_recovery(file, path) { journal.recover(file, path) }
 
-  var opened = load(file, path)
+  var opened = load(file, path, :settled)
   if not opened.header.is_current() { opened.convert() }
   opened
 }
@@ -86,22 +96,30 @@ fn begin_changing(take file: io.File, path: Path) -> Docket {
 // The journal goes beside the file itself, so that it's found through any symbolic link.
 fn own_name(name: Path) -> Path { file_details.resolve_link(name) }
 
-fn load(take file: io.File, path: Path) -> Docket {
+fn load(take file: io.File, path: Path, take view: View) -> Docket {
   // A run may have been killed between removing its journal and syncing the folder. Without this, a
   // power cut could still bring that journal back.
   io.sync_parent(path)
 
-  header = read_header(file)
-  if file.size() != header.file_size() { fail Damage.wrong_size }
+  header = if view is :rewritten(change) { change.header } else { read_header(file) }
+  has_right_size = match view {
+    :settled => file.size() == header.file_size()
+    :unmarked => file.size() >= header.file_size()
+    :rewritten(_) => true
+  }
+
+  if not has_right_size { fail Damage.wrong_size }
 
   // A header from another state is refused, even by a command that reads no slot.
   if header.has_tree() {
-    var tree = DigestTree(file, header)
+    var tree = DigestTree(view.image(file), header)
     _ = tree.digest_for(0)
   }
 
-  Docket { file, path, header }
+  Docket { file, path, header, view }
 }
+
+fn Docket.image(self) -> Image { @view.image(@file) }
 
 fn read_header(file: io.File) -> Header { Header.decode(journal.read_header_bytes(file)) }
 
@@ -110,7 +128,7 @@ fn Docket.convert(edit self) {
   claim before write_edits(_, _, _, _) { Docket.check returned _ }
 
   @check()
-  var pieces = HashTable(@file, @header), header = Header { ..@header, version: current_version }
+  var pieces = HashTable(@image(), @header), header = Header { ..@header, version: current_version }
   no_edits = Edits([])
   journal.commit(
     @file,
@@ -131,7 +149,7 @@ pub fn Docket.get(self, key: [u8]) -> List<u8>? {
     }
   }
 
-  var pieces = HashTable(@file, @header)
+  var pieces = HashTable(@image(), @header)
   record = try find_record(edit pieces, records.id_of(key, @header.settings))
   if record.key == key { record.value } else { none }
 }
@@ -139,7 +157,7 @@ pub fn Docket.get(self, key: [u8]) -> List<u8>? {
 // Visits every record, in the order of their hashes. It fails, perhaps only at the end, unless the
 // file is exactly the one that those records make.
 pub fn Docket.each_record<E>(self, visit: fn(Record) fails E) {
-  var scan = Scan(@file, @header)
+  var scan = Scan(@image(), @header)
   while scan.next() is some(found) { visit(found.record) }
 }
 
@@ -155,8 +173,8 @@ type Scan {
 
 data Found { id: RecordId, record: Record, piece_count: Size }
 
-fn Scan.new(file: io.File, header: Header) -> Scan {
-  Scan { pieces: HashTable(file, header), lookups: HashTable(file, header) }
+fn Scan.new(image: Image, header: Header) -> Scan {
+  Scan { pieces: HashTable(image, header), lookups: HashTable(image, header) }
 }
 
 fn Scan.next(edit self) -> Found? {
@@ -251,7 +269,7 @@ pub fn Docket.copy_to(self, destination: NewName, selection: Selection) {
   duplicate = io.create_new(destination.path, replacing: @path)
   {
     turns.hold_new(duplicate, destination.path)
-    if chosen.is_everything {
+    if chosen.is_everything and @view is :settled {
       @file.read_with(chunk => duplicate.add(chunk))
     } else {
       // The header comes last, so that no part of a copy passes for a docket with fewer records.
@@ -282,7 +300,7 @@ fn Docket.choose(self, selection: Selection) -> Chosen {
     }
   }
 
-  var chosen = Chosen {}, scan = Scan(@file, @header)
+  var chosen = Chosen {}, scan = Scan(@image(), @header)
   while scan.next() is some(found) {
     invariant every table: List<Piece?> {
       every contents: Filed {
@@ -323,7 +341,7 @@ fn Docket.choose(self, selection: Selection) -> Chosen {
 
 // Passes on a copy's bytes in order, with zeros in its header's place. Returns that header.
 fn Docket.build_copy(self, chosen: Chosen, output: fn([u8]) fails io.Error) -> Header {
-  var pieces = HashTable(@file, @header)
+  var pieces = HashTable(@image(), @header)
   var builder = FileBuilder(@header.settings, chosen.ids.size, chosen.piece_count)
   pieces.copy_records(Set.of(chosen.ids), edit builder, output)
   builder.header
@@ -343,7 +361,7 @@ pub fn Docket.apply(edit self, changes: [Change]) {
 
   claim @header.settings == old @header.settings
 
-  var pieces = HashTable(@file, @header), header = @header
+  var pieces = HashTable(@image(), @header), header = @header
   plan = plan_changes(edit pieces, changes)
   spec planned = plan
   edits = Edits(take plan.edits)

@@ -92,7 +92,7 @@ fn about<T>(
 
 // This checks the whole file, so damage is reported even if there's also a sealed record.
 fn Docket.confirm_replaceable(self, selection: Selection) {
-  var scan = Scan(@file, @header), has_sealed = false
+  var scan = Scan(@image(), @header), has_sealed = false
   while scan.next() is some(found) {
     if found.record.is_sealed { has_sealed = true }
   }

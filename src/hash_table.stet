@@ -21,8 +21,8 @@ pub type HashTable { pub readonly slots: SlotFile, pub readonly capacity: Capaci
 // A place in a walk through the slots, with the key in the slot before it.
 pub data Walk { position: Size = 0, previous: PieceKey? = none }
 
-pub fn HashTable.new(file: io.File, header: Header) -> HashTable {
-  HashTable { slots: SlotFile(file, header), capacity: header.capacity() }
+pub fn HashTable.new(image: journal.Image, header: Header) -> HashTable {
+  HashTable { slots: SlotFile(image, header), capacity: header.capacity() }
 }
 
 // Returns the payload that's stored under a key.

@@ -18,6 +18,8 @@
 // A journal holds only the slots that the file will hold, so a withdrawn record is never copied
 // anywhere.
 
+part journal_view
+
 import io
 import sha256
 import ./file_format { Header, header_size, mark_offset, mark_size }

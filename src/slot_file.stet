@@ -6,13 +6,13 @@ import ./digest_tree { DigestTree, page_digest }
 import ./file_format {
   Damage, Header, Settings, decode_slot, encode_slot, header_size, stored_checksum,
 }
-import ./journal
+import ./journal { Image }
 import ./placement { Count, Piece, slot_at }
 
 // `page` has the bytes of the slots from `page_start` up to `page_end`, which were read last.
 // `written` has the checksums of the slots that have been written, by their page.
 pub type SlotFile {
-  file: read io.File,
+  image: Image,
   pub readonly header: Header,
   tree: DigestTree,
   page: List<u8> = [],
@@ -28,8 +28,8 @@ pub type Writes = SpecMap<Size, Write>
 
 pub data Write { content: Piece? }
 
-pub fn SlotFile.new(file: io.File, header: Header) -> SlotFile {
-  SlotFile { file, header, tree: DigestTree(file, header) }
+pub fn SlotFile.new(image: Image, header: Header) -> SlotFile {
+  SlotFile { image, header, tree: DigestTree(image, header) }
 }
 
 // Whether every slot that has been read so far was as this table has it. A proof can't know that a
@@ -45,7 +45,10 @@ pub fn SlotFile.read(edit self, position: Size) -> Piece? {
 
   // It's the slot that the file has at that position, whether or not its page was loaded already.
   claim every contents: List<u8> {
-    if succeeds and io.holds(@file.name, contents) and (old self).has_page_of(contents) {
+    if succeeds
+        and @image.runs.is_empty()
+        and io.holds(@image.file.name, contents)
+        and (old self).has_page_of(contents) {
       @has_page_of(contents)
         and if position < @header.slot_count {
           result == decode_slot(
@@ -135,7 +138,7 @@ fn SlotFile.turn_to(edit self, position: Count) {
   settings = @header.settings
   number = position / settings.slots_per_page()
   (start, end) = @header.page_bounds(number)
-  page = @file.read_exact(settings.slot_offset(start), (end - start) * settings.slot_size)
+  page = @image.read_exact(settings.slot_offset(start), (end - start) * settings.slot_size)
     else fail Damage.wrong_size
 
   digest = page_digest(end - start, i => stored_checksum(page[i * settings.slot_size..]))
