@@ -129,13 +129,7 @@ fn Docket.convert(edit self) {
 
   @check()
   var pieces = HashTable(@image(), @header), header = Header { ..@header, version: current_version }
-  no_edits = Edits([])
-  journal.commit(
-    @file,
-    @path,
-    (edit writer) => write_edits(edit pieces, edit header, no_edits, edit writer),
-  )
-
+  @commit_edits(edit pieces, edit header, Edits([]))
   @header = header
 }
 
@@ -370,11 +364,7 @@ pub fn Docket.apply(edit self, changes: [Change]) {
       Count.of(header.record_count + plan.added_records) else fail Damage.wrong_counts
     header.piece_count =
       Count.of(header.piece_count + plan.added_pieces) else fail Damage.wrong_counts
-    journal.commit(
-      @file,
-      @path,
-      (edit writer) => write_edits(edit pieces, edit header, edits, edit writer),
-    )
+    @commit_edits(edit pieces, edit header, edits)
   }
 
   @writes = pieces.slots.writes
@@ -389,6 +379,21 @@ pub fn Docket.apply(edit self, changes: [Change]) {
   }
 
   @header = header
+}
+
+fn Docket.commit_edits(self, edit pieces: HashTable, edit header: Header, edits: Edits) {
+  claim header == Header { ..old header, slot_count: header.slot_count, root: header.root }
+  claim every table: List<Piece?> {
+    if succeeds and reads_match(table) and (old pieces).is_over(table) {
+      is_outcome(pieces.slots.writes, header.slot_count, table, edits.list, (old header).capacity())
+    }
+  }
+
+  journal.commit(
+    @file,
+    @path,
+    (edit writer) => write_edits(edit pieces, edit header, edits, edit writer),
+  )
 }
 
 // `header` has the new counts of records and pieces. This fills in the rest, and returns it.

@@ -96,6 +96,10 @@ spec fn is_sealed_in(contents: Filed, key: List<u8>, settings: Settings) -> Bool
     and record.is_sealed
 }
 
+spec fn is_sealed_at(contents: Filed, id: RecordId) -> Bool {
+  contents.get(id) is some(record) and record.is_sealed
+}
+
 spec fn value_of(change: Change) -> List<u8>? {
   if change.action is :put(value) | :put_sealed(value) { value } else { none }
 }

@@ -28,6 +28,10 @@ pub TargetError is Shown {
 
 // Copies the selected records of the docket at `source`, and replaces any docket that has the name.
 pub fn refresh(source: Path, name: NewName, selection: Selection) {
+  claim before Docket.copy_over(_, replaced, wanted) {
+    wanted == selection and last Docket.confirm_replaceable(replaced, selection) returned _
+  }
+
   target = name.path
   if not io.exists(target) {
     opened = open_to_read(source)
@@ -92,8 +96,37 @@ fn about<T>(
 
 // This checks the whole file, so damage is reported even if there's also a sealed record.
 fn Docket.confirm_replaceable(self, selection: Selection) {
+  claim if succeeds { Scan.next returned none }
+
+  // A public copy never takes the place of a sealed record.
+  claim every table: List<Piece?> {
+    every contents: Filed {
+      if succeeds and reads_match(table) and describes(@header, table, contents) {
+        every id: RecordId {
+          selection.kind is not :public or not is_sealed_at(contents, id)
+        }
+      }
+    }
+  } by {
+    if describes(@header, table, contents) {
+      records_begin_in_table(table, contents, @header.settings)
+    }
+  }
+
   var scan = Scan(@image(), @header), has_sealed = false
   while scan.next() is some(found) {
+    invariant every table: List<Piece?> {
+      every contents: Filed {
+        if reads_match(table) and describes(@header, table, contents) {
+          scan.is_over(table, contents) and every id: RecordId {
+            if begins_before(table, scan.walk.position, id) and is_sealed_at(contents, id) {
+              has_sealed
+            }
+          }
+        }
+      }
+    }
+
     if found.record.is_sealed { has_sealed = true }
   }
 
@@ -102,6 +135,30 @@ fn Docket.confirm_replaceable(self, selection: Selection) {
 
 // Gives `target`, which is open to change, the bytes that `copy_to` would give a new file.
 fn Docket.copy_over(self, take target: Docket, selection: Selection) {
+  claim before journal.commit(_, _, _) { Scan.next returned none }
+
+  // However early it stops, no piece of a record that wasn't asked for has gone into the copy.
+  claim before FileBuilder.add(_, piece) {
+    every table: List<Piece?> {
+      every contents: Filed {
+        if reads_match(table) and describes(@header, table, contents) {
+          is_asked_for(contents.get(piece.key.record), selection)
+        }
+      }
+    }
+  }
+
+  // It's built from nothing but those that were, and has them all.
+  claim before HashTable.copy_records(_, ids, builder, _) {
+    builder.table.is_empty() and every table: List<Piece?> {
+      every contents: Filed {
+        if reads_match(table) and describes(@header, table, contents) {
+          every id: RecordId { ids.has(id) == is_asked_for(contents.get(id), selection) }
+        }
+      }
+    }
+  }
+
   chosen = @choose(selection)
   journal.commit(target.file, target.path, (edit writer) => {
     var offset = 0
