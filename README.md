@@ -36,6 +36,27 @@ sealed gives an empty docket, as one that was never filed does. End the prefix w
 **A seal isn't encryption, so the docket itself must stay with the court.** Anyone who has the file can
 read its sealed records. That goes for its journal, a `dump` and a copy made `--with-sealed` too.
 
+## Refreshing a public copy
+
+    docket court.docket export --replace terminal.docket    # the first one makes it
+    docket court.docket seal cv-10/petition
+    docket court.docket export --replace terminal.docket
+    docket terminal.docket list    # prints just cv-1/complaint
+
+The copy ends up with the bytes that an export to a new name would have, and keeps its own permissions.
+A command on it waits while it's rewritten, and finds the whole earlier copy or the whole new one, even if
+the refresh fails or is killed. So run a refresh that failed again, since the copy may still have the entry.
+You need permission to write the copy and its folder, and room there for a second copy. The terminal only
+needs to read it.
+
+A refresh leaves TO's records alone, and fails:
+- with exit code 2, if TO is the docket being exported, under any name;
+- with the code that `check` would give, if TO wouldn't pass that. Remove a damaged copy to start again;
+- with 2, if TO has a sealed record and you didn't give `--with-sealed`, since you may have swapped the names.
+
+**A swap of the two names can't be caught otherwise.** If the court's docket has no sealed record, or you
+give `--with-sealed`, then `docket terminal.docket export --replace court.docket` replaces it with the copy.
+
 ## Commands
 
 | `docket FILE …` | |
@@ -48,7 +69,7 @@ read its sealed records. That goes for its journal, a `dump` and a copy made `--
 | `apply` | Makes all of the changes on standard input, or none. |
 | `list`, `dump` `[--public \| --sealed] [--prefix TEXT]` | Print the keys, or the records as lines for `apply`, in the byte order of the keys. The options show just one kind, or just the keys that begin with those bytes. |
 | `check` | Confirms that the file is exactly the one that its records make. |
-| `export [--with-sealed] [--prefix TEXT] TO` | Checks the whole file, and copies its public records to a new docket with the same settings. `--with-sealed` keeps the sealed ones, still sealed. Use that for a backup, since `cp` can catch a change halfway. |
+| `export [--with-sealed] [--prefix TEXT] [--replace] TO` | Checks the whole file, and copies its public records to a new docket with the same settings. `--with-sealed` keeps the sealed ones, still sealed. Use that for a backup, since `cp` can catch a change halfway. It refuses a name that's taken, unless that's a docket and you give `--replace`. |
 | `info` | Prints the settings and the table's size. |
 
 `get`, `list`, `dump` and `info` are for the clerk, and include sealed records.
@@ -72,6 +93,8 @@ file can't be read or written, and 4 if it's damaged or may have another docket'
   else in the file records a seal.
 - **Copies.** An export that leaves records out lays the others' pieces out afresh, straight into the
   new file, and writes its header last (src/file_builder.stet). One that leaves none out copies the bytes.
+  A refresh always lays them out, and writes them over the earlier copy through its journal
+  (src/docket_refresh.stet).
 - **Placement.** Each piece has a home slot, and where two want one slot, the lower key gets it. A
   change shifts the pieces nearby, and blanks any slot that it frees (src/placement.stet,
   src/hash_table.stet).
@@ -83,7 +106,9 @@ file can't be read or written, and 4 if it's damaged or may have another docket'
   the slots, and adds about 0.2% to a large file.
 - **Journal.** A change goes to FILE.docket-journal first. After a kill or a power cut, the next
   command to open the file finishes or drops the change, and removes the journal (src/journal.stet).
-  So run `check` before you move a file that was interrupted, or else move its journal with it.
+  A reader who can't write the file leaves that to one who can, and reads a committed refresh from its
+  journal (src/journal_view.stet). So before you move a file that was interrupted, run `check` as a user
+  who can write it, or else move its journal with it.
   **A journal holds records.** If the change hadn't reached the file, the file works under a new name
   without it. The journal then stays at the old name, and keeps those records even after they're
   withdrawn, until you remove it.
@@ -100,8 +125,8 @@ record, or to list, check or export its docket.
 
 The engine's interface is src/docket.stet. On one machine, loading a million short records (a 269 MB
 file) took 2.5 s and 210 MB of memory. After that, a `get` or a `put` took about 1 ms, and `check`
-0.6 s. A public copy of all but one took 1.3 s and 52 MB. A batch, a listing or a single record has to fit
-in memory a few times over.
+0.6 s. A public copy of all but one took 1.3 s and 52 MB, and refreshing it 2.8 s. A batch, a listing or
+a single record has to fit in memory a few times over.
 
 ## Whose journal is it?
 
@@ -130,7 +155,7 @@ The rule has limits:
 
 ## What's proved
 
-The first five are about the header's counts and what each slot holds. They suppose that the file
+The first six are about the header's counts and what each slot holds. They suppose that the file
 held just some set of records to begin with, as a blank table does, and that nothing else changes it
 during the command. src/meaning.stet says that exactly.
 
@@ -148,12 +173,17 @@ during the command. src/meaning.stet says that exactly.
   arrangement of those records' pieces, for the size in its header. The original's own bytes are only
   copied if all of its records were asked for. The counts in a copy's header, its digests, the writing of
   its bytes and the reading of `export`'s options are only tested.
+- **So does a refreshed one, and a public copy never replaces a seal.** A refresh builds its copy from just
+  the records that were asked for, after the original's check. It only starts once the docket that it replaces
+  has passed its own check, which for a public copy means that it has no sealed record. That its bytes are
+  a new copy's, that a fit docket is accepted, and that the original is left alone, are only tested.
 - **A record reads back.** The engine's `get` returns exactly the value that's filed under a key, or
   nothing if there's none, and fails only if a slot can't be read. That covers dividing, finding and
   joining its pieces. The reading of arguments and the printing are only tested.
 - **Bytes read back.** A header and a slot each decode to what was encoded. A slot that's read is the
   one at its place in the file, even from a page that's already in memory, and one that a change writes is
   given to the journal for its place. A sealed record's first piece is never that of a public record.
+  Reading a slot from a journal, as one who can't recover the file does, is only tested.
 - **`apply` reads what `dump` writes.** The lines for any keys and values parse as filings of just
   those, in order, and sealed if they were. That `dump` and `list` print just the selected records, in key
   order, is only tested, as is the reading of the other kinds of line.
@@ -179,6 +209,9 @@ during the command. src/meaning.stet says that exactly.
 - **An export that's cut off** writes no sealed record anywhere, and leaves nothing that passes for a
   copy. That's tested with simulated faults and real kills. That the last build without seals refuses a
   sealed record was tried by hand.
+- **A refresh that's cut off** leaves one whole copy and writes no sealed record to a public one. That's tested
+  with simulated faults, also for a reader who can't write, and with real kills. So is taking turns with
+  commands on either docket and with other refreshes, in simulation.
 - **Recovery,** including reading the mark, is tested with simulated kills, power cuts and disk failures
   at each file operation, and with real kills. It assumes that a torn write harms only the bytes being
   written. So is giving the name to another docket after a kill or a power cut at each step.
