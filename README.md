@@ -155,48 +155,47 @@ The rule has limits:
 
 ## What's proved
 
-The first six are about the header's counts and what each slot holds. They suppose that the file
-held just some set of records to begin with, as a blank table does, and that nothing else changes it
-during the command. src/meaning.stet says that exactly.
+The proofs are about the engine. The command around it is only tested: that it reads your arguments, asks
+the engine for the right thing, and prints the answer.
+
+The first six rules are about the header's counts and what each slot holds. They suppose that the file
+was sound to begin with, as an empty one is, and that nothing else changes it during the command.
+src/meaning.stet says that exactly. Writing the bytes to disk, and noticing damage, are in the next section.
 
 - **The records fix the table.** Two files with the same settings, records and seals have the same counts,
   the same number of slots and the same piece in every slot. The number of homes is the one given above.
-- **A change leads to that table.** If a batch succeeds, its new counts and the slots that it writes
-  make the table of the records that it leaves, by a shift or by a resize. So no piece of a withdrawn
-  or replaced record stays in a slot. Its changes take effect in order, so each key has the value that
-  its last filing gave it, unless it was then withdrawn, and no other record changes. That a valid batch
-  is accepted, and one that needs a missing record refused, is only tested.
+- **A change leads to that table.** A batch that succeeds makes the table of the records that it leaves, so
+  no piece of a withdrawn or replaced record stays in a slot. Its changes take effect in order, and no other
+  record changes. That a valid batch is accepted, and one that needs a missing record refused, is only tested.
 - **A seal lasts.** A record that's sealed before a batch, or during it, is still sealed afterward, unless
   a later change in it unseals or withdraws that key.
-- **A copy has just the records that were asked for.** No piece of any other is put in a copy that's being
-  built, however early it stops, so no sealed record is put in a public one. Its table is the one
-  arrangement of those records' pieces, for the size in its header. The original's own bytes are only
-  copied if all of its records were asked for. The counts in a copy's header, its digests, the writing of
-  its bytes and the reading of `export`'s options are only tested.
-- **So does a refreshed one, and a public copy never replaces a seal.** A refresh builds its copy from just
-  the records that were asked for, after the original's check. It only starts once the docket that it replaces
-  has passed its own check, which for a public copy means that it has no sealed record. That its bytes are
-  a new copy's, that a fit docket is accepted, and that the original is left alone, are only tested.
-- **A record reads back.** The engine's `get` returns exactly the value that's filed under a key, or
-  nothing if there's none, and fails only if a slot can't be read. That covers dividing, finding and
-  joining its pieces. The reading of arguments and the printing are only tested.
-- **Bytes read back.** A header and a slot each decode to what was encoded. A slot that's read is the
-  one at its place in the file, even from a page that's already in memory, and one that a change writes is
-  given to the journal for its place. A sealed record's first piece is never that of a public record.
-  Reading a slot from a journal, as one who can't recover the file does, is only tested.
+- **A copy, new or refreshed, has just the records that were asked for.** No piece of any other is put in it,
+  however early the export stops, so no sealed record is put in a public one. The pieces have their one
+  arrangement for the copy's size. That the copy's size and counts give no hint of the records that were left
+  out is only tested.
+- **A public copy never replaces a docket that has a sealed record.** That a refresh accepts any other sound
+  docket, and leaves the original alone, is only tested.
+- **A record reads back.** `get` finds exactly the value that's filed under a key, or nothing if there's
+  none, and fails only if a slot can't be read.
+- **Bytes read back.** A header and a slot each decode to what was encoded. A slot is read from its own
+  place in the file, and a changed one is given to the journal for that place. A sealed record never begins
+  as a public one does. Reading slots from a journal, as a reader who can't write may, is only tested.
 - **`apply` reads what `dump` writes.** The lines for any keys and values parse as filings of just
   those, in order, and sealed if they were. That `dump` and `list` print just the selected records, in key
   order, is only tested, as is the reading of the other kinds of line.
-- **The journal's steps come in order.** A new journal is synced, and the file's header gets a synced
-  mark, before the journal is copied in. What's copied is synced before the mark is cleared, and the
-  journal is removed last. Recovery never drops a change once it has read a mark.
-- **Locks and checks come first.** Opening a file locks it before looking for an interrupted change,
-  and opening it for a change takes the exclusive lock before recovering or loading it. An export or a
-  conversion only starts after the check has passed. Recovery checks a journal's name again once it has
-  that journal's lock.
-- **A journal's label is heeded.** Recovery only removes a journal after copying it in, or after the
-  check of whose it is has passed. That check accepts a new label for the docket that it was made for,
-  and for none with another inode number. Reading the label, and the check's other cases, are only tested.
+- **The journal's steps come in order.** In a change that succeeds, the journal is synced, the file is marked,
+  the journal is copied in, the mark is cleared and the journal is removed. Each step is synced before the next.
+  Recovery never drops a change once it has read a mark. That a change which fails partway keeps its mark and
+  its journal, so that it can be recovered, is only tested.
+- **Locks come first.** The steps that open a docket lock it before they look for an interrupted change, and
+  those for a change lock out all other commands. Recovery checks a journal's name again once it has that
+  journal's lock. That every command takes those steps, and holds its lock for long enough, is only tested.
+- **Checks come first.** An export or a conversion only starts once the docket has passed its check, and a
+  refresh once both have. That the check refuses a damaged file is only tested.
+- **Recovery asks whose a journal is.** It only removes one after copying it in, or after that check has
+  passed. The check's rule is proved only for a change that isn't committed yet: it accepts that journal for
+  its own docket, and for none with another inode number. That recovery obeys the rule, and leaves alone the
+  journal that another, half-changed docket needs, is only tested.
 
 ## What's only tested, or checked as it runs
 
