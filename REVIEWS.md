@@ -59,3 +59,82 @@ README.md or NOTES.md allows each of these. Each was seen, and could hurt a user
   until someone removes the partial copy.
 - **Damage in the original keeps a newly sealed entry on the terminal,** since the refresh is refused.
 - **A copy of a read-only docket can't be refreshed.** It gets mode 444 too, so the second refresh exits with 3.
+
+## 2027-01-08: a second review of the same code, at a16c7df
+
+### What was tried
+This looked where the first review didn't, on the built program. These found nothing wrong:
+- 2,656 power cuts, half of them during the recovery from another. They were made by replaying the program's
+  own writes, and losing unsynced sectors, sizes and names. They cover four refreshes, a resize each way and a
+  seal. A reader who couldn't write came next, and then one who could.
+- Every Unicode code point through `apply`, `dump` and `get`, file names that aren't UTF-8, `..` through links,
+  ACLs, a folder that can't be listed, and a folder, a pipe or a link at the journal's name.
+- Signals while input is read, pipes that don't block, and limits on file size and open files.
+- Reads and refreshes against up to eight writers who never pause. None took over 1.1 s.
+- A record of 2.2 GB, 100,000 keys as arguments, and 200,000 changes to one large record.
+
+All three bugs came from removing or replacing a file while a command was using it. For the first two, `court`
+has 300,000 short records, and there was no kill and no injected fault.
+
+### Bugs
+**1. An export deletes another docket that takes TO's name while it runs.**
+- Input, with nothing at `t`:
+
+      docket mine create; docket mine put a 'only copy'
+      docket court export t &                       # or with --replace
+      until [ -s t ]; do :; done; mv mine t; wait
+      docket t get a
+
+- Right answer: `only copy`. The export may fail, but that file isn't its own. NOTES.md says that `export`
+  never replaces a file, and rules 5, 8 and 13 say that this docket is kept.
+- What it did: the export exited with 3 and `t: no such file or folder`, and deleted the new `t`. Its record
+  was lost for good, and no message said that a docket had been removed.
+- The ticket's old habit, `rm t; docket court export t`, does it too if an earlier export is still writing. The
+  later one exits with 0 and its copy then vanishes, or else both exit with 3. Either way the terminal has nothing.
+  So does an export that meets a full disk after its part of a copy was moved aside.
+
+**2. Removing or replacing a copy during its refresh locks everyone out of the new one.**
+- Input, where `t` is a copy and `court` has the public record `w`:
+
+      docket court export --replace t &
+      until [ -s t.docket-journal ]; do :; done
+      rm t; docket court seal w; docket court export t; wait    # or: mv another-copy t
+      docket t get 1
+
+- Right answer: the record, and no journal left. NOTES.md says that once its journal is begun, a change whose
+  file is moved or replaced is finished in that file, and a new file of that name waits for it. That does
+  happen after `mv t old`.
+- What it did: the new export exited with 0. The refresh exited with 3, and said that the next command would
+  finish or drop the change, but none does. `get` and later refreshes exit with 4 and `t.docket-journal may be
+  another docket's journal`, until someone removes that. It has the copy's permissions, and still holds the
+  text of `w`, which is now sealed.
+- `mv backup court` during an `apply` locks the court's own docket in the same way.
+
+**3. A slow refresh can put a sealed entry back on the terminal, if the original was replaced meanwhile.** The
+window is narrow, and it was only seen with an injected delay.
+- Input: `t` is a copy of `court`, whose inode number is the lower, and `backup` is one made `--with-sealed`.
+  All have the public record `w`. The delay is at the refresh's last lock of the original.
+
+      strace -e inject=flock:delay_enter=3s:when=5 docket court export --replace t &
+      sleep 1; mv backup court; docket court seal w; docket court export --replace t
+      wait; docket t get w
+
+- Right answer: no such record. NOTES.md says that a slow refresh never brings back a record that a later one
+  left out.
+- What it did: both refreshes exited with 0. `w` was gone from `t` after the later one, and back as a public
+  record after the slow one, though `court` had it sealed.
+
+### For the owner to decide
+Each of these was seen, and could hurt a user.
+- **With long records, a refresh takes more than seconds.** For 300,000 records in the default slots, it took
+  3 s with values of 200 bytes, 16 s with 1,000, and 93 s with 4,000 (a 4.3 GB file). The terminal's `get` waited
+  up to 2 s, 12 s and 71 s. With `--slot-size 4096`, the last refresh took 18 s.
+- **The advice on another docket's journal can leave a docket unreadable.** Kill a `put` that has just grown the
+  file, and restore the folder from a `cp -a` of it. The docket is refused, with advice to remove the journal if
+  its docket is gone. After that, even `dump` and `get` exit with 4 for the file's size. Only README.md says to
+  empty the journal instead.
+- **An interrupted `seal` on the copy itself can lock out a terminal that can't write,** with exit code 3, until a
+  writer opens the copy. NOTES.md allows that.
+- **Only the last `--prefix` counts.** An export with two exits with 0, and leaves out the first one's case.
+- **A new public copy gets the docket's extended attributes,** such as a comment in `user.xdg.comment`.
+  NOTES.md only says that it gets the permissions.
