@@ -1332,3 +1332,34 @@ test "but gets no answer from a journal that's missing or damaged, or has only a
     expect run_command("e info") == refused(3, "e: access is denied")
   })
 }
+
+// Runs a command, and pauses it for `interfere`, in turn before each of its file operations.
+// Returns none if the command ended first, or `interfere` passed over that moment.
+fn interfere_with(
+  arguments: Str,
+  most_operations: Int,
+  interfere: concurrent fn() -> Bool,
+) -> CommandResult? {
+  operation = each(1..=most_operations)
+  (outcome, has_acted) =
+    sim.pause_at_file_operation(operation, 5s, () => run_command(arguments), _ => interfere())
+  if operation == most_operations { expect has_acted is none }  // So no operation was left out.
+  if has_acted == true { outcome } else { none }
+}
+
+fn has_bytes(name: Str) -> Bool {
+  read_file_bytes(name) is some(bytes) and not bytes.is_empty()
+}
+
+test "an export leaves a docket that's moved over its copy alone" with scenarios {
+  with_copy(() => {
+    outcome = interfere_with("d export {each("", "--replace")} t", 60, () => {
+      if not has_bytes("t") { return false }
+      io.rename("e", "t")
+      true
+    }) else return
+
+    expect run_command("t get old") == printed("stale")
+    expect outcome.exit_code is 0 | 3
+  })
+}
