@@ -1363,3 +1363,53 @@ test "an export leaves a docket that's moved over its copy alone" with scenarios
     expect outcome.exit_code is 0 | 3
   })
 }
+
+// How the name t passes to another file.
+type Takeover = moved_over | exported_again | moved_aside
+
+// Gives the name t to a docket that has e's bytes.
+fn take_name(takeover: Takeover) {
+  match takeover {
+    :moved_over => io.rename("e", "t")
+    :exported_again => {
+      io.remove("t")
+      succeed("e export t")
+    }
+    :moved_aside => {
+      io.rename("t", "aside")
+      io.rename("e", "t")
+    }
+  }
+}
+
+test "whenever another file takes its name, and however it ends, an export leaves that file"
+    with scenarios {
+  set_time_limit(120s)
+  options = each("", "--with-sealed", "--replace")
+  (takeover, fills_disk) = (each(Takeover.all), each(false, true))
+  with_copy(() => {
+    outcome = interfere_with("d export {options} t", 60, () => {
+      if not io.exists("t") { return false }
+      take_name(takeover)
+      if fills_disk { set_disk_fault(:full, optional: true) }
+      true
+    }) else return
+
+    expect outcome.exit_code is 0 | 3
+    expect io.read("t") == earlier_copy()
+  })
+}
+
+test "nor does it remove a link to its own part of a copy" with scenarios {
+  with_copy(() => {
+    outcome = interfere_with("d export t", 60, () => {
+      if not io.exists("t") or has_bytes("t") { return false }
+      io.rename("t", "aside")
+      file_details.make_symlink("aside", "t")
+      set_disk_fault(:full)
+      true
+    }) else return
+
+    expect outcome.exit_code == 3 and io.stat_no_follow("t")?.kind == :link
+  })
+}
