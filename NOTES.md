@@ -1,8 +1,7 @@
 # Notes
 
 ## Open questions about the spec
-- Should `export --replace` override a copy's read-only mode? It doesn't: TO is changed in place, like any
-  docket, so a user who can't write it gets exit code 3.
+None.
 
 ## Rules that must always hold
 1. Two files with the same settings, records and seals are identical byte for byte, whatever their
@@ -27,6 +26,8 @@
     refresh (`export --replace`) fails or is killed. That includes a reader who can't write it.
 14. A refresh never changes the original's records, and one that's refused leaves TO's as they were.
 15. A refresh without `--with-sealed` never replaces a docket that has a sealed record.
+16. An export never removes a file that it didn't make, though it recovers its dockets as any command does.
+    README.md has the limit of telling which file has a name.
 
 ## Other rules
 - The promise covers the file's bytes, and not its times or the disk's freed blocks.
@@ -48,6 +49,9 @@
   name may leave part of a copy, which commands refuse as damaged, even a refresh. Its records can still
   be read from its bytes. A command waits for a new copy that's being written, unless it comes in the
   instant after the file is made, when it's refused in the same way.
+- An export whose new copy is removed or replaced before it's synced exits with 3. One whose copy is moved
+  goes on in that file, and leaves its part there if it fails.
+- A refresh changes TO in place, so a user who can't write TO gets exit code 3.
 - A refresh is a change to TO and a read of the original, both at one moment. So a slow refresh never
   brings back a record that a later one left out. It follows a symbolic link at TO, and TO's other hard
   links get the new copy too.

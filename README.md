@@ -74,6 +74,10 @@ give `--with-sealed`, then `docket terminal.docket export --replace court.docket
 
 `get`, `list`, `dump` and `info` are for the clerk, and include sealed records.
 
+An export that fails removes its part of a copy, and leaves any other file that has taken the name. No
+system can check a name and remove it in one step, so it can't notice a swap at the very moment that it
+cleans up after a disk error.
+
 `create` and `export` refuse a name whose last part ends in `.docket-journal` or has over 240 bytes, and
 exit with 2.
 
@@ -206,7 +210,8 @@ src/meaning.stet says that exactly. Writing the bytes to disk, and noticing dama
   generated histories, the whole file is compared with that of a model, which is given only the
   records. That includes growing, shrinking and crowded slots. Copies are compared with the model's too.
 - **An export that's cut off** writes no sealed record anywhere, and leaves nothing that passes for a
-  copy. That's tested with simulated faults and real kills. That the last build without seals refuses a
+  copy. That's tested with simulated faults and real kills. That it leaves a file that takes its name is
+  tested at each file operation. That the last build without seals refuses a
   sealed record was tried by hand.
 - **A refresh that's cut off** leaves one whole copy and writes no sealed record to a public one. That's tested
   with simulated faults, also for a reader who can't write, and with real kills. So is taking turns with

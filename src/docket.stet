@@ -274,7 +274,8 @@ pub fn Docket.copy_to(self, destination: NewName, selection: Selection) {
     duplicate.sync()
     io.sync_parent(destination.path)
   } catch failure {
-    io.remove(destination.path)
+    if names.is_removed(duplicate) { fail TargetError { path: destination.path, cause: :removed } }
+    if names.is_at(duplicate, destination.path) { io.remove(destination.path) }
     fail failure
   }
 }

@@ -3,12 +3,13 @@
 
 part of docket
 
-// Why the file at `path` wasn't replaced, or may not have been.
+// Why the copy at `path` wasn't made or replaced, or may not have been.
 pub data TargetError { path: Path, cause: Cause }
 
 pub type Cause =
   | is_original
   | has_sealed_record
+  | removed
   | damage(Damage)
   | journal(journal.Problem)
   | io(io.Error)
@@ -18,6 +19,7 @@ pub TargetError is Shown {
     match @cause {
       :is_original => "{@path}: it's the docket that's being exported"
       :has_sealed_record => "{@path}: it has a sealed record, so it isn't a public copy"
+      :removed => "{@path}: it was removed or replaced while the copy was being written"
       :damage(damage) => "{@path}: {damage}"
       :journal(problem) => "{@path}: {problem}"
       :io(e) if e.path == "{@path}" => e.unquoted()

@@ -91,7 +91,7 @@ fn code_for_target(cause: docket.Cause) -> Int {
     :is_original | :has_sealed_record => exit_bad_input
     :damage(_) => exit_damaged
     :journal(problem) => code_for_journal(problem)
-    :io(_) => exit_io_error
+    :removed | :io(_) => exit_io_error
   }
 }
 

@@ -1360,7 +1360,8 @@ test "an export leaves a docket that's moved over its copy alone" with scenarios
     }) else return
 
     expect run_command("t get old") == printed("stale")
-    expect outcome.exit_code is 0 | 3
+    expect outcome == CommandResult {}
+      or outcome == refused(3, "t: it was removed or replaced while the copy was being written")
   })
 }
 

@@ -1,5 +1,8 @@
 // The names that a docket can have. Its journal's name is its own with an ending.
+//
+// No lock protects a name, so an open file may lose its own at any moment.
 
+import file_details
 import io
 
 const journal_ending = ".docket-journal"
@@ -36,3 +39,11 @@ pub fn NewName.new(path: Path) -> NewName {
 }
 
 pub fn journal_path(path: Path) -> Path { "{path}.docket-journal" }
+
+// Whether removing `path` would remove this file, and not another or a symbolic link.
+pub fn is_at(file: io.File, path: Path) -> Bool {
+  io.stat_no_follow(path) is some(named) and named.is_same_file(file.stat())
+}
+
+// Whether the file has no name left, so that nothing can open it again.
+pub fn is_removed(file: io.File) -> Bool { file_details.metadata_of(file).links == 0 }
