@@ -1414,3 +1414,20 @@ test "nor does it remove a link to its own part of a copy" with scenarios {
     expect outcome.exit_code == 3 and io.stat_no_follow("t")?.kind == :link
   })
 }
+
+test "a slow refresh doesn't bring back an entry that was sealed in a restored backup"
+    with scenarios {
+  set_time_limit(120s)
+  with_copy(() => {
+    succeed("d export --with-sealed backup")
+    slow = interfere_with("d export --replace e", 170, () => {
+      io.rename("backup", "d")
+      succeed("d seal cv-1/1")
+      succeed("d export --replace e")
+      true
+    }) else return
+
+    expect run_command("e get cv-1/1") == refused(1, "no such record: cv-1/1")
+    expect slow == CommandResult {} or slow == refused(3, "d: it has changed since it was read")
+  })
+}
