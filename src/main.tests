@@ -1431,3 +1431,54 @@ test "a slow refresh doesn't bring back an entry that was sealed in a restored b
     expect slow == CommandResult {} or slow == refused(3, "d: it has changed since it was read")
   })
 }
+
+// How the name court/current comes to lead to the docket in the folder restored.
+type Restoring = file_moved | folder_moved | link_changed
+
+fn restore(restoring: Restoring) {
+  match restoring {
+    :file_moved => io.rename("restored/d", "court/d")
+    :folder_moved => {
+      io.rename("court", "retired")
+      io.rename("restored", "court")
+    }
+    :link_changed => {
+      io.remove("court/current")
+      file_details.make_symlink("../restored/d", "court/current")
+    }
+  }
+}
+
+// What has the name e. With `cleared`, nothing has at first, and the later copy is removed again.
+type Target = older_file | newer_file | absent | cleared
+
+test "however its original is replaced, a slow refresh brings back nothing" with scenarios {
+  set_time_limit(120s)
+  (restoring, target) = (each(Restoring.all), each(Target.all))
+  refresh = "court/current export --replace e"
+  with_copy(() => {
+    for folder in ["court", "restored"] {
+      io.make_folders("./{folder}")
+      write_file("{folder}/d", docket_of(cases))
+      file_details.make_symlink("d", "./{folder}/current")
+    }
+
+    if target is :newer_file { write_file("e", earlier_copy()) }
+    if target is :absent | :cleared { io.remove("e") }
+    slow = interfere_with(refresh, 190, () => {
+      is_just_made = io.exists("e") and not has_bytes("e")
+      restore(restoring)
+      succeed("court/current seal cv-1/1")
+      later = run_command(refresh)
+      if is_just_made and later == refused(4, "e: not a docket file") { return false }
+
+      expect later == CommandResult {}
+      if target is :cleared { io.remove("e") }
+      true
+    }) else return
+
+    expect slow.exit_code is 0 | 3
+    expect read_file_bytes("e") == docket_of([cases[3]])
+      or (target is :cleared and not io.exists("e"))
+  })
+}
