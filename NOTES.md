@@ -28,6 +28,7 @@ None.
 15. A refresh without `--with-sealed` never replaces a docket that has a sealed record.
 16. An export never removes a file that it didn't make, though it recovers its dockets as any command does.
     README.md has the limit of telling which file has a name.
+17. A slow refresh never brings back an entry that a later one left out, even if the original was replaced.
 
 ## Other rules
 - The promise covers the file's bytes, and not its times or the disk's freed blocks.
@@ -52,9 +53,9 @@ None.
 - An export whose new copy is removed or replaced before it's synced exits with 3. One whose copy is moved
   goes on in that file, and leaves its part there if it fails.
 - A refresh changes TO in place, so a user who can't write TO gets exit code 3.
-- A refresh is a change to TO and a read of the original, both at one moment. So a slow refresh never
-  brings back a record that a later one left out. It follows a symbolic link at TO, and TO's other hard
-  links get the new copy too.
+- A refresh is a change to TO and a read of the original, both at one moment. It exits with 3 if the
+  original's name no longer leads to the file that it opened by the time that it has locked both. It follows
+  a symbolic link at TO, and TO's other hard links get the new copy too.
 - A refresh looks at TO's name first, then at whether it's the original, then at TO's `check`, and then at
   its seals, even those outside `--prefix`. The first of these to fail gives the exit code. It may
   recover or convert either docket, as `check` would, even if it's then refused.

@@ -52,7 +52,8 @@ needs to read it.
 A refresh leaves TO's records alone, and fails:
 - with exit code 2, if TO is the docket being exported, under any name;
 - with the code that `check` would give, if TO wouldn't pass that. Remove a damaged copy to start again;
-- with 2, if TO has a sealed record and you didn't give `--with-sealed`, since you may have swapped the names.
+- with 2, if TO has a sealed record and you didn't give `--with-sealed`, since you may have swapped the names;
+- with 3, if the docket being exported is moved or replaced while the refresh is starting.
 
 **A swap of the two names can't be caught otherwise.** If the court's docket has no sealed record, or you
 give `--with-sealed`, then `docket terminal.docket export --replace court.docket` replaces it with the copy.
@@ -215,7 +216,8 @@ src/meaning.stet says that exactly. Writing the bytes to disk, and noticing dama
   sealed record was tried by hand.
 - **A refresh that's cut off** leaves one whole copy and writes no sealed record to a public one. That's tested
   with simulated faults, also for a reader who can't write, and with real kills. So is taking turns with
-  commands on either docket and with other refreshes, in simulation.
+  commands on either docket and with other refreshes, in simulation. That includes a slow refresh whose
+  original is replaced at each file operation.
 - **Recovery,** including reading the mark, is tested with simulated kills, power cuts and disk failures
   at each file operation, and with real kills. It assumes that a torn write harms only the bytes being
   written. So is giving the name to another docket after a kill or a power cut at each step.

@@ -219,7 +219,9 @@ pub fn Docket.check(self) {
 // Checks the file, and copies the selected records to a new docket, at a name that isn't taken. A
 // kill may leave part of a copy there, which no command accepts. An atomic save would leave that
 // part in a hidden file, where a record could outlive its withdrawal unnoticed.
-pub fn Docket.copy_to(self, destination: NewName, selection: Selection) {
+//
+// A refresh gives the `source` that it opened, which must still lead here once the copy is locked.
+pub fn Docket.copy_to(self, destination: NewName, selection: Selection, source: Path? = none) {
   claim before io.create_new(_, _) { Scan.next returned none }
 
   // However early it stops, no piece of a record that wasn't asked for has gone into the copy.
@@ -263,6 +265,7 @@ pub fn Docket.copy_to(self, destination: NewName, selection: Selection) {
   duplicate = io.create_new(destination.path, replacing: @path)
   {
     turns.hold_new(duplicate, destination.path)
+    if source is some(name) { names.confirm_name(@file, name) }
     if chosen.is_everything and @view is :settled {
       @file.read_with(chunk => duplicate.add(chunk))
     } else {

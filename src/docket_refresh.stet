@@ -39,7 +39,7 @@ pub fn refresh(source: Path, name: NewName, selection: Selection) {
     opened = open_to_read(source)
 
     // Another command may have taken the name since, and then its file is the one to replace.
-    { return opened.copy_to(name, selection) } catch io.Error { reason: :exists, .. } {}
+    { return opened.copy_to(name, selection, source) } catch io.Error { reason: :exists, .. } {}
   }
 
   if io.is_same_file(source, target) { fail TargetError { path: target, cause: :is_original } }
@@ -51,6 +51,11 @@ pub fn refresh(source: Path, name: NewName, selection: Selection) {
   _ = open_to_read(source)
 
   (original, earlier) = open_both(source, target)
+
+  // A later refresh may have come first, from a docket that has taken the original's name. From now
+  // on, any has to wait for this one.
+  names.confirm_name(original.file, source)
+
   about(target, () => earlier.confirm_replaceable(selection))  // It may have changed since.
   original.copy_over(earlier, selection) catch journal.Problem(problem) {
     fail TargetError { path: target, cause: :journal(problem) }

@@ -24,7 +24,7 @@ import io
 import sha256
 import ./file_format { Header, header_size, mark_offset, mark_size }
 import ./journal_format { Identity, flag_offset, label_size, last_patch_size, patch_head_size }
-import ./names { journal_path }
+import ./names { confirm_name, has_name, journal_path }
 import ./turns { Wait }
 
 const buffer_size = journal_format.max_patch_size / 2
@@ -241,14 +241,6 @@ fn open_journal(name: Path) -> Journal {
   }
 
   Journal { file, is_writable: true }
-}
-
-fn has_name(file: io.File, path: Path) -> Bool {
-  io.stat(path) is some(named) and named.is_same_file(file.stat())
-}
-
-fn confirm_name(file: io.File, path: Path) {
-  if not has_name(file, path) { fail file.error(:changed) }
 }
 
 fn mark_of(digest: sha256.Sha256) -> Mark {
