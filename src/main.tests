@@ -1482,3 +1482,20 @@ test "however its original is replaced, a slow refresh brings back nothing" with
       or (target is :cleared and not io.exists("e"))
   })
 }
+
+test "removing a copy during its refresh doesn't lock anyone out of the next one" with scenarios {
+  set_time_limit(120s)
+  with_copy(() => {
+    _ = interfere_with("d export --replace e", 170, () => {
+      if not has_bytes("e.docket-journal") { return false }
+      io.remove("e")
+      succeed("d seal cv-1/1")
+      succeed("d export e")
+      true
+    }) else return
+
+    expect run_command("e get cv-3/1") == printed("Order")
+    expect read_file_bytes("e.docket-journal") is none
+    succeed("d export --replace e")
+  })
+}
