@@ -1499,3 +1499,79 @@ test "removing a copy during its refresh doesn't lock anyone out of the next one
     succeed("d export --replace e")
   })
 }
+
+// Each writes e through a journal.
+table Writing | arguments: Str {
+  refresh     | "d export --replace e"
+  growing     | "e put new {"x".repeat(700)}"
+  withdrawal  | "e delete old"
+  conversion  | "e info"
+}
+
+// How e's file loses that name, to nothing or to another docket. With `has_twin`, it keeps another.
+type Removal = removed | moved_over | has_twin
+
+fn remove_e(removal: Removal) {
+  if removal is :has_twin { file_details.make_hard_link("e", "twin") }
+  if removal is :removed { io.remove("e") } else { io.save("e", earlier_copy(64)) }
+}
+
+fn expect_no_trace_of(removal: Removal, outcome: CommandResult) {
+  expect read_file_bytes("e.docket-journal") is none
+  expect outcome.exit_code is 0 | 3 and not outcome.stderr.contains("the next command")
+  if removal is :has_twin { expect run_command("twin check") == printed("ok\n") }
+  if removal is not :removed { expect run_command("e check") == printed("ok\n") }
+}
+
+test "whenever its docket is removed, a command leaves no journal" with scenarios {
+  set_time_limit(120s)
+  (writing, removal) = (each(Writing.all), each(Removal.all))
+  with_copy(() => {
+    if writing is :conversion { write_file("e", earlier_copy(version: 1)) }
+    outcome = interfere_with(writing.arguments, 170, () => {
+      remove_e(removal)
+      true
+    }) else return
+
+    expect_no_trace_of(removal, outcome)
+  })
+}
+
+test "nor does one that has begun to recover it" with scenarios {
+  set_time_limit(120s)
+  (is_committed, removal) = (each(true, false), each(Removal.all))
+  with_copy(() => {
+    kill_once_half_changed("e", "put new {"x".repeat(700)}")
+    if not is_committed {
+      overwrite("e", earlier_copy() + [0])
+      io.open_to_write("e.docket-journal").write_at(76, [0])
+    }
+
+    left = (bytes_of("e"), bytes_of("e.docket-journal"))
+    outcome = interfere_with("e info", 90, () => {
+      if (bytes_of("e"), read_file_bytes("e.docket-journal") else []) == left { return false }
+      remove_e(removal)
+      true
+    }) else return
+
+    expect_no_trace_of(removal, outcome)
+  })
+}
+
+test "a change that waited for a removed docket isn't told that it's damaged" with scenarios {
+  with_copy(() => {
+    first = start_command("e delete old")
+    while not is_marked(bytes_of("e")) { wait(1ms) }
+    first.signal(:stop)
+    second = start_command("e put new entry")
+    wait(1s)
+    remove_e(:moved_over)
+    first.signal(:cont)
+
+    expect first.wait_for_exit(1s) == 3 and second.wait_for_exit(1s) == 3
+    expect first.stderr()
+      == "docket: e: it was removed or replaced during a change, so the change was dropped\n"
+    expect second.stderr() == "docket: e: it has changed since it was read\n"
+    expect bytes_of("e") == earlier_copy(64) and read_file_bytes("e.docket-journal") is none
+  })
+}
