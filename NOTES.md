@@ -29,6 +29,7 @@ None.
 16. An export never removes a file that it didn't make, though it recovers its dockets as any command does.
     README.md has the limit of telling which file has a name.
 17. A slow refresh never brings back an entry that a later one left out, even if the original was replaced.
+18. A command whose docket is removed under it leaves no journal, unless it's killed or the disk fails.
 
 ## Other rules
 - The promise covers the file's bytes, and not its times or the disk's freed blocks.
@@ -70,7 +71,9 @@ None.
 - A half-changed file that's moved, copied or opened by another hard link is refused until its journal
   is put beside it. Symbolic links are followed, so they need no care.
 - A change is refused, with exit code 3, if its file is moved or replaced before its journal is begun.
-  After that, it's finished in the file that was moved, and a new file of that name waits for it.
+  After that, a new file of that name waits for it. It's finished in the file that was moved, or if that
+  has no name left, it's dropped, with exit code 3. So is a killed command's change that's being recovered.
+  If the docket goes before its recovery has begun, that command's journal stays.
 - Reading needs no permission to write, unless the file is of an earlier version, or an interrupted change
   was overwriting just a part of it. After any other interruption, a reader who can't write gets the
   answers that recovery would lead to, even from `check`, and leaves the journal for one who can. Until

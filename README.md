@@ -151,7 +151,8 @@ The rule has limits:
   the journal, empty it, and the next command drops it. Removing it instead can leave the docket at the
   wrong size.
 - **It doesn't know about copies.** If you copy a half-changed docket, copy its journal too, since the
-  original removes that when it recovers.
+  original removes that when it recovers. So does a running command whose docket is removed, so don't move
+  a docket to another disk while it's being changed.
 - **It can be fooled by a file with the same inode number,** as after `cp d old; cp backup d`, but only
   if that has exactly the records that the change would leave, or has the earlier ones and no slot had
   been overwritten yet. `old` may then be left without its journal, and `d` has its records.
@@ -190,7 +191,7 @@ src/meaning.stet says that exactly. Writing the bytes to disk, and noticing dama
   order, is only tested, as is the reading of the other kinds of line.
 - **The journal's steps come in order.** In a change that succeeds, the journal is synced, the file is marked,
   the journal is copied in, the mark is cleared and the journal is removed. Each step is synced before the next.
-  Recovery never drops a change once it has read a mark. That a change which fails partway keeps its mark and
+  Recovery never drops a change once it has read a mark, unless it finds that the docket has been removed. That a change which fails partway keeps its mark and
   its journal, so that it can be recovered, is only tested.
 - **Locks come first.** The steps that open a docket lock it before they look for an interrupted change, and
   those for a change lock out all other commands. Recovery checks a journal's name again once it has that
@@ -198,7 +199,8 @@ src/meaning.stet says that exactly. Writing the bytes to disk, and noticing dama
 - **Checks come first.** An export or a conversion only starts once the docket has passed its check, and a
   refresh once both have. That the check refuses a damaged file is only tested.
 - **Recovery asks whose a journal is.** It only removes one after copying it in, or after that check has
-  passed. The check's rule is proved only for a change that isn't committed yet: it accepts that journal for
+  passed, or if it matches the mark of a docket that has been removed.
+  The check's rule is proved only for a change that isn't committed yet: it accepts that journal for
   its own docket, and for none with another inode number. That recovery obeys the rule, and leaves alone the
   journal that another, half-changed docket needs, is only tested.
 
@@ -223,7 +225,7 @@ src/meaning.stet says that exactly. Writing the bytes to disk, and noticing dama
   written. So is giving the name to another docket after a kill or a power cut at each step.
 - **Commands at the same time** are tested, in simulation and with real processes. So is moving the
   file aside during a command and starting another under its name, even twice over, in simulation. So is
-  the order of reads and changes that wait.
+  removing it at each file operation, and the order of reads and changes that wait.
 - **Damage** is checked as it runs. The header and each slot that's read are checked against their
   checksums, and each page that's read against the tree, up to the header. `check`, `list`, `dump` and
   `export` check the whole file and its arrangement. The tests try changed bytes, forged arrangements,

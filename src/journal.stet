@@ -13,7 +13,8 @@
 // The file's lock doesn't protect the journal's name, since the file can be moved and another put
 // in its place. So a command also locks the journal that it's writing or recovering, and only
 // starts on one while its file still has its name. The journal can be moved too, so it's only read
-// through its handle, and only removed while it still has its name.
+// through its handle, and only removed while it still has its name. If the file is
+// removed, nothing could ever use its journal, so the command that holds that removes it too.
 //
 // A journal holds only the slots that the file will hold, so a withdrawn record is never copied
 // anywhere.
@@ -24,7 +25,7 @@ import io
 import sha256
 import ./file_format { Header, header_size, mark_offset, mark_size }
 import ./journal_format { Identity, flag_offset, label_size, last_patch_size, patch_head_size }
-import ./names { confirm_name, has_name, journal_path }
+import ./names { confirm_name, has_name, is_removed, journal_path }
 import ./turns { Wait }
 
 const buffer_size = journal_format.max_patch_size / 2
@@ -32,7 +33,7 @@ const buffer_size = journal_format.max_patch_size / 2
 type Mark = [u8; mark_size]
 const no_mark: Mark = [0; mark_size]
 
-pub type Problem = missing | mismatched | foreign(journal: Path) | unfinished(io.Error)
+pub type Problem = missing | mismatched | foreign(journal: Path) | unfinished(io.Error) | removed
 
 pub Problem is Shown {
   fn text(self) -> Text {
@@ -41,6 +42,7 @@ pub Problem is Shown {
       :mismatched => "a change was interrupted, and the journal is damaged or is another change's"
       :foreign(journal) => "{journal} may be another docket's journal. Move it beside the docket that it belongs to, or remove it if that docket is gone"
       :unfinished(cause) => "the change was interrupted, and the next command will finish or drop it ({cause.unquoted()})"
+      :removed => "it was removed or replaced during a change, so the change was dropped"
     }
   }
 }
@@ -109,15 +111,22 @@ fn Writer.finish(edit self, path: Path) -> Mark {
 pub fn commit<E>(file: io.File, path: Path, plan: fn(edit Writer) -> Header fails E) {
   claim before complete(_, _, _, mark) { prepare returned mark }
   claim before clean_up(_, _, _) { begin(file, path) returned _ }
+  claim before io.remove(_, _) {
+    last write_mark(file, no_mark) returned _ or is_removed(file) returned true
+  }
 
   var writer = begin(file, path)
   mark = prepare(file, path, edit writer, plan) catch failure {
     clean_up(file, path, writer.file) catch _ {}  // If this fails too, the next command does it.
+    give_up_if_removed(file, path, writer.file)
     fail failure
   }
 
   journal = Journal { file: take writer.file, is_writable: true }
-  complete(file, path, journal, mark) catch io.Error(cause) { fail Problem.unfinished(cause) }
+  complete(file, path, journal, mark) catch io.Error(cause) {
+    give_up_if_removed(file, path, journal.file) catch io.Error(_) {}
+    fail Problem.unfinished(cause)
+  }
 }
 
 pub fn needs_recovery(file: io.File, path: Path) -> Bool {
@@ -143,18 +152,28 @@ pub fn recover(file: io.File, path: Path) {
     replay(file, _, _) returned _ or confirm_droppable(file, path, _) returned _
   }
 
-  found = read_mark(file)
-  leftover = hold(path)
-  if leftover is :absent {
-    if found == no_mark { return }
-    fail Problem.missing
+  // Otherwise, one is only removed once the file is gone, and only if it was that file's.
+  claim before io.remove(_, _) {
+    last write_mark(file, no_mark) returned _ or is_removed(file) returned true
   }
 
+  claim before give_up_if_removed(_, _, _) {
+    is_part_of returned true or confirm_droppable(file, path, _) returned _
+  }
+
+  found = read_mark(file)
+  leftover = hold(path)
+  if leftover is :absent and found == no_mark { return }
   confirm_name(file, path)
+  if leftover is :absent { fail Problem.missing }
+
   if found == no_mark {
     confirm_droppable(file, path, leftover)
-    if leftover is :locked(held) { return clean_up(file, path, held.file) }
-    return clean_up(file, path, none)
+    :locked(held) = leftover else return clean_up(file, path, none)
+    return clean_up(file, path, held.file) catch failure {
+      give_up_if_removed(file, path, held.file)
+      fail failure
+    }
   }
 
   journal = match take leftover {
@@ -164,7 +183,10 @@ pub fn recover(file: io.File, path: Path) {
 
   mark = read_digest(journal.file)
   if not is_part_of(found, mark) { fail Problem.mismatched }
-  complete(file, path, journal, mark)
+  complete(file, path, journal, mark) catch failure {
+    give_up_if_removed(file, path, journal.file)
+    fail failure
+  }
 }
 
 // Fails as `recover` would for another docket's journal, but needs no permission to write.
@@ -369,6 +391,22 @@ fn clean_up(file: io.File, path: Path, journal: read io.File?) {
   size = Header.decode(read_header_bytes(file)).file_size()
   if file.size() >= size { file.resize(size) }
   write_mark(file, no_mark)
+  remove_journal(path, journal)
+}
+
+// Follows a step that failed, as a sync does on a file that has no name left.
+fn give_up_if_removed(file: io.File, path: Path, journal: io.File) {
+  claim before io.remove(_, _) {
+    is_removed(file) returned true and io.sync_parent(path) returned _
+  }
+
+  if not is_removed(file) { return }
+  io.sync_parent(path)  // A power cut mustn't bring the file back without its journal.
+  remove_journal(path, journal)
+  fail Problem.removed
+}
+
+fn remove_journal(path: Path, journal: read io.File?) {
   if journal is some(own) and not has_name(own, journal_path(path)) { return }
   io.remove(journal_path(path))
 }

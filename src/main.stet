@@ -83,7 +83,7 @@ fn main() -> u8 {
 }
 
 fn code_for_journal(problem: journal.Problem) -> Int {
-  if problem is :unfinished(_) { exit_io_error } else { exit_damaged }
+  if problem is :unfinished(_) | :removed { exit_io_error } else { exit_damaged }
 }
 
 fn code_for_target(cause: docket.Cause) -> Int {
