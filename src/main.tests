@@ -1200,7 +1200,7 @@ test "two refreshes in opposite directions don't wait for each other forever" wi
 test "a slow refresh doesn't bring back a record that a later one left out" with scenarios {
   set_time_limit(120s)
   with_copy(() => {
-    if each(false, true) { write_file("d", bytes_of("d")) }  // This reverses their inodes' order.
+    if each(false, true) { io.save("d", bytes_of("d")) }  // This reverses their inodes' order.
     operation = each(1..=170)
     (slow, later) = sim.pause_at_file_operation(
       operation,
@@ -1218,7 +1218,7 @@ test "a slow refresh doesn't bring back a record that a later one left out" with
 
 test "a copy can be read while its refresh waits for the original" with scenarios {
   with_copy(() => {
-    if each(false, true) { write_file("d", bytes_of("d")) }
+    if each(false, true) { io.save("d", bytes_of("d")) }
     busy = io.open_to_write("d")
     busy.lock()
     refresh = start_command("d export --replace e")
@@ -1463,7 +1463,7 @@ test "however its original is replaced, a slow refresh brings back nothing" with
       file_details.make_symlink("d", "./{folder}/current")
     }
 
-    if target is :newer_file { write_file("e", earlier_copy()) }
+    if target is :newer_file { io.save("e", earlier_copy()) }
     if target is :absent | :cleared { io.remove("e") }
     slow = interfere_with(refresh, 190, () => {
       is_just_made = io.exists("e") and not has_bytes("e")
