@@ -19,8 +19,9 @@ FOLDER = Path("folder")
 COURT, COPY, JOURNAL = FOLDER / "court", FOLDER / "t", FOLDER / "t.docket-journal"
 REFRESH = [PROGRAM, COURT, "export", "--replace", COPY]
 
-CLERKS, TERMINALS = 201, 202
-CLERK, TERMINAL = (101, CLERKS), (102, TERMINALS)
+CLERKS, TERMINALS, VISITORS = 201, 202, 203
+CLERK, COLLEAGUE = (101, CLERKS), (102, CLERKS)
+TERMINAL, KIOSK, VISITOR = (103, TERMINALS), (104, TERMINALS), (105, VISITORS)
 
 ACL, DEFAULT_ACL = "system.posix_acl_access", "system.posix_acl_default"
 OWNER, USER, OWN_GROUP, GROUP, MASK, OTHERS = 1, 2, 4, 8, 16, 32
@@ -73,6 +74,11 @@ def refresh_until(write):
     return run(CLERK, [*kill, *REFRESH])
 
 
+def rights(person, path):
+    """Returns whether the system lets this person open the file to read, and to write."""
+    return [run(person, ["sh", "-c", f": {way} {path}"])[0] == 0 for way in ["<", ">>"]]
+
+
 def can_run_here():
     try:
         set_up(*CLERK, 0o600)
@@ -96,3 +102,57 @@ for setting in (CLERK[0], TERMINALS, 0o640), (TERMINAL[0], CLERKS, 0o660):
         if outcome[0] >= 0:
             assert write > 5 and outcome == (0, "", ""), (setting, outcome)
             break
+
+
+def plain():
+    pass
+
+
+def folder_passes_on_group():
+    os.chown(FOLDER, -1, TERMINALS)
+    FOLDER.chmod(0o2775)
+
+
+def folder_admits_visitors():
+    entries = [(OWNER, 6, 0), (OWN_GROUP, 6, 0), (GROUP, 6, VISITORS), (MASK, 6, 0), (OTHERS, 4, 0)]
+    set_acl(FOLDER, DEFAULT_ACL, entries)
+
+
+def copy_has_acl():
+    """The visitor may only read, because of any mask, and the kiosk is kept out."""
+    mode = COPY.stat().st_mode
+    entries = [(OWNER, 6, 0), (USER, 0, KIOSK[0]), (OWN_GROUP, 4, 0), (GROUP, 6, VISITORS)]
+    set_acl(COPY, ACL, [*entries, (MASK, 6, 0), (OTHERS, 0, 0)])
+    COPY.chmod(mode)
+
+
+# Whatever the set-up, the journal can be read by just those who can read the copy, and can't be
+# written by anyone who can't write that.
+for user, group, mode, extra in itertools.product(
+    [CLERK[0], COLLEAGUE[0], TERMINAL[0]],
+    [CLERKS, TERMINALS],
+    [0o600, 0o604, 0o640, 0o644, 0o660, 0o664, 0o666],
+    [plain, folder_passes_on_group, folder_admits_visitors, copy_has_acl],
+):
+    setting = user, group, oct(mode), extra.__name__
+    set_up(user, group, mode)
+    extra()
+    earlier = COPY.read_bytes()
+    is_writable = all(rights(CLERK, COPY))
+    code, _, message = refresh_until(6)
+
+    # No ACL can keep out a group that the clerk isn't in, and let in just the rest of the clerk's.
+    is_foreign = group == TERMINALS and extra is not folder_passes_on_group
+    if not is_writable or (mode == 0o604 and is_foreign):
+        assert code == 3 and COPY.read_bytes() == earlier and not JOURNAL.exists(), setting
+        continue
+
+    assert code < 0 and message == "" and COPY.read_bytes() != earlier, (setting, message)
+    readers = []
+    for person in COLLEAGUE, TERMINAL, KIOSK, VISITOR:
+        (reads, writes), of_journal = rights(person, COPY), rights(person, JOURNAL)
+        assert of_journal in [[reads, writes], [reads, False]], (setting, person)
+        readers += [(writes, person)] if reads else []
+
+    for _, person in sorted(readers):  # One who can write may recover it, and so comes last.
+        assert run(person, [PROGRAM, COPY, "get", "1"]) == (0, "Amended", ""), (setting, person)
