@@ -30,6 +30,8 @@ None.
     README.md has the limit of telling which file has a name.
 17. A slow refresh never brings back an entry that a later one left out, even if the original was replaced.
 18. A command whose docket is removed under it leaves no journal, unless it's killed or the disk fails.
+19. Nobody gains access to a docket's records through its journal. A refresh whose journal would keep out a
+    reader of TO is refused beforehand. README.md has the limit of telling who that is.
 
 ## Other rules
 - The promise covers the file's bytes, and not its times or the disk's freed blocks.
@@ -65,7 +67,10 @@ None.
 - A finished journal from a build that didn't label them is refused beside a docket that isn't marked,
   even if the docket stayed in place, since it doesn't say whose it is.
 - The name FILE.docket-journal belongs to the program, which removes whatever has it, unless that may be
-  another docket's journal, or is a docket itself. The journal and a new copy get the docket's permissions.
+  another docket's journal, or is a docket itself. A new copy gets the docket's permissions, and a journal
+  those that the docket has when the change begins.
+- Only a refresh is refused for its journal's permissions, and that's checked last. Another change goes ahead
+  with a journal that fewer can read, and says nothing.
 - `create` and `export` also make nothing, and exit with 3, if the journal's path would be too long for
   the system. A docket that's renamed to over 240 bytes can't be opened until it's renamed again.
 - A half-changed file that's moved, copied or opened by another hard link is refused until its journal

@@ -58,6 +58,29 @@ A refresh leaves TO's records alone, and fails:
 **A swap of the two names can't be caught otherwise.** If the court's docket has no sealed record, or you
 give `--with-sealed`, then `docket terminal.docket export --replace court.docket` replaces it with the copy.
 
+### Letting the terminal read it
+
+After a refresh is killed, the terminal needs to read the copy's journal too. This set-up works with or
+without ACLs, and the clerk needn't be in the group `terminal`:
+
+    sudo install -d -o clerk -g terminal -m 2750 /srv/public    # the folder passes on its group
+    docket court.docket export --replace /srv/public/terminal.docket
+    sudo chgrp terminal /srv/public/terminal.docket
+    chmod 640 /srv/public/terminal.docket
+
+So does mode 644, which lets everyone read. Several clerks can share a copy through their group, with mode
+664 and a folder that they can all write.
+
+The journal gets the copy's permissions, and lets in nobody else. Where the clerk can't give it the copy's
+owner or group, it names them in an ACL, which most Linux disks have. There are two limits:
+- **A refresh is refused with exit code 3,** and the copy left alone, if the journal can't have the copy's
+  group and that would keep a reader out. That takes a disk without ACLs and a mode such as 640, or one such
+  as 604, which shuts out just that group. Have the clerk join the group, or use a folder as above.
+- **Without ACLs, the program can't tell whether the copy's owner would be locked out,** since it doesn't
+  know that user's groups. So it accepts `terminal:clerks` with mode 660, as it must a copy that clerks
+  share. If the terminal isn't in `clerks`, a killed refresh then locks it out until a clerk opens the copy.
+  On such a disk, let the terminal read through the copy's group or mode, and not as its owner.
+
 ## Commands
 
 | `docket FILE …` | |
@@ -203,6 +226,10 @@ src/meaning.stet says that exactly. Writing the bytes to disk, and noticing dama
   The check's rule is proved only for a change that isn't committed yet: it accepts that journal for
   its own docket, and for none with another inode number. That recovery obeys the rule, and leaves alone the
   journal that another, half-changed docket needs, is only tested.
+- **A journal's ACL lets in nobody new.** The rights that are worked out for a journal with another owner or
+  group give nobody but that owner a right that the docket doesn't give them. They keep all of the docket's
+  readers, unless a group is shut out while others may read. Reading the docket's rights from its mode and
+  ACL, giving them to the journal, and what's done without an ACL are only tested.
 
 ## What's only tested, or checked as it runs
 
@@ -220,6 +247,9 @@ src/meaning.stet says that exactly. Writing the bytes to disk, and noticing dama
   with simulated faults, also for a reader who can't write, and with real kills. So is taking turns with
   commands on either docket and with other refreshes, in simulation. That includes a slow refresh whose
   original is replaced at each file operation.
+- **A journal's permissions** are tested on a real disk with ACLs, by asking the system what each of several
+  people may open, and on a simulated one without. One account stands for them all, with the files' IDs
+  swapped. That a journal gets its docket's SELinux label was tried by hand.
 - **Recovery,** including reading the mark, is tested with simulated kills, power cuts and disk failures
   at each file operation, and with real kills. It assumes that a torn write harms only the bytes being
   written. So is giving the name to another docket after a kill or a power cut at each step.

@@ -142,7 +142,7 @@ fn Docket.confirm_replaceable(self, selection: Selection) {
 
 // Gives `target`, which is open to change, the bytes that `copy_to` would give a new file.
 fn Docket.copy_over(self, take target: Docket, selection: Selection) {
-  claim before journal.commit(_, _, _) { Scan.next returned none }
+  claim before journal.commit(_, _, _, _) { Scan.next returned none }
 
   // However early it stops, no piece of a record that wasn't asked for has gone into the copy.
   claim before FileBuilder.add(_, piece) {
@@ -167,7 +167,7 @@ fn Docket.copy_over(self, take target: Docket, selection: Selection) {
   }
 
   chosen = @choose(selection)
-  journal.commit(target.file, target.path, (edit writer) => {
+  journal.commit(target.file, target.path, keeps_readers: true, plan: (edit writer) => {
     var offset = 0
     @build_copy(chosen, bytes => {
       // The header's place is left out, since the journal's mark is there.

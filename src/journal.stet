@@ -19,10 +19,14 @@
 // A journal holds only the slots that the file will hold, so a withdrawn record is never copied
 // anywhere.
 
-part journal_view
+part journal_access, journal_view
 
+import file_details
 import io
 import sha256
+import system { Disk }
+import unix { FileControl, FileInfo, Metadata }
+import ./access { Access, Owners }
 import ./file_format { Header, header_size, mark_offset, mark_size }
 import ./journal_format { Identity, flag_offset, label_size, last_patch_size, patch_head_size }
 import ./names { confirm_name, has_name, is_removed, journal_path }
@@ -33,7 +37,13 @@ const buffer_size = journal_format.max_patch_size / 2
 type Mark = [u8; mark_size]
 const no_mark: Mark = [0; mark_size]
 
-pub type Problem = missing | mismatched | foreign(journal: Path) | unfinished(io.Error) | removed
+pub type Problem =
+  | missing
+  | mismatched
+  | foreign(journal: Path)
+  | unfinished(io.Error)
+  | removed
+  | locks_out
 
 pub Problem is Shown {
   fn text(self) -> Text {
@@ -43,6 +53,7 @@ pub Problem is Shown {
       :foreign(journal) => "{journal} may be another docket's journal. Move it beside the docket that it belongs to, or remove it if that docket is gone"
       :unfinished(cause) => "the change was interrupted, and the next command will finish or drop it ({cause.unquoted()})"
       :removed => "it was removed or replaced during a change, so the change was dropped"
+      :locks_out => "its journal can't be given its group, so an interrupted refresh would lock readers out. Join that group, or give it to the folder and make that setgid (chmod g+s)"
     }
   }
 }
@@ -106,16 +117,24 @@ fn Writer.finish(edit self, path: Path) -> Mark {
 
 // Changes the docket at `path`, which is open and locked as `file`. `plan` supplies the patches for
 // its slots and returns its new header. It may read the file, which hasn't changed yet.
+// With `keeps_readers`, it's refused if some who may read the file couldn't read its journal.
 //
 // If this fails with anything but `unfinished`, the change wasn't made.
-pub fn commit<E>(file: io.File, path: Path, plan: fn(edit Writer) -> Header fails E) {
+pub fn commit<E>(
+  file: io.File,
+  path: Path,
+  plan: fn(edit Writer) -> Header fails E,
+  keeps_readers: Bool = false,
+) {
   claim before complete(_, _, _, mark) { prepare returned mark }
-  claim before clean_up(_, _, _) { begin(file, path) returned _ }
+  claim before clean_up(_, _, _) { begin(file, path, _) returned _ }
   claim before io.remove(_, _) {
-    last write_mark(file, no_mark) returned _ or is_removed(file) returned true
+    write_mark never called
+      or last write_mark(file, no_mark) returned _
+      or is_removed(file) returned true
   }
 
-  var writer = begin(file, path)
+  var writer = begin(file, path, keeps_readers)
   mark = prepare(file, path, edit writer, plan) catch failure {
     clean_up(file, path, writer.file) catch _ {}  // If this fails too, the next command does it.
     give_up_if_removed(file, path, writer.file)
@@ -222,12 +241,22 @@ fn read_up_to(file: io.File, offset: Int, size: Size) -> List<u8> {
   bytes
 }
 
-fn begin(file: io.File, path: Path) -> Writer {
+fn begin(file: io.File, path: Path, keeps_readers: Bool) -> Writer {
+  claim if succeeds and keeps_readers { share(_, file) returned true }
+
   confirm_name(file, path)
-  journal = io.create_new(journal_path(path), replacing: path)  // It gets the docket's permissions.
+  journal = create_private(journal_path(path))
   var wait = Wait(path)
   wait.lock(journal, shared: false)
-  confirm_name(journal, journal_path(path))  // Until it was locked, it could pass for a leftover.
+  {
+    admits_readers = share(journal, file)
+    if keeps_readers and not admits_readers { fail Problem.locks_out }
+  } catch failure {
+    remove_journal(path, journal) catch _ {}  // It's empty, so the next command would drop it.
+    fail failure
+  }
+
+  confirm_name(journal, journal_path(path))  // Until now, it could pass for a leftover.
   Writer { file: journal, digest: sha256.Sha256.new() }
 }
 

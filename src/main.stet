@@ -83,7 +83,10 @@ fn main() -> u8 {
 }
 
 fn code_for_journal(problem: journal.Problem) -> Int {
-  if problem is :unfinished(_) | :removed { exit_io_error } else { exit_damaged }
+  match problem {
+    :unfinished(_) | :removed | :locks_out => exit_io_error
+    :missing | :mismatched | :foreign(_) => exit_damaged
+  }
 }
 
 fn code_for_target(cause: docket.Cause) -> Int {

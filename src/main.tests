@@ -504,7 +504,7 @@ test "moving a docket aside during a command harms neither it nor its successor"
   with_docket(() => {
     succeed("d put a entry")
     if each(false, true) { write_file("d.docket-journal", "the start of a change") }
-    operation = each(1..=90)
+    operation = each(1..=100)
     (first, second) = sim.pause_at_file_operation(
       operation,
       5s,  // A longer wait for a lock would be logged.
@@ -512,7 +512,7 @@ test "moving a docket aside during a command harms neither it nor its successor"
       _ => start_new_volume(),
     )
 
-    if operation == 90 { expect second is none }  // So no operation was left out.
+    if operation == 100 { expect second is none }  // So no operation was left out.
     new_volume = second else return
     expect new_volume == CommandResult {}
 
@@ -533,7 +533,7 @@ test "both survive if their commands pause, or are killed" with scenarios {
   set_time_limit(120s)
   with_docket(() => {
     if each(false, true) { write_file("d.docket-journal", "the start of a change") }
-    operation = each(1..=50)
+    operation = each(1..=55)
     (_, second) = simulate(
       only: [:process_crash, :slow],
       () => sim.pause_at_file_operation(
@@ -704,7 +704,7 @@ test "a docket that's renamed with its journal recovers by itself" with scenario
 test "one that the change hadn't reached works without it" with scenarios {
   with_records_for(:grow, () => {
     before = bytes_of("d")
-    _ = kill_before(each(1..=50), "d put c entry")
+    _ = kill_before(each(1..=55), "d put c entry")
     if bytes_of("d") != before { return }
     io.rename("d", "e")
     succeed("e delete b")
@@ -718,7 +718,7 @@ test "a command leaves the next journal alone if its own is moved with its docke
     succeed("d export next")
     kill_once_half_changed("next", "delete a b")
     if each(false, true) { kill_once_half_changed("d", "put b shorter") }
-    operation = each(1..=100)
+    operation = each(1..=110)
     (first, second) = sim.pause_at_file_operation(
       operation,
       5s,
@@ -739,7 +739,7 @@ test "a command leaves the next journal alone if its own is moved with its docke
       },
     )
 
-    if operation == 100 { expect second is none }  // So no operation was left out.
+    if operation == 110 { expect second is none }  // So no operation was left out.
     if second != true { return }
 
     // The record goes to just one of the files, or is refused because of the move.
@@ -784,7 +784,7 @@ test "three dockets that pass through one name each keep their change" with scen
     first.signal(:cont)
     expect first.wait_for_exit(1s) == 0
 
-    operation = each(1..=60)
+    operation = each(1..=70)
     (_, started) = sim.pause_at_file_operation(
       operation,
       5s,
@@ -798,7 +798,7 @@ test "three dockets that pass through one name each keep their change" with scen
       },
     )
 
-    if operation == 60 { expect started is none }  // So no operation was left out.
+    if operation == 70 { expect started is none }  // So no operation was left out.
     third = started else return
 
     // The second goes on while the third is halfway through its change, or is waiting.
@@ -1636,4 +1636,15 @@ fn pass_on_group(group: Int) {
   file_details.chown("../here", none, group)
   file_details.chmod("../here", 0o2755)
   scenarios.main_host().edit_disk(disk => disk.user = clerk)
+}
+
+test "a disk whose modes are fixed takes changes and refreshes" with scenarios {
+  scenarios.run(main, autostart: false, () => {
+    scenarios.main_host().edit_disk(disk => disk.fixed_mode = 0o755)
+    succeed("d create")
+    succeed("d export e")
+    succeed("d put a entry")
+    succeed("d export --replace e")
+    expect run_command("e get a") == printed("entry")
+  })
 }
