@@ -105,6 +105,9 @@ cleans up after a disk error.
 `create` and `export` refuse a name whose last part ends in `.docket-journal` or has over 240 bytes, and
 exit with 2.
 
+An option that takes a value can only be given once, so a copy has one prefix. A second is refused with
+exit code 2, even if it's the same.
+
 Keys and values are any bytes. If one may begin with a dash, put `--` first, as in `delete -- "$key"`.
 A line for `apply` is `put KEY VALUE`, `put-sealed KEY VALUE`, `delete KEY`, `seal KEY` or `unseal KEY`,
 with tabs between the fields. In those lines, and in `list`'s, `\t`, `\n`, `\r`, `\\` and `\xHH` are

@@ -63,7 +63,7 @@ const exit_io_error = 3
 const exit_damaged = 4
 
 fn main() -> u8 {
-  options = cli.read<Options>("docket") catch e { return cli.report(e) }
+  options = cli.read<Options>("docket", reject_repeats: true) catch e { return cli.report(e) }
   path = options.file.path()
   run(path, options.command) catch failure {
     (code, message) = match failure {
