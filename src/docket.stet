@@ -70,6 +70,9 @@ fn begin_reading(take file: io.File, path: Path) -> Docket {
   open_to_change(path) catch io.Error(e) {
     if not is_interrupted or e.reason is not :denied | :read_only { fail e }
 
+    // A file that was replaced meanwhile may have lost its journal.
+    if not names.has_name(file, path) { return open_to_read(path) }
+
     turns.lock_to_read(file, path)
     view = journal.view(file, path) else fail e
     opened = load(file, path, view)

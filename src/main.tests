@@ -1671,3 +1671,19 @@ test "an option that takes a value is refused if it's given twice" with scenario
     succeed("d export --replace --replace t")  // A flag loses nothing by it.
   })
 }
+
+test "a reader who can't write, and waited for a removed copy, reads the next one" with scenarios {
+  with_copy(() => {
+    refresh = start_command("d export --replace e")
+    while not is_marked(bytes_of("e")) { wait(1ms) }
+    refresh.signal(:stop)
+    reading = start_command("e get old")
+    wait(1s)
+    remove_e(:moved_over)
+    file_details.chmod("e", 0o444)
+    refresh.signal(:cont)
+
+    expect refresh.wait_for_exit(1s) == 3 and reading.wait_for_exit(1s) == 0
+    expect reading.stdout() == "stale"
+  })
+}
