@@ -216,19 +216,20 @@ src/meaning.stet says that exactly. Writing the bytes to disk, and noticing dama
   those, in order, and sealed if they were. That `dump` and `list` print just the selected records, in key
   order, is only tested, as is the reading of the other kinds of line.
 - **The journal's steps come in order.** In a change that succeeds, the journal is synced, the file is marked,
-  the journal is copied in, the mark is cleared and the journal is removed. Each step is synced before the next.
-  Recovery never drops a change once it has read a mark, unless it finds that the docket has been removed. That a change which fails partway keeps its mark and
-  its journal, so that it can be recovered, is only tested.
+  the journal is copied in, the mark is cleared and the journal is removed. Each step is synced before the
+  next. Recovery never drops a change once it has read a mark, unless it finds that the docket has been
+  removed. That a change which fails partway keeps its mark and its journal, so that it can be recovered, is
+  only tested.
 - **Locks come first.** The steps that open a docket lock it before they look for an interrupted change, and
   those for a change lock out all other commands. Recovery checks a journal's name again once it has that
   journal's lock. That every command takes those steps, and holds its lock for long enough, is only tested.
 - **Checks come first.** An export or a conversion only starts once the docket has passed its check, and a
   refresh once both have. That the check refuses a damaged file is only tested.
 - **Recovery asks whose a journal is.** It only removes one after copying it in, or after that check has
-  passed, or if it matches the mark of a docket that has been removed.
-  The check's rule is proved only for a change that isn't committed yet: it accepts that journal for
-  its own docket, and for none with another inode number. That recovery obeys the rule, and leaves alone the
-  journal that another, half-changed docket needs, is only tested.
+  passed, or if it matches the mark of a docket that has been removed. The check's rule is proved only for a
+  change that isn't committed yet: it accepts that journal for its own docket, and for none with another inode
+  number. That recovery obeys the rule, and leaves alone the journal that another, half-changed docket needs,
+  is only tested.
 - **A journal's ACL lets in nobody new.** The rights that are worked out for a journal with another owner or
   group give nobody but that owner a right that the docket doesn't give them. They keep all of the docket's
   readers, unless a group is shut out while others may read. Reading the docket's rights from its mode and
@@ -242,13 +243,12 @@ src/meaning.stet says that exactly. Writing the bytes to disk, and noticing dama
   earlier versions. After each change in
   generated histories, the whole file is compared with that of a model, which is given only the
   records. That includes growing, shrinking and crowded slots. Copies are compared with the model's too.
-- **An export that's cut off** writes no sealed record anywhere, and leaves nothing that passes for a
-  copy. That's tested with simulated faults and real kills. That it leaves a file that takes its name is
-  tested at each file operation. That the last build without seals refuses a
-  sealed record was tried by hand.
-- **A refresh that's cut off** leaves one whole copy and writes no sealed record to a public one. That's tested
-  with simulated faults, also for a reader who can't write, and with real kills. So is taking turns with
-  commands on either docket and with other refreshes, in simulation. That includes a slow refresh whose
+- **An export that's cut off** writes no sealed record anywhere, and leaves nothing that passes for a copy.
+  That's tested with simulated faults and real kills. That it leaves a file that takes its name is tested at
+  each file operation. That the last build without seals refuses a sealed record was tried by hand.
+- **A refresh that's cut off** leaves one whole copy and writes no sealed record to a public one. That's
+  tested with simulated faults, also for a reader who can't write, and with real kills. So is taking turns
+  with commands on either docket and with other refreshes, in simulation. That includes a slow refresh whose
   original is replaced at each file operation.
 - **A journal's permissions** are tested on a real disk with ACLs, by asking the system what each of several
   people may open, and on a simulated one without. One account stands for them all, with the files' IDs

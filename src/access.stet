@@ -78,6 +78,10 @@ pub fn Access.carried_to(self, owners: Owners) -> Access {
 // Whether a file of this group can have the same readers. It can't if some group is kept out while
 // all others are let in.
 pub fn Access.keeps_readers_in(self, group: Int) -> Bool {
+  claim if not result {
+    @others.reads and not every other: Int { @groups.get(other)?.reads != false }
+  }
+
   @groups.has(group) or not @others.reads or @groups.all((_, rights) => rights.reads)
 }
 
