@@ -8,6 +8,12 @@ import server/scenarios {
 import sim
 import ./model
 
+// These are written out, and not imported, so that the tests notice if a format changes.
+const mark_offset = 48
+const header_size = 64
+const smallest_slot = 64
+const journal_flag_offset = 76
+
 // Runs a scene on a machine that has an empty docket named d, with the smallest slots.
 fn with_docket(scene: fn()) {
   scenarios.run(main, autostart: false, () => {
@@ -159,14 +165,18 @@ test "a prefix matches the keys that begin with exactly its bytes" with scenario
   })
 }
 
+// Flips a bit in a slot's last byte. The docket has the smallest slots.
+fn with_damaged_slot(take bytes: List<u8>, position: Size) -> List<u8> {
+  bytes[header_size + (position + 1) * smallest_slot - 1] ^= 1
+  bytes
+}
+
 test "nothing is listed or exported from a damaged file" with scenarios {
   with_docket(() => {
     succeed("d put a entry")
     expect run_command("d check") == printed("ok\n")
 
-    var bytes = bytes_of("d")
-    bytes[64 + 16 * 64 - 1] ^= 1
-    write_file("d", bytes)
+    write_file("d", with_damaged_slot(bytes_of("d"), 15))
     for command in ["check", "list", "dump", "export e", "list --prefix b", "export --prefix b e"] {
       expect run_command("d {command}") == refused(4, "d: slot 15 is damaged")
     }
@@ -208,7 +218,7 @@ test "a lost write is noticed in a record that's a docket itself" with scenarios
     later = bytes_of("archive")
 
     // This slot has the record's first piece, and so the inner docket's header.
-    at = 64 + 11 * 128
+    at = header_size + 11 * 128
     expect earlier[at..at + 128] != later[at..at + 128]
     write_file("archive", concat([later[..at], earlier[at..at + 128], later[at + 128..]]))
     for command in ["check", "get case"] {
@@ -492,29 +502,16 @@ test "a seal takes turns with other changes, and with an export" with scenarios 
   with_records_for(:seal, () => check_concurrent(first, second))
 }
 
-// Moves d aside, starts a new docket under its name, and files a record there.
-fn start_new_volume() -> CommandResult {
-  io.rename("d", "old")
-  write_file("d", model.file_bytes(Map(), 64, 0))
-  run_command("d put new entry")
-}
-
 test "moving a docket aside during a command harms neither it nor its successor" with scenarios {
   set_time_limit(120s)
   with_docket(() => {
     succeed("d put a entry")
     if each(false, true) { write_file("d.docket-journal", "the start of a change") }
-    operation = each(1..=100)
-    (first, second) = sim.pause_at_file_operation(
-      operation,
-      5s,  // A longer wait for a lock would be logged.
-      () => run_command("d put b entry"),
-      _ => start_new_volume(),
-    )
-
-    if operation == 100 { expect second is none }  // So no operation was left out.
-    new_volume = second else return
-    expect new_volume == CommandResult {}
+    first = interfere_with("d put b entry", 100, () => {
+      move_aside("old")
+      succeed("d put new entry")
+      true
+    }) else return
 
     // The first record goes to just one of the files, or is refused because of the move.
     keys = (run_command("old list"), run_command("d list"))
@@ -540,7 +537,10 @@ test "both survive if their commands pause, or are killed" with scenarios {
         operation,
         10ms,
         () => run_command("d put b entry"),
-        _ => start_new_volume(),
+        _ => {
+          move_aside("old")
+          run_command("d put new entry")
+        },
       ),
     )
 
@@ -561,14 +561,14 @@ fn kill_before(operation: Int, arguments: Str) -> Bool {
   killed is not none
 }
 
-fn is_marked(bytes: [u8]) -> Bool { bytes[48..64].any(byte => byte != 0) }
+fn is_marked(bytes: [u8]) -> Bool { bytes[mark_offset..header_size].any(byte => byte != 0) }
 
 // Kills a change as soon as it has overwritten a slot.
 fn kill_once_half_changed(name: Str, command: Str) {
   before = bytes_of(name)
   for operation in 1..100 {
     expect kill_before(operation, "{name} {command}")
-    if bytes_of(name)[64..before.size] != before[64..] { return }
+    if bytes_of(name)[header_size..before.size] != before[header_size..] { return }
     expect run_command("{name} check") == printed("ok\n")
     write_file(name, before)
   }
@@ -662,7 +662,8 @@ test "however a change is cut off, no successor keeps its docket from recovering
       write_file("d", replacement)
     } else {
       // Nothing tells these from a docket that stayed in place, and d has all of old's records.
-      if successor is :twin or (successor is :backup and left[64..].starts_with(before[64..])) {
+      if successor is :twin
+          or (successor is :backup and left[header_size..].starts_with(before[header_size..])) {
         return
       }
 
@@ -718,29 +719,20 @@ test "a command leaves the next journal alone if its own is moved with its docke
     succeed("d export next")
     kill_once_half_changed("next", "delete a b")
     if each(false, true) { kill_once_half_changed("d", "put b shorter") }
-    operation = each(1..=110)
-    (first, second) = sim.pause_at_file_operation(
-      operation,
-      5s,
-      () => run_command("d put c 3"),
-      _ => {
-        // No system can check a name and remove it in one step, so this leaves out the last moment,
-        // when the journal has its flag and the mark is gone.
-        patches = read_file_bytes("d.docket-journal") else return false
-        if patches.get(76) == 1 and not is_marked(bytes_of("d")) { return false }
+    first = interfere_with("d put c 3", 110, () => {
+      // No system can check a name and remove it in one step, so this leaves out the last moment,
+      // when the journal has its flag and the mark is gone.
+      patches = read_file_bytes("d.docket-journal") else return false
+      if patches.get(journal_flag_offset) == 1 and not is_marked(bytes_of("d")) { return false }
 
-        io.rename("d", "old")
-        io.rename("d.docket-journal", "old.docket-journal")
+      io.rename("d", "old")
+      io.rename("d.docket-journal", "old.docket-journal")
 
-        // The successor is a docket whose change was cut off, with its journal.
-        io.rename("next", "d")
-        io.rename("next.docket-journal", "d.docket-journal")
-        true
-      },
-    )
-
-    if operation == 110 { expect second is none }  // So no operation was left out.
-    if second != true { return }
+      // The successor is a docket whose change was cut off, with its journal.
+      io.rename("next", "d")
+      io.rename("next.docket-journal", "d.docket-journal")
+      true
+    }) else return
 
     // The record goes to just one of the files, or is refused because of the move.
     keys = (run_command("old list"), run_command("d list"))
@@ -753,14 +745,20 @@ test "a command leaves the next journal alone if its own is moved with its docke
   })
 }
 
-// Starts a change to d, and returns once it has marked the file, or has had plenty of time to.
-fn start_until_marked(arguments: Str) -> HostProcess {
-  process = start_command(arguments)
+// Returns false if the docket still isn't marked after a change has had plenty of time to mark it.
+fn wait_for_mark(name: Str) -> Bool {
   for _ in 0..100 {
-    if is_marked(bytes_of("d")) { break }
+    if is_marked(bytes_of(name)) { return true }
     wait(1ms)
   }
 
+  false
+}
+
+// Starts a command, and returns once it has committed a change to the docket with this name.
+fn start_until_marked(arguments: Str, name: Str) -> HostProcess {
+  process = start_command(arguments)
+  expect wait_for_mark(name)
   process
 }
 
@@ -773,7 +771,7 @@ fn move_aside(name: Path) {
 test "three dockets that pass through one name each keep their change" with scenarios {
   set_time_limit(120s)
   with_docket(() => {
-    first = start_until_marked("d put 1 entry")
+    first = start_until_marked("d put 1 entry", "d")
     first.signal(:stop)
     expect is_marked(bytes_of("d"))
     move_aside("one")
@@ -784,22 +782,19 @@ test "three dockets that pass through one name each keep their change" with scen
     first.signal(:cont)
     expect first.wait_for_exit(1s) == 0
 
-    operation = each(1..=70)
-    (_, started) = sim.pause_at_file_operation(
-      operation,
-      5s,
+    (_, third) = pause_at_each_operation(
+      70,
       () => {
         second.signal(:cont)
         second.wait_for_exit(100ms)
       },
-      _ => {
+      () => {
         move_aside("two")
-        start_until_marked("d put 3 entry")
+        started = start_command("d put 3 entry")
+        _ = wait_for_mark("d")
+        started
       },
-    )
-
-    if operation == 70 { expect started is none }  // So no operation was left out.
-    third = started else return
+    ) else return
 
     // The second goes on while the third is halfway through its change, or is waiting.
     third.signal(:stop)
@@ -1055,8 +1050,7 @@ type Unfit = letter | empty | folder | unreadable | cut_short | bad_slot | half_
 
 test "a file that wouldn't pass check gets check's error, and is left alone" with scenarios {
   with_copy(() => {
-    var bytes = docket_of(cases)  // Its damage counts for more than its seals.
-    bytes[64 + 16 * 64 - 1] ^= 1
+    bytes = with_damaged_slot(docket_of(cases), 15)  // Its damage counts for more than its seals.
     unfit = each(Unfit.all)
     match unfit {
       :letter => write_file("e", "Dear clerk, ".repeat(10))
@@ -1095,9 +1089,7 @@ test "so does a link that leads nowhere, and the error has the link's name" with
 
 test "a copy is left alone if the original is damaged, or it can't be written" with scenarios {
   with_copy(() => {
-    var bytes = docket_of(cases)
-    bytes[64 + 16 * 64 - 1] ^= 1
-    write_file("bad", bytes)
+    write_file("bad", with_damaged_slot(docket_of(cases), 15))
     expect run_command("bad export --replace e") == refused(4, "bad: slot 15 is damaged")
     expect run_command("gone export --replace e") == refused(3, "gone: no such file or folder")
     expect run_command("d export --replace e.docket-journal").exit_code == 2
@@ -1201,17 +1193,13 @@ test "a slow refresh doesn't bring back a record that a later one left out" with
   set_time_limit(120s)
   with_copy(() => {
     if each(false, true) { io.save("d", bytes_of("d")) }  // This reverses their inodes' order.
-    operation = each(1..=170)
-    (slow, later) = sim.pause_at_file_operation(
-      operation,
-      5s,
-      () => run_command("d export --replace e"),
-      _ => (run_command("d seal cv-1/1"), run_command("d export --replace e")),
-    )
+    slow = interfere_with("d export --replace e", 170, () => {
+      succeed("d seal cv-1/1")
+      succeed("d export --replace e")
+      true
+    }) else return
 
-    if operation == 170 { expect later is none }  // So no operation was left out.
-    outcomes = later else return
-    expect slow == CommandResult {} and outcomes == (CommandResult {}, CommandResult {})
+    expect slow == CommandResult {}
     expect bytes_of("e") == docket_of([cases[3]])
   })
 }
@@ -1231,21 +1219,14 @@ test "a copy can be read while its refresh waits for the original" with scenario
 
 test "of two first refreshes at once, one replaces the other's copy" with scenarios {
   with_copy(() => {
-    operation = each(1..=70)
-    (first, paused) = sim.pause_at_file_operation(
-      operation,
-      5s,
-      () => run_command("d export --replace --prefix cv-1/ new"),
-      _ => {
-        // No system can make a file and lock it in one step, so this leaves out the moment between.
-        if io.exists("new") and is_unlocked("new") and bytes_of("new").is_empty() { return none }
-        some(run_command("d export --replace --prefix cv-3/ new"))
-      },
-    )
+    first = interfere_with("d export --replace --prefix cv-1/ new", 70, () => {
+      // No system can make a file and lock it in one step, so this leaves out the moment between.
+      if io.exists("new") and is_unlocked("new") and bytes_of("new").is_empty() { return false }
+      succeed("d export --replace --prefix cv-3/ new")
+      true
+    }) else return
 
-    if operation == 70 { expect paused is none }  // So no operation was left out.
-    some(some(second)) = paused else return
-    expect first == CommandResult {} and second == CommandResult {}
+    expect first == CommandResult {}
     expect bytes_of("new") == docket_of([cases[0]]) or bytes_of("new") == docket_of([cases[3]])
   })
 }
@@ -1303,8 +1284,7 @@ test "such a reader finds a new copy that takes several patches" with scenarios 
     exhibit = List.filled_by(500_000, n => "{n % 997} ").join("")
     succeed("big create --slot-size 5000")
     succeed("big put exhibit", exhibit)
-    refresh = start_command("big export --replace e")
-    while refresh.exit_code() is none and not is_marked(bytes_of("e")) { wait(1ms) }
+    refresh = start_until_marked("big export --replace e", "e")
     refresh.signal(:kill)
     expect refresh.wait_for_exit(1s) != 0 and is_marked(bytes_of("e"))
 
@@ -1333,18 +1313,31 @@ test "but gets no answer from a journal that's missing or damaged, or has only a
   })
 }
 
-// Runs a command, and pauses it for `interfere`, in turn before each of its file operations.
-// Returns none if the command ended first, or `interfere` passed over that moment.
+// Runs `work`, and pauses it for `interfere`. The test is repeated with that pause before each file
+// operation. Returns both results, or none if the work ended first.
+fn pause_at_each_operation<A, B>(
+  most_operations: Int,
+  work: concurrent fn() -> A,
+  interfere: concurrent fn() -> B,
+) -> (A, B)? {
+  operation = each(1..=most_operations)
+  longest_pause = 5s  // A longer wait for a lock would be logged.
+  (outcome, interference) =
+    sim.pause_at_file_operation(operation, longest_pause, work, _ => interfere())
+  if operation == most_operations { expect interference is none }  // So no operation was left out.
+  (outcome, try interference)
+}
+
+// Pauses a command in that way. Returns none if it ended first, or if `interfere` returned false to
+// pass over that moment.
 fn interfere_with(
   arguments: Str,
   most_operations: Int,
   interfere: concurrent fn() -> Bool,
 ) -> CommandResult? {
-  operation = each(1..=most_operations)
   (outcome, has_acted) =
-    sim.pause_at_file_operation(operation, 5s, () => run_command(arguments), _ => interfere())
-  if operation == most_operations { expect has_acted is none }  // So no operation was left out.
-  if has_acted == true { outcome } else { none }
+    try pause_at_each_operation(most_operations, () => run_command(arguments), interfere)
+  if has_acted { outcome } else { none }
 }
 
 fn has_bytes(name: Str) -> Bool {
@@ -1544,7 +1537,7 @@ test "nor does one that has begun to recover it" with scenarios {
     kill_once_half_changed("e", "put new {"x".repeat(700)}")
     if not is_committed {
       overwrite("e", earlier_copy() + [0])
-      io.open_to_write("e.docket-journal").write_at(76, [0])
+      io.open_to_write("e.docket-journal").write_at(journal_flag_offset, [0])
     }
 
     left = (bytes_of("e"), bytes_of("e.docket-journal"))
@@ -1560,8 +1553,7 @@ test "nor does one that has begun to recover it" with scenarios {
 
 test "a change that waited for a removed docket isn't told that it's damaged" with scenarios {
   with_copy(() => {
-    first = start_command("e delete old")
-    while not is_marked(bytes_of("e")) { wait(1ms) }
+    first = start_until_marked("e delete old", "e")
     first.signal(:stop)
     second = start_command("e put new entry")
     wait(1s)
@@ -1622,8 +1614,7 @@ test "any other is accepted, and its journal lets in no more than the copy does"
   with_copy(() => {
     act_as_clerk(sharing.user, sharing.group, sharing.mode)
     if sharing is :setgid { pass_on_group(terminals) }
-    refresh = start_command("d export --replace e")
-    while refresh.exit_code() is none and not is_marked(bytes_of("e")) { wait(1ms) }
+    refresh = start_until_marked("d export --replace e", "e")
     made = file_details.metadata("e.docket-journal", follow: false) else panic("no journal")
     expect (made.group, made.mode) == (sharing.journal_group, sharing.journal_mode)
     expect refresh.wait_for_exit(1s) == 0 and refresh.stderr() == ""
@@ -1674,8 +1665,7 @@ test "an option that takes a value is refused if it's given twice" with scenario
 
 test "a reader who can't write, and waited for a removed copy, reads the next one" with scenarios {
   with_copy(() => {
-    refresh = start_command("d export --replace e")
-    while not is_marked(bytes_of("e")) { wait(1ms) }
+    refresh = start_until_marked("d export --replace e", "e")
     refresh.signal(:stop)
     reading = start_command("e get old")
     wait(1s)
