@@ -146,7 +146,7 @@ test "any history gives the model's file" (
   for prefix in ["", "1", "none"] { trial.check_copies(prefix) }
 }
 
-test "so does a long history, which fills the table and empties it again" {
+test "a long history that fills the table and empties it again gives the model's file" {
   var rng = random.new(each(1, 2, 3)), trial = Trial()
   for _ in 0..150 {
     trial.apply(List.filled_by(1 + rng.below(4), _ => {
@@ -159,7 +159,7 @@ test "so does a long history, which fills the table and empties it again" {
   for key in trial.expected.keys() { trial.apply([Change { key, action: :withdraw }]) }
 }
 
-test "so does every batch of three changes to one record, whatever it was" {
+test "every batch of three changes to one record gives the model's file" {
   // With this value, a seal takes one more piece.
   value = List.filled(29, u8('v'))
   actions: List<Action> = [:put(value), :put_sealed(value), :seal, :unseal, :withdraw]
@@ -168,7 +168,7 @@ test "so does every batch of three changes to one record, whatever it was" {
   trial.apply([each(actions), each(actions), each(actions)].map(action => change_to(1, action)))
 }
 
-test "so does a seal that makes the table grow, and its removal" {
+test "a seal that makes the table grow, and its removal, give the model's file" {
   var trial = Trial()
   trial.apply(List.filled_by(12, key => filing(key, 28)))
   trial.apply([change_to(11, :seal)])
@@ -177,7 +177,7 @@ test "so does a seal that makes the table grow, and its removal" {
   expect trial.docket.header.capacity() == 16
 }
 
-test "so does a table that's resized in several bands" {
+test "resizing a table in several bands gives the model's file" {
   var trial = Trial()
   trial.apply(List.filled_by(1536, key => filing(key)))
   trial.apply([filing(-1)])
@@ -188,7 +188,7 @@ test "so does a table that's resized in several bands" {
   trial.apply([filing(1, 10), filing(2)])
 }
 
-test "so do records that all want one slot, even the last" {
+test "records that all want one slot, even the last, give the model's file" {
   // In the larger sizes, the slots past the last home have pages of their own, or share them.
   var trial = Trial(Settings { slot_size: each(64, 1500, 4096) })
   keys = keys_at(each(0, 14, 15), 14)
@@ -200,7 +200,7 @@ test "so do records that all want one slot, even the last" {
   trial.apply(keys[2..13].map(key => withdrawal(key)))
 }
 
-test "so do the largest slots, and a key that's longer than one" {
+test "the largest slots, and a key that's longer than one, give the model's file" {
   var trial = Trial(Settings { slot_size: 65_536 })
   key = List.filled(100_000, u8('k'))
   trial.apply([Change { key, action: :put([]) }, Change { key: [], action: :put(key) }])
@@ -214,13 +214,13 @@ test "a copy has the model's file, though its table is smaller, or is written in
   for prefix in ["1", "2", "19", "199", "1999"] { trial.check_copies(prefix) }
 }
 
-test "so does a copy whose pieces are pushed past its last home" {
+test "a copy has the model's file, though its pieces are pushed past its last home" {
   var trial = Trial(Settings { slot_size: each(64, 1500, 4096) })
   trial.apply(keys_at(15, 60).map(key => filing(key)))
   for digit in 1..=9 { trial.check_copies("{digit}") }
 }
 
-test "so does a copy with more blank slots in a row than one of a journal's patches can hold" {
+test "a copy has the model's file, though it has more blank slots in a row than a patch can hold" {
   var trial = Trial(Settings { slot_size: 65_536 })
   trial.apply(keys_at(0, 25).map(key => filing(key)))
   trial.check_copies("")
@@ -234,7 +234,7 @@ test "a small change to a large table writes little" {
   expect 0 < Disk.write_at.calls[earlier..].sum(call => call.args.data.size) < 2000
 }
 
-test "so do the first seal and the removal of the last, and one that's repeated writes nothing" {
+test "sealing or unsealing in a large table writes little, and repeating it writes nothing" {
   var trial = Trial()
   trial.apply(List.filled_by(2000, key => filing(key)))
   for action in [Action.seal, Action.unseal] {
@@ -294,7 +294,7 @@ test "a lost write is noticed, and never gives an earlier answer" {
   }
 }
 
-test "so are all of a record's writes, even with the digests above them" {
+test "the loss of all of a record's writes is noticed, even with the digests above them" {
   change = each(sample_changes())
   (slot_size, height) = each((256, 2), (4096, 3))
   (earlier, later) = two_states(change, slot_size)
@@ -375,7 +375,7 @@ test "no changed bit makes a sealed record public" {
   }
 }
 
-test "nor does any part that's left from before its seal, even after another change" {
+test "no part that's left from before a seal makes its record public, even after another change" {
   (earlier, later) = two_states(change_to(7, :seal))
   tree = Header.decode(later).levels()[0].offset
   parts = [(0, 64), (64, tree), (tree, later.size)]
@@ -471,7 +471,7 @@ fn piece_of(key: Int, number: Size = 0, value: Str = "v") -> Piece {
   }
 }
 
-test "check refuses any arrangement but the one" {
+test "check refuses any arrangement but the one that the records fix" {
   var pieces = keys_at(3, 2).map(key => piece_of(key))
   pieces.sort_by(piece => piece.key)
   forged([(3, pieces[0]), (4, pieces[1])], 2).check()
@@ -504,7 +504,7 @@ test "a journal is found through a symbolic link" {
   expect io.list_names(".") == ["d", "link"]
 }
 
-test "whatever else has the journal's name is removed" {
+test "a link, a folder or an unreadable scrap that has the journal's name is removed" {
   create(NewName("d"), Settings {})
   match each(0..4) {
     0 => file_details.make_symlink("d", "d.docket-journal")
@@ -520,7 +520,7 @@ test "whatever else has the journal's name is removed" {
   expect io.list_names(".") == ["d"]
 }
 
-test "but not another docket, even by a reader who can't write" {
+test "a docket that has the journal's name is kept, and stops even a reader who can't write" {
   create(NewName("d"), Settings {})
   io.copy_file("d", "d.docket-journal")
   file_details.chmod("d", each(0o644, 0o444))
@@ -550,7 +550,7 @@ test "a file of an earlier version is converted when it's opened" (contents: Con
   expect io.read("d") == model.file_bytes(contents, 1000, seed)
 }
 
-test "a damaged one is refused, and left alone" {
+test "a damaged file of an earlier version is refused, and left alone" {
   var bytes = model.file_bytes(Map.of_pairs([(['k'], ['v'])]), 64, 0, version: each(1, 2))
   bytes[each(16, 100)] ^= 1
   io.save("d", bytes)
@@ -558,7 +558,7 @@ test "a damaged one is refused, and left alone" {
   expect io.read("d") == bytes
 }
 
-test "so is a file of version 2 with a stale slot" {
+test "a file of version 2 with a stale slot is refused, and left alone" {
   earlier = model.file_bytes(Map.of_pairs([(['k'], ['v'])]), 64, 0, version: 2)
   later = model.file_bytes(Map.of_pairs([(['k'], ['w'])]), 64, 0, version: 2)
   end = 64 + 16 * 64

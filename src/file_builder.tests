@@ -24,17 +24,21 @@ fn built(contents: Contents, settings: Settings) -> List<u8> {
   bytes
 }
 
-test "any records give the model's file" (contents: Contents, slot_size: SmallSlot, seed: u64) {
+test "a file that's built from any records is the model's" (
+  contents: Contents,
+  slot_size: SmallSlot,
+  seed: u64,
+) {
   expect built(contents, Settings { slot_size, seed })
     == model.file_bytes(contents, slot_size, seed)
 }
 
-test "so do enough for a tree of three levels" {
+test "a file that's built with a tree of three levels is the model's" {
   contents = Map.of(List.filled_by(200, n => [u8(n)]), key => (copy key[..], copy key[..]))
   expect built(contents, Settings { slot_size: 4096 }) == model.file_bytes(contents, 4096, 0)
 }
 
-test "so do none" {
+test "an empty file is the model's" {
   slot_size = each(64, 256, 1000, 65_536)
   expect empty_file(Settings { slot_size }) == model.file_bytes(Map(), slot_size, 0)
 }

@@ -111,7 +111,7 @@ test "a journal isn't applied to a file that has since been replaced" {
   expect io.read("d") == larger.bytes() and io.read("d.docket-journal") == patches
 }
 
-test "nor is it removed by a user who can't write it, or read it" {
+test "a replaced file's journal isn't removed by a user who can't write it, or read it" {
   io.save("d", original.bytes())
   interrupt_change_to(smaller)
   io.save("d", original.bytes())

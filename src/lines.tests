@@ -3,7 +3,10 @@ test "any key and value survive a line" (key: List<u8>, value: List<u8>) {
     == [Change { key, action: :put(value) }, Change { key, action: :withdraw }]
 }
 
-test "so does a seal" (key: List<u8>, value: List<u8>) {
+test "a sealed filing, a seal and an unsealing each survive a line" (
+  key: List<u8>,
+  value: List<u8>,
+) {
   line = put_line(Record { key, value, is_sealed: true })
   expect parse("{line}unseal\t{escape(key)}\nseal\t{escape(key)}\r\n") == [
     Change { key, action: :put_sealed(value) },

@@ -526,7 +526,7 @@ test "moving a docket aside during a command harms neither it nor its successor"
   })
 }
 
-test "both survive if their commands pause, or are killed" with scenarios {
+test "a docket that's moved aside and its successor both survive pauses and kills" with scenarios {
   set_time_limit(120s)
   with_docket(() => {
     if each(false, true) { write_file("d.docket-journal", "the start of a change") }
@@ -702,7 +702,7 @@ test "a docket that's renamed with its journal recovers by itself" with scenario
   })
 }
 
-test "one that the change hadn't reached works without it" with scenarios {
+test "a renamed docket works without its journal if the change hadn't reached it" with scenarios {
   with_records_for(:grow, () => {
     before = bytes_of("d")
     _ = kill_before(each(1..=55), "d put c entry")
@@ -898,7 +898,7 @@ test "a read waits for the changes that came before it, and for no others" (
   check_order_of(arrivals, begins_with_read)
 }
 
-test "nor for one that takes a killed change's place" with scenarios {
+test "a read doesn't wait for a later change that takes a killed one's place" with scenarios {
   check_order_of([:change, :killed_change, :read], each(true, false))
 }
 
@@ -1048,7 +1048,7 @@ test "a docket with any sealed record is only replaced by a copy with seals" wit
 
 type Unfit = letter | empty | folder | unreadable | cut_short | bad_slot | half_changed | foreign
 
-test "a file that wouldn't pass check gets check's error, and is left alone" with scenarios {
+test "a refresh leaves a file that wouldn't pass check alone, with check's error" with scenarios {
   with_copy(() => {
     bytes = with_damaged_slot(docket_of(cases), 15)  // Its damage counts for more than its seals.
     unfit = each(Unfit.all)
@@ -1078,7 +1078,7 @@ test "a file that wouldn't pass check gets check's error, and is left alone" wit
   })
 }
 
-test "so does a link that leads nowhere, and the error has the link's name" with scenarios {
+test "a refresh refuses a link that leads nowhere, and names the link" with scenarios {
   with_copy(() => {
     file_details.make_symlink("nowhere", "link")
     expect run_command("d export --replace link")
@@ -1137,7 +1137,7 @@ fn with_refresh(refresh: Refresh, scene: fn(List<u8>)) {
   })
 }
 
-test "it leaves one whole copy, writes no sealed record and doesn't touch the original"
+test "whatever fails, a refresh leaves one whole copy, no sealed record and the same original"
     with scenarios {
   set_time_limit(120s)
   with_refresh(each(Refresh.all), fresh => {
@@ -1262,7 +1262,8 @@ test "however a refresh ends, a reader who can't write finds one whole copy" wit
 }
 
 // Such a reader can't make a refresh that failed last, so a later power cut could still drop it.
-test "while the power stays on, that's the copy that recovery leaves" with scenarios {
+test "while the power stays on, a reader who can't write finds what recovery leaves"
+    with scenarios {
   set_time_limit(120s)
   with_refresh(each(Refresh.all), fresh => {
     _ = simulate(except: [:power_loss], () => run_command("d export --replace e"))
@@ -1279,7 +1280,7 @@ test "while the power stays on, that's the copy that recovery leaves" with scena
   })
 }
 
-test "such a reader finds a new copy that takes several patches" with scenarios {
+test "a reader who can't write finds a new copy that takes several patches" with scenarios {
   with_copy(() => {
     exhibit = List.filled_by(500_000, n => "{n % 997} ").join("")
     succeed("big create --slot-size 5000")
@@ -1293,7 +1294,7 @@ test "such a reader finds a new copy that takes several patches" with scenarios 
   })
 }
 
-test "but gets no answer from a journal that's missing or damaged, or has only a part"
+test "a reader who can't write is refused if the journal is missing, damaged or only a part"
     with scenarios {
   with_copy(() => {
     match each(0..3) {
@@ -1394,7 +1395,7 @@ test "whenever another file takes its name, and however it ends, an export leave
   })
 }
 
-test "nor does it remove a link to its own part of a copy" with scenarios {
+test "an export that fails doesn't remove a link to its own part of a copy" with scenarios {
   with_copy(() => {
     outcome = interfere_with("d export t", 60, () => {
       if not io.exists("t") or has_bytes("t") { return false }
@@ -1530,7 +1531,7 @@ test "whenever its docket is removed, a command leaves no journal" with scenario
   })
 }
 
-test "nor does one that has begun to recover it" with scenarios {
+test "a recovery whose docket is removed once it has begun leaves no journal" with scenarios {
   set_time_limit(120s)
   (is_committed, removal) = (each(true, false), each(Removal.all))
   with_copy(() => {
@@ -1609,7 +1610,8 @@ table Sharing  | user: Int | group: Int | mode: Int | journal_group: Int | journ
   colleagues   | clerk + 1 | clerks     | 0o660     | clerks             | 0o660
 }
 
-test "any other is accepted, and its journal lets in no more than the copy does" with scenarios {
+test "without ACLs, a refresh that keeps every reader works, and its journal lets in nobody new"
+    with scenarios {
   sharing = each(Sharing.all)
   with_copy(() => {
     act_as_clerk(sharing.user, sharing.group, sharing.mode)

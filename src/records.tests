@@ -18,7 +18,7 @@ test "an empty key with an empty value still has a piece" {
   expect divide(Record { key: [], value: [] }, small) == [[0, 0]]
 }
 
-test "any other form of a record is refused" {
+test "a public record is refused in any form but the one that's written" {
   expect join([[1, 1, 'k', 'v']], small).value == ['v']
   expect join([[1, 1, 'k']], small) fails :bad_record
   expect join([[1, 1, 'k', 'v', 0]], small) fails :bad_record
@@ -27,7 +27,7 @@ test "any other form of a record is refused" {
   expect join([], small) fails :bad_record
 }
 
-test "a seal has just one form too" {
+test "a sealed record is refused in any form but the one that's written" {
   expect join([[0x80, 0, 1, 1, 'k', 'v']], small)
     == Record { key: ['k'], value: ['v'], is_sealed: true }
   expect join([[0x80, 0]], small) fails :bad_record
