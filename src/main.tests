@@ -1,38 +1,26 @@
 // These tests run the real main on a simulated machine.
 import file_details
-import server/scenarios {
-  CommandResult, HostProcess, wait, start_command, check_all_or_nothing, check_concurrent,
-  count_files_containing, count_writes_containing, power_loss, read_file, read_file_bytes,
-  run_command, set_disk_fault, write_file,
-}
 import sim
+import server/scenarios {
+  CommandResult, HostProcess, check_all_or_nothing, check_concurrent, count_files_containing,
+  count_writes_containing, power_loss, read_file, read_file_bytes, run_command, set_disk_fault,
+  start_command, wait, write_file,
+}
 import ./model
-
-// These are written out, and not imported, so that the tests notice if a format changes.
-const mark_offset = 48
-const header_size = 64
-const smallest_slot = 64
-const journal_flag_offset = 76
-
-// Runs a scene on a machine that has an empty docket named d, with the smallest slots.
-fn with_docket(scene: fn()) {
-  scenarios.run(main, autostart: false, () => {
-    succeed("d create --slot-size 64")
-    scene()
-  })
+import ./scenes/helpers/commands {
+  bytes_of, has_bytes, printed, refused, refused_for_journal, succeed,
+}
+import ./scenes/helpers/dockets {
+  Refresh, Workload, cases, docket_of, earlier_copy, header_size, is_marked, journal_flag_offset,
+  with_copy, with_damaged_slot, with_docket, with_records_for, with_refresh,
+}
+import ./scenes/helpers/interruptions {
+  interfere_with, kill_before, kill_once_half_changed, move_aside, overwrite,
+  pause_at_each_operation, start_until_marked, wait_for_mark,
 }
 
-fn succeed(arguments: Str, input: [u8] = []) {
-  expect run_command(arguments, input) == CommandResult {}
-}
-
-fn printed(stdout: Str) -> CommandResult { CommandResult { stdout } }
-
-fn refused(exit_code: Int, message: Str) -> CommandResult {
-  CommandResult { exit_code, stderr: "docket: {message}\n" }
-}
-
-fn bytes_of(name: Str) -> List<u8> { read_file_bytes(name) else panic("a file is missing") }
+// Runs a scene on a machine that has no files yet.
+pub fn with_machine(scene: fn()) { scenarios.run(main, autostart: false, scene) }
 
 test "a new docket has its settings and no records" with scenarios {
   with_docket(() => {
@@ -165,12 +153,6 @@ test "a prefix matches the keys that begin with exactly its bytes" with scenario
   })
 }
 
-// Flips a bit in a slot's last byte. The docket has the smallest slots.
-fn with_damaged_slot(take bytes: List<u8>, position: Size) -> List<u8> {
-  bytes[header_size + (position + 1) * smallest_slot - 1] ^= 1
-  bytes
-}
-
 test "nothing is listed or exported from a damaged file" with scenarios {
   with_docket(() => {
     succeed("d put a entry")
@@ -262,24 +244,6 @@ test "a copy of one case is the docket in which only that was filed" with scenar
     expect read_file_bytes("f") is none
   })
 }
-
-// Returns a docket with the smallest slots, in which the records whose values begin with "secret"
-// are sealed.
-fn docket_of(filed: [(Str, Str)]) -> List<u8> {
-  contents = Map.of(filed, ((key, value)) => (copy key.bytes, copy value.bytes))
-  sealed = Set.of(contents.filter_map((key, value) => {
-    if value.starts_with("secret") { some(copy key) } else { none }
-  }))
-
-  model.file_bytes(contents, 64, 0, sealed: sealed)
-}
-
-const cases: [(Str, Str)] = [
-  ("cv-1/1", "Complaint"),
-  ("cv-1/2", "secret informant"),
-  ("cv-2/1", "secret petition"),
-  ("cv-3/1", "Order"),
-]
 
 test "a record stays sealed until it's unsealed or withdrawn" with scenarios {
   with_docket(() => {
@@ -414,24 +378,6 @@ test "whatever fails, an export writes no sealed record, and no part passes for 
   })
 }
 
-// Each starts from a docket with a short record a, and a record b of `size` bytes.
-table Workload | size: Size | arguments: Str {
-  insert       | 200        | "d put c 'An entry that is long enough for two pieces'"
-  replace      | 200        | "d put b shorter"
-  withdraw     | 200        | "d delete b"
-  seal         | 200        | "d seal a b"
-  put_sealed   | 200        | "d put --sealed b shorter"
-  grow         | 340        | "d put c entry"
-  shrink       | 400        | "d delete b"
-}
-
-fn with_records_for(workload: Workload, scene: fn()) {
-  with_docket(() => {
-    succeed("d apply", "put\ta\tentry\nput\tb\t{"x".repeat(workload.size)}\n")
-    scene()
-  })
-}
-
 test "whatever fails, even in recovery, a change is all or nothing" with scenarios {
   set_time_limit(120s)
   workload = each(Workload.all)
@@ -554,35 +500,6 @@ test "a docket that's moved aside and its successor both survive pauses and kill
   })
 }
 
-// Runs a command, and kills it just before this file operation. Returns false if it ended first.
-fn kill_before(operation: Int, arguments: Str) -> Bool {
-  (_, killed) =
-    sim.pause_at_file_operation(operation, 1s, () => run_command(arguments), id => sim.kill(id))
-  killed is not none
-}
-
-fn is_marked(bytes: [u8]) -> Bool { bytes[mark_offset..header_size].any(byte => byte != 0) }
-
-// Kills a change as soon as it has overwritten a slot.
-fn kill_once_half_changed(name: Str, command: Str) {
-  before = bytes_of(name)
-  for operation in 1..100 {
-    expect kill_before(operation, "{name} {command}")
-    if bytes_of(name)[header_size..before.size] != before[header_size..] { return }
-    expect run_command("{name} check") == printed("ok\n")
-    write_file(name, before)
-  }
-
-  panic("no kill left the file half changed")
-}
-
-fn refused_for_journal() -> CommandResult {
-  refused(
-    4,
-    "d: d.docket-journal may be another docket's journal. Move it beside the docket that it belongs to, or remove it if that docket is gone",
-  )
-}
-
 test "a half-changed docket keeps its journal when another takes its name" with scenarios {
   with_records_for(:replace, () => {
     succeed("d export backup")
@@ -630,14 +547,6 @@ type Parting = renamed | copied
 
 // What takes the name: the docket as it was before the change, as it would be after it, or another.
 type Successor = backup | twin | stranger
-
-// Replaces a file's bytes and keeps its inode, as cp does.
-fn overwrite(name: Path, bytes: [u8]) {
-  file = io.open_to_write(name)
-  file.resize(bytes.size)
-  file.write_at(0, bytes)
-  file.sync()
-}
 
 test "however a change is cut off, no successor keeps its docket from recovering" with scenarios {
   set_time_limit(120s)
@@ -743,29 +652,6 @@ test "a command leaves the next journal alone if its own is moved with its docke
       expect first.exit_code is 3 | 4 and keys == (printed("a\nb\n"), printed(""))
     }
   })
-}
-
-// Returns false if the docket still isn't marked after a change has had plenty of time to mark it.
-fn wait_for_mark(name: Str) -> Bool {
-  for _ in 0..100 {
-    if is_marked(bytes_of(name)) { return true }
-    wait(1ms)
-  }
-
-  false
-}
-
-// Starts a command, and returns once it has committed a change to the docket with this name.
-fn start_until_marked(arguments: Str, name: Str) -> HostProcess {
-  process = start_command(arguments)
-  expect wait_for_mark(name)
-  process
-}
-
-// Moves d aside, and puts an empty docket in its place.
-fn move_aside(name: Path) {
-  io.rename("d", name)
-  write_file("d", model.file_bytes(Map(), 64, 0))
 }
 
 test "three dockets that pass through one name each keep their change" with scenarios {
@@ -984,20 +870,6 @@ test "a clerk refreshes the public copy, and is stopped from replacing other fil
   })
 }
 
-// A docket with other settings than d's, and one public record.
-fn earlier_copy(slot_size: Int = 80, version: u8 = 3) -> List<u8> {
-  model.file_bytes(Map.of_pairs([(copy "old".bytes, copy "stale".bytes)]), slot_size, 5, version)
-}
-
-// Runs a scene in which d has the cases, and e is an earlier copy.
-fn with_copy(scene: fn()) {
-  with_docket(() => {
-    write_file("d", docket_of(cases))
-    write_file("e", earlier_copy())
-    scene()
-  })
-}
-
 test "a refreshed copy has a new one's bytes, and its own permissions" with scenarios {
   with_copy(() => {
     options = each("", "--with-sealed", "--prefix cv-1/", "--with-sealed --prefix cv-2/")
@@ -1119,22 +991,6 @@ test "whatever fails, even in recovery, a refresh is all or nothing" with scenar
   with_copy(() => check_all_or_nothing("d export --replace e", reads: [
     "e dump", "e info", "d dump",
   ]))
-}
-
-// A refresh of e from d, which has the cases and this many bytes of a public exhibit.
-table Refresh | exhibit: Size {
-  shrinks     | 0
-  grows       | 400
-}
-
-// Gives the scene the bytes that e should end up with.
-fn with_refresh(refresh: Refresh, scene: fn(List<u8>)) {
-  with_copy(() => {
-    succeed("d put exhibit", "x".repeat(refresh.exhibit))
-    fresh = docket_of([cases[0], cases[3], ("exhibit", "x".repeat(refresh.exhibit))])
-    expect (fresh.size > earlier_copy().size) == (refresh is :grows)
-    scene(fresh)
-  })
 }
 
 test "whatever fails, a refresh leaves one whole copy, no sealed record and the same original"
@@ -1312,37 +1168,6 @@ test "a reader who can't write is refused if the journal is missing, damaged or 
     set_mode("e", 0o444)
     expect run_command("e info") == refused(3, "e: access is denied")
   })
-}
-
-// Runs `work`, and pauses it for `interfere`. The test is repeated with that pause before each file
-// operation. Returns both results, or none if the work ended first.
-fn pause_at_each_operation<A, B>(
-  most_operations: Int,
-  work: concurrent fn() -> A,
-  interfere: concurrent fn() -> B,
-) -> (A, B)? {
-  operation = each(1..=most_operations)
-  longest_pause = 5s  // A longer wait for a lock would be logged.
-  (outcome, interference) =
-    sim.pause_at_file_operation(operation, longest_pause, work, _ => interfere())
-  if operation == most_operations { expect interference is none }  // So no operation was left out.
-  (outcome, try interference)
-}
-
-// Pauses a command in that way. Returns none if it ended first, or if `interfere` returned false to
-// pass over that moment.
-fn interfere_with(
-  arguments: Str,
-  most_operations: Int,
-  interfere: concurrent fn() -> Bool,
-) -> CommandResult? {
-  (outcome, has_acted) =
-    try pause_at_each_operation(most_operations, () => run_command(arguments), interfere)
-  if has_acted { outcome } else { none }
-}
-
-fn has_bytes(name: Str) -> Bool {
-  read_file_bytes(name) is some(bytes) and not bytes.is_empty()
 }
 
 test "an export leaves a docket that's moved over its copy alone" with scenarios {
@@ -1632,7 +1457,7 @@ fn pass_on_group(group: Int) {
 }
 
 test "a disk whose modes are fixed takes changes and refreshes" with scenarios {
-  scenarios.run(main, autostart: false, () => {
+  with_machine(() => {
     scenarios.main_host().edit_disk(disk => disk.fixed_mode = 0o755)
     succeed("d create")
     succeed("d export e")
