@@ -1,10 +1,11 @@
-// These tests run the real main on a simulated machine.
+// Tests of the command line. Those in scenes/ also run the real main on a simulated machine, and
+// have a file for each subject. What they share is in scenes/helpers/.
 import file_details
 import sim
 import server/scenarios {
   CommandResult, HostProcess, check_all_or_nothing, check_concurrent, count_files_containing,
-  count_writes_containing, power_loss, read_file, read_file_bytes, run_command, set_disk_fault,
-  start_command, wait, write_file,
+  count_writes_containing, power_loss, read_file_bytes, run_command, set_disk_fault, start_command,
+  wait, write_file,
 }
 import ./model
 import ./scenes/helpers/commands {
@@ -28,185 +29,6 @@ test "a new docket has its settings and no records" with scenarios {
     expect run_command("e info")
       == printed("slot size: 128\nseed: 7\nrecords: 0\npieces: 0\nslots: 16\n")
     expect run_command("f create --slot-size 63").exit_code == 2
-  })
-}
-
-test "a file that isn't a docket is left alone" with scenarios {
-  with_docket(() => {
-    letter = "Dear clerk, ".repeat(each(0, 1, 10))
-    write_file("letter", letter)
-    expect run_command("letter create") == refused(3, "letter: it already exists")
-    expect run_command("letter info") == refused(4, "letter: not a docket file")
-    expect read_file("letter") == letter
-    expect run_command("absent info") == refused(3, "absent: no such file or folder")
-  })
-}
-
-test "a docket that was cut short or added to is refused" with scenarios {
-  with_docket(() => {
-    var bytes = bytes_of("d")
-    if each(true, false) { bytes.push(0) } else { bytes.truncate(bytes.size - 64) }
-    write_file("d", bytes)
-    expect run_command("d info") == refused(4, "d: the file isn't the size that its header gives")
-  })
-}
-
-test "a record reads back until it's replaced" with scenarios {
-  with_docket(() => {
-    expect run_command("d get 17") == refused(1, "no such record: 17")
-    succeed("d put 17 'Motion to dismiss'")
-    expect run_command("d get 17") == printed("Motion to dismiss")
-
-    for value in ["Order.\n".repeat(200), "", "\0"] {
-      succeed("d put 17", value)
-      expect run_command("d get 17") == printed(value)
-    }
-  })
-}
-
-test "the order of filings doesn't show" with scenarios {
-  with_docket(() => {
-    succeed("e create --slot-size 64")
-    for n in 0..14 { succeed("d put {n} entry") }
-    for n in reverse 0..14 { succeed("e put {n} entry") }
-    expect bytes_of("d") == bytes_of("e")
-  })
-}
-
-test "a withdrawn record leaves nothing behind" with scenarios {
-  with_docket(() => {
-    for n in 0..8 { succeed("d put {n} entry") }
-    before = bytes_of("d")
-
-    // The longer one makes the table grow.
-    succeed("d put sealed", "secret ".repeat(each(10, 100)))
-    expect bytes_of("d").contains("secret") and read_file_bytes("d.docket-journal") is none
-    writes = count_writes_containing("secret")
-
-    succeed("d delete sealed")
-    expect bytes_of("d") == before and read_file_bytes("d.docket-journal") is none
-    expect count_files_containing("secret") == 0 and count_writes_containing("secret") == writes
-  })
-}
-
-test "a filed record is only in the docket, and a replaced one is nowhere" with scenarios {
-  with_docket(() => {
-    succeed("d put sealed", "secret ".repeat(each(10, 100)))
-
-    // The disk keeps a file that was removed while it was open until the next sync.
-    expect run_command("d check") == printed("ok\n")
-    expect count_files_containing("secret") == 1
-
-    succeed("d put sealed secret")
-    succeed("d put sealed redacted")
-    expect count_files_containing("secret") == 0
-  })
-}
-
-test "nothing is withdrawn if one key is mistyped" with scenarios {
-  with_docket(() => {
-    succeed("d put a entry")
-    expect run_command("d delete a b") == refused(1, "no such record: b")
-    expect run_command("d get a") == printed("entry")
-  })
-}
-
-test "a batch is applied in order, or not at all" with scenarios {
-  with_docket(() => {
-    succeed("d apply", "put\ta\t1\nput\tb\t2\ndelete\ta\nput\tb\ttwo\\nlines\n")
-    expect run_command("d get a").exit_code == 1
-    expect run_command("d get b") == printed("two\nlines")
-
-    before = bytes_of("d")
-    expect run_command("d apply", "put\tc\t3\ndelete\ta\n") == refused(1, "no such record: a")
-    expect run_command("d apply", "delete\tb\nput\tc\t3")
-      == refused(2, "line 2: it has no line break, so the input may have been cut short")
-    expect bytes_of("d") == before
-  })
-}
-
-test "a dump is in key order, and makes the same file again" with scenarios {
-  with_docket(() => {
-    succeed("d put b", "two\nlines")
-    succeed("d put 'c\td'", [0xff])
-    succeed("d put a ''")
-    expect run_command("d list") == printed("a\nb\nc\\td\n")
-
-    dump = "put\ta\t\nput\tb\ttwo\\nlines\nput\tc\\td\t\\xff\n"
-    expect run_command("d dump") == printed(dump)
-    succeed("e create --slot-size 64")
-    succeed("e apply", dump)
-    expect bytes_of("e") == bytes_of("d")
-  })
-}
-
-test "a prefix matches the keys that begin with exactly its bytes" with scenarios {
-  with_docket(() => {
-    keys = ["-a", "CV-1", `a\tb`, "cv-1", "cv-1/1", "cv-10/1", "x/cv-1"]
-    succeed("d apply", keys.map(key => "put\t{key}\tentry\n").join(""))
-    expect run_command("d list --prefix cv-1") == printed("cv-1\ncv-1/1\ncv-10/1\n")
-    expect run_command("d dump --prefix cv-1/") == printed("put\tcv-1/1\tentry\n")
-    expect run_command("d list --prefix -a") == printed("-a\n")
-    expect run_command("d list --prefix 'a\t'") == printed("a\\tb\n")
-    expect run_command("d list --prefix ''") == printed("{keys.join("\n")}\n")
-    for prefix in ["cv-2", "cv-1/1/", `'a\t'`] { succeed("d dump --prefix {prefix}") }
-  })
-}
-
-test "nothing is listed or exported from a damaged file" with scenarios {
-  with_docket(() => {
-    succeed("d put a entry")
-    expect run_command("d check") == printed("ok\n")
-
-    write_file("d", with_damaged_slot(bytes_of("d"), 15))
-    for command in ["check", "list", "dump", "export e", "list --prefix b", "export --prefix b e"] {
-      expect run_command("d {command}") == refused(4, "d: slot 15 is damaged")
-    }
-
-    expect read_file_bytes("e") is none
-  })
-}
-
-test "a backup that was taken during a change is refused" with scenarios {
-  with_docket(() => {
-    succeed("e create")
-    succeed("e apply", List.filled_by(100, key => "put\t{key}\tEntry\n").join(""))
-    succeed("e put order", "A".repeat(500))
-    earlier = bytes_of("e")
-    succeed("e put order", "B".repeat(500))
-    backup = concat([earlier[..8192], bytes_of("e")[8192..]])
-    write_file("e", backup)
-
-    for command in [
-      "check", "get order", "list", "dump", "export f", "info", "put a b", "delete 1",
-    ] {
-      expect run_command("e {command}")
-        == refused(4, "e: part of the file is damaged, or is from another of its states")
-    }
-
-    expect bytes_of("e") == backup
-  })
-}
-
-test "a lost write is noticed in a record that's a docket itself" with scenarios {
-  with_docket(() => {
-    succeed("case create")
-    succeed("archive create")
-    succeed("case put 1 Complaint")
-    succeed("archive put case", bytes_of("case"))
-    earlier = bytes_of("archive")
-    succeed("case put 2 Answer")
-    succeed("archive put case", bytes_of("case"))
-    later = bytes_of("archive")
-
-    // This slot has the record's first piece, and so the inner docket's header.
-    at = header_size + 11 * 128
-    expect earlier[at..at + 128] != later[at..at + 128]
-    write_file("archive", concat([later[..at], earlier[at..at + 128], later[at + 128..]]))
-    for command in ["check", "get case"] {
-      expect run_command("archive {command}")
-        == refused(4, "archive: part of the file is damaged, or is from another of its states")
-    }
   })
 }
 
@@ -242,102 +64,6 @@ test "a copy of one case is the docket in which only that was filed" with scenar
     set_disk_fault(:full)
     expect run_command("d export --prefix cv-1/ f").exit_code == 3
     expect read_file_bytes("f") is none
-  })
-}
-
-test "a record stays sealed until it's unsealed or withdrawn" with scenarios {
-  with_docket(() => {
-    succeed("d put a entry")
-    if each(true, false) { succeed("d put --sealed a", "secret") } else { succeed("d seal a a") }
-    succeed("d put a 'secret, amended'")
-    succeed("d seal a")
-    expect bytes_of("d") == docket_of([("a", "secret, amended")])
-
-    succeed("d {each("unseal", "delete")} a")
-    succeed("d put a entry")
-    succeed("d unseal a")
-    expect bytes_of("d") == docket_of([("a", "entry")])
-  })
-}
-
-test "nothing is sealed or unsealed if one key is mistyped" with scenarios {
-  with_docket(() => {
-    write_file("d", docket_of(cases))
-    command = each("seal", "unseal")
-    expect run_command("d {command} cv-1/1 cv-1/2 cv-1/9") == refused(1, "no such record: cv-1/9")
-    expect run_command("d apply", "{command}\tnew\nput\tnew\tentry\n")
-      == refused(1, "no such record: new")
-    expect run_command("d {command}").exit_code == 2
-    expect bytes_of("d") == docket_of(cases)
-  })
-}
-
-test "a clerk seals entries in a batch and alone, and hands out one case" with scenarios {
-  with_docket(() => {
-    succeed(
-      "d apply",
-      """
-        put\tcv-1/1\tComplaint
-        put-sealed\tcv-1/2\tInformant\\tA
-        put\tcv-1/3\tAnswer
-        seal\tcv-1/3
-        put\tcv-1/3\tAmended answer
-        put-sealed\tcv-1/4\tDraft
-        delete\tcv-1/4
-        put\tcv-1/4\tOrder
-        put-sealed\tcv-1/5\tExhibit
-        unseal\tcv-1/5
-        unseal\tcv-1/1
-        put\tcv-10/1\tPetition
-        put\tcv-10/2\tReport
-
-        """,
-    )
-    succeed("d put --sealed cv-10/2 'Medical report'")
-    expect run_command("d unseal cv-1/2 cv-1/9") == refused(1, "no such record: cv-1/9")
-
-    succeed("d export --prefix cv-1/ public")
-    expect run_command("public dump")
-      == printed("put\tcv-1/1\tComplaint\nput\tcv-1/4\tOrder\nput\tcv-1/5\tExhibit\n")
-    expect run_command("d dump") == printed("""
-      put\tcv-1/1\tComplaint
-      put-sealed\tcv-1/2\tInformant\\tA
-      put-sealed\tcv-1/3\tAmended answer
-      put\tcv-1/4\tOrder
-      put\tcv-1/5\tExhibit
-      put\tcv-10/1\tPetition
-      put-sealed\tcv-10/2\tMedical report
-
-      """)
-    expect run_command("d list --sealed --prefix cv-1") == printed("cv-1/2\ncv-1/3\ncv-10/2\n")
-  })
-}
-
-test "the clerk sees sealed records, and can list either kind" with scenarios {
-  with_docket(() => {
-    write_file("d", docket_of(cases))
-    expect run_command("d get cv-1/2") == printed("secret informant")
-    expect run_command("d info").stdout.contains("records: 4\n")
-    expect run_command("d list") == printed("cv-1/1\ncv-1/2\ncv-2/1\ncv-3/1\n")
-    expect run_command("d list --public") == printed("cv-1/1\ncv-3/1\n")
-    expect run_command("d list --sealed") == printed("cv-1/2\ncv-2/1\n")
-    expect run_command("d dump --public --prefix cv-1") == printed("put\tcv-1/1\tComplaint\n")
-    expect run_command("d dump --sealed --prefix cv-1")
-      == printed("put-sealed\tcv-1/2\tsecret informant\n")
-    succeed("d list --public --prefix cv-2")
-
-    for command in ["list", "dump"] {
-      both = run_command("d {command} --public --sealed")
-      expect both.exit_code == 2 and both.stdout == "" and both.stderr.contains("but not both")
-    }
-  })
-}
-
-test "a dump with sealed records makes the same file again" with scenarios {
-  with_docket(() => {
-    write_file("e", docket_of(cases))
-    succeed("d apply", run_command("e dump").stdout)
-    expect bytes_of("d") == docket_of(cases)
   })
 }
 
