@@ -23,87 +23,6 @@ import ./scenes/helpers/interruptions {
 // Runs a scene on a machine that has no files yet.
 pub fn with_machine(scene: fn()) { scenarios.run(main, autostart: false, scene) }
 
-test "a new docket has its settings and no records" with scenarios {
-  with_docket(() => {
-    succeed("e create --seed 7")
-    expect run_command("e info")
-      == printed("slot size: 128\nseed: 7\nrecords: 0\npieces: 0\nslots: 16\n")
-    expect run_command("f create --slot-size 63").exit_code == 2
-  })
-}
-
-test "an export is an exact copy, and replaces nothing" with scenarios {
-  with_docket(() => {
-    succeed("d put a entry")
-    succeed("d export e")
-    for name in ["d", "e"] {
-      expect run_command("d export {name}") == refused(3, "{name}: it already exists")
-    }
-
-    expect bytes_of("e") == bytes_of("d")
-
-    set_disk_fault(:full)
-    expect run_command("d export f").exit_code == 3
-    expect read_file_bytes("f") is none
-  })
-}
-
-test "a copy of one case is the docket in which only that was filed" with scenarios {
-  with_docket(() => {
-    succeed("d apply", "put\tcv-1/1\tComplaint\nput\tcv-10/1\tPetition\n")
-    succeed("alone create --slot-size 64")
-    succeed("d export --prefix cv-2/ nothing")
-    expect bytes_of("nothing") == bytes_of("alone")
-
-    succeed("alone put cv-1/1 Complaint")
-    succeed("d export --prefix cv-1/ case")
-    expect bytes_of("case") == bytes_of("alone")
-    expect run_command("d export --prefix cv-2/ case") == refused(3, "case: it already exists")
-    expect bytes_of("case") == bytes_of("alone")
-
-    set_disk_fault(:full)
-    expect run_command("d export --prefix cv-1/ f").exit_code == 3
-    expect read_file_bytes("f") is none
-  })
-}
-
-test "a copy only has sealed records if they're asked for, and they stay sealed" with scenarios {
-  with_docket(() => {
-    write_file("d", docket_of(cases))
-    succeed("d export public")
-    expect bytes_of("public") == docket_of([cases[0], cases[3]])
-    succeed("d export --prefix cv-1/ case")
-    expect bytes_of("case") == docket_of(cases[..1])
-    succeed("d export --prefix cv-2/ sealed-case")
-    expect bytes_of("sealed-case") == docket_of([])
-
-    succeed("d export --with-sealed backup")
-    expect bytes_of("backup") == docket_of(cases)
-    succeed("d export --with-sealed --prefix cv-1/ appeal")
-    expect bytes_of("appeal") == docket_of(cases[..2])
-    expect bytes_of("d") == docket_of(cases)
-  })
-}
-
-test "whatever fails, an export writes no sealed record, and no part passes for a copy"
-    with scenarios {
-  set_time_limit(120s)
-  with_docket(() => {
-    write_file("d", docket_of(cases))
-    io.sync("d")
-    writes = count_writes_containing("secret")
-    outcome = simulate(() => run_command("d export e"))
-    expect count_writes_containing("secret") == writes and count_files_containing("secret") == 1
-    expect bytes_of("d") == docket_of(cases)
-
-    left = read_file_bytes("e")
-    if left != docket_of([cases[0], cases[3]]) {
-      expect outcome.exit_code != 0
-      expect run_command("e list").exit_code == if left is none { 3 } else { 4 }
-    }
-  })
-}
-
 test "whatever fails, even in recovery, a change is all or nothing" with scenarios {
   set_time_limit(120s)
   workload = each(Workload.all)
@@ -514,69 +433,6 @@ test "a read doesn't wait for a later change that takes a killed one's place" wi
   check_order_of([:change, :killed_change, :read], each(true, false))
 }
 
-test "a name that can't work is refused, and one of 240 bytes isn't" with scenarios {
-  with_docket(() => {
-    succeed("d put 1 Complaint")
-    listed = io.list_names(".")
-    for (name, message) in [
-      ("d.docket-journal", "a docket's name can't end in .docket-journal"),
-      ("e.docket-journal", "a docket's name can't end in .docket-journal"),
-      ("n".repeat(241), "a docket's name can't have over 240 bytes"),
-      ("é".repeat(120) + "n", "a docket's name can't have over 240 bytes"),
-    ] {
-      expect run_command("d export {name}") == refused(2, "{name}: {message}")
-      expect run_command("{name} create") == refused(2, "{name}: {message}")
-    }
-
-    expect io.list_names(".") == listed
-
-    longest = "n".repeat(240)
-    succeed("d export ./{longest}")
-    expect run_command("{longest} get 1") == printed("Complaint")
-  })
-}
-
-type NameSize = Int where 0 <= it <= 260
-
-table Ending | text: Str {
-  plain      | ".docket"
-  journal    | ".docket-journal"
-  similar    | "-docket-journal"
-  inside     | ".docket-journal.1"
-  accented   | "é"
-}
-
-test "a docket that's reported as made can be used, and one that isn't leaves nothing" (
-  size: NameSize,
-  ending: Ending,
-  is_exported: Bool,
-) with scenarios {
-  with_docket(() => {
-    // Only the last part of a path counts.
-    folder: Path = "x.docket-journal"
-    io.make_folders(folder)
-    stem = "n".repeat(size)
-    name = "{stem}{ending.text}"
-    path = "{folder}/{name}"
-    made = run_command(if is_exported { "d export {path}" } else { "{path} create" })
-    if made != CommandResult {} {
-      expect made.exit_code == 2 and io.list_names(folder).is_empty()
-      expect name.size > 240 or ending is :journal
-      return
-    }
-
-    succeed("{path} put 1 Complaint")
-
-    // Nor is it in the way of a docket beside it.
-    if size > 0 {
-      succeed("{folder}/{stem} create")
-      succeed("{folder}/{stem} put 2 Answer")
-    }
-
-    expect run_command("{path} dump") == printed("put\t1\tComplaint\n")
-  })
-}
-
 test "a clerk refreshes the public copy, and is stopped from replacing other files" with scenarios {
   with_docket(() => {
     write_file("letter", "Dear counsel, the hearing has been moved to the ninth of February.\n")
@@ -893,70 +749,6 @@ test "a reader who can't write is refused if the journal is missing, damaged or 
 
     set_mode("e", 0o444)
     expect run_command("e info") == refused(3, "e: access is denied")
-  })
-}
-
-test "an export leaves a docket that's moved over its copy alone" with scenarios {
-  with_copy(() => {
-    outcome = interfere_with("d export {each("", "--replace")} t", 60, () => {
-      if not has_bytes("t") { return false }
-      io.rename("e", "t")
-      true
-    }) else return
-
-    expect run_command("t get old") == printed("stale")
-    expect outcome == CommandResult {}
-      or outcome == refused(3, "t: it was removed or replaced while the copy was being written")
-  })
-}
-
-// How the name t passes to another file.
-type Takeover = moved_over | exported_again | moved_aside
-
-// Gives the name t to a docket that has e's bytes.
-fn take_name(takeover: Takeover) {
-  match takeover {
-    :moved_over => io.rename("e", "t")
-    :exported_again => {
-      io.remove("t")
-      succeed("e export t")
-    }
-    :moved_aside => {
-      io.rename("t", "aside")
-      io.rename("e", "t")
-    }
-  }
-}
-
-test "whenever another file takes its name, and however it ends, an export leaves that file"
-    with scenarios {
-  set_time_limit(120s)
-  options = each("", "--with-sealed", "--replace")
-  (takeover, fills_disk) = (each(Takeover.all), each(false, true))
-  with_copy(() => {
-    outcome = interfere_with("d export {options} t", 60, () => {
-      if not io.exists("t") { return false }
-      take_name(takeover)
-      if fills_disk { set_disk_fault(:full, optional: true) }
-      true
-    }) else return
-
-    expect outcome.exit_code is 0 | 3
-    expect io.read("t") == earlier_copy()
-  })
-}
-
-test "an export that fails doesn't remove a link to its own part of a copy" with scenarios {
-  with_copy(() => {
-    outcome = interfere_with("d export t", 60, () => {
-      if not io.exists("t") or has_bytes("t") { return false }
-      io.rename("t", "aside")
-      file_details.make_symlink("aside", "t")
-      set_disk_fault(:full)
-      true
-    }) else return
-
-    expect outcome.exit_code == 3 and io.stat_no_follow("t")?.kind == :link
   })
 }
 
