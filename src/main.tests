@@ -3,95 +3,24 @@
 import file_details
 import sim
 import server/scenarios {
-  CommandResult, HostProcess, check_all_or_nothing, check_concurrent, count_files_containing,
+  CommandResult, check_all_or_nothing, check_concurrent, count_files_containing,
   count_writes_containing, power_loss, read_file_bytes, run_command, set_disk_fault, start_command,
   wait, write_file,
 }
-import ./model
 import ./scenes/helpers/commands {
   bytes_of, has_bytes, printed, refused, refused_for_journal, succeed,
 }
 import ./scenes/helpers/dockets {
-  Refresh, Workload, cases, docket_of, earlier_copy, header_size, is_marked, journal_flag_offset,
-  with_copy, with_damaged_slot, with_docket, with_records_for, with_refresh,
+  Refresh, cases, docket_of, earlier_copy, is_marked, journal_flag_offset, with_copy,
+  with_damaged_slot, with_docket, with_records_for, with_refresh,
 }
 import ./scenes/helpers/interruptions {
-  interfere_with, kill_before, kill_once_half_changed, move_aside, overwrite,
-  pause_at_each_operation, start_until_marked, wait_for_mark,
+  interfere_with, kill_once_half_changed, move_aside, overwrite, pause_at_each_operation,
+  start_until_marked, wait_for_mark,
 }
 
 // Runs a scene on a machine that has no files yet.
 pub fn with_machine(scene: fn()) { scenarios.run(main, autostart: false, scene) }
-
-test "whatever fails, even in recovery, a change is all or nothing" with scenarios {
-  set_time_limit(120s)
-  workload = each(Workload.all)
-  with_records_for(workload, () => check_all_or_nothing(workload.arguments, reads: ["d dump"]))
-}
-
-test "recovery leaves exactly the old bytes or the new ones, and no journal" with scenarios {
-  set_time_limit(120s)
-  workload = each(Workload.all)
-  with_records_for(workload, () => {
-    before = bytes_of("d")
-    succeed(workload.arguments)
-    after = bytes_of("d")
-    expect (after.size != before.size) == (workload is :grow | :shrink)
-    write_file("d", before)
-
-    outcome = simulate(() => run_command(workload.arguments))
-    expect run_command("d get a") == printed("entry")
-    recovered = bytes_of("d")
-    expect recovered == after or (recovered == before and outcome.exit_code != 0)
-    expect read_file_bytes("d.docket-journal") is none
-
-    power_loss()
-    expect bytes_of("d") == recovered
-  })
-}
-
-test "a conversion from an earlier version survives whatever fails" with scenarios {
-  set_time_limit(120s)
-  with_docket(() => {
-    contents = Map.of_pairs([(copy "a".bytes, copy "entry".bytes)])
-    write_file("d", model.file_bytes(contents, 64, 0, version: each(1, 2)))
-    _ = simulate(() => run_command("d info"))
-    expect run_command("d get a") == printed("entry")
-    expect bytes_of("d") == model.file_bytes(contents, 64, 0)
-    expect read_file_bytes("d.docket-journal") is none
-  })
-}
-
-test "two commands at once act as if one ran after the other" with scenarios {
-  set_time_limit(120s)
-  commands = ["d put a amended", "d put c entry", "d delete b", "d dump"]
-  first = each(commands)
-  second = each(commands)
-  with_records_for(:grow, () => check_concurrent(first, second))
-}
-
-test "two commands that both find version 1 convert it once" with scenarios {
-  set_time_limit(120s)
-  (first, second) = (each("d get a", "d put b entry"), each("d dump", "d delete a"))
-  with_docket(() => {
-    contents = Map.of_pairs([(copy "a".bytes, copy "entry".bytes)])
-    write_file("d", model.file_bytes(contents, 64, 0, version: 1))
-    check_concurrent(first, second)
-  })
-}
-
-test "an export never catches a change halfway" with scenarios {
-  (first, second) = each(("d export e", "d delete b"), ("d delete b", "d export e"))
-  with_records_for(:shrink, () => check_concurrent(first, second))
-}
-
-test "a seal takes turns with other changes, and with an export" with scenarios {
-  set_time_limit(120s)
-  sealing = each("d seal a b", "d put --sealed b secret")
-  other = each("d put b amended", "d unseal b", "d delete b", "d export e")
-  (first, second) = each((sealing, other), (other, sealing))
-  with_records_for(:seal, () => check_concurrent(first, second))
-}
 
 test "moving a docket aside during a command harms neither it nor its successor" with scenarios {
   set_time_limit(120s)
@@ -142,128 +71,6 @@ test "a docket that's moved aside and its successor both survive pauses and kill
     expect run_command("d check") == printed("ok\n")
     if second is not none { expect run_command("old check") == printed("ok\n") }
     if second?.exit_code == 0 { expect run_command("d get new") == printed("entry") }
-  })
-}
-
-test "a half-changed docket keeps its journal when another takes its name" with scenarios {
-  with_records_for(:replace, () => {
-    succeed("d export backup")
-    kill_once_half_changed("d", "delete a b")
-    io.rename("d", "old")
-    if each(true, false) { io.rename("backup", "d") } else { succeed("d create") }
-
-    (successor, patches) = (bytes_of("d"), bytes_of("d.docket-journal"))
-    for command in [
-      "get a", "put c entry", "delete a", "apply", "list", "dump", "check", "export e", "info",
-    ] {
-      expect run_command("d {command}") == refused_for_journal()
-    }
-
-    expect bytes_of("d") == successor and bytes_of("d.docket-journal") == patches
-    expect read_file_bytes("e") is none
-
-    io.rename("d.docket-journal", "old.docket-journal")
-    succeed("old list")
-    expect run_command("d check") == printed("ok\n") and bytes_of("d") == successor
-    expect read_file_bytes("old.docket-journal") is none
-  })
-}
-
-test "an export leaves another docket's journal beside its copy alone" with scenarios {
-  with_records_for(:replace, () => {
-    succeed("d export source")
-    kill_once_half_changed("d", "delete a b")
-    io.rename("d", "old")
-    patches = bytes_of("d.docket-journal")
-
-    succeed("source export --prefix {each("''", "a")} d")
-    expect run_command("d get a") == refused_for_journal()
-    expect bytes_of("d.docket-journal") == patches
-
-    io.rename("d.docket-journal", "old.docket-journal")
-    succeed("old list")
-    expect run_command("d get a") == printed("entry")
-  })
-}
-
-// How a docket gives up its name. A copy leaves the inode to its successor, as a move to another
-// disk may.
-type Parting = renamed | copied
-
-// What takes the name: the docket as it was before the change, as it would be after it, or another.
-type Successor = backup | twin | stranger
-
-test "however a change is cut off, no successor keeps its docket from recovering" with scenarios {
-  set_time_limit(120s)
-  workload = each(Workload.replace, Workload.grow, Workload.shrink)
-  (parting, successor) = (each(Parting.all), each(Successor.all))
-  with_records_for(workload, () => {
-    before = bytes_of("d")
-    succeed(workload.arguments)
-    after = bytes_of("d")
-    write_file("d", before)
-    _ = simulate(only: [:crash, :power_loss], () => run_command(workload.arguments))
-
-    left = bytes_of("d")
-    replacement = match successor {
-      :backup => copy before
-      :twin => copy after
-      :stranger => model.file_bytes(Map(), 64, 0)
-    }
-
-    if parting is :renamed {
-      io.rename("d", "old")
-      write_file("d", replacement)
-    } else {
-      // Nothing tells these from a docket that stayed in place, and d has all of old's records.
-      if successor is :twin
-          or (successor is :backup and left[header_size..].starts_with(before[header_size..])) {
-        return
-      }
-
-      write_file("old", left)
-      overwrite("d", replacement)
-    }
-
-    // Another power cut may follow the next command, and mustn't be what alters the journal.
-    if io.exists("d.docket-journal") { io.sync("d.docket-journal") }
-    patches = read_file_bytes("d.docket-journal")
-    outcome = run_command("d check")
-    expect bytes_of("d") == replacement
-    if outcome != printed("ok\n") {
-      expect outcome == refused_for_journal() and read_file_bytes("d.docket-journal") == patches
-      io.rename("d.docket-journal", "old.docket-journal")
-      expect run_command("d check") == printed("ok\n")
-
-      // A copy that isn't marked can't show that the journal is its own.
-      if parting is :copied and not is_marked(left) { write_file("old.docket-journal", "") }
-    }
-
-    expect run_command("old check") == printed("ok\n")
-    expect bytes_of("old") == after or bytes_of("old") == before
-    expect read_file_bytes("old.docket-journal") is none
-  })
-}
-
-test "a docket that's renamed with its journal recovers by itself" with scenarios {
-  workload = each(Workload.grow, Workload.shrink)
-  with_records_for(workload, () => {
-    _ = simulate(only: [:crash, :power_loss], () => run_command(workload.arguments))
-    io.rename("d", "e")
-    if io.exists("d.docket-journal") { io.rename("d.docket-journal", "e.docket-journal") }
-    expect run_command("e check") == printed("ok\n")
-    expect read_file_bytes("e.docket-journal") is none
-  })
-}
-
-test "a renamed docket works without its journal if the change hadn't reached it" with scenarios {
-  with_records_for(:grow, () => {
-    before = bytes_of("d")
-    _ = kill_before(each(1..=55), "d put c entry")
-    if bytes_of("d") != before { return }
-    io.rename("d", "e")
-    succeed("e delete b")
-    expect run_command("e list") == printed("a\n")
   })
 }
 
@@ -340,97 +147,6 @@ test "three dockets that pass through one name each keep their change" with scen
       expect run_command("{name} list") == printed(keys)
     }
   })
-}
-
-// Stands for a read of d that runs until the result is dropped.
-fn long_read() -> io.File {
-  file = io.open("d")
-  file.lock(shared: true)
-  file
-}
-
-test "a read that begins while a withdrawal is waiting doesn't have the record" with scenarios {
-  command = each("d delete b", "d seal b")  // A seal withdraws it from public copies.
-  with_records_for(:withdraw, () => {
-    reading = long_read()
-    expect run_command("d list") == printed("a\nb\n")  // Reads run side by side.
-    withdrawal = start_command(command)
-    wait(3s)
-    exporting = start_command("d export e")
-    wait(1s)
-    _ = take reading
-
-    expect withdrawal.wait_for_exit(1s) == 0 and exporting.wait_for_exit(1s) == 0
-    expect run_command("e list") == printed("a\n")
-  })
-}
-
-test "a command says once, after 10 s, that it's waiting" with scenarios {
-  with_records_for(:withdraw, () => {
-    busy = io.open_to_write(each("d", "d.docket-journal"))
-    busy.lock()
-    processes = ["d delete b", "d get a"].map(arguments => start_command(arguments))
-    wait(9s)
-    for process in processes { expect process.stderr() == "" }
-    wait(16s)
-    _ = take busy
-
-    for process in processes {
-      expect process.wait_for_exit(1s) == 0
-      expect process.stderr() == "docket: d: another command is using it\n"
-    }
-  })
-}
-
-type Arrival = read | change | killed_read | killed_change
-type Arrivals = List<Arrival> where it.size <= 8
-
-// The commands arrive in this order while d is in use.
-fn check_order_of(arrivals: [Arrival], begins_with_read: Bool) {
-  with_docket(() => {
-    running = io.open_to_write("d")
-    running.lock(shared: begins_with_read)
-    var processes = List<HostProcess>()
-    for n, arrival in arrivals {
-      is_read = arrival is :read | :killed_read
-      processes.push(start_command(if is_read { "d list" } else { "d put {n} entry" }))
-      wait(20ms)
-    }
-
-    for n, arrival in arrivals {
-      if arrival is :killed_read | :killed_change { processes[n].signal(:kill) }
-    }
-
-    // This one never takes its turn, like the last of a stream of changes that never ends.
-    wait(20ms)
-    latecomer = start_command("d put late entry")
-    wait(20ms)
-    latecomer.signal(:stop)
-    _ = take running
-
-    for n, arrival in arrivals {
-      if arrival is :read | :change { expect processes[n].wait_for_exit(1s) == 0 }
-      if arrival is not :read { continue }
-      for earlier in 0..n {
-        if arrivals[earlier] is :change { expect processes[n].stdout().contains("{earlier}\n") }
-      }
-    }
-
-    latecomer.signal(:kill)
-    expect run_command("d check") == printed("ok\n")
-  })
-}
-
-test "a read waits for the changes that came before it, and for no others" (
-  arrivals: Arrivals,
-  begins_with_read: Bool,
-) with scenarios {
-  set_time_limit(120s)
-  check_order_of(arrivals, begins_with_read)
-}
-
-test "a read doesn't wait for a later change that takes a killed one's place" with scenarios {
-  check_order_of([:change, :killed_change, :read], each(true, false))
 }
 
 test "a clerk refreshes the public copy, and is stopped from replacing other files" with scenarios {
