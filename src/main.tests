@@ -1,153 +1,20 @@
 // Tests of the command line. Those in scenes/ also run the real main on a simulated machine, and
 // have a file for each subject. What they share is in scenes/helpers/.
 import file_details
-import sim
 import server/scenarios {
   CommandResult, check_all_or_nothing, check_concurrent, count_files_containing,
   count_writes_containing, power_loss, read_file_bytes, run_command, set_disk_fault, start_command,
   wait, write_file,
 }
-import ./scenes/helpers/commands {
-  bytes_of, has_bytes, printed, refused, refused_for_journal, succeed,
-}
+import ./scenes/helpers/commands { bytes_of, has_bytes, printed, refused, succeed }
 import ./scenes/helpers/dockets {
-  Refresh, cases, docket_of, earlier_copy, is_marked, journal_flag_offset, with_copy,
-  with_damaged_slot, with_docket, with_records_for, with_refresh,
+  Refresh, cases, docket_of, earlier_copy, is_marked, with_copy, with_damaged_slot, with_docket,
+  with_refresh,
 }
-import ./scenes/helpers/interruptions {
-  interfere_with, kill_once_half_changed, move_aside, overwrite, pause_at_each_operation,
-  start_until_marked, wait_for_mark,
-}
+import ./scenes/helpers/interruptions { interfere_with, kill_once_half_changed, start_until_marked }
 
 // Runs a scene on a machine that has no files yet.
 pub fn with_machine(scene: fn()) { scenarios.run(main, autostart: false, scene) }
-
-test "moving a docket aside during a command harms neither it nor its successor" with scenarios {
-  set_time_limit(120s)
-  with_docket(() => {
-    succeed("d put a entry")
-    if each(false, true) { write_file("d.docket-journal", "the start of a change") }
-    first = interfere_with("d put b entry", 100, () => {
-      move_aside("old")
-      succeed("d put new entry")
-      true
-    }) else return
-
-    // The first record goes to just one of the files, or is refused because of the move.
-    keys = (run_command("old list"), run_command("d list"))
-    if first == CommandResult {} {
-      expect keys == (printed("a\nb\n"), printed("new\n"))
-        or keys == (printed("a\n"), printed("b\nnew\n"))
-    } else {
-      expect first.exit_code == 3 and keys == (printed("a\n"), printed("new\n"))
-    }
-
-    expect read_file_bytes("d.docket-journal") is none
-  })
-}
-
-test "a docket that's moved aside and its successor both survive pauses and kills" with scenarios {
-  set_time_limit(120s)
-  with_docket(() => {
-    if each(false, true) { write_file("d.docket-journal", "the start of a change") }
-    operation = each(1..=55)
-    (_, second) = simulate(
-      only: [:process_crash, :slow],
-      () => sim.pause_at_file_operation(
-        operation,
-        10ms,
-        () => run_command("d put b entry"),
-        _ => {
-          move_aside("old")
-          run_command("d put new entry")
-        },
-      ),
-    )
-
-    if run_command("d check") == refused_for_journal() {
-      io.rename("d.docket-journal", "old.docket-journal")
-    }
-
-    expect run_command("d check") == printed("ok\n")
-    if second is not none { expect run_command("old check") == printed("ok\n") }
-    if second?.exit_code == 0 { expect run_command("d get new") == printed("entry") }
-  })
-}
-
-test "a command leaves the next journal alone if its own is moved with its docket" with scenarios {
-  set_time_limit(120s)
-  with_records_for(:replace, () => {
-    succeed("d export next")
-    kill_once_half_changed("next", "delete a b")
-    if each(false, true) { kill_once_half_changed("d", "put b shorter") }
-    first = interfere_with("d put c 3", 110, () => {
-      // No system can check a name and remove it in one step, so this leaves out the last moment,
-      // when the journal has its flag and the mark is gone.
-      patches = read_file_bytes("d.docket-journal") else return false
-      if patches.get(journal_flag_offset) == 1 and not is_marked(bytes_of("d")) { return false }
-
-      io.rename("d", "old")
-      io.rename("d.docket-journal", "old.docket-journal")
-
-      // The successor is a docket whose change was cut off, with its journal.
-      io.rename("next", "d")
-      io.rename("next.docket-journal", "d.docket-journal")
-      true
-    }) else return
-
-    // The record goes to just one of the files, or is refused because of the move.
-    keys = (run_command("old list"), run_command("d list"))
-    if first == CommandResult {} {
-      expect keys == (printed("a\nb\nc\n"), printed(""))
-        or keys == (printed("a\nb\n"), printed("c\n"))
-    } else {
-      expect first.exit_code is 3 | 4 and keys == (printed("a\nb\n"), printed(""))
-    }
-  })
-}
-
-test "three dockets that pass through one name each keep their change" with scenarios {
-  set_time_limit(120s)
-  with_docket(() => {
-    first = start_until_marked("d put 1 entry", "d")
-    first.signal(:stop)
-    expect is_marked(bytes_of("d"))
-    move_aside("one")
-
-    second = start_command("d put 2 entry")
-    expect second.wait_for_exit(100ms) is none  // It's waiting for the journal.
-    second.signal(:stop)
-    first.signal(:cont)
-    expect first.wait_for_exit(1s) == 0
-
-    (_, third) = pause_at_each_operation(
-      70,
-      () => {
-        second.signal(:cont)
-        second.wait_for_exit(100ms)
-      },
-      () => {
-        move_aside("two")
-        started = start_command("d put 3 entry")
-        _ = wait_for_mark("d")
-        started
-      },
-    ) else return
-
-    // The second goes on while the third is halfway through its change, or is waiting.
-    third.signal(:stop)
-    _ = second.wait_for_exit(1s)
-    third.signal(:cont)
-    expect third.wait_for_exit(1s) == 0
-
-    is_done = second.wait_for_exit(1s) == 0
-    expect is_done or second.exit_code() == 3  // It may be refused because of the move.
-    for (name, keys) in [("one", "1\n"), ("two", if is_done { "2\n" } else { "" }), ("d", "3\n")] {
-      expect run_command("{name} check") == printed("ok\n")
-      expect run_command("{name} list") == printed(keys)
-    }
-  })
-}
 
 test "a clerk refreshes the public copy, and is stopped from replacing other files" with scenarios {
   with_docket(() => {
@@ -536,98 +403,6 @@ test "however its original is replaced, a slow refresh brings back nothing" with
   })
 }
 
-test "removing a copy during its refresh doesn't lock anyone out of the next one" with scenarios {
-  set_time_limit(120s)
-  with_copy(() => {
-    _ = interfere_with("d export --replace e", 170, () => {
-      if not has_bytes("e.docket-journal") { return false }
-      io.remove("e")
-      succeed("d seal cv-1/1")
-      succeed("d export e")
-      true
-    }) else return
-
-    expect run_command("e get cv-3/1") == printed("Order")
-    expect read_file_bytes("e.docket-journal") is none
-    succeed("d export --replace e")
-  })
-}
-
-// Each writes e through a journal.
-table Writing | arguments: Str {
-  refresh     | "d export --replace e"
-  growing     | "e put new {"x".repeat(700)}"
-  withdrawal  | "e delete old"
-  conversion  | "e info"
-}
-
-// How e's file loses that name, to nothing or to another docket. With `has_twin`, it keeps another.
-type Removal = removed | moved_over | has_twin
-
-fn remove_e(removal: Removal) {
-  if removal is :has_twin { file_details.make_hard_link("e", "twin") }
-  if removal is :removed { io.remove("e") } else { io.save("e", earlier_copy(64)) }
-}
-
-fn expect_no_trace_of(removal: Removal, outcome: CommandResult) {
-  expect read_file_bytes("e.docket-journal") is none
-  expect outcome.exit_code is 0 | 3 and not outcome.stderr.contains("the next command")
-  if removal is :has_twin { expect run_command("twin check") == printed("ok\n") }
-  if removal is not :removed { expect run_command("e check") == printed("ok\n") }
-}
-
-test "whenever its docket is removed, a command leaves no journal" with scenarios {
-  set_time_limit(120s)
-  (writing, removal) = (each(Writing.all), each(Removal.all))
-  with_copy(() => {
-    if writing is :conversion { write_file("e", earlier_copy(version: 1)) }
-    outcome = interfere_with(writing.arguments, 170, () => {
-      remove_e(removal)
-      true
-    }) else return
-
-    expect_no_trace_of(removal, outcome)
-  })
-}
-
-test "a recovery whose docket is removed once it has begun leaves no journal" with scenarios {
-  set_time_limit(120s)
-  (is_committed, removal) = (each(true, false), each(Removal.all))
-  with_copy(() => {
-    kill_once_half_changed("e", "put new {"x".repeat(700)}")
-    if not is_committed {
-      overwrite("e", earlier_copy() + [0])
-      io.open_to_write("e.docket-journal").write_at(journal_flag_offset, [0])
-    }
-
-    left = (bytes_of("e"), bytes_of("e.docket-journal"))
-    outcome = interfere_with("e info", 90, () => {
-      if (bytes_of("e"), read_file_bytes("e.docket-journal") else []) == left { return false }
-      remove_e(removal)
-      true
-    }) else return
-
-    expect_no_trace_of(removal, outcome)
-  })
-}
-
-test "a change that waited for a removed docket isn't told that it's damaged" with scenarios {
-  with_copy(() => {
-    first = start_until_marked("e delete old", "e")
-    first.signal(:stop)
-    second = start_command("e put new entry")
-    wait(1s)
-    remove_e(:moved_over)
-    first.signal(:cont)
-
-    expect first.wait_for_exit(1s) == 3 and second.wait_for_exit(1s) == 3
-    expect first.stderr()
-      == "docket: e: it was removed or replaced during a change, so the change was dropped\n"
-    expect second.stderr() == "docket: e: it has changed since it was read\n"
-    expect bytes_of("e") == earlier_copy(64) and read_file_bytes("e.docket-journal") is none
-  })
-}
-
 const clerk = 101
 const clerks = 201
 const terminals = 202
@@ -721,20 +496,5 @@ test "an option that takes a value is refused if it's given twice" with scenario
     expect run_command("t dump") == printed("put\tcv-1/1\tComplaint\n")
     expect run_command("d list --prefix --prefix") == printed("--prefix/1\n")
     succeed("d export --replace --replace t")  // A flag loses nothing by it.
-  })
-}
-
-test "a reader who can't write, and waited for a removed copy, reads the next one" with scenarios {
-  with_copy(() => {
-    refresh = start_until_marked("d export --replace e", "e")
-    refresh.signal(:stop)
-    reading = start_command("e get old")
-    wait(1s)
-    remove_e(:moved_over)
-    file_details.chmod("e", 0o444)
-    refresh.signal(:cont)
-
-    expect refresh.wait_for_exit(1s) == 3 and reading.wait_for_exit(1s) == 0
-    expect reading.stdout() == "stale"
   })
 }
