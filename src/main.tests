@@ -29,3 +29,31 @@ test "an option that takes a value is refused if it's given twice" with scenario
     succeed("d export --replace --replace t")  // A flag loses nothing by it.
   })
 }
+
+test "a clerk's odd bytes reach a backup, and none of three mistakes does" with scenarios {
+  with_machine(() => {
+    succeed("d create --slot-size 64 --seed 7")
+    succeed(
+      "d apply",
+      "put\tb\ttwo\\nlines\r\nput-sealed\ta\\tz\tOrder granting the motion.\n"
+        + "put\t2\t\nput\t10\t\\xFF\\x00\n",
+    )
+
+    expect run_command("d apply", "delete\tb\nput\tc\tcut sh")
+      == refused(2, "line 2: it has no line break, so the input may have been cut short")
+    expect run_command("d delete 2 absent") == refused(1, "no such record: absent")
+    expect run_command("d export --replace --with-sealed ./d")
+      == refused(2, "./d: it's the docket that's being exported")
+
+    succeed("d export --with-sealed backup")
+    expect run_command("backup dump") == printed("""
+      put\t10\t\\xff\\x00
+      put\t2\t
+      put-sealed\ta\\tz\tOrder granting the motion.
+      put\tb\ttwo\\nlines
+
+      """)
+    expect run_command("backup info")
+      == printed("slot size: 64\nseed: 7\nrecords: 4\npieces: 5\nslots: 16\n")
+  })
+}

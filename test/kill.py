@@ -2,8 +2,9 @@
 """Kills the built program partway through real changes and exports, and compares what's left."""
 import os
 import subprocess
-import time
 from pathlib import Path
+
+from interruptions import is_marked, start_and_kill
 
 PROGRAM = os.environ["PROGRAM"]
 DOCKET = Path("d")
@@ -28,22 +29,6 @@ def sealings(keys):
     return "".join(f"put-sealed\t{key}\tSecret\nseal\t{key + 1}\n" for key in keys).encode()
 
 
-def is_marked():
-    with DOCKET.open("rb") as file:
-        return any(file.read(64)[48:])
-
-
-def kill(arguments, is_ready, delay):
-    """Starts a command on the batch, and kills it `delay` seconds after `is_ready` is true."""
-    with BATCH.open("rb") as batch:
-        process = subprocess.Popen([PROGRAM, DOCKET, *arguments], stdin=batch)
-    while process.poll() is None and not is_ready():
-        pass
-    time.sleep(delay)
-    process.kill()
-    process.wait()
-
-
 run("create")
 run("apply", input=filings(range(40_000)))
 before = DOCKET.read_bytes()
@@ -59,11 +44,12 @@ for changes in [shift, grow, shrink, seal]:
     run("apply", input=changes)
     after = DOCKET.read_bytes()
 
-    for is_ready in [JOURNAL.exists, is_marked]:
+    for is_ready in [JOURNAL.exists, lambda: is_marked(DOCKET)]:
         for delay in [0, 0.001, 0.002, 0.005, 0.01, 0.02, 0.05]:
             DOCKET.write_bytes(before)
-            kill(["apply"], is_ready, delay)
-            was_committed = is_marked()
+            with BATCH.open("rb") as batch:
+                start_and_kill([PROGRAM, DOCKET, "apply"], is_ready, delay, stdin=batch)
+            was_committed = is_marked(DOCKET)
             half_changed += was_committed
 
             run("info")
@@ -81,7 +67,7 @@ names = sorted(os.listdir())
 half_copied = 0
 for delay in [0, 0, 0.001, 0.002, 0.005, 0.01, 0.02, 0.05]:
     COPY.unlink()
-    kill(["export", COPY], COPY.exists, delay)
+    start_and_kill([PROGRAM, DOCKET, "export", COPY], COPY.exists, delay)
     left = COPY.read_bytes()
     assert b"Secret" not in left and sorted(os.listdir()) == names
     assert DOCKET.read_bytes() == original

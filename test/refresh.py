@@ -3,8 +3,9 @@
 import os
 import subprocess
 import threading
-import time
 from pathlib import Path
+
+from interruptions import is_marked, start_and_kill
 
 PROGRAM = os.environ["PROGRAM"]
 COURT = Path("court")
@@ -21,11 +22,6 @@ def succeed(*arguments, input=b""):
     outcome = run(*arguments, input=input)
     assert outcome.returncode == 0, outcome
     return outcome.stdout
-
-
-def is_marked():
-    with PUBLIC.open("rb") as file:
-        return any(file.read(64)[48:])
 
 
 succeed(COURT, "create")
@@ -64,16 +60,11 @@ assert PUBLIC.read_bytes() == fresh and PUBLIC.stat().st_mode & 0o777 == 0o640
 
 names = sorted(os.listdir())
 half_changed = 0
-for is_ready in [JOURNAL.exists, is_marked]:
+for is_ready in [JOURNAL.exists, lambda: is_marked(PUBLIC)]:
     for delay in [0, 0.01, 0.1]:
         PUBLIC.write_bytes(earlier)
-        process = subprocess.Popen(REFRESH)
-        while process.poll() is None and not is_ready():
-            pass
-        time.sleep(delay)
-        process.kill()
-        process.wait()
-        was_committed = is_marked()
+        start_and_kill(REFRESH, is_ready, delay)
+        was_committed = is_marked(PUBLIC)
         half_changed += was_committed
         assert not JOURNAL.exists() or b"Informant" not in JOURNAL.read_bytes()
 
