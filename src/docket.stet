@@ -1,6 +1,6 @@
 // The storage engine: a file of records whose bytes depend only on its settings and its records.
 
-part docket_proofs, docket_refresh
+part docket_copy, docket_proofs, docket_refresh
 
 import file_details
 import io
@@ -217,135 +217,6 @@ fn Scan.next(edit self) -> Found? {
 
 pub fn Docket.check(self) {
   @each_record(_ => {})
-}
-
-// Checks the file, and copies the selected records to a new docket, at a name that isn't taken. A
-// kill may leave part of a copy there, which no command accepts. An atomic save would leave that
-// part in a hidden file, where a record could outlive its withdrawal unnoticed.
-//
-// A refresh gives the `source` that it opened, which must still lead here once the copy is locked.
-pub fn Docket.copy_to(self, destination: NewName, selection: Selection, source: Path? = none) {
-  claim before io.create_new(_, _) { Scan.next returned none }
-
-  // However early it stops, no piece of a record that wasn't asked for has gone into the copy.
-  claim before FileBuilder.add(_, piece) {
-    every table: List<Piece?> {
-      every contents: Filed {
-        if reads_match(table) and describes(@header, table, contents) {
-          is_asked_for(contents.get(piece.key.record), selection)
-        }
-      }
-    }
-  }
-
-  // The file's own bytes are only copied if all of its records were asked for.
-  claim before io.File.read_with(_, _, _, _) {
-    every table: List<Piece?> {
-      every contents: Filed {
-        if reads_match(table) and describes(@header, table, contents) {
-          every id: RecordId {
-            if contents.has(id) { is_asked_for(contents.get(id), selection) }
-          }
-        }
-      }
-    }
-  }
-
-  // Otherwise the copy is built from nothing but those that were, and has them all.
-  claim before HashTable.copy_records(_, ids, builder, _) {
-    builder.table.is_empty() and every table: List<Piece?> {
-      every contents: Filed {
-        if reads_match(table) and describes(@header, table, contents) {
-          every id: RecordId { ids.has(id) == is_asked_for(contents.get(id), selection) }
-        }
-      }
-    }
-  }
-
-  chosen = @choose(selection)
-
-  // It gets the docket's permissions.
-  duplicate = io.create_new(destination.path, replacing: @path)
-  {
-    turns.hold_new(duplicate, destination.path)
-    if source is some(name) { names.confirm_name(@file, name) }
-    if chosen.is_everything and @view is :settled {
-      @file.read_with(chunk => duplicate.add(chunk))
-    } else {
-      // The header comes last, so that no part of a copy passes for a docket with fewer records.
-      header = @build_copy(chosen, bytes => duplicate.add(bytes))
-      duplicate.write_at(0, header.encode())
-    }
-
-    duplicate.sync()
-    io.sync_parent(destination.path)
-  } catch failure {
-    if names.is_removed(duplicate) { fail TargetError { path: destination.path, cause: :removed } }
-    if names.is_at(duplicate, destination.path) { io.remove(destination.path) }
-    fail failure
-  }
-}
-
-// The records that a copy is to have.
-data Chosen { ids: List<RecordId> = [], piece_count: Count = 0, is_everything: Bool = true }
-
-// This checks the whole file, and not just the records that it chooses.
-fn Docket.choose(self, selection: Selection) -> Chosen {
-  claim every table: List<Piece?> {
-    every contents: Filed {
-      if succeeds and reads_match(table) and describes(@header, table, contents) {
-        every id: RecordId {
-          is_settled(result, id, contents.has(id), contents, selection)
-        }
-      }
-    }
-  }
-
-  var chosen = Chosen {}, scan = Scan(@image(), @header)
-  while scan.next() is some(found) {
-    invariant every table: List<Piece?> {
-      every contents: Filed {
-        if reads_match(table) and describes(@header, table, contents) {
-          scan.is_over(table, contents) and every id: RecordId {
-            is_settled(
-              chosen,
-              id,
-              begins_before(table, scan.walk.position, id),
-              contents,
-              selection,
-            )
-          }
-        }
-      }
-    }
-
-    if selection.has(found.record) {
-      chosen.ids.push(found.id)
-      chosen.piece_count += found.piece_count
-    } else {
-      chosen.is_everything = false
-    }
-  }
-
-  prove every table: List<Piece?> {
-    every contents: Filed {
-      if describes(@header, table, contents) {
-        every id: RecordId { begins_before(table, table.size, id) == contents.has(id) }
-      }
-    }
-  } by {
-    records_begin_in_table(table, contents, @header.settings)
-  }
-
-  chosen
-}
-
-// Passes on a copy's bytes in order, with zeros in its header's place. Returns that header.
-fn Docket.build_copy(self, chosen: Chosen, output: fn([u8]) fails io.Error) -> Header {
-  var pieces = HashTable(@image(), @header)
-  var builder = FileBuilder(@header.settings, chosen.ids.size, chosen.piece_count)
-  pieces.copy_records(Set.of(chosen.ids), edit builder, output)
-  builder.header
 }
 
 // Makes all of these changes, in order, or none of them. Open the docket again if this fails.

@@ -3,31 +3,6 @@
 
 part of docket
 
-// Why the copy at `path` wasn't made or replaced, or may not have been.
-pub data TargetError { path: Path, cause: Cause }
-
-pub type Cause =
-  | is_original
-  | has_sealed_record
-  | removed
-  | damage(Damage)
-  | journal(journal.Problem)
-  | io(io.Error)
-
-pub TargetError is Shown {
-  fn text(self) -> Text {
-    match @cause {
-      :is_original => "{@path}: it's the docket that's being exported"
-      :has_sealed_record => "{@path}: it has a sealed record, so it isn't a public copy"
-      :removed => "{@path}: it was removed or replaced while the copy was being written"
-      :damage(damage) => "{@path}: {damage}"
-      :journal(problem) => "{@path}: {problem}"
-      :io(e) if e.path == "{@path}" => e.unquoted()
-      :io(e) => "{@path}: {e.unquoted()}"  // It's about a link's target, or the journal.
-    }
-  }
-}
-
 // Copies the selected records of the docket at `source`, and replaces any docket that has the name.
 pub fn refresh(source: Path, name: NewName, selection: Selection) {
   claim before Docket.copy_over(_, replaced, wanted) {
@@ -138,42 +113,4 @@ fn Docket.confirm_replaceable(self, selection: Selection) {
   }
 
   if has_sealed and selection.kind is :public { fail Cause.has_sealed_record }
-}
-
-// Gives `target`, which is open to change, the bytes that `copy_to` would give a new file.
-fn Docket.copy_over(self, take target: Docket, selection: Selection) {
-  claim before journal.commit(_, _, _, _) { Scan.next returned none }
-
-  // However early it stops, no piece of a record that wasn't asked for has gone into the copy.
-  claim before FileBuilder.add(_, piece) {
-    every table: List<Piece?> {
-      every contents: Filed {
-        if reads_match(table) and describes(@header, table, contents) {
-          is_asked_for(contents.get(piece.key.record), selection)
-        }
-      }
-    }
-  }
-
-  // It's built from nothing but those that were, and has them all.
-  claim before HashTable.copy_records(_, ids, builder, _) {
-    builder.table.is_empty() and every table: List<Piece?> {
-      every contents: Filed {
-        if reads_match(table) and describes(@header, table, contents) {
-          every id: RecordId { ids.has(id) == is_asked_for(contents.get(id), selection) }
-        }
-      }
-    }
-  }
-
-  chosen = @choose(selection)
-  journal.commit(target.file, target.path, keeps_readers: true, plan: (edit writer) => {
-    var offset = 0
-    @build_copy(chosen, bytes => {
-      // The header's place is left out, since the journal's mark is there.
-      skipped = (file_format.header_size - offset).clamp(0, bytes.size)
-      writer.patch_run(offset + skipped, bytes[skipped..])
-      offset += bytes.size
-    })
-  })
 }

@@ -1,0 +1,195 @@
+// Makes a copy of some of a docket's records, in a new file or over an earlier copy.
+
+part of docket
+
+// Why the copy at `path` wasn't made or replaced, or may not have been.
+pub data TargetError { path: Path, cause: Cause }
+
+pub type Cause =
+  | is_original
+  | has_sealed_record
+  | removed
+  | damage(Damage)
+  | journal(journal.Problem)
+  | io(io.Error)
+
+pub TargetError is Shown {
+  fn text(self) -> Text {
+    match @cause {
+      :is_original => "{@path}: it's the docket that's being exported"
+      :has_sealed_record => "{@path}: it has a sealed record, so it isn't a public copy"
+      :removed => "{@path}: it was removed or replaced while the copy was being written"
+      :damage(damage) => "{@path}: {damage}"
+      :journal(problem) => "{@path}: {problem}"
+      :io(e) if e.path == "{@path}" => e.unquoted()
+      :io(e) => "{@path}: {e.unquoted()}"  // It's about a link's target, or the journal.
+    }
+  }
+}
+
+// Checks the file, and copies the selected records to a new docket, at a name that isn't taken. A
+// kill may leave part of a copy there, which no command accepts. An atomic save would leave that
+// part in a hidden file, where a record could outlive its withdrawal unnoticed.
+//
+// A refresh gives the `source` that it opened, which must still lead here once the copy is locked.
+pub fn Docket.copy_to(self, destination: NewName, selection: Selection, source: Path? = none) {
+  claim before io.create_new(_, _) { Scan.next returned none }
+
+  // However early it stops, no piece of a record that wasn't asked for has gone into the copy.
+  claim before FileBuilder.add(_, piece) {
+    every table: List<Piece?> {
+      every contents: Filed {
+        if reads_match(table) and describes(@header, table, contents) {
+          is_asked_for(contents.get(piece.key.record), selection)
+        }
+      }
+    }
+  }
+
+  // The file's own bytes are only copied if all of its records were asked for.
+  claim before io.File.read_with(_, _, _, _) {
+    every table: List<Piece?> {
+      every contents: Filed {
+        if reads_match(table) and describes(@header, table, contents) {
+          every id: RecordId {
+            if contents.has(id) { is_asked_for(contents.get(id), selection) }
+          }
+        }
+      }
+    }
+  }
+
+  // Otherwise the copy is built from nothing but those that were, and has them all.
+  claim before HashTable.copy_records(_, ids, builder, _) {
+    builder.table.is_empty() and every table: List<Piece?> {
+      every contents: Filed {
+        if reads_match(table) and describes(@header, table, contents) {
+          every id: RecordId { ids.has(id) == is_asked_for(contents.get(id), selection) }
+        }
+      }
+    }
+  }
+
+  chosen = @choose(selection)
+
+  // It gets the docket's permissions.
+  duplicate = io.create_new(destination.path, replacing: @path)
+  {
+    turns.hold_new(duplicate, destination.path)
+    if source is some(name) { names.confirm_name(@file, name) }
+    if chosen.is_everything and @view is :settled {
+      @file.read_with(chunk => duplicate.add(chunk))
+    } else {
+      // The header comes last, so that no part of a copy passes for a docket with fewer records.
+      header = @build_copy(chosen, bytes => duplicate.add(bytes))
+      duplicate.write_at(0, header.encode())
+    }
+
+    duplicate.sync()
+    io.sync_parent(destination.path)
+  } catch failure {
+    if names.is_removed(duplicate) { fail TargetError { path: destination.path, cause: :removed } }
+    if names.is_at(duplicate, destination.path) { io.remove(destination.path) }
+    fail failure
+  }
+}
+
+// Gives `target`, which is open to change, the bytes that `copy_to` would give a new file.
+fn Docket.copy_over(self, take target: Docket, selection: Selection) {
+  claim before journal.commit(_, _, _, _) { Scan.next returned none }
+
+  // However early it stops, no piece of a record that wasn't asked for has gone into the copy.
+  claim before FileBuilder.add(_, piece) {
+    every table: List<Piece?> {
+      every contents: Filed {
+        if reads_match(table) and describes(@header, table, contents) {
+          is_asked_for(contents.get(piece.key.record), selection)
+        }
+      }
+    }
+  }
+
+  // It's built from nothing but those that were, and has them all.
+  claim before HashTable.copy_records(_, ids, builder, _) {
+    builder.table.is_empty() and every table: List<Piece?> {
+      every contents: Filed {
+        if reads_match(table) and describes(@header, table, contents) {
+          every id: RecordId { ids.has(id) == is_asked_for(contents.get(id), selection) }
+        }
+      }
+    }
+  }
+
+  chosen = @choose(selection)
+  journal.commit(target.file, target.path, keeps_readers: true, plan: (edit writer) => {
+    var offset = 0
+    @build_copy(chosen, bytes => {
+      // The header's place is left out, since the journal's mark is there.
+      skipped = (file_format.header_size - offset).clamp(0, bytes.size)
+      writer.patch_run(offset + skipped, bytes[skipped..])
+      offset += bytes.size
+    })
+  })
+}
+
+// The records that a copy is to have.
+data Chosen { ids: List<RecordId> = [], piece_count: Count = 0, is_everything: Bool = true }
+
+// This checks the whole file, and not just the records that it chooses.
+fn Docket.choose(self, selection: Selection) -> Chosen {
+  claim every table: List<Piece?> {
+    every contents: Filed {
+      if succeeds and reads_match(table) and describes(@header, table, contents) {
+        every id: RecordId {
+          is_settled(result, id, contents.has(id), contents, selection)
+        }
+      }
+    }
+  }
+
+  var chosen = Chosen {}, scan = Scan(@image(), @header)
+  while scan.next() is some(found) {
+    invariant every table: List<Piece?> {
+      every contents: Filed {
+        if reads_match(table) and describes(@header, table, contents) {
+          scan.is_over(table, contents) and every id: RecordId {
+            is_settled(
+              chosen,
+              id,
+              begins_before(table, scan.walk.position, id),
+              contents,
+              selection,
+            )
+          }
+        }
+      }
+    }
+
+    if selection.has(found.record) {
+      chosen.ids.push(found.id)
+      chosen.piece_count += found.piece_count
+    } else {
+      chosen.is_everything = false
+    }
+  }
+
+  prove every table: List<Piece?> {
+    every contents: Filed {
+      if describes(@header, table, contents) {
+        every id: RecordId { begins_before(table, table.size, id) == contents.has(id) }
+      }
+    }
+  } by {
+    records_begin_in_table(table, contents, @header.settings)
+  }
+
+  chosen
+}
+
+// Passes on a copy's bytes in order, with zeros in its header's place. Returns that header.
+fn Docket.build_copy(self, chosen: Chosen, output: fn([u8]) fails io.Error) -> Header {
+  var pieces = HashTable(@image(), @header)
+  var builder = FileBuilder(@header.settings, chosen.ids.size, chosen.piece_count)
+  pieces.copy_records(Set.of(chosen.ids), edit builder, output)
+  builder.header
+}
