@@ -81,7 +81,7 @@ pub fn Docket.copy_to(self, destination: NewName, selection: Selection, source: 
       @file.read_with(chunk => duplicate.add(chunk))
     } else {
       // The header comes last, so that no part of a copy passes for a docket with fewer records.
-      header = @build_copy(chosen, bytes => duplicate.add(bytes))
+      header = @build_copy(chosen, (offset, bytes) => duplicate.write_at(offset, bytes))
       duplicate.write_at(0, header.encode())
     }
 
@@ -122,13 +122,7 @@ fn Docket.copy_over(self, take target: Docket, selection: Selection) {
 
   chosen = @choose(selection)
   journal.commit(target.file, target.path, keeps_readers: true, plan: (edit writer) => {
-    var offset = 0
-    @build_copy(chosen, bytes => {
-      // The header's place is left out, since the journal's mark is there.
-      skipped = (file_format.header_size - offset).clamp(0, bytes.size)
-      writer.patch_run(offset + skipped, bytes[skipped..])
-      offset += bytes.size
-    })
+    @build_copy(chosen, (offset, bytes) => writer.patch_run(offset, bytes))
   })
 }
 
@@ -186,10 +180,15 @@ fn Docket.choose(self, selection: Selection) -> Chosen {
   chosen
 }
 
-// Passes on a copy's bytes in order, with zeros in its header's place. Returns that header.
-fn Docket.build_copy(self, chosen: Chosen, output: fn([u8]) fails io.Error) -> Header {
-  var pieces = HashTable(@image(), @header)
+// Passes on all that follows a copy's header, in order, each part with its offset in the file.
+// Returns the header.
+fn Docket.build_copy(self, chosen: Chosen, write_at: fn(Int, [u8]) fails io.Error) -> Header {
+  var pieces = HashTable(@image(), @header), offset = file_format.header_size
   var builder = FileBuilder(@header.settings, chosen.ids.size, chosen.piece_count)
-  pieces.copy_records(Set.of(chosen.ids), edit builder, output)
+  pieces.copy_records(Set.of(chosen.ids), edit builder, bytes => {
+    write_at(offset, bytes)
+    offset += bytes.size
+  })
+
   builder.header
 }

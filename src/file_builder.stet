@@ -3,15 +3,15 @@
 
 import ./digest_tree { digest_of, page_digest }
 import ./file_format {
-  Header, Settings, block_size, digest_size, encode_slot, header_size, stored_checksum,
+  Header, Settings, block_size, digest_size, encode_slot, mark_size, stored_checksum,
 }
 import ./placement { Capacity, Count, Piece, obeys_rule, slot_at }
 
-// `bytes` has those that haven't been taken yet. They begin with zeros in the header's place.
+// `bytes` has those that haven't been taken yet. They leave out the header, which is known last.
 pub type FileBuilder {
   pub readonly header: Header,  // its number of slots is those so far
   pub readonly capacity: Capacity,
-  pub readonly bytes: List<u8>,
+  pub readonly bytes: List<u8> = [],
   checksums: List<u32> = [],                                     // of the page that's being filled
   digests: List<u8> = [],                                        // of the pages before it
   pub readonly table: ProofOnly<List<Piece?>> = proof_only([]),  // what the slots so far hold
@@ -20,7 +20,7 @@ pub type FileBuilder {
 
 pub fn FileBuilder.new(settings: Settings, record_count: Count, piece_count: Count) -> FileBuilder {
   header = Header { settings, record_count, piece_count, slot_count: 0 }
-  FileBuilder { header, capacity: header.capacity(), bytes: List.filled(header_size, 0) }
+  FileBuilder { header, capacity: header.capacity() }
 }
 
 // Pieces have to come in key order.
@@ -89,7 +89,7 @@ fn FileBuilder.end_page(edit self) {
 pub fn empty_file(settings: Settings) -> List<u8> {
   var builder = FileBuilder(settings, 0, 0)
   builder.finish()
-  concat([builder.header.encode(), builder.bytes[file_format.mark_offset..]])
+  concat([builder.header.encode(), [0; mark_size], builder.bytes])
 }
 
 // Whether the slots so far obey the placement rule, and end with their last piece.

@@ -20,8 +20,7 @@ fn built(contents: Contents, settings: Settings) -> List<u8> {
 
   builder.finish()
   bytes.extend(builder.take_bytes())
-  bytes[..file_format.mark_offset].copy_from(builder.header.encode())
-  bytes
+  concat([builder.header.encode(), [0; mark_size], bytes])
 }
 
 test "a file that's built from any records is the model's" (
