@@ -48,7 +48,7 @@ fn Trial.check_copies(self, prefix: Str) {
   settings = @docket.header.settings
   for kind in [Kind.public, Kind.both] {
     selection = Selection { kind, prefix: copy prefix.bytes }
-    @docket.copy_to(NewName("copy"), selection)
+    @docket.copy_to(:new_file(NewName("copy")), selection)
 
     var wanted = copy @expected
     wanted.retain((key, _) => key.starts_with(prefix) and (kind is :both or not @sealed.has(key)))
@@ -58,7 +58,7 @@ fn Trial.check_copies(self, prefix: Str) {
 
     fresh = io.read("copy")
     io.save("copy", model.file_bytes(Map.of_pairs([(['k'], ['v'])]), 100, 9))
-    @docket.copy_over(open_to_change("copy"), selection)
+    @docket.copy_to(:earlier_copy(open_to_change("copy")), selection)
     expect io.read("copy") == fresh
     expect io.read("d") == before and io.list_names(".") == ["copy", "d"]
     io.remove("copy")
@@ -360,7 +360,7 @@ test "any mix of two states is refused, or answers as its header's state does" (
 }
 
 fn open_and_publish() {
-  open_to_read("d").copy_to(NewName("copy"), Selection { kind: :public, prefix: [] })
+  open_to_read("d").copy_to(:new_file(NewName("copy")), Selection { kind: :public, prefix: [] })
 }
 
 test "no changed bit makes a sealed record public" {

@@ -2,6 +2,11 @@
 
 part of docket
 
+pub type Destination =
+  | new_file(NewName)
+  | first_refresh(NewName, source: Path)  // a new file, if the original still has the name `source`
+  | earlier_copy(Docket)                  // which is open to change
+
 // Why the copy at `path` wasn't made or replaced, or may not have been.
 pub data TargetError { path: Path, cause: Cause }
 
@@ -27,13 +32,10 @@ pub TargetError is Shown {
   }
 }
 
-// Checks the file, and copies the selected records to a new docket, at a name that isn't taken. A
-// kill may leave part of a copy there, which no command accepts. An atomic save would leave that
-// part in a hidden file, where a record could outlive its withdrawal unnoticed.
-//
-// A refresh gives the `source` that it opened, which must still lead here once the copy is locked.
-pub fn Docket.copy_to(self, destination: NewName, selection: Selection, source: Path? = none) {
+// Checks the file, and copies the selected records. The bytes are the same for any destination.
+pub fn Docket.copy_to(self, take destination: Destination, selection: Selection) {
   claim before io.create_new(_, _) { Scan.next returned none }
+  claim before journal.commit(_, _, _, _) { Scan.next returned none }
 
   // However early it stops, no piece of a record that wasn't asked for has gone into the copy.
   claim before FileBuilder.add(_, piece) {
@@ -71,56 +73,44 @@ pub fn Docket.copy_to(self, destination: NewName, selection: Selection, source: 
   }
 
   chosen = @choose(selection)
+  match destination {
+    :new_file(name) => @create_copy(name, file => @fill_new(file, chosen))
+    :first_refresh(name, source) => @create_copy(name, file => {
+      names.confirm_name(@file, source)
+      @fill_new(file, chosen)
+    })
+    :earlier_copy(target) => @write_over(target, chosen)
+  }
+}
 
-  // It gets the docket's permissions.
-  duplicate = io.create_new(destination.path, replacing: @path)
+// Makes and locks a file that has this docket's permissions, and removes it again if `fill` fails.
+// A kill may leave part of a copy there, which no command accepts. An atomic save would leave that
+// part in a hidden file, where a record could outlive its withdrawal unnoticed.
+fn Docket.create_copy<E>(self, name: NewName, fill: fn(io.File) fails E) {
+  file = io.create_new(name.path, replacing: @path)
   {
-    turns.hold_new(duplicate, destination.path)
-    if source is some(name) { names.confirm_name(@file, name) }
-    if chosen.is_everything and @view is :settled {
-      @file.read_with(chunk => duplicate.add(chunk))
-    } else {
-      // The header comes last, so that no part of a copy passes for a docket with fewer records.
-      header = @build_copy(chosen, (offset, bytes) => duplicate.write_at(offset, bytes))
-      duplicate.write_at(0, header.encode())
-    }
-
-    duplicate.sync()
-    io.sync_parent(destination.path)
+    turns.hold_new(file, name.path)
+    fill(file)
+    file.sync()
+    io.sync_parent(name.path)
   } catch failure {
-    if names.is_removed(duplicate) { fail TargetError { path: destination.path, cause: :removed } }
-    if names.is_at(duplicate, destination.path) { io.remove(destination.path) }
+    if names.is_removed(file) { fail TargetError { path: name.path, cause: :removed } }
+    if names.is_at(file, name.path) { io.remove(name.path) }
     fail failure
   }
 }
 
-// Gives `target`, which is open to change, the bytes that `copy_to` would give a new file.
-fn Docket.copy_over(self, take target: Docket, selection: Selection) {
-  claim before journal.commit(_, _, _, _) { Scan.next returned none }
-
-  // However early it stops, no piece of a record that wasn't asked for has gone into the copy.
-  claim before FileBuilder.add(_, piece) {
-    every table: List<Piece?> {
-      every contents: Filed {
-        if reads_match(table) and describes(@header, table, contents) {
-          is_asked_for(contents.get(piece.key.record), selection)
-        }
-      }
-    }
+fn Docket.fill_new(self, file: io.File, chosen: Chosen) {
+  if chosen.is_everything and @view is :settled {
+    @file.read_with(chunk => file.add(chunk))
+  } else {
+    // The header comes last, so that no part of a copy passes for a docket with fewer records.
+    header = @build_copy(chosen, (offset, bytes) => file.write_at(offset, bytes))
+    file.write_at(0, header.encode())
   }
+}
 
-  // It's built from nothing but those that were, and has them all.
-  claim before HashTable.copy_records(_, ids, builder, _) {
-    builder.table.is_empty() and every table: List<Piece?> {
-      every contents: Filed {
-        if reads_match(table) and describes(@header, table, contents) {
-          every id: RecordId { ids.has(id) == is_asked_for(contents.get(id), selection) }
-        }
-      }
-    }
-  }
-
-  chosen = @choose(selection)
+fn Docket.write_over(self, target: Docket, chosen: Chosen) {
   journal.commit(target.file, target.path, keeps_readers: true, plan: (edit writer) => {
     @build_copy(chosen, (offset, bytes) => writer.patch_run(offset, bytes))
   })

@@ -5,8 +5,9 @@ part of docket
 
 // Copies the selected records of the docket at `source`, and replaces any docket that has the name.
 pub fn refresh(source: Path, name: NewName, selection: Selection) {
-  claim before Docket.copy_over(_, replaced, wanted) {
-    wanted == selection and last Docket.confirm_replaceable(replaced, selection) returned _
+  claim before Docket.copy_to(_, _, wanted) { wanted == selection }
+  claim before Docket.write_over(_, replaced, _) {
+    last Docket.confirm_replaceable(replaced, selection) returned _
   }
 
   target = name.path
@@ -14,7 +15,9 @@ pub fn refresh(source: Path, name: NewName, selection: Selection) {
     opened = open_to_read(source)
 
     // Another command may have taken the name since, and then its file is the one to replace.
-    { return opened.copy_to(name, selection, source) } catch io.Error { reason: :exists, .. } {}
+    {
+      return opened.copy_to(:first_refresh(name, source), selection)
+    } catch io.Error { reason: :exists, .. } {}
   }
 
   if io.is_same_file(source, target) { fail TargetError { path: target, cause: :is_original } }
@@ -32,7 +35,7 @@ pub fn refresh(source: Path, name: NewName, selection: Selection) {
   names.confirm_name(original.file, source)
 
   about(target, () => earlier.confirm_replaceable(selection))  // It may have changed since.
-  original.copy_over(earlier, selection) catch journal.Problem(problem) {
+  original.copy_to(:earlier_copy(earlier), selection) catch journal.Problem(problem) {
     fail TargetError { path: target, cause: :journal(problem) }
   }
 }

@@ -128,7 +128,7 @@ fn run(path: Path, command: Command) {
       if options.replace {
         docket.refresh(path, name, options.selection())
       } else {
-        docket.open_to_read(path).copy_to(name, options.selection())
+        docket.open_to_read(path).copy_to(:new_file(name), options.selection())
       }
     }
     :info => {
