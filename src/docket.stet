@@ -1,6 +1,6 @@
 // The storage engine: a file of records whose bytes depend only on its settings and its records.
 
-part docket_copy, docket_proofs, docket_refresh
+part docket_copy, docket_opening, docket_proofs, docket_refresh
 
 import file_details
 import io
@@ -43,98 +43,7 @@ pub fn create(name: NewName, settings: Settings) {
   wait.persist(limit => io.save_new(name.path, file_builder.empty_file(settings), limit))
 }
 
-// Other readers may share the file. It only has to be writable if it has to be converted, or if a
-// change to just a part of it was interrupted.
-pub fn open_to_read(name: Path) -> Docket {
-  path = own_name(name)
-  begin_reading(io.open(path), path)
-}
-
-pub fn open_to_change(name: Path) -> Docket {
-  path = own_name(name)
-  begin_changing(io.open_to_write(path, create: false), path)
-}
-
-fn begin_reading(take file: io.File, path: Path) -> Docket {
-  claim before journal.needs_recovery(held, _) { last io.File.lock(held, _, _) returned _ }
-
-  turns.lock_to_read(file, path)
-  is_interrupted = journal.needs_recovery(file, path)
-  if is_interrupted {
-    journal.refuse_foreign(file, path)
-  } else if read_header(file).is_current() {
-    return load(file, path, :settled)
-  }
-
-  file.unlock()
-  open_to_change(path) catch io.Error(e) {
-    if not is_interrupted or e.reason is not :denied | :read_only { fail e }
-
-    // A file that was replaced meanwhile may have lost its journal.
-    if not names.has_name(file, path) { return open_to_read(path) }
-
-    turns.lock_to_read(file, path)
-    view = journal.view(file, path) else fail e
-    opened = load(file, path, view)
-    if not opened.header.is_current() { fail e }
-    opened
-  }
-}
-
-fn begin_changing(take file: io.File, path: Path) -> Docket {
-  // Nothing is read or recovered until the file is this command's alone.
-  claim before journal.needs_recovery(held, _) { last io.File.lock(held, _, false) returned _ }
-  claim before journal.recover(held, _) { last io.File.lock(held, _, false) returned _ }
-  claim before load(held, _, _) { last turns.lock_to_change(held, _) returned _ }
-  claim io.File.unlock never called
-
-  turns.lock_to_change(file, path)
-  if journal.needs_recovery(file, path) { journal.recover(file, path) }
-
-  var opened = load(file, path, :settled)
-  if not opened.header.is_current() { opened.convert() }
-  opened
-}
-
-// The journal goes beside the file itself, so that it's found through any symbolic link.
-fn own_name(name: Path) -> Path { file_details.resolve_link(name) }
-
-fn load(take file: io.File, path: Path, take view: View) -> Docket {
-  // A run may have been killed between removing its journal and syncing the folder. Without this, a
-  // power cut could still bring that journal back.
-  io.sync_parent(path)
-
-  header = if view is :rewritten(change) { change.header } else { read_header(file) }
-  has_right_size = match view {
-    :settled => file.size() == header.file_size()
-    :unmarked => file.size() >= header.file_size()
-    :rewritten(_) => true
-  }
-
-  if not has_right_size { fail Damage.wrong_size }
-
-  // A header from another state is refused, even by a command that reads no slot.
-  if header.has_tree() {
-    var tree = DigestTree(view.image(file), header)
-    _ = tree.digest_for(0)
-  }
-
-  Docket { file, path, header, view }
-}
-
 fn Docket.image(self) -> Image { @view.image(@file) }
-
-fn read_header(file: io.File) -> Header { Header.decode(journal.read_header_bytes(file)) }
-
-// Rewrites a file of an earlier version, which would differ from a newer one with its records.
-fn Docket.convert(edit self) {
-  claim before write_edits(_, _, _, _) { Docket.check returned _ }
-
-  @check()
-  var pieces = HashTable(@image(), @header), header = Header { ..@header, version: current_version }
-  @commit_edits(edit pieces, edit header, Edits([]))
-  @header = header
-}
 
 pub fn Docket.get(self, key: [u8]) -> List<u8>? {
   // It gives just what's filed under the key, and only fails if a slot can't be read.
