@@ -19,26 +19,35 @@ fn begin_reading(take file: io.File, path: Path) -> Docket {
   claim before journal.needs_recovery(held, _) { last io.File.lock(held, _, _) returned _ }
 
   turns.lock_to_read(file, path)
-  is_interrupted = journal.needs_recovery(file, path)
-  if is_interrupted {
-    journal.refuse_foreign(file, path)
-  } else if read_header(file).is_current() {
-    return load(file, path, :settled)
-  }
+  if journal.needs_recovery(file, path) { return open_interrupted(file, path) }
+  if read_header(file).is_current() { return load(file, path, :settled) }
 
   file.unlock()
-  open_to_change(path) catch io.Error(e) {
-    if not is_interrupted or e.reason is not :denied | :read_only { fail e }
+  open_to_change(path)  // This converts it.
+}
 
-    // A file that was replaced meanwhile may have lost its journal.
-    if not names.has_name(file, path) { return open_to_read(path) }
-
-    turns.lock_to_read(file, path)
-    view = journal.view(file, path) else fail e
-    opened = load(file, path, view)
-    if not opened.header.is_current() { fail e }
-    opened
+// Recovers a docket that was locked to read, or reads it as it is if this user can't.
+fn open_interrupted(take file: io.File, path: Path) -> Docket {
+  journal.refuse_foreign(file, path)
+  file.unlock()
+  open_to_change(path) catch io.Error(refusal) {
+    if refusal.reason is not :denied | :read_only { fail refusal }
+    open_without_recovery(file, path) else fail refusal
   }
+}
+
+// This is the path of a reader who can't write, such as a public terminal after a killed refresh.
+// It gives the docket that recovery would leave, and leaves the journal for someone who can write.
+// Returns none if the docket can't be read until it has been recovered or converted.
+fn open_without_recovery(take file: io.File, path: Path) -> Docket? {
+  // A file that has been replaced may have lost its journal, so this starts over with the new one.
+  if not names.has_name(file, path) { return open_to_read(path) }
+
+  // Another command may have come in while the file was unlocked, so the view looks at it afresh.
+  turns.lock_to_read(file, path)
+  view = try journal.view(file, path)
+  opened = load(file, path, view)
+  if opened.header.is_current() { opened } else { none }
 }
 
 fn begin_changing(take file: io.File, path: Path) -> Docket {

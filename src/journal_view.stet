@@ -21,15 +21,16 @@ pub type Image { pub readonly file: read io.File, pub readonly runs: [Run] }
 // Returns none if the bytes are divided between the file and its journal, or that can't be used.
 // The view lasts while `file` is locked.
 pub fn view(file: io.File, path: Path) -> View? {
-  if not needs_recovery(file, path) { return View.settled }
-
   found = read_mark(file)
+  if not io.exists(journal_path(path)) {
+    return if found == no_mark { View.settled } else { none }
+  }
+
   if found == no_mark {
-    confirm_droppable(file, path, hold(path))
+    refuse_foreign(file, path)
     return View.unmarked
   }
 
-  if not io.exists(journal_path(path)) { return none }
   journal = io.open(journal_path(path))
   if not is_part_of(found, read_digest(journal)) { return none }
   View.rewritten(try read_rewriting(journal))
