@@ -33,7 +33,7 @@ pub type Docket {
   file: io.File,
   path: Path,
   pub readonly header: Header,
-  view: View,
+  view: View = :settled,
   writes: ProofOnly<Writes> = proof_only(Writes()),  // the slots that the last `apply` wrote
 }
 
@@ -151,7 +151,7 @@ pub fn Docket.apply(edit self, changes: [Change]) {
       Count.of(header.record_count + plan.added_records) else fail Damage.wrong_counts
     header.piece_count =
       Count.of(header.piece_count + plan.added_pieces) else fail Damage.wrong_counts
-    @commit_edits(edit pieces, edit header, edits)
+    commit_edits(@file, @path, edit pieces, edit header, edits)
   }
 
   @writes = pieces.slots.writes
@@ -168,7 +168,13 @@ pub fn Docket.apply(edit self, changes: [Change]) {
   @header = header
 }
 
-fn Docket.commit_edits(self, edit pieces: HashTable, edit header: Header, edits: Edits) {
+fn commit_edits(
+  file: io.File,
+  path: Path,
+  edit pieces: HashTable,
+  edit header: Header,
+  edits: Edits,
+) {
   claim header == Header { ..old header, slot_count: header.slot_count, root: header.root }
   claim every table: List<Piece?> {
     if succeeds and reads_match(table) and (old pieces).is_over(table) {
@@ -177,8 +183,8 @@ fn Docket.commit_edits(self, edit pieces: HashTable, edit header: Header, edits:
   }
 
   journal.commit(
-    @file,
-    @path,
+    file,
+    path,
     (edit writer) => write_edits(edit pieces, edit header, edits, edit writer),
   )
 }

@@ -12,7 +12,9 @@ pub fn open_to_read(name: Path) -> Docket {
 
 pub fn open_to_change(name: Path) -> Docket {
   path = own_name(name)
-  begin_changing(io.open_to_write(path, create: false), path)
+  file = io.open_to_write(path, create: false)
+  header = begin_changing(file, path)
+  Docket { file, path, header }
 }
 
 fn begin_reading(take file: io.File, path: Path) -> Docket {
@@ -50,25 +52,31 @@ fn open_without_recovery(take file: io.File, path: Path) -> Docket? {
   if opened.header.is_current() { opened } else { none }
 }
 
-fn begin_changing(take file: io.File, path: Path) -> Docket {
+// Returns the header, once the file is locked, recovered and of the current version.
+fn begin_changing(file: io.File, path: Path) -> Header {
   // Nothing is read or recovered until the file is this command's alone.
   claim before journal.needs_recovery(held, _) { last io.File.lock(held, _, false) returned _ }
   claim before journal.recover(held, _) { last io.File.lock(held, _, false) returned _ }
-  claim before load(held, _, _) { last turns.lock_to_change(held, _) returned _ }
+  claim before load_header(held, _, _) { last turns.lock_to_change(held, _) returned _ }
   claim io.File.unlock never called
 
   turns.lock_to_change(file, path)
   if journal.needs_recovery(file, path) { journal.recover(file, path) }
 
-  var opened = load(file, path, :settled)
-  if not opened.header.is_current() { opened.convert() }
-  opened
+  header = load_header(file, path, :settled)
+  if header.is_current() { header } else { convert(file, path, header) }
 }
 
 // The journal goes beside the file itself, so that it's found through any symbolic link.
 fn own_name(name: Path) -> Path { file_details.resolve_link(name) }
 
 fn load(take file: io.File, path: Path, take view: View) -> Docket {
+  header = load_header(file, path, view)
+  Docket { file, path, header, view }
+}
+
+// Refuses a header that doesn't fit the file's size or its tree.
+fn load_header(file: io.File, path: Path, view: View) -> Header {
   // A run may have been killed between removing its journal and syncing the folder. Without this, a
   // power cut could still bring that journal back.
   io.sync_parent(path)
@@ -88,17 +96,22 @@ fn load(take file: io.File, path: Path, take view: View) -> Docket {
     _ = tree.digest_for(0)
   }
 
-  Docket { file, path, header, view }
+  header
 }
 
 fn read_header(file: io.File) -> Header { Header.decode(journal.read_header_bytes(file)) }
 
 // Rewrites a file of an earlier version, which would differ from a newer one with its records.
-fn Docket.convert(edit self) {
-  claim before write_edits(_, _, _, _) { Docket.check returned _ }
+// Returns its new header.
+fn convert(file: io.File, path: Path, earlier: Header) -> Header {
+  claim before write_edits(_, _, _, _) { Scan.next returned none }
 
-  @check()
-  var pieces = HashTable(@image(), @header), header = Header { ..@header, version: current_version }
-  @commit_edits(edit pieces, edit header, Edits([]))
-  @header = header
+  view = View.settled
+  var scan = Scan(view.image(file), earlier)
+  while scan.next() is not none {}
+
+  var pieces = HashTable(view.image(file), earlier)
+  var header = Header { ..earlier, version: current_version }
+  commit_edits(file, path, edit pieces, edit header, Edits([]))
+  header
 }

@@ -59,7 +59,8 @@ fn open_both(source: Path, target: Path) -> (Docket, Docket) {
 }
 
 fn begin_replacing(take file: io.File, path: Path, target: Path) -> Docket {
-  begin_changing(file, path) catch failure { about(target, () => fail failure) }
+  header = about(target, () => begin_changing(file, path))
+  Docket { file, path, header }
 }
 
 // Has a failure name the target, since it would otherwise be taken for the original's.
