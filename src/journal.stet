@@ -133,16 +133,28 @@ pub fn commit<E>(
 
   var writer = begin(file, path, keeps_readers)
   mark = prepare(file, path, edit writer, plan) catch failure {
-    clean_up(file, path, writer.file) catch _ {}  // If this fails too, the next command does it.
-    give_up_if_removed(file, path, writer.file)
+    abandon(file, path, writer.file)
     fail failure
   }
 
   journal = Journal { file: take writer.file, is_writable: true }
   complete(file, path, journal, mark) catch io.Error(cause) {
-    give_up_if_removed(file, path, journal.file) catch io.Error(_) {}
-    fail Problem.unfinished(cause)
+    fail leave_unfinished(file, path, journal.file, cause)
   }
+}
+
+// Undoes a change that failed before it was committed. Fails with `removed` if its file is gone.
+fn abandon(file: io.File, path: Path, journal: io.File) {
+  clean_up(file, path, journal) catch _ {}  // If this fails too, the next command does it.
+  if remove_if_orphaned(file, path, journal) { fail Problem.removed }
+}
+
+// Leaves a change that may have been committed for the next command, unless its file is gone.
+// Returns what to tell the user.
+fn leave_unfinished(file: io.File, path: Path, journal: io.File, cause: io.Error) -> Problem {
+  // A second error is ignored, since any message but these two would mean that nothing had changed.
+  is_dropped = remove_if_orphaned(file, path, journal) catch io.Error(_) { false }
+  if is_dropped { :removed } else { :unfinished(cause) }
 }
 
 fn identify(file: io.File) -> Identity {
@@ -292,16 +304,17 @@ fn clean_up(file: io.File, path: Path, journal: read io.File?) {
   remove_journal(path, journal)
 }
 
-// Follows a step that failed, as a sync does on a file that has no name left.
-fn give_up_if_removed(file: io.File, path: Path, journal: io.File) {
+// Removes the journal of a file that has no name left, or returns false if it still has one. It's
+// enough to ask after a failure, since a sync fails on such a file.
+fn remove_if_orphaned(file: io.File, path: Path, journal: io.File) -> Bool {
   claim before io.remove(_, _) {
     is_removed(file) returned true and io.sync_parent(path) returned _
   }
 
-  if not is_removed(file) { return }
+  if not is_removed(file) { return false }
   io.sync_parent(path)  // A power cut mustn't bring the file back without its journal.
   remove_journal(path, journal)
-  fail Problem.removed
+  true
 }
 
 fn remove_journal(path: Path, journal: read io.File?) {

@@ -16,54 +16,68 @@ pub fn recover(file: io.File, path: Path) {
     read_mark(file) returned no_mark or replay(file, _, _) returned _
   }
 
-  claim before clean_up(_, _, _) {
-    read_mark(file) returned no_mark or replay(file, _, _) returned _
-  }
+  claim before drop_uncommitted(_, _) { read_mark(file) returned no_mark }
+  claim never uses files except [files.read, drop_uncommitted, finish_committed]
 
-  claim before clean_up(_, _, _) {
-    hold(path) returned _ and confirm_name(file, path) returned _
-  }
-
-  // A journal is only removed if the file's mark shows whose it is, or it's found to be no other's.
-  claim before clean_up(_, _, _) {
-    replay(file, _, _) returned _ or confirm_droppable(file, path, _) returned _
-  }
-
-  // Otherwise, one is only removed once the file is gone, and only if it was that file's.
+  // The journal stays until the file needs it no longer, or is gone.
   claim before io.remove(_, _) {
     last write_mark(file, no_mark) returned _ or is_removed(file) returned true
   }
 
-  claim before give_up_if_removed(_, _, _) {
-    is_part_of returned true or confirm_droppable(file, path, _) returned _
-  }
-
   found = read_mark(file)
+  if found == no_mark { drop_uncommitted(file, path) } else { finish_committed(file, path, found) }
+}
+
+// `file` isn't marked.
+fn drop_uncommitted(file: io.File, path: Path) {
+  // A journal is only removed once it's found to be no other docket's.
+  claim before clean_up(_, _, _) { is_cleared_to_drop(file, path) }
+  claim before remove_if_orphaned(_, _, _) { is_cleared_to_drop(file, path) }
+
   leftover = hold(path)
-  if leftover is :absent and found == no_mark { return }
+  if leftover is :absent { return }
   confirm_name(file, path)
-  if leftover is :absent { fail Problem.missing }
+  confirm_droppable(file, path, leftover)
 
-  if found == no_mark {
-    confirm_droppable(file, path, leftover)
-    :locked(held) = leftover else return clean_up(file, path, none)
-    return clean_up(file, path, held.file) catch failure {
-      give_up_if_removed(file, path, held.file)
-      fail failure
-    }
-  }
+  :locked(journal) = leftover else return clean_up(file, path, none)
+  run_or_give_up(file, path, journal, () => clean_up(file, path, journal.file))
+}
 
+// `found` is the file's mark.
+fn finish_committed(file: io.File, path: Path, found: Mark) {
+  // A journal is only removed if the mark shows whose it is.
+  claim before clean_up(_, _, _) { is_held(file, path) and replay(file, _, _) returned _ }
+  claim before remove_if_orphaned(_, _, _) { is_part_of returned true }
+
+  leftover = hold(path)
+  confirm_name(file, path)
   journal = match take leftover {
+    :absent => fail Problem.missing
     :locked(held) => held
     else => Journal { file: io.open(journal_path(path)), is_writable: false }  // It may be a link.
   }
 
   mark = read_digest(journal.file)
   if not is_part_of(found, mark) { fail Problem.mismatched }
-  complete(file, path, journal, mark) catch failure {
-    give_up_if_removed(file, path, journal.file)
+  run_or_give_up(file, path, journal, () => complete(file, path, journal, mark))
+}
+
+// Runs a recovery's steps, once the journal is known to be this file's. If they fail because the
+// file is gone, this removes the journal, and fails with `removed` instead.
+fn run_or_give_up<E>(file: io.File, path: Path, journal: Journal, steps: fn() fails E) {
+  steps() catch failure {
+    if remove_if_orphaned(file, path, journal.file) { fail Problem.removed }
     fail failure
   }
+}
+
+// Whether this command has waited for the journal, and has seen that the file still has its name.
+spec fn is_held(file: io.File, path: Path) -> Bool {
+  hold(path) returned _ and confirm_name(file, path) returned _
+}
+
+spec fn is_cleared_to_drop(file: io.File, path: Path) -> Bool {
+  is_held(file, path) and confirm_droppable(file, path, _) returned _
 }
 
 // Fails as `recover` would for another docket's journal, but needs no permission to write.
