@@ -42,6 +42,8 @@ fn open_interrupted(take file: io.File, path: Path) -> Docket {
 // It gives the docket that recovery would leave, and leaves the journal for someone who can write.
 // Returns none if the docket can't be read until it has been recovered or converted.
 fn open_without_recovery(take file: io.File, path: Path) -> Docket? {
+  claim before journal.view(held, _) { last io.File.lock(held, _, _) returned _ }
+
   // A file that has been replaced may have lost its journal, so this starts over with the new one.
   if not names.has_name(file, path) { return open_to_read(path) }
 
