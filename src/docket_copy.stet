@@ -35,7 +35,7 @@ pub TargetError is Shown {
 // Checks the file, and copies the selected records. The bytes are the same for any destination.
 pub fn Docket.copy_to(self, take destination: Destination, selection: Selection) {
   claim before io.create_new(_, _) { Scan.next returned none }
-  claim before journal.commit(_, _, _, _) { Scan.next returned none }
+  claim before journal.commit_keeping_readers(_, _, _) { Scan.next returned none }
 
   // However early it stops, no piece of a record that wasn't asked for has gone into the copy.
   claim before FileBuilder.add(_, piece) {
@@ -111,7 +111,7 @@ fn Docket.fill_new(self, file: io.File, chosen: Chosen) {
 }
 
 fn Docket.write_over(self, target: Docket, chosen: Chosen) {
-  journal.commit(target.file, target.path, keeps_readers: true, plan: (edit writer) => {
+  journal.commit_keeping_readers(target.file, target.path, (edit writer) => {
     @build_copy(chosen, (offset, bytes) => writer.patch_run(offset, bytes))
   })
 }

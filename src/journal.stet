@@ -114,24 +114,73 @@ fn Writer.finish(edit self, path: Path) -> Mark {
 
 // Changes the docket at `path`, which is open and locked as `file`. `plan` supplies the patches for
 // its slots and returns its new header. It may read the file, which hasn't changed yet.
-// With `keeps_readers`, it's refused if some who may read the file couldn't read its journal.
 //
 // If this fails with anything but `unfinished`, the change wasn't made.
-pub fn commit<E>(
+pub fn commit<E>(file: io.File, path: Path, plan: fn(edit Writer) -> Header fails E) {
+  claim before clean_up(_, _, _) { begin(file, path) returned _ }
+  claim before io.remove(_, _) { needs_no_journal(file) }
+
+  (writer, _) = begin(file, path)
+  carry_out(file, path, writer, plan)
+}
+
+// Does the same, but is refused if some who may read the file couldn't read its journal.
+pub fn commit_keeping_readers<E>(
   file: io.File,
   path: Path,
   plan: fn(edit Writer) -> Header fails E,
-  keeps_readers: Bool = false,
 ) {
-  claim before complete(_, _, _, mark) { prepare returned mark }
-  claim before clean_up(_, _, _) { begin(file, path, _) returned _ }
-  claim before io.remove(_, _) {
-    write_mark never called
-      or last write_mark(file, no_mark) returned _
-      or is_removed(file) returned true
+  claim before clean_up(_, _, _) { begin(file, path) returned _ }
+  claim before io.remove(_, _) { needs_no_journal(file) }
+  claim before carry_out(_, _, _, _) { share(_, file) returned true }
+
+  (writer, admits_readers) = begin(file, path)
+  if not admits_readers {
+    discard_empty(path, writer.file)
+    fail Problem.locks_out
   }
 
-  var writer = begin(file, path, keeps_readers)
+  carry_out(file, path, writer, plan)
+}
+
+// Whether this change never marked the file, or has cleared its mark, or has found that it's gone.
+spec fn needs_no_journal(file: io.File) -> Bool {
+  write_mark never called
+    or last write_mark(file, no_mark) returned _
+    or is_removed(file) returned true
+}
+
+// Makes an empty journal, locks it and shares it. The Bool is false if it's known that some who may
+// read the file can't read the journal.
+fn begin(file: io.File, path: Path) -> (Writer, Bool) {
+  confirm_name(file, path)
+  journal = create_private(journal_path(path))
+  var wait = Wait(path)
+  wait.lock(journal, shared: false)
+  admits_readers = share(journal, file) catch failure {
+    discard_empty(path, journal)
+    fail failure
+  }
+
+  (Writer { file: journal, digest: sha256.Sha256.new() }, admits_readers)
+}
+
+fn discard_empty(path: Path, journal: io.File) {
+  remove_journal(path, journal) catch _ {}  // If this fails, the next command drops it.
+}
+
+// Does all five steps, with the journal that `begin` made.
+fn carry_out<E>(
+  file: io.File,
+  path: Path,
+  take writer: Writer,
+  plan: fn(edit Writer) -> Header fails E,
+) {
+  claim before complete(_, _, _, mark) { prepare returned mark }
+
+  // Until the journal was locked, another command could have taken it for a leftover.
+  confirm_name(writer.file, journal_path(path))
+
   mark = prepare(file, path, edit writer, plan) catch failure {
     abandon(file, path, writer.file)
     fail failure
@@ -168,25 +217,6 @@ fn read_up_to(file: io.File, offset: Int, size: Size) -> List<u8> {
   count = file.read_at(offset, edit bytes)
   bytes.truncate(count)
   bytes
-}
-
-fn begin(file: io.File, path: Path, keeps_readers: Bool) -> Writer {
-  claim if succeeds and keeps_readers { share(_, file) returned true }
-
-  confirm_name(file, path)
-  journal = create_private(journal_path(path))
-  var wait = Wait(path)
-  wait.lock(journal, shared: false)
-  {
-    admits_readers = share(journal, file)
-    if keeps_readers and not admits_readers { fail Problem.locks_out }
-  } catch failure {
-    remove_journal(path, journal) catch _ {}  // It's empty, so the next command would drop it.
-    fail failure
-  }
-
-  confirm_name(journal, journal_path(path))  // Until now, it could pass for a leftover.
-  Writer { file: journal, digest: sha256.Sha256.new() }
 }
 
 fn mark_of(digest: sha256.Sha256) -> Mark {

@@ -8,6 +8,10 @@ const acl_attribute = "system.posix_acl_access"
 // Other attributes that say who may open a file.
 const labels: [Str] = ["security.selinux", "security.SMACK64", "system.nfs4_acl"]
 
+// Masks for a mode. The second keeps the owner's rights, and only the right to read for the rest.
+const all_rights = 0o777
+const reading_rights = 0o744
+
 // Nobody else can open it until it's shared.
 fn create_private(path: Path) -> io.File {
   match Disk.open(:path(path), :create_new, :private) {
@@ -20,7 +24,7 @@ fn create_private(path: Path) -> io.File {
 // ACL, there's no telling whether the docket's owner can, since that depends on the owner's groups.
 fn share(journal: io.File, docket: io.File) -> Bool {
   copy_labels(docket, journal)
-  has_mode = copy_mode(docket, journal, 0o777)
+  has_mode = copy_mode(docket, journal, all_rights)
   (wanted, given) = (file_details.metadata_of(docket), file_details.metadata_of(journal))
   if has_mode and owners_of(given) == owners_of(wanted) { return true }
 
@@ -29,8 +33,10 @@ fn share(journal: io.File, docket: io.File) -> Bool {
   match FileControl.set_attribute(journal.handle, acl_attribute, acl) {
     :done => original.keeps_readers_in(given.group)
 
-    // The group makes no difference to readers if it has the same right to read as all others.
-    :failed(:unsupported | :invalid | :denied) => has_mode or copy_mode(docket, journal, 0o744)
+    // With no ACL, a mode only suits a journal of another group if it treats its group like all
+    // others. One such as 664 doesn't, but it does once they're only left the right to read.
+    :failed(:unsupported | :invalid | :denied) =>
+      has_mode or copy_mode(docket, journal, reading_rights)
     :failed(reason) => fail journal.error(reason)
   }
 }
