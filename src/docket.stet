@@ -211,15 +211,15 @@ fn write_edits(
     pieces.resize(header.capacity(), edits, edit writer)
   }
 
-  header.root = pieces.seal(header, edit writer)
+  header.root = pieces.write_digests(header, edit writer)
   header
 }
 
 // What some changes do to the table. The counts are negative if it loses more than it gains.
 data Plan { edits: List<Edit> = [], added_records: Int = 0, added_pieces: Int = 0 }
 
-// A change's place in its batch, after the key of its record's first piece.
-type Turn = (PieceKey, Size)
+// Refers to a change, by the key of its record's first piece and then its index in the batch.
+type ChangeRef = (PieceKey, Size)
 
 fn plan_changes(edit pieces: HashTable, changes: [Change]) -> Plan {
   claim if succeeds { SlotFile.read never failed }
@@ -258,7 +258,7 @@ fn plan_changes(edit pieces: HashTable, changes: [Change]) -> Plan {
     key = changes[order[end - 1].1].key[..]
     stored = find_record(edit pieces, id)
     before = payloads_for(stored, settings)
-    final = take_turns(order[start..end], changes, key, stored)
+    final = change_record(order[start..end], changes, key, stored)
 
     spec earlier = plan
     plan.replace_record(id, before, payloads_for(final, settings))
@@ -302,16 +302,16 @@ fn payloads_for(record: Record?, settings: Settings) -> List<List<u8>> {
 }
 
 // Returns what one record's changes leave of it. Refuses them unless all are for this key.
-fn take_turns(turns: [Turn], changes: [Change], key: [u8], take stored: Record?) -> Record? {
+fn change_record(refs: [ChangeRef], changes: [Change], key: [u8], take stored: Record?) -> Record? {
   claim if succeeds {
-    (every turn in turns { turn.1 < changes.size and changes[turn.1].key == key })
+    (every ref in refs { ref.1 < changes.size and changes[ref.1].key == key })
       and (if old stored is some(record) { record.key == key })
-      and result == after_turns(old stored, turns, changes)
+      and result == after_group(old stored, refs, changes)
   }
 
   if stored is some(record) and record.key != key { fail Refusal.id_is_taken(key) }
 
-  for (_, index) in turns {
+  for (_, index) in refs {
     change = changes[index]
     if change.key != key { fail Refusal.id_is_taken(change.key) }
     change.make(edit stored)
@@ -336,11 +336,11 @@ fn Change.make(self, edit record: Record?) {
 }
 
 // Sorting brings each record's changes together, and has the lookups go through the file in order.
-fn in_file_order(changes: [Change], settings: Settings) -> List<Turn> {
+fn in_file_order(changes: [Change], settings: Settings) -> List<ChangeRef> {
   claim is_grouped(result)
-  claim has_turns(result, changes, settings)
+  claim refers_to_each_change(result, changes, settings)
 
-  var order: List<Turn> = List.filled_by(changes.size, index => {
+  var order: List<ChangeRef> = List.filled_by(changes.size, index => {
     (piece_key(records.id_of(changes[index].key, settings), 0), index)
   })
 
@@ -349,7 +349,7 @@ fn in_file_order(changes: [Change], settings: Settings) -> List<Turn> {
 }
 
 // Returns where the changes to the record at `start` end.
-fn end_of_record(order: [Turn], start: Size) -> Size {
+fn end_of_record(order: [ChangeRef], start: Size) -> Size {
   require start < order.size
   proved require is_grouped(order), is_boundary(order, start)
   claim is_group(order, start, result) and is_boundary(order, result)

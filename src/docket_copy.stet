@@ -95,7 +95,7 @@ fn Docket.create_copy<E>(self, name: NewName, fill: fn(io.File) fails E) {
     io.sync_parent(name.path)
   } catch failure {
     if names.is_removed(file) { fail TargetError { path: name.path, cause: :removed } }
-    if names.is_at(file, name.path) { io.remove(name.path) }
+    if names.is_directly_at(file, name.path) { io.remove(name.path) }
     fail failure
   }
 }
@@ -125,7 +125,7 @@ fn Docket.choose(self, selection: Selection) -> Chosen {
     every contents: Filed {
       if succeeds and reads_match(table) and describes(@header, table, contents) {
         every id: RecordId {
-          is_settled(result, id, contents.has(id), contents, selection)
+          is_chosen_correctly(result, id, contents.has(id), contents, selection)
         }
       }
     }
@@ -137,7 +137,7 @@ fn Docket.choose(self, selection: Selection) -> Chosen {
       every contents: Filed {
         if reads_match(table) and describes(@header, table, contents) {
           scan.is_over(table, contents) and every id: RecordId {
-            is_settled(
+            is_chosen_correctly(
               chosen,
               id,
               begins_before(table, scan.walk.position, id),

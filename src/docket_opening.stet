@@ -45,7 +45,7 @@ fn open_without_recovery(take file: io.File, path: Path) -> Docket? {
   claim before journal.view(held, _) { last io.File.lock(held, _, _) returned _ }
 
   // A file that has been replaced may have lost its journal, so this starts over with the new one.
-  if not names.has_name(file, path) { return open_to_read(path) }
+  if not names.is_at_or_linked_from(file, path) { return open_to_read(path) }
 
   // Another command may have come in while the file was unlocked, so the view looks at it afresh.
   turns.lock_to_read(file, path)

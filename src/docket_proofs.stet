@@ -127,11 +127,11 @@ spec fn with_record(contents: Filed, id: RecordId, record: Record?) -> Filed {
   if record is some(filed) { contents.with_entry(id, filed) } else { contents.without(id) }
 }
 
-spec fn after_turns(record: Record?, turns: [Turn], changes: [Change]) -> Record? {
-  decreases turns.size
+spec fn after_group(record: Record?, refs: [ChangeRef], changes: [Change]) -> Record? {
+  decreases refs.size
 
-  turn = turns.last() else return record
-  after_change(after_turns(record, turns[..turns.size - 1], changes), try changes.get(turn.1))
+  ref = refs.last() else return record
+  after_change(after_group(record, refs[..refs.size - 1], changes), try changes.get(ref.1))
 }
 
 // Returns the records once those with these ids have had all of their changes.
@@ -192,7 +192,7 @@ spec fn is_next_record(
 }
 
 // Whether a record has been chosen just if it should, given whether the scan has met it.
-spec fn is_settled(
+spec fn is_chosen_correctly(
   chosen: Chosen,
   id: RecordId,
   is_met: Bool,
@@ -245,17 +245,17 @@ spec fn adds_record(
     }
 }
 
-spec fn is_grouped(order: [Turn]) -> Bool {
-  (every turn in order { turn.0 == piece_key(turn.0.record, 0) }) and every j in 0..order.size {
+spec fn is_grouped(order: [ChangeRef]) -> Bool {
+  (every ref in order { ref.0 == piece_key(ref.0.record, 0) }) and every j in 0..order.size {
     every i in 0..j { order[i] < order[j] }
   }
 }
 
-// Whether each change has a turn, under its record's id.
-spec fn has_turns(order: [Turn], changes: [Change], settings: Settings) -> Bool {
-  (every turn in order {
-    turn.1 < changes.size and turn.0.record == records.id_of(changes[turn.1].key, settings)
-  }) and every index in 0..changes.size { order.any(turn => turn.1 == index) }
+// Whether each change is listed, under its record's id.
+spec fn refers_to_each_change(order: [ChangeRef], changes: [Change], settings: Settings) -> Bool {
+  (every ref in order {
+    ref.1 < changes.size and ref.0.record == records.id_of(changes[ref.1].key, settings)
+  }) and every index in 0..changes.size { order.any(ref => ref.1 == index) }
 }
 
 // Whether the earlier edits have been joined by those that store the record's pieces below
@@ -279,20 +279,20 @@ spec fn has_edits(
   }
 }
 
-// Whether no record has turns on both sides of this place.
-spec fn is_boundary(order: [Turn], at: Int) -> Bool {
+// Whether no record has changes on both sides of this place.
+spec fn is_boundary(order: [ChangeRef], at: Int) -> Bool {
   at <= 0 or at >= order.size or order[at - 1].0 < order[at].0
 }
 
-spec fn is_group(order: [Turn], start: Int, end: Int) -> Bool {
+spec fn is_group(order: [ChangeRef], start: Int, end: Int) -> Bool {
   0 <= start < end <= order.size and every i in 0..order.size {
     (order[i].0.record == order[start].0.record) == (start <= i < end)
   }
 }
 
-// Whether these are just the ids of the records that have these turns.
-spec fn lists_records(ids: [RecordId], turns: [Turn]) -> Bool {
-  every id: RecordId { ids.has(id) == turns.any(turn => turn.0.record == id) }
+// Whether these are just the ids of the records that have these changes.
+spec fn lists_records(ids: [RecordId], refs: [ChangeRef]) -> Bool {
+  every id: RecordId { ids.has(id) == refs.any(ref => ref.0.record == id) }
 }
 
 proof fn records_begin_in_table(table: [Piece?], contents: Filed, settings: Settings) {
@@ -319,33 +319,33 @@ proof fn keys_stay(contents: Filed, changes: [Change], id: RecordId, settings: S
 }
 
 // Only its own changes matter to a record. This is about the first `count` of the batch.
-proof fn turns_give_record(
+proof fn own_changes_give_record(
   contents: Filed,
   id: RecordId,
-  turns: [Turn],
+  refs: [ChangeRef],
   changes: [Change],
   count: Size,
   settings: Settings,
 ) {
-  require count <= changes.size, every turn in turns { turn.1 < count }
-  require every j in 0..turns.size {
-    every i in 0..j { turns[i].1 < turns[j].1 }
+  require count <= changes.size, every ref in refs { ref.1 < count }
+  require every j in 0..refs.size {
+    every i in 0..j { refs[i].1 < refs[j].1 }
   }
 
   require every index in 0..count {
-    (records.id_of(changes[index].key, settings) == id) == turns.any(turn => turn.1 == index)
+    (records.id_of(changes[index].key, settings) == id) == refs.any(ref => ref.1 == index)
   }
 
   decreases count
   claim updated(contents, changes[..count], settings).get(id)
-    == after_turns(contents.get(id), turns, changes)
+    == after_group(contents.get(id), refs, changes)
 
   if count > 0 {
-    is_its_turn = records.id_of(changes[count - 1].key, settings) == id
-    turns_give_record(
+    is_its_change = records.id_of(changes[count - 1].key, settings) == id
+    own_changes_give_record(
       contents,
       id,
-      turns[..turns.size - Int(is_its_turn)],
+      refs[..refs.size - Int(is_its_change)],
       changes,
       count - 1,
       settings,
@@ -355,19 +355,21 @@ proof fn turns_give_record(
 
 proof fn group_gives_record(
   contents: Filed,
-  order: [Turn],
+  order: [ChangeRef],
   start: Size,
   end: Size,
   changes: [Change],
   settings: Settings,
 ) {
-  require is_grouped(order), has_turns(order, changes, settings), is_group(order, start, end)
+  require is_grouped(order),
+    refers_to_each_change(order, changes, settings),
+    is_group(order, start, end)
   require changes.size <= 1 << 48
   claim updated(contents, changes, settings).get(order[start].0.record)
-    == after_turns(contents.get(order[start].0.record), order[start..end], changes)
+    == after_group(contents.get(order[start].0.record), order[start..end], changes)
 
   id = order[start].0.record
-  turns_give_record(contents, id, order[start..end], changes, changes.size, settings)
+  own_changes_give_record(contents, id, order[start..end], changes, changes.size, settings)
 }
 
 proof fn plan_grows(
@@ -407,11 +409,13 @@ proof fn plan_is_whole(
   plan: Plan,
   contents: Filed,
   done: [RecordId],
-  order: [Turn],
+  order: [ChangeRef],
   changes: [Change],
   settings: Settings,
 ) {
-  require has_turns(order, changes, settings), lists_records(done, order), changes.size <= 1 << 48
+  require refers_to_each_change(order, changes, settings),
+    lists_records(done, order),
+    changes.size <= 1 << 48
   require is_plan(plan, contents, partly_updated(contents, changes, done, settings), settings)
   claim is_plan(plan, contents, updated(contents, changes, settings), settings)
 
@@ -419,7 +423,7 @@ proof fn plan_is_whole(
   b = updated(contents, changes, settings)
   prove every id: RecordId { a.get(id) == b.get(id) } by {
     if not done.has(id) {
-      turns_give_record(contents, id, [], changes, changes.size, settings)
+      own_changes_give_record(contents, id, [], changes, changes.size, settings)
     }
   }
 
@@ -429,15 +433,15 @@ proof fn plan_is_whole(
 
 proof fn group_is_apart(
   contents: Filed,
-  order: [Turn],
+  order: [ChangeRef],
   start: Size,
   end: Size,
   changes: [Change],
   key: [u8],
   settings: Settings,
 ) {
-  require has_turns(order, changes, settings), is_group(order, start, end)
-  require every turn in order[start..end] { changes[turn.1].key == key }
+  require refers_to_each_change(order, changes, settings), is_group(order, start, end)
+  require every ref in order[start..end] { changes[ref.1].key == key }
   require if contents.get(order[start].0.record) is some(record) { record.key == key }
   claim every i in start..end { is_apart(changes[order[i].1], contents, changes, settings) }
 }

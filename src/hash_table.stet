@@ -413,8 +413,8 @@ fn HashTable.write_run(edit self, start: Size, run: [Piece?], edit writer: journ
 }
 
 // Finishes a shift or a resize that leaves the file with this header. Returns the tree's new root.
-pub fn HashTable.seal(edit self, header: Header, edit writer: journal.Writer) -> u64 {
-  @slots.seal(header, edit writer)
+pub fn HashTable.write_digests(edit self, header: Header, edit writer: journal.Writer) -> u64 {
+  @slots.write_digests(header, edit writer)
 }
 
 // Reads a walk's next slot, and checks it against the placement rule.

@@ -29,7 +29,7 @@ import unix { FileControl, FileInfo, Metadata }
 import ./access { Access, Owners }
 import ./file_format { Header, header_size, mark_offset, mark_size }
 import ./journal_format { Identity, flag_offset, label_size, last_patch_size, patch_head_size }
-import ./names { confirm_name, has_name, is_removed, journal_path }
+import ./names { confirm_name, is_at_or_linked_from, is_removed, journal_path }
 import ./turns { Wait }
 
 const buffer_size = journal_format.max_patch_size / 2
@@ -348,6 +348,6 @@ fn remove_if_orphaned(file: io.File, path: Path, journal: io.File) -> Bool {
 }
 
 fn remove_journal(path: Path, journal: read io.File?) {
-  if journal is some(own) and not has_name(own, journal_path(path)) { return }
+  if journal is some(own) and not is_at_or_linked_from(own, journal_path(path)) { return }
   io.remove(journal_path(path))
 }

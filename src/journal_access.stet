@@ -6,7 +6,7 @@ part of journal
 const acl_attribute = "system.posix_acl_access"
 
 // Other attributes that say who may open a file.
-const labels: [Str] = ["security.selinux", "security.SMACK64", "system.nfs4_acl"]
+const security_attributes: [Str] = ["security.selinux", "security.SMACK64", "system.nfs4_acl"]
 
 // Masks for a mode. The second keeps the owner's rights, and only the right to read for the rest.
 const all_rights = 0o777
@@ -23,7 +23,7 @@ fn create_private(path: Path) -> io.File {
 // Returns false if it's known that some who may read the docket can't read the journal. Without an
 // ACL, there's no telling whether the docket's owner can, since that depends on the owner's groups.
 fn share(journal: io.File, docket: io.File) -> Bool {
-  copy_labels(docket, journal)
+  copy_security_attributes(docket, journal)
   has_mode = copy_mode(docket, journal, all_rights)
   (wanted, given) = (file_details.metadata_of(docket), file_details.metadata_of(journal))
   if has_mode and owners_of(given) == owners_of(wanted) { return true }
@@ -63,10 +63,10 @@ fn read_acl(file: io.File) -> List<u8> {
 }
 
 // Most disks have none, and the system may not let this user set one.
-fn copy_labels(from: io.File, to: io.File) {
-  for name in labels {
-    if FileInfo.get_attribute(from.handle, name) is :ok(label) {
-      _ = FileControl.set_attribute(to.handle, name, label)
+fn copy_security_attributes(from: io.File, to: io.File) {
+  for name in security_attributes {
+    if FileInfo.get_attribute(from.handle, name) is :ok(value) {
+      _ = FileControl.set_attribute(to.handle, name, value)
     }
   }
 }

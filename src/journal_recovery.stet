@@ -104,8 +104,8 @@ fn confirm_droppable(file: io.File, path: Path, leftover: Leftover) {
 fn hold(path: Path) -> Leftover {
   // The journal that it waited for may be gone by then, and its lock would keep nobody out.
   claim if succeeds and result is :locked(_) {
-    after io.File.lock(_, _, _) returned _ { has_name(_, journal_path(path)) called }
-      and last has_name returned true
+    after io.File.lock(_, _, _) returned _ { is_at_or_linked_from(_, journal_path(path)) called }
+      and last is_at_or_linked_from returned true
   }
 
   name = journal_path(path)
@@ -121,7 +121,7 @@ fn hold(path: Path) -> Leftover {
     }
 
     wait.lock(journal.file, shared: not journal.is_writable)  // An exclusive lock needs that.
-    if has_name(journal.file, name) { return :locked(journal) }
+    if is_at_or_linked_from(journal.file, name) { return :locked(journal) }
   }
 }
 

@@ -40,17 +40,17 @@ pub fn NewName.new(path: Path) -> NewName {
 
 pub fn journal_path(path: Path) -> Path { "{path}.docket-journal" }
 
-// Whether opening `path` would give this file.
-pub fn has_name(file: io.File, path: Path) -> Bool {
+// Whether opening `path` would give this file, perhaps through a symbolic link.
+pub fn is_at_or_linked_from(file: io.File, path: Path) -> Bool {
   io.stat(path) is some(named) and named.is_same_file(file.stat())
 }
 
 pub fn confirm_name(file: io.File, path: Path) {
-  if not has_name(file, path) { fail io.error(path, :changed) }
+  if not is_at_or_linked_from(file, path) { fail io.error(path, :changed) }
 }
 
 // Whether removing `path` would remove this file, and not another or a symbolic link.
-pub fn is_at(file: io.File, path: Path) -> Bool {
+pub fn is_directly_at(file: io.File, path: Path) -> Bool {
   io.stat_no_follow(path) is some(named) and named.is_same_file(file.stat())
 }
 

@@ -63,7 +63,7 @@ pub fn SlotFile.read(edit self, position: Size) -> Piece? {
   claim never uses files except [files.read]
 
   if position >= @header.slot_count { return none }
-  @turn_to(position)
+  @load_page_of(position)
   decode_slot(@bytes_of(position), position, @header.version)
 }
 
@@ -92,7 +92,7 @@ pub fn SlotFile.write(edit self, position: Count, content: Piece?, edit writer: 
 }
 
 // Follows the writes with the tree of a file that's to have this header. Returns its root.
-pub fn SlotFile.seal(edit self, header: Header, edit writer: journal.Writer) -> u64 {
+pub fn SlotFile.write_digests(edit self, header: Header, edit writer: journal.Writer) -> u64 {
   var written = replace(edit @written, Map())
   if header.slot_count != @header.slot_count {
     // The last page may have lost slots, and had none written.
@@ -110,7 +110,7 @@ pub fn SlotFile.seal(edit self, header: Header, edit writer: journal.Writer) -> 
 }
 
 fn SlotFile.checksum_at(edit self, position: Count) -> u32 {
-  @turn_to(position)
+  @load_page_of(position)
   stored_checksum(@bytes_of(position))
 }
 
@@ -132,7 +132,7 @@ fn SlotFile.bytes_of(self, position: Count) -> [u8] {
 }
 
 // Loads the page that has this slot, and checks that its checksums are the current ones.
-fn SlotFile.turn_to(edit self, position: Count) {
+fn SlotFile.load_page_of(edit self, position: Count) {
   if @page_start <= position < @page_end { return }
 
   settings = @header.settings

@@ -1,6 +1,6 @@
 #!/bin/sh
 # Takes the built program to the same 150,000 records by two histories. The longer one passes
-# through twice as many, and a sealed record of 20 MB.
+# through twice as many, and an exhibit of 20 MB that's then withdrawn.
 set -e
 
 filings() {
@@ -15,8 +15,8 @@ filings 1 150000 'Order' > final
 head -c 20000000 /dev/urandom > exhibit
 "$PROGRAM" winding create
 filings 1 300000 'Draft' | "$PROGRAM" winding apply
-"$PROGRAM" winding put sealed < exhibit
-"$PROGRAM" winding get sealed | cmp - exhibit
+"$PROGRAM" winding put exhibit < exhibit
+"$PROGRAM" winding get exhibit | cmp - exhibit
 "$PROGRAM" winding list | awk 'NR > 150000 { print "delete\t" $0 }' | "$PROGRAM" winding apply
 "$PROGRAM" winding apply < final
 

@@ -33,11 +33,11 @@ test "a withdrawn record leaves nothing behind" with scenarios {
     before = bytes_of("d")
 
     // The longer one makes the table grow.
-    succeed("d put sealed", "secret ".repeat(each(10, 100)))
+    succeed("d put motion", "secret ".repeat(each(10, 100)))
     expect bytes_of("d").contains("secret") and read_file_bytes("d.docket-journal") is none
     writes = count_writes_containing("secret")
 
-    succeed("d delete sealed")
+    succeed("d delete motion")
     expect bytes_of("d") == before and read_file_bytes("d.docket-journal") is none
     expect count_files_containing("secret") == 0 and count_writes_containing("secret") == writes
   })
@@ -45,14 +45,14 @@ test "a withdrawn record leaves nothing behind" with scenarios {
 
 test "a filed record is only in the docket, and a replaced one is nowhere" with scenarios {
   with_docket(() => {
-    succeed("d put sealed", "secret ".repeat(each(10, 100)))
+    succeed("d put motion", "secret ".repeat(each(10, 100)))
 
     // The disk keeps a file that was removed while it was open until the next sync.
     expect run_command("d check") == printed("ok\n")
     expect count_files_containing("secret") == 1
 
-    succeed("d put sealed secret")
-    succeed("d put sealed redacted")
+    succeed("d put motion secret")
+    succeed("d put motion redacted")
     expect count_files_containing("secret") == 0
   })
 }
