@@ -11,6 +11,8 @@ pub fn open_to_read(name: Path) -> Docket {
 }
 
 pub fn open_to_change(name: Path) -> Docket {
+  claim before journal.needs_recovery(held, _) { last io.File.lock(held, _, _) returned _ }
+
   path = own_name(name)
   file = io.open_to_write(path, create: false)
   header = begin_changing(file, path)

@@ -201,7 +201,7 @@ fn abandon(file: io.File, path: Path, journal: io.File) {
 // Leaves a change that may have been committed for the next command, unless its file is gone.
 // Returns what to tell the user.
 fn leave_unfinished(file: io.File, path: Path, journal: io.File, cause: io.Error) -> Problem {
-  // A second error is ignored, since any message but these two would mean that nothing had changed.
+  // A second error is ignored, since to fail with it would say that the change wasn't made.
   is_dropped = remove_if_orphaned(file, path, journal) catch io.Error(_) { false }
   if is_dropped { :removed } else { :unfinished(cause) }
 }
